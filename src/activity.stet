@@ -1,0 +1,57 @@
+// What a log says about each user: when they signed up, and the weeks in which they visited.
+import ./weeks { Day, Week, week_of }
+
+pub type Kind = signup | visit
+
+pub data Event { user: Str, kind: Kind, day: Day }
+
+pub data User { signup: Week? = none, visits: Set<Week> = Set() }
+
+pub fn User.note(edit self, kind: Kind, week: Week) {
+  claim every other: Week {
+    @visits.has(other) == ((old @visits).has(other) or (kind is :visit and other == week))
+  }
+
+  claim @signup == if kind is :signup { min((old @signup) else week, week) } else { old @signup }
+
+  match kind {
+    :signup => @signup = min(@signup else week, week)
+    :visit => @visits.add(week)
+  }
+}
+
+pub type Activity {
+  pub readonly cutoff: Day,  // Events after this day are only counted, in `late_events`.
+  pub readonly users: Map<Text, User> = Map(),
+  pub readonly latest: Day? = none,
+  pub readonly late_events: Int = 0,
+}
+  claim if @latest is some(day) { day <= @cutoff }
+
+pub fn Activity.new(cutoff: Day) -> Activity { Activity { cutoff } }
+
+pub spec fn Activity.has_visit(self, name: Str, week: Week) -> Bool {
+  @users.get(name) is some(user) and user.visits.has(week)
+}
+
+// Events may come in any order.
+pub fn Activity.record(edit self, event: Event) {
+  // A visit marks its own user in its own week, and nothing else marks or unmarks anyone.
+  claim every name: Text, week: Week {
+    @has_visit(name, week)
+      == ((old self).has_visit(name, week)
+        or (event.kind is :visit
+          and event.day <= @cutoff
+          and name == event.user
+          and week == week_of(event.day)))
+  }
+
+  if event.day > @cutoff {
+    @late_events += 1
+    return
+  }
+
+  @latest = max(@latest else event.day, event.day)
+  edit user = @users.get_or_insert(event.user, User {})
+  user.note(event.kind, week_of(event.day))
+}
