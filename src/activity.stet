@@ -7,6 +7,10 @@ pub data Event { user: Str, kind: Kind, day: Day }
 
 pub data User { signup: Week? = none, visits: Set<Week> = Set() }
 
+pub spec fn User.visited(self, week: Int) -> Bool {
+  Week.of(week) is some(valid) and @visits.has(valid)
+}
+
 pub fn User.note(edit self, kind: Kind, week: Week) {
   claim every other: Week {
     @visits.has(other) == ((old @visits).has(other) or (kind is :visit and other == week))

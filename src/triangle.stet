@@ -1,0 +1,157 @@
+// The retention table: for each sign-up week, how many of its users visited in each later week.
+// A cell's *age* is the number of weeks since its cohort's, so the first cell has age 1.
+import ./activity { User }
+import ./weeks { Week }
+
+pub data Cohort {
+  week: Week,
+  size: Int,
+  finished: List<Int>,  // Active users at ages 1, 2, …, in weeks that are over.
+  so_far: Int?,         // Active users in the unfinished week, unless that's the cohort's own.
+}
+
+pub data Triangle {
+  current: Week,          // The unfinished week.
+  cohorts: List<Cohort>,  // Oldest first. A week without sign-ups has none.
+}
+
+// The number of users who signed up in one week and visited in another.
+pub spec fn returned(users: [User], signup: Week, visit: Int) -> Int {
+  users.count(user => user.signup == signup and user.visited(visit))
+}
+
+// Each of the cohort's cells counts its users who visited in that week, and the finished cells are
+// exactly those before the current week.
+pub spec fn is_counted(cohort: Cohort, users: [User], current: Week) -> Bool {
+  cohort.size == users.count(user => user.signup == cohort.week)
+    and cohort.finished.size == max(current - cohort.week - 1, 0)
+    and (every at, active in cohort.finished {
+      active == returned(users, cohort.week, cohort.week + at + 1)
+    })
+    and match cohort.so_far {
+      some(active) => cohort.week < current and active == returned(users, cohort.week, current)
+      none => cohort.week == current
+    }
+}
+
+// Adds one to each cell in whose week the user visited.
+fn mark_visits(edit active: [Int], signup: Week, user: User) {
+  claim every at in 0..active.size {
+    active[at] == (old active)[at] + if user.visited(signup + at + 1) { 1 } else { 0 }
+  }
+
+  for visit in user.visits {
+    invariant every at in 0..active.size {
+      active[at]
+        == (old active)[at]
+          + if Week.of(signup + at + 1) is some(week)
+              and user.visits.has(week)
+              and not _rest.has(week) {
+                1
+              } else {
+                0
+              }
+    }
+
+    if signup < visit <= signup + active.size { active[visit - signup - 1] += 1 }
+  }
+}
+
+fn count_cohort(users: [User], week: Week, current: Week) -> Cohort {
+  require week <= current
+  claim result.week == week and is_counted(result, users, current)
+  claim every active in result.finished { 0 <= active <= result.size }
+
+  var size = 0, active = List.filled(current - week, 0)
+  for done, user in users {
+    invariant size == users[..done].count(each => each.signup == week)
+    invariant active.size == current - week
+    invariant every at in 0..active.size {
+      active[at] == returned(users[..done], week, week + at + 1)
+    }
+
+    invariant every at in 0..active.size { 0 <= active[at] <= size }
+
+    if user.signup != week { continue }
+    size += 1
+    mark_visits(edit active, week, user)
+  }
+
+  so_far = active.pop()
+  Cohort { week, size, finished: active, so_far }
+}
+
+// Counts the cohorts from the week `since` to the unfinished week `current`.
+pub fn count(users: [User], since: Week, current: Week) -> Triangle {
+  claim result.current == current
+  claim every cohort in result.cohorts { is_counted(cohort, users, current) }
+
+  // No share is above 100%.
+  claim every cohort in result.cohorts {
+    cohort.size > 0 and every active in cohort.finished { 0 <= active <= cohort.size }
+  }
+
+  // Everyone who signed up in those weeks has a row, and only one.
+  claim every user in users {
+    if user.signup is some(week) and since <= week <= current {
+      result.cohorts.any(cohort => cohort.week == week)
+    }
+  }
+
+  claim every at in 1..result.cohorts.size { result.cohorts[at - 1].week < result.cohorts[at].week }
+
+  signups = Set.of(users.filter_map(user => user.signup))
+  var cohorts = List<Cohort>()
+  for week in since..current + 1 {
+    if signups.has(week) { cohorts.push(count_cohort(users, week, current)) }
+  }
+
+  Triangle { current, cohorts }
+}
+
+// Active users out of those who could have been.
+pub data Share { active: Int = 0, users: Int = 0 }
+
+// This is none if there's nobody to take a share of.
+pub fn Share.fraction(self) -> F64? {
+  if @users == 0 { none } else { F64(@active) / F64(@users) }
+}
+
+// The most weeks that any cohort has been followed for, including the unfinished one.
+pub fn Triangle.oldest_age(self) -> Int { @current - (@cohorts.first()?.week else @current) }
+
+// Pools the finished cells of one age, so that each user has the same weight.
+pub fn Triangle.average(self, age: Int) -> Share {
+  require age >= 1
+  claim result.users
+    == @cohorts.sum(cohort => if age <= cohort.finished.size { cohort.size } else { 0 })
+  claim result.active == @cohorts.sum(cohort => cohort.finished.get(age - 1) else 0)
+
+  var share = Share {}
+  for cohort in @cohorts {
+    active = cohort.finished.get(age - 1) else continue
+    share.active += active
+    share.users += cohort.size
+  }
+
+  share
+}
+
+// An average is taken over just the cohorts whose week at that age is over.
+pub proof fn averages_leave_out_unfinished_weeks(
+  users: [User],
+  since: Week,
+  current: Week,
+  age: Int,
+) {
+  require age >= 1
+  claim count(users, since, current).average(age).users
+    == count(users, since, current).cohorts
+      .sum(cohort => if cohort.week + age < current { cohort.size } else { 0 })
+  claim count(users, since, current).average(age).active
+    == count(users, since, current).cohorts.sum(cohort => if cohort.week + age < current {
+      returned(users, cohort.week, cohort.week + age)
+    } else {
+      0
+    })
+}
