@@ -4,6 +4,8 @@ import time
 // Days since 1970-01-01, from 0001-01-01 (a Monday) to 9999-12-31.
 pub type Day = Int where -719_162 <= it <= 2_932_896
 
+pub const earliest_day: Day = -719_162
+
 // Weeks since the one that began on Monday 1969-12-29.
 pub type Week = Int where -102_737 <= it <= 418_985
 
