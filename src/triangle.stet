@@ -117,6 +117,13 @@ pub fn Share.fraction(self) -> F64? {
   if @users == 0 { none } else { F64(@active) / F64(@users) }
 }
 
+// The nearest whole percentage, as in "42%", or nothing if there's nobody to take a share of.
+pub fn Share.percent(self) -> Text {
+  if @users == 0 { "" } else { "{(@active * 200 + @users) / (@users * 2)}%" }
+}
+
+pub fn Cohort.share(self, active: Int) -> Share { Share { active, users: @size } }
+
 // The most weeks that any cohort has been followed for, including the unfinished one.
 pub fn Triangle.oldest_age(self) -> Int { @current - (@cohorts.first()?.week else @current) }
 

@@ -29,3 +29,6 @@ test "an average weighs users equally, and leaves out the unfinished week" {
 }
 
 expect count([], since: 0, current: 5).cohorts.is_empty()
+expect Share { active: 1, users: 8 }.percent() == "13%"
+expect Share { active: 1, users: 3 }.percent() == "33%"
+expect Share {}.percent() == ""

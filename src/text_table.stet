@@ -1,0 +1,40 @@
+// The report as plain text.
+import unicode
+import ./report { Report }
+import ./triangle { Cohort }
+import ./weeks
+
+// Slashes stand for the picture's hatching.
+fn hatched(text: Str) -> Text { "/{text}/" }
+
+fn cohort_row(cohort: Cohort) -> List<Text> {
+  size = cohort.size.with_commas()
+  var row: List<Text> = ["{weeks.monday(cohort.week)}"]
+  row.push(if cohort.so_far is none { hatched(size) } else { size })
+  for active in cohort.finished { row.push(cohort.share(active).percent()) }
+  if cohort.so_far is some(active) { row.push(hatched(cohort.share(active).percent())) }
+  row
+}
+
+pub fn render(report: Report) -> Text {
+  counts = report.triangle
+  var header: List<Text> = ["Cohort", "Users"], averages: List<Text> = ["Average", ""]
+  for age in 1..=counts.oldest_age() {
+    header.push("W{age}")
+    if age < counts.oldest_age() { averages.push(counts.average(age).percent()) }
+  }
+
+  var rows: List<List<Text>> = [header]
+  for cohort in counts.cohorts { rows.push(cohort_row(cohort)) }
+  if counts.oldest_age() > 1 { rows.push(averages) }
+
+  var alignments = List.filled(header.size, unicode.Align.right)
+  alignments[0] = :left
+
+  var text =
+    "Share of each cohort active in each later week, as of {weeks.date_of(report.as_of)}\n\n"
+  text.add(unicode.format_table(rows, alignments))
+  text.add("\n/…/ unfinished week, left out of averages\n")
+  for sentence in report.caveats { text.add("{sentence}\n") }
+  text
+}
