@@ -6,12 +6,14 @@ import time
 import ./activity { Activity }
 import ./log_reader { BadLine, LogReader }
 import ./report { Report }
+import ./sample
 import ./text_table
 import ./weeks { Day }
 
 // Turns a log of sign-ups and visits into a weekly retention table.
 type Command =
-  | table(Options)  // print the table and its findings as text
+  | table(Options)         // print the table and its findings as text
+  | sample(SampleOptions)  // print a made-up log to try the tool on
 
 data Options {
   log: cli.FileOrDash?,  // CSV with the columns user, event and time (default: standard input)
@@ -20,7 +22,17 @@ data Options {
   since: time.Date?,     // leave out cohorts from before this day's week
 }
 
+data SampleOptions {
+  weeks: SampleWeeks = 22,   // how many weeks it covers
+  users: SampleUsers = 900,  // about how many users sign up each week
+  seed: Int = 1,             // the same seed gives the same log
+}
+
+type SampleWeeks = Int where 1 <= it <= 1000
+type SampleUsers = Int where 1 <= it <= 1_000_000
+
 Command is cli.Cli
+SampleOptions is cli.Cli
 
 Options is cli.Cli {
   log as "LOG", out as "-o --out FILE", as_of as "--as-of DATE", since as "--since DATE"
@@ -89,9 +101,17 @@ fn publish(options: Options, render: fn(Report) -> Text) {
   write(options.out?.path(), render(read_report(options)))
 }
 
+fn print_sample(options: SampleOptions) {
+  plan = sample.story(options.weeks, options.users)
+  io.with_stdout(add => plan.write_csv(options.seed, add)) catch e {
+    fail Failure { trouble: :lost_output, message: "{e}" }
+  }
+}
+
 fn run(command: Command) {
   match command {
     :table(options) => publish(options, text_table.render)
+    :sample(options) => print_sample(options)
   }
 }
 

@@ -91,3 +91,13 @@ test "a reader that goes away ends the tool with 141" with scenarios {
     expect process.wait_for_exit(1m) == 141
   })
 }
+
+test "a sample depends only on its seed, and is a log with nothing to leave out" with scenarios {
+  with_tool(() => {
+    made_up = run_command("sample --weeks 4 --users 20").stdout
+    expect run_command("sample --weeks 4 --users 20").stdout == made_up
+    expect run_command("sample --weeks 4 --users 20 --seed 2").stdout != made_up
+    printed = run_command("table", input: made_up).stdout
+    expect printed.contains("as of 2025-01-29") and not printed.contains("Left out")
+  })
+}
