@@ -1,4 +1,5 @@
 // Decides whether a row, a column or a diagonal really departs from what was expected of it.
+import sorted
 
 // A pattern has to be both large enough to matter and too large to be chance.
 const least_change = 0.15
@@ -58,3 +59,5 @@ pub fn departure(cells: [Comparison], noise: Noise) -> Direction? {
   rest = total(cells[..furthest] + cells[furthest + 1..], noise)
   if rest.direction(least_change, least_score_of_rest) == direction { direction } else { none }
 }
+
+pub fn median(values: [F64]) -> F64? { (try sorted.quantiles(values, [0.5]))[0] }

@@ -1,17 +1,20 @@
-// Fits share = row effect × column effect to the finished cells, apart from those in calendar weeks
-// that are set aside. A week's diagonal effect is then how its cells compare with that product.
+// Fits share = row effect × column effect × diagonal effect to the finished cells.
 //
-// A free effect for every diagonal as well would have no single answer, since a steady drift can be
-// moved between rows, columns and diagonals without changing any cell. Taking most weeks as
-// ordinary settles that.
+// That has no single answer, since a steady drift can be moved between rows, columns and diagonals
+// without changing any cell. Taking most calendar weeks as ordinary settles it, so there are two
+// fits: `free_diagonals` shows which weeks may be unusual, and `fit` goes by the others.
 import ./triangle { Triangle }
 import ./weeks { Week }
 
 const max_rounds = 200
 const tolerance = 1e-7
 
-// The factor for one row or column, and the number of active users that it was estimated from.
-pub data Effect { factor: F64 = 1.0, support: F64 = 0.0 }
+// The effect of one row, column or diagonal.
+pub data Effect {
+  factor: F64 = 1.0,
+  support: F64 = 0.0,   // The active users that it was estimated from.
+  exposure: F64 = 0.0,  // The active users that there would be at a factor of 1.
+}
 
 pub data Fit {
   set_aside: Set<Week>,
@@ -20,7 +23,7 @@ pub data Fit {
 }
 
 // A finished cell.
-pub data Cell { row: Int, column: Int, week: Week, users: F64, active: F64 }
+pub data Cell { row: Int, column: Int, diagonal: Int, week: Week, users: F64, active: F64 }
 
 // The fit and the findings see the counts only through these cells.
 pub fn finished_cells(counts: Triangle) -> List<Cell> {
@@ -28,47 +31,89 @@ pub fn finished_cells(counts: Triangle) -> List<Cell> {
   for row, cohort in counts.cohorts {
     for column, active in cohort.finished {
       week = cohort.week + column + 1
-      cells.push(Cell { row, column, week, users: F64(cohort.size), active: F64(active) })
+      diagonal = week - counts.cohorts[0].week - 1
+      cells.push(Cell { row, column, diagonal, week, users: F64(cohort.size), active: F64(active) })
     }
   }
 
   cells
 }
 
-// Scales each factor so that its line's expected total is the observed one, and returns the largest
-// change. `exposures` are those totals at a factor of 1.
-fn rescale(edit effects: [Effect], exposures: [F64]) -> F64 {
+// One effect for each line of cells, supported by those that aren't set aside.
+fn unfitted(cells: [Cell], set_aside: Set<Week>, line: fn(Cell) -> Int) -> List<Effect> {
+  var effects = List<Effect>()
+  for cell in cells {
+    effects.grow_to(line(cell) + 1, Effect {})
+    if not set_aside.has(cell.week) { effects[line(cell)].support += cell.active }
+  }
+
+  effects
+}
+
+// One step of iterative proportional fitting. It makes each line's expected total the observed one,
+// given the product of a cell's `other` effects, and returns the largest change. A line with no
+// active users to go by gets a factor of 0.
+fn rescale(
+  edit effects: [Effect],
+  cells: [Cell],
+  line: fn(Cell) -> Int,
+  other: fn(Cell) -> F64,
+) -> F64 {
+  for edit effect in effects { effect.exposure = 0.0 }
+  for cell in cells { effects[line(cell)].exposure += cell.users * other(cell) }
+
   var largest = 0.0
-  for at, exposure in exposures {
-    factor = if exposure > 0.0 { effects[at].support / exposure } else { 0.0 }
-    largest = max(largest, (factor - effects[at].factor).abs())
-    effects[at].factor = factor
+  for edit effect in effects {
+    factor = if effect.exposure > 0.0 { effect.support / effect.exposure } else { 0.0 }
+    largest = max(largest, (factor - effect.factor).abs())
+    effect.factor = factor
   }
 
   largest
 }
 
-// Iterative proportional fitting. A line with no active users to go by gets a factor of 0.
+// Fits rows and columns to the weeks that aren't set aside, whose diagonal effect is taken as 1.
 pub fn fit(cells: [Cell], set_aside: Set<Week>) -> Fit {
-  var rows = List<Effect>(), columns = List<Effect>(), ordinary = List<Cell>()
-  for cell in cells {
-    rows.grow_to(cell.row + 1, Effect {})
-    columns.grow_to(cell.column + 1, Effect {})
-    if set_aside.has(cell.week) { continue }
-    rows[cell.row].support += cell.active
-    columns[cell.column].support += cell.active
-    ordinary.push(cell)
-  }
-
+  var rows = unfitted(cells, set_aside, cell => cell.row)
+  var columns = unfitted(cells, set_aside, cell => cell.column)
+  ordinary = cells.filter(cell => not set_aside.has(cell.week))
   for _ in 0..max_rounds {
-    var by_column = List.filled(columns.size, 0.0), by_row = List.filled(rows.size, 0.0)
-    for cell in ordinary { by_column[cell.column] += cell.users * rows[cell.row].factor }
-    _ = rescale(edit columns, by_column)
-    for cell in ordinary { by_row[cell.row] += cell.users * columns[cell.column].factor }
-    if rescale(edit rows, by_row) < tolerance { break }
+    _ = rescale(edit columns, ordinary, cell => cell.column, cell => rows[cell.row].factor)
+    change = rescale(edit rows, ordinary, cell => cell.row, cell => columns[cell.column].factor)
+    if change < tolerance { break }
   }
 
   Fit { set_aside, rows, columns }
+}
+
+// Fits all three kinds of effect, and returns the diagonals', which include an arbitrary drift.
+pub fn free_diagonals(cells: [Cell]) -> List<Effect> {
+  var rows = unfitted(cells, Set(), cell => cell.row)
+  var columns = unfitted(cells, Set(), cell => cell.column)
+  var diagonals = unfitted(cells, Set(), cell => cell.diagonal)
+  for _ in 0..max_rounds {
+    _ = rescale(
+      edit columns,
+      cells,
+      cell => cell.column,
+      cell => rows[cell.row].factor * diagonals[cell.diagonal].factor,
+    )
+    _ = rescale(
+      edit rows,
+      cells,
+      cell => cell.row,
+      cell => columns[cell.column].factor * diagonals[cell.diagonal].factor,
+    )
+    change = rescale(
+      edit diagonals,
+      cells,
+      cell => cell.diagonal,
+      cell => rows[cell.row].factor * columns[cell.column].factor,
+    )
+    if change < tolerance { break }
+  }
+
+  diagonals
 }
 
 pub fn Fit.is_ordinary(self, cell: Cell) -> Bool { not @set_aside.has(cell.week) }
