@@ -36,18 +36,22 @@ pub fn total(cells: [Comparison], noise: Noise) -> Comparison {
   }
 }
 
-pub fn Comparison.ratio(self) -> F64? {
-  if @expected > 0.0 { @observed / @expected } else { none }
+pub fn ratio(part: F64, whole: F64) -> F64? {
+  if whole > 0.0 { part / whole } else { none }
 }
+
+pub fn Comparison.ratio(self) -> F64? { ratio(@observed, @expected) }
+
+pub fn Comparison.relative_variance(self) -> F64? { ratio(@variance, @expected * @expected) }
 
 // Which way the count is off, if it's by at least this fraction and this many standard errors.
 pub fn Comparison.direction(self, change: F64, score: F64) -> Direction? {
-  ratio = try @ratio()
+  times = try @ratio()
 
   // A small count has a long upper tail, so an excess is measured against its own variance.
-  margin = score * (@variance * max(ratio, 1.0)).sqrt()
-  if (ratio - 1.0).abs() < change or (@observed - @expected).abs() < margin { return none }
-  if ratio < 1.0 { :low } else { :high }
+  margin = score * (@variance * max(times, 1.0)).sqrt()
+  if (times - 1.0).abs() < change or (@observed - @expected).abs() < margin { return none }
+  if times < 1.0 { :low } else { :high }
 }
 
 // One odd cell is in a row, a column and a diagonal alike, so it says nothing about any of them.
