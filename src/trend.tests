@@ -1,0 +1,37 @@
+import ./diagonals
+import ./planted
+import ./sample { Plan }
+
+const plain = Plan { weeks: 14, users: 800 }
+
+fn trend_of(plan: Plan) -> Trend? {
+  counts = planted.counted(plan)
+  cells = fit.finished_cells(counts)
+  fitted = diagonals.fit_ordinary_weeks(cells)
+  find(counts, cells, fitted, rows.effects(counts, cells, fitted, 30))
+}
+
+fn direction_of(plan: Plan) -> Direction? {
+  (trend_of(plan) else panic("there's a trend")).direction
+}
+
+test "a gain is found and measured" {
+  found = trend_of(Plan { ..plain, gain: 0.35 }) else panic("there's a trend")
+  expect found.direction == :high and 1.1 < found.ratio < 1.2
+  expect planted.number(found.split) == 6
+  expect (found.older.size, found.newer.size) == (12, 6)
+}
+
+test "a loss is found" { expect direction_of(Plan { ..plain, gain: -0.3 }) == :low }
+
+test "youth, a late outage or one poor cohort isn't a trend" {
+  expect direction_of(plain) is none
+  expect direction_of(Plan { ..plain, week_factors: Map.of_pairs([(12, 0.1)]) }) is none
+  expect direction_of(Plan { ..plain, cohort_factors: Map.of_pairs([(each(1, 9), 0.2)]) }) is none
+}
+
+test "there's no verdict on fewer than four cohorts, or on small ones" {
+  expect trend_of(Plan { ..plain, weeks: 5 }) is none
+  expect trend_of(Plan { ..plain, weeks: 6 }) is not none
+  expect trend_of(Plan { ..plain, users: 20 }) is none
+}
