@@ -17,9 +17,10 @@ type Command =
 
 data Options {
   log: cli.FileOrDash?,  // CSV with the columns user, event and time (default: standard input)
-  out: cli.File?,        // save to this file instead of printing
-  as_of: time.Date?,     // the day the log was exported (default: that of its latest event)
-  since: time.Date?,     // leave out cohorts from before this day's week
+  out: cli.File?,  // save to this file instead of printing
+  as_of: time.Date?,  // the day the log was exported (default: that of its latest event)
+  since: time.Date?,  // leave out cohorts from before this day's week
+  min_size: MinSize = report.default_min_size,  // never single out a cohort with fewer users
 }
 
 data SampleOptions {
@@ -28,6 +29,7 @@ data SampleOptions {
   seed: Int = 1,             // the same seed gives the same log
 }
 
+type MinSize = Int where it >= 1
 type SampleWeeks = Int where 1 <= it <= 1000
 type SampleUsers = Int where 1 <= it <= 1_000_000
 
@@ -74,7 +76,7 @@ fn read_report(options: Options) -> Report {
     }
   }
 
-  report.build(activity, report.Settings { as_of, since }) catch _ {
+  report.build(activity, report.Settings { min_size: options.min_size, as_of, since }) catch _ {
     fail Failure { trouble: :bad_log, message: "the log has no sign-ups in the weeks to show" }
   }
 }

@@ -21,13 +21,17 @@ const log = """
 const expected_table = """
   Share of each cohort active in each later week, as of 2020-03-24
 
-  Cohort      Users   W1      W2    W3
-  2020-03-02      2  50%    100%  /0%/
-  2020-03-09      1   0%  /100%/
-  2020-03-23    /1/
-  Average            33%    100%
+  Cohort       Users   W1      W2    W3
+  2020-03-02*      2  50%    100%  /0%/
+  2020-03-09*      1   0%  /100%/
+  2020-03-23     /1/
+  Average             33%    100%
 
   /…/ unfinished week, left out of averages
+  *   fewer than 30 users, so not judged
+
+  Too little to tell whether newer users stay longer. That takes four ordinary cohorts of the minimum size with a finished week, and some returns.
+  No cohort, week or age stands out.
 
   """
 
@@ -50,7 +54,7 @@ test "the table comes from a file or standard input, and is printed or saved" wi
 
 test "--as-of and --since choose the weeks" with scenarios {
   with_tool(() => {
-    printed = run_command("table log --as-of 2020-03-22 --since 2020-03-11").stdout
+    printed = run_command("table log --as-of 2020-03-22 --since 2020-03-11 --min-size 1").stdout
     expect printed.contains("Cohort      Users    W1\n2020-03-09      1  /0%/\n\n")
     expect printed.contains("Left out: 2 events dated after 2020-03-22.")
     expect printed.contains("Left out: 2 users who signed up before 2020-03-09.")
@@ -99,5 +103,22 @@ test "a sample depends only on its seed, and is a log with nothing to leave out"
     expect run_command("sample --weeks 4 --users 20 --seed 2").stdout != made_up
     printed = run_command("table", input: made_up).stdout
     expect printed.contains("as of 2025-01-29") and not printed.contains("Left out")
+  })
+}
+
+test "findings are put in words, and --min-size spares a cohort" with scenarios {
+  with_tool(() => {
+    made_up = run_command("sample --weeks 12 --users 500").stdout
+    printed = run_command("table", input: made_up).stdout
+
+    // The sample plants losses of 45%, 60% and 28%.
+    expect printed.ends_with("""
+      Newer users stay longer. Cohorts since 2025-02-10 are 12% more active than older ones at the same age.
+      Weak cohort of 2025-01-27: 44% below the cohorts around it, at the same ages.
+      Bad week of 2025-03-03: 61% below an ordinary week, across cohorts.
+      Drop at W6: 30% below the curve around it, across cohorts.
+
+      """)
+    expect not run_command("table --min-size 2000", input: made_up).stdout.contains("Weak cohort")
   })
 }

@@ -1,18 +1,46 @@
 // All that's known about a log, ready to be printed or drawn.
 import ./activity { Activity, User }
-import ./triangle { Triangle }
+import ./patterns { Patterns }
+import ./triangle { Cohort, Triangle }
 import ./weeks { Day, Week, week_of }
 
+pub const default_min_size = 30
+
 pub data Settings {
+  min_size: Int = default_min_size,
   as_of: Day? = none,  // By default, the day of the latest event.
   since: Day? = none,  // Cohorts from before this day's week are left out.
 }
 
-pub data Report { as_of: Day, triangle: Triangle, caveats: List<Text> }
+pub type Report {
+  pub readonly as_of: Day,
+  pub readonly min_size: Int,
+  pub readonly triangle: Triangle,
+  pub readonly patterns: Patterns,
+  pub readonly caveats: List<Text>,
+}
+  claim @patterns.spares_small_cohorts(@triangle, @min_size)
+
+  // A cell is among the finished ones exactly if its Sunday was over before the report's day.
+  claim every cohort in @triangle.cohorts, age: Int {
+    if age >= 1 {
+      (age <= cohort.finished.size) == (weeks.last_day(cohort.week + age) < @as_of)
+    }
+  }
 
 pub type NoSignups {}
 
 pub fn build(activity: Activity, settings: Settings) -> Report {
+  claim if succeeds {
+    result.min_size == settings.min_size and result.as_of == (settings.as_of else activity.latest)
+  }
+
+  claim if succeeds {
+    every cohort in result.triangle.cohorts {
+      triangle.is_counted(cohort, activity.users.values(), week_of(result.as_of))
+    }
+  }
+
   latest = activity.latest else fail NoSignups {}
   as_of = settings.as_of else latest
   since = week_of(settings.since else weeks.earliest_day)
@@ -27,7 +55,13 @@ pub fn build(activity: Activity, settings: Settings) -> Report {
     )
   }
 
-  Report { as_of, triangle: counts, caveats }
+  found = patterns.find(counts, settings.min_size)
+  Report { as_of, min_size: settings.min_size, triangle: counts, patterns: found, caveats }
+}
+
+// The newest cohort may still grow, so it isn't called small yet.
+pub fn Report.is_small(self, cohort: Cohort) -> Bool {
+  cohort.size < @min_size and cohort.week < @triangle.current
 }
 
 fn visited_before_signup(user: User) -> Bool {

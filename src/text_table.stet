@@ -1,5 +1,6 @@
 // The report as plain text.
 import unicode
+import ./findings
 import ./report { Report }
 import ./triangle { Cohort }
 import ./weeks
@@ -7,9 +8,10 @@ import ./weeks
 // Slashes stand for the picture's hatching.
 fn hatched(text: Str) -> Text { "/{text}/" }
 
-fn cohort_row(cohort: Cohort) -> List<Text> {
+fn cohort_row(cohort: Cohort, is_small: Bool) -> List<Text> {
+  mark = if is_small { "*" } else { "" }
   size = cohort.size.with_commas()
-  var row: List<Text> = ["{weeks.monday(cohort.week)}"]
+  var row: List<Text> = ["{weeks.monday(cohort.week)}{mark}"]
   row.push(if cohort.so_far is none { hatched(size) } else { size })
   for active in cohort.finished { row.push(cohort.share(active).percent()) }
   if cohort.so_far is some(active) { row.push(hatched(cohort.share(active).percent())) }
@@ -25,7 +27,7 @@ pub fn render(report: Report) -> Text {
   }
 
   var rows: List<List<Text>> = [header]
-  for cohort in counts.cohorts { rows.push(cohort_row(cohort)) }
+  for cohort in counts.cohorts { rows.push(cohort_row(cohort, report.is_small(cohort))) }
   if counts.oldest_age() > 1 { rows.push(averages) }
 
   var alignments = List.filled(header.size, unicode.Align.right)
@@ -35,6 +37,15 @@ pub fn render(report: Report) -> Text {
     "Share of each cohort active in each later week, as of {weeks.date_of(report.as_of)}\n\n"
   text.add(unicode.format_table(rows, alignments))
   text.add("\n/…/ unfinished week, left out of averages\n")
+  if counts.cohorts.any(cohort => report.is_small(cohort)) {
+    text.add("*   fewer than {report.min_size.with_commas()} users, so not judged\n")
+  }
+
+  verdict = findings.verdict(report.patterns.trend)
+  text.add("\n{verdict.answer}. {verdict.reason}\n")
+  found = findings.list(report)
+  for finding in found { text.add("{finding.title}: {finding.detail}.\n") }
+  if found.is_empty() { text.add("{findings.nothing_found}\n") }
   for sentence in report.caveats { text.add("{sentence}\n") }
   text
 }

@@ -1,0 +1,38 @@
+// Everything that the fit finds in a triangle.
+import ./columns { AgeEffect }
+import ./diagonals { WeekEffect }
+import ./fit
+import ./rows { CohortEffect }
+import ./trend { Trend }
+import ./triangle { Triangle }
+
+pub data Patterns {
+  cohorts: List<CohortEffect>,  // Only those that can be judged.
+  weeks: List<WeekEffect>,
+  ages: List<AgeEffect>,  // Only the unusual ones.
+  trend: Trend?,
+}
+
+pub spec fn Patterns.spares_small_cohorts(self, counts: Triangle, min_size: Int) -> Bool {
+  every effect in @cohorts {
+    0 <= effect.row < counts.cohorts.size and counts.cohorts[effect.row].size >= min_size
+  }
+}
+
+pub fn find(counts: Triangle, min_size: Int) -> Patterns {
+  claim result.spares_small_cohorts(counts, min_size)
+
+  cells = fit.finished_cells(counts)
+  fitted = diagonals.fit_ordinary_weeks(cells)
+  cohorts = rows.effects(counts, cells, fitted, min_size)
+  Patterns {
+    weeks: diagonals.effects(cells, fitted),
+    ages: columns.effects(cells, fitted),
+    trend: trend.find(counts, cells, fitted, cohorts),
+    cohorts,
+  }
+}
+
+pub fn Patterns.cohort_effect(self, row: Int) -> CohortEffect? {
+  @cohorts.first_where(effect => effect.row == row)
+}

@@ -1,0 +1,80 @@
+import ./evidence { Direction }
+import ./planted
+import ./sample { Plan }
+import ./triangle { Cohort }
+
+fn flags(found: Patterns) -> List<(Text, Int, Direction)> {
+  var all = List<(Text, Int, Direction)>()
+  for effect in found.cohorts {
+    if effect.flag is some(flag) { all.push(("cohort", effect.row, flag)) }
+  }
+
+  for effect in found.weeks {
+    if effect.flag is some(flag) { all.push(("week", planted.number(effect.week), flag)) }
+  }
+
+  for effect in found.ages { all.push(("age", effect.age, effect.flag)) }
+  all
+}
+
+test "the sample's poor cohort, outage and trial are told apart" {
+  found = find(planted.counted(sample.story(22, 900), seed: each(1..=5)), 30)
+  expect flags(found) == [("cohort", 6, :low), ("week", 15, :low), ("age", 6, :low)]
+  expect found.trend?.direction == :high
+  expect found.cohort_effect(11) is none
+}
+
+test "chance alone raises a flag in at most one log in twenty" {
+  set_time_limit(120s)
+  plan = Plan { weeks: each(6, 16), users: each(40, 200) }
+  var alarms = 0
+  for seed in 0..60 {
+    if not flags(find(planted.counted(plan, seed), 30)).is_empty() { alarms += 1 }
+  }
+
+  expect alarms <= 3
+}
+
+// Sizes lie on both sides of the minimum, and shares include none and all.
+table Headcount | users: Int {
+  absent        | 0
+  one           | 1
+  small         | 29
+  enough        | 30
+  huge          | 1_000_000
+}
+
+type Quarters = Int where 0 <= it <= 4
+data Row { size: Headcount, shares: [Quarters; 9] }
+
+fn triangle_of(drawn: [Row; 9]) -> Triangle {
+  var cohorts = List<Cohort>()
+  for week, row in drawn {
+    size = row.size.users
+    if size == 0 { continue }
+    active = row.shares.map(quarters => size * quarters / 4)
+    cohorts.push(Cohort { week, size, finished: copy active[..8 - week], so_far: active[8 - week] })
+  }
+
+  Triangle { current: 9, cohorts }
+}
+
+fn is_sane(ratio: F64?) -> Bool { 0.0 <= (ratio else 0.0) < F64.infinity() }
+
+test "any counts give finite effects, and none for a small cohort" (drawn: [Row; 9]) {
+  counts = triangle_of(drawn)
+  found = find(counts, 30)
+  expect found.cohorts.all(effect => counts.cohorts[effect.row].size >= 30)
+  expect found.cohorts.all(effect => is_sane(effect.to_typical) and is_sane(effect.to_neighbors))
+  expect found.weeks.all(effect => is_sane(effect.ratio) and effect.week < counts.current)
+  expect found.ages.all(effect => is_sane(effect.ratio))
+  expect is_sane(found.trend?.ratio)
+}
+
+test "the unfinished week changes no finding" (drawn: [Row; 9], newcomers: u16) {
+  counts = triangle_of(drawn)
+  var other = copy counts
+  for edit cohort in other.cohorts { cohort.so_far = cohort.size - (cohort.so_far else 0) }
+  other.cohorts.push(Cohort { week: 9, size: Int(newcomers) + 1, finished: [], so_far: none })
+  expect find(other, 30) == find(counts, 30)
+}
