@@ -5,6 +5,7 @@ import system
 import time
 import ./activity { Activity }
 import ./log_reader { BadLine, LogReader }
+import ./picture
 import ./report { Report }
 import ./sample
 import ./text_table
@@ -12,6 +13,7 @@ import ./weeks { Day }
 
 // Turns a log of sign-ups and visits into a weekly retention table.
 type Command =
+  | svg(Options)           // draw the shaded table, with its patterns and curves
   | table(Options)         // print the table and its findings as text
   | sample(SampleOptions)  // print a made-up log to try the tool on
 
@@ -112,6 +114,7 @@ fn print_sample(options: SampleOptions) {
 
 fn run(command: Command) {
   match command {
+    :svg(options) => publish(options, picture.render)
     :table(options) => publish(options, text_table.render)
     :sample(options) => print_sample(options)
   }

@@ -1,0 +1,31 @@
+// The report as an SVG picture.
+import markup
+import ./draw
+import ./findings
+import ./grid
+import ./layout { Layout, padding }
+import ./report { Report }
+import ./shades { Scale }
+import ./weeks
+
+pub fn render(report: Report) -> Text {
+  places = Layout(report.triangle)
+  scale = Scale(report)
+  verdict = findings.verdict(report.patterns.trend)
+  users = report.triangle.cohorts.sum(cohort => cohort.size).with_noun("user", "users")
+  subject = "Weekly retention of {users}, as of {weeks.date_of(report.as_of)}"
+  var parts: List<Html> = [
+    draw.text(padding, 32, "quiet", subject),
+    draw.text(padding, 58, "headline", verdict.answer),
+    draw.text(padding, 86, "lead", verdict.reason),
+  ]
+  parts.append(grid.draw_grid(report, places, scale))
+
+  var bottom = places.grid().bottom() + 8
+  for sentence in report.caveats {
+    bottom += 18
+    parts.push(draw.text(padding, bottom, "quiet", sentence))
+  }
+
+  draw.document(places.grid().right() + padding, bottom + padding, subject, parts)
+}

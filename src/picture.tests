@@ -1,0 +1,94 @@
+import ./activity { Activity, Event, Kind }
+import ./planted
+import ./report { Settings }
+import ./sample { Plan }
+import ./weeks { Day }
+
+fn picture_of(plan: Plan) -> Text {
+  render(report.build(planted.simulated(plan, 1), Settings {}))
+}
+
+test "finished cells are shaded, and each cohort's unfinished week is hatched" {
+  svg = picture_of(Plan { weeks: 5, users: 50 })
+  expect svg.starts_with("<svg xmlns='http://www.w3.org/2000/svg'") and svg.ends_with("</svg>\n")
+  expect svg.count("<g class='cell'>") == 3 + 2 + 1
+  expect svg.count("<g class='average'>") == 3
+  expect svg.count("<g class='unfinished'>") == 4
+}
+
+test "a small cohort is faded, and doesn't set the scale" {
+  plan = Plan {
+    weeks: 5,
+    users: 300,
+    size_factors: Map.of_pairs([(1, 0.03)]),
+    cohort_factors: Map.of_pairs([(1, 9.0), (0, 0.5), (2, 0.5)]),
+  }
+
+  expect picture_of(plan).count("<g class='row small'><title>Cohort of 2025-01-13<") == 1
+  expect Scale(report.build(planted.simulated(plan, 1), Settings {})).top_percent == 30
+}
+
+type Person = Int where 0 <= it <= 7
+type EarlyDay = Int where 4 <= it <= 45
+data Entry { person: Person, kind: Kind, day: EarlyDay }
+
+// The model goes by the spec's words, with nothing of the code's. Day 4 is Monday 1970-01-05.
+fn model_tooltips(entries: [Entry], as_of: Day) -> List<Text> {
+  mondays = ["1970-01-05", "1970-01-12", "1970-01-19", "1970-01-26", "1970-02-02", "1970-02-09"]
+  known = entries.filter(entry => entry.day <= as_of)
+  var averages = List.filled(6, (0, 0)), cells = List<Text>()
+  for week, date in mondays {
+    start = 4 + 7 * week
+    members = List.filled_by(8, person => person).filter(person => {
+      signups = known.filter(entry => entry.person == person and entry.kind is :signup)
+      signups.map(entry => entry.day).min() is some(day) and start <= day < start + 7
+    })
+
+    for age in 1..6 {
+      from = start + 7 * age
+      if members.is_empty() or from > as_of { break }
+      active = members.count(person => known.any(entry => {
+        entry.person == person and entry.kind is :visit and from <= entry.day < from + 7
+      }))
+
+      is_over = from + 6 < as_of
+      cells.push("{date}, W{age}{if is_over { "" } else { " so far" }}: {active} of {members.size}")
+      if is_over {
+        averages[age] = (averages[age].0 + active, averages[age].1 + members.size)
+      }
+    }
+  }
+
+  for age, (active, users) in averages {
+    if users > 0 { cells.push("Average, W{age}: {active} of {users}") }
+  }
+
+  cells.sorted()
+}
+
+test "every cell and average in the picture matches a plain model" (
+  entries: List<Entry>,
+  as_of: EarlyDay,
+) {
+  var log = Activity(as_of)
+  for entry in entries {
+    log.record(Event { user: "{entry.person}", kind: entry.kind, day: entry.day })
+  }
+
+  built = report.build(log, Settings { as_of, min_size: 2 }) catch _ {
+    expect not entries.any(entry => entry.kind is :signup and entry.day <= as_of)
+    return
+  }
+
+  svg = render(built)
+  var drawn = List<Text>()
+  for piece in svg.split_text("<g class='") {
+    (class, some(rest)) = piece.cut_text("'><title>") else continue
+    if class is "cell" | "average" | "unfinished" {
+      drawn.push(rest.cut_text(" (").0)
+      expect rest.cut_text("</g>").0.contains("hatched") == rest.cut(':').0.ends_with("so far")
+    }
+  }
+
+  expect drawn.sorted() == model_tooltips(entries, as_of)
+}
