@@ -15,6 +15,11 @@ pub fn Area.inset(self, by: Int) -> Area {
   Area { x: @x + by, y: @y + by, width: @width - 2 * by, height: @height - 2 * by }
 }
 
+// The area from this one's top left corner to the bottom right corner of `last`.
+pub fn Area.through(self, last: Area) -> Area {
+  Area { x: @x, y: @y, width: last.right() - @x, height: last.bottom() - @y }
+}
+
 pub fn rect(area: Area, class: Str) -> Html {
   Area { x, y, width, height } = area
   "<rect class='{class}' x='{x}' y='{y}' width='{width}' height='{height}' rx='2'/>"

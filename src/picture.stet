@@ -3,7 +3,9 @@ import markup
 import ./draw
 import ./findings
 import ./grid
+import ./key
 import ./layout { Layout, padding }
+import ./outlines
 import ./report { Report }
 import ./shades { Scale }
 import ./weeks
@@ -20,8 +22,17 @@ pub fn render(report: Report) -> Text {
     draw.text(padding, 86, "lead", verdict.reason),
   ]
   parts.append(grid.draw_grid(report, places, scale))
+  parts.append(outlines.draw_outlines(report, places))
 
   var bottom = places.grid().bottom() + 8
+  found = findings.list(report)
+  if key.corner(report, places, found) is some(corner) {
+    parts.append(key.draw_key(report, found, scale, corner.x, corner.y))
+  } else {
+    parts.append(key.draw_key(report, found, scale, places.grid().x, bottom + 16))
+    bottom += 16 + key.height(found)
+  }
+
   for sentence in report.caveats {
     bottom += 18
     parts.push(draw.text(padding, bottom, "quiet", sentence))

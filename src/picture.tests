@@ -28,6 +28,32 @@ test "a small cohort is faded, and doesn't set the scale" {
   expect Scale(report.build(planted.simulated(plan, 1), Settings {})).top_percent == 30
 }
 
+// The boxes of the outline that has this tooltip.
+fn outlined(svg: Str, tooltip: Str) -> List<Text> {
+  group = (svg.cut_text("<title>{tooltip}</title>").1 else "").cut_text("</g>").0
+  group.split_text("<rect ")
+    .filter_map(rect => rect.strip_prefix("class='outline' "))
+    .map(rest => "{rest.cut_text(" rx").0}")
+}
+
+test "a row, a diagonal and a column are outlined, up to the unfinished week" {
+  // Cells are 59 by 26, from (340, 320).
+  svg = picture_of(sample.story(12, 500))
+  expect outlined(svg, "Weak cohort of 2025-01-27") == ["x='188' y='398' width='565' height='26'"]
+  expect outlined(svg, "Drop at W6") == ["x='635' y='320' width='59' height='130'"]
+  expect outlined(svg, "Bad week of 2025-03-03") == List.filled_by(
+    8,
+    row => "x='{340 + 59 * (7 - row)}' y='{320 + 26 * row}' width='59' height='26'",
+  )
+}
+
+test "a cohort below the minimum size is neither outlined nor named" {
+  log = planted.simulated(sample.story(12, 500), 1)
+  expect not render(report.build(log, Settings { min_size: 885 })).contains("Weak cohort")
+  expect render(report.build(log, Settings { min_size: 30 }))
+    .contains(">Weak cohort of 2025-01-27</text>")
+}
+
 type Person = Int where 0 <= it <= 7
 type EarlyDay = Int where 4 <= it <= 45
 data Entry { person: Person, kind: Kind, day: EarlyDay }

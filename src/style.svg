@@ -11,6 +11,12 @@
   .hatched { fill: url(#hatch) }
   .small rect { opacity: .3 }
   .small text { fill: #66727f; font-style: italic }
+  .cohort { color: #e8590c }
+  .week { color: #c2187a }
+  .age { color: #3b3325 }
+  .halo { fill: none; stroke: #fff; stroke-width: 4.5 }
+  .outline { fill: none; stroke: currentColor; stroke-width: 2.2 }
+  .high .outline { stroke-dasharray: 5 2.5 }
 </style>
 <pattern id="hatch" width="5" height="5" patternUnits="userSpaceOnUse" patternTransform="rotate(45)">
   <rect width="5" height="5" fill="#f8f9fa"/><rect width="1.5" height="5" fill="#cfd5dc"/>
