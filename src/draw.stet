@@ -30,6 +30,15 @@ pub fn swatch(area: Area, color: Str) -> Html {
   "<rect fill='{color}' x='{x}' y='{y}' width='{width}' height='{height}' rx='2'/>"
 }
 
+pub fn line(points: [Point], class: Str) -> Html {
+  path = points.map(point => "{point.x},{point.y}").join(" ")
+  "<polyline class='{class}' points='{path}'/>\n"
+}
+
+pub fn dot(center: Point, radius: Int, class: Str) -> Html {
+  "<circle class='{class}' cx='{center.x}' cy='{center.y}' r='{radius}'/>"
+}
+
 // `y` is the middle of the line, and not its baseline.
 pub fn text(x: Int, y: Int, class: Str, words: Str) -> Html {
   "<text class='{class}' x='{x}' y='{y}' dy='.35em'>{words}</text>"

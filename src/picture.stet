@@ -5,6 +5,7 @@ import ./findings
 import ./grid
 import ./key
 import ./layout { Layout, padding }
+import ./margins
 import ./outlines
 import ./report { Report }
 import ./shades { Scale }
@@ -23,8 +24,14 @@ pub fn render(report: Report) -> Text {
   ]
   parts.append(grid.draw_grid(report, places, scale))
   parts.append(outlines.draw_outlines(report, places))
+  parts.append(margins.draw_ages(report, places))
+  parts.append(margins.draw_cohorts(report, places))
 
   var bottom = places.grid().bottom() + 8
+  calendar = margins.draw_weeks(report, places, bottom)
+  if not calendar.is_empty() { bottom += margins.week_margin }
+  parts.append(calendar)
+
   found = findings.list(report)
   if key.corner(report, places, found) is some(corner) {
     parts.append(key.draw_key(report, found, scale, corner.x, corner.y))

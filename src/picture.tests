@@ -54,6 +54,27 @@ test "a cohort below the minimum size is neither outlined nor named" {
     .contains(">Weak cohort of 2025-01-27</text>")
 }
 
+// The points of each line of this class.
+fn curves(svg: Str, class: Str) -> List<List<Text>> {
+  pieces = svg.split_text("<polyline class='curve {class}' points='").list()
+  pieces[1..].map(piece => piece.cut('\'').0.words().map(point => "{point}"))
+}
+
+test "the margins have a point for each finished age, judged cohort and finished week" {
+  svg = picture_of(sample.story(12, 500))
+
+  // The first line of each of these classes is its sample in the legend.
+  expect curves(svg, "everyone")[1].size == 10
+  expect curves(svg, "newer")[1].size == 5
+
+  // W1 averages 47%, on an axis that rises from 0 at y = 258 to 60% at y = 128.
+  expect curves(svg, "everyone")[1][0] == "369,156"
+
+  // Of the 12 cohorts, one is small and two have no finished week.
+  expect curves(svg, "effect").map(points => points.size) == [9, 10]
+  expect svg.count("<circle class='cohort'") == 1 and svg.count("<circle class='week'") == 1
+}
+
 type Person = Int where 0 <= it <= 7
 type EarlyDay = Int where 4 <= it <= 45
 data Entry { person: Person, kind: Kind, day: EarlyDay }
