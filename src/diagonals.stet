@@ -7,6 +7,9 @@ import ./weeks { Week }
 const suspect_change = 0.1
 const suspect_score = 2.0
 
+// Any two weeks lie on a line, so it takes three that agree to say that another is off.
+const least_weeks = 4
+
 pub data WeekEffect {
   week: Week,
   ratio: F64?,  // Active users, over those expected in an ordinary week.
@@ -27,8 +30,16 @@ fn compare(diagonal: [Cell], fitted: Fit) -> List<Comparison> {
   comparisons
 }
 
+fn overall(diagonal: [Cell], fitted: Fit) -> Comparison {
+  evidence.total(compare(diagonal, fitted), Noise {})
+}
+
 fn departure(diagonal: [Cell], fitted: Fit) -> Direction? {
   evidence.departure(compare(diagonal, fitted), Noise {})
+}
+
+pub fn has_enough_weeks(cells: [Cell]) -> Bool {
+  Set.of(cells.filter(cell => cell.active > 0.0).map(cell => cell.week)).size >= least_weeks
 }
 
 data Drift { intercept: F64, slope: F64 }
@@ -49,12 +60,17 @@ fn drift(free: [Effect]) -> Drift? {
   Drift { slope, intercept: try median(points.map(((x, y)) => y - slope * x)) }
 }
 
-// The weeks that lie furthest off the drift. Most have to stay ordinary, or the word means nothing.
+// The weeks with any activity that lie furthest off the drift. Most of those have to stay ordinary,
+// or the word means nothing.
 fn suspects(cells: [Cell]) -> Set<Week> {
+  if not has_enough_weeks(cells) { return Set() }
+
   free = fit.free_diagonals(cells)
-  line = drift(free) else return Set()
+  heard = free.count(effect => effect.support > 0.0)
+  line = drift(free) else panic("several weeks have activity")
   var scored = List<(Week, F64)>()
   for at, effect in free {
+    if effect.support == 0.0 { continue }
     expected = effect.exposure * (line.intercept + line.slope * F64(at)).exp()
     hint = Comparison { observed: effect.support, expected, variance: expected }
     if hint.direction(suspect_change, suspect_score) is not none {
@@ -63,17 +79,23 @@ fn suspects(cells: [Cell]) -> Set<Week> {
   }
 
   scored.sort_by(((_, score)) => -score)
-  Set.of(scored.first_items((free.size - 1) / 2).map(((week, _)) => week))
+  Set.of(scored.first_items((heard - 1) / 2).map(((week, _)) => week))
 }
 
-// Fits the cells, setting aside just the weeks that depart from what the ordinary ones predict.
+// Fits the cells, setting aside the weeks that are off what the ordinary ones predict. That
+// includes some that won't be flagged, such as the first, which only one cohort saw.
+//
+// A week in which nobody at all was active can't tell one cohort from another. It's always set
+// aside, since a log's tracking may have been off for most of its weeks.
 pub fn fit_ordinary_weeks(cells: [Cell]) -> Fit {
   diagonals = cells.group_by(cell => cell.week)
-  var set_aside = suspects(cells)
+  silent = Set.of(diagonals.keys().filter(week => diagonals[week].all(cell => cell.active == 0.0)))
+  var unusual = suspects(cells)
   loop {
-    fitted = fit.fit(cells, set_aside)
-    set_aside.retain(week => departure(diagonals[week], fitted) is not none)
-    if set_aside.size == fitted.set_aside.size { return fitted }
+    fitted = fit.fit(cells, (copy silent).union(unusual))
+    before = unusual.size
+    unusual.retain(week => overall(diagonals[week], fitted).clear_direction() is not none)
+    if unusual.size == before { return fitted }
   }
 }
 
@@ -82,7 +104,7 @@ pub fn effects(cells: [Cell], fitted: Fit) -> List<WeekEffect> {
   diagonals = cells.group_by(cell => cell.week)
   diagonals.keys().sorted().map(week => WeekEffect {
     week,
-    ratio: evidence.total(compare(diagonals[week], fitted), Noise {}).ratio(),
+    ratio: overall(diagonals[week], fitted).ratio(),
     flag: if fitted.set_aside.has(week) { departure(diagonals[week], fitted) } else { none },
   })
 }

@@ -54,10 +54,12 @@ pub fn Comparison.direction(self, change: F64, score: F64) -> Direction? {
   if times < 1.0 { :low } else { :high }
 }
 
+pub fn Comparison.clear_direction(self) -> Direction? { @direction(least_change, least_score) }
+
 // One odd cell is in a row, a column and a diagonal alike, so it says nothing about any of them.
 // The cells only depart if they still do without the one that's furthest out.
 pub fn departure(cells: [Comparison], noise: Noise) -> Direction? {
-  direction = try total(cells, noise).direction(least_change, least_score)
+  direction = try total(cells, noise).clear_direction()
   sign = if direction is :low { -1.0 } else { 1.0 }
   furthest = try cells.find_max_by(cell => sign * (cell.observed - cell.expected))
   rest = total(cells[..furthest] + cells[furthest + 1..], noise)

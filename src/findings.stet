@@ -75,7 +75,7 @@ pub data Verdict { answer: Text, reason: Text }
 pub fn verdict(found: Trend?) -> Verdict {
   trend = found else return Verdict {
     answer: "Too little to tell whether newer users stay longer",
-    reason: "That takes four ordinary cohorts of the minimum size with a finished week, and some returns.",
+    reason: "That takes four finished weeks with returning users, and four cohorts of the minimum size.",
   }
 
   side = if trend.ratio < 1.0 { "less" } else { "more" }

@@ -30,7 +30,7 @@ const expected_table = """
   /…/ unfinished week, left out of averages
   *   fewer than 30 users, so not judged
 
-  Too little to tell whether newer users stay longer. That takes four ordinary cohorts of the minimum size with a finished week, and some returns.
+  Too little to tell whether newer users stay longer. That takes four finished weeks with returning users, and four cohorts of the minimum size.
   No cohort, week or age stands out.
 
   """

@@ -24,9 +24,16 @@ pub fn find(counts: Triangle, min_size: Int) -> Patterns {
 
   cells = fit.finished_cells(counts)
   fitted = diagonals.fit_ordinary_weeks(cells)
+  weeks = diagonals.effects(cells, fitted)
+
+  // Until a bad week could be recognized, it would be blamed on a cohort or an age.
+  if not diagonals.has_enough_weeks(cells) {
+    return Patterns { cohorts: [], weeks, ages: [], trend: none }
+  }
+
   cohorts = rows.effects(counts, cells, fitted, min_size)
   Patterns {
-    weeks: diagonals.effects(cells, fitted),
+    weeks,
     ages: columns.effects(cells, fitted),
     trend: trend.find(counts, cells, fitted, cohorts),
     cohorts,

@@ -24,6 +24,35 @@ test "the sample's poor cohort, outage and trial are told apart" {
   expect found.cohort_effect(11) is none
 }
 
+test "silent weeks aren't blamed on cohorts, even if they're most of the weeks" {
+  first = each(1, 9)
+  silence = Map.of_pairs(List.filled_by(12, at => (first + at, 0.0)))
+  found = find(planted.counted(Plan { weeks: 22, users: 600, week_factors: silence }), 30)
+  expect not flags(found).is_empty()
+  expect flags(found)
+    .all(((shape, week, flag)) => shape == "week" and flag is :low and silence.has(week))
+  expect found.trend?.direction is none
+}
+
+test "an outage that only the first cohort saw isn't a trend" {
+  plan = Plan { weeks: 7, users: 5000, week_factors: Map.of_pairs([(1, each(0.0, 0.3))]) }
+  found = find(planted.counted(plan), 30)
+  expect flags(found).is_empty()
+  expect found.trend?.direction is none
+}
+
+test "however short the log, one planted pattern is never taken for another" {
+  set_time_limit(120s)
+  week_count = each(3..=8)
+  at = each(0..week_count - 1)
+  planted_factor = Map.of_pairs([(at, each(0.0, 0.5))])
+  plain = Plan { weeks: week_count, users: 2000 }
+  outage = find(planted.counted(Plan { ..plain, week_factors: planted_factor }), 30)
+  expect flags(outage).all(flag => flag == ("week", at, :low))
+  poor = find(planted.counted(Plan { ..plain, cohort_factors: planted_factor }), 30)
+  expect flags(poor).all(flag => flag == ("cohort", at, :low))
+}
+
 test "chance alone raises a flag in at most one log in twenty" {
   set_time_limit(120s)
   plan = Plan { weeks: each(6, 16), users: each(40, 200) }
