@@ -13,6 +13,9 @@ const cohort_chart_width = 136
 const week_chart_height = 80
 const least_date_spacing = 76
 
+// An effect above +200% is drawn at the edge, so that it doesn't flatten the rest of its curve.
+const largest_change = 200.0
+
 // The room that the calendar weeks' curve takes, with its labels.
 pub const week_margin = week_chart_height + 60
 
@@ -36,9 +39,10 @@ fn change_axis(ratios: [F64], start: Int, end: Int) -> Axis {
   Axis { low: -fall, high: reach(ratios.map(change), 25), start, end }
 }
 
-fn change(ratio: F64) -> F64 { (ratio - 1.0) * 100.0 }
+fn change(ratio: F64) -> F64 { min((ratio - 1.0) * 100.0, largest_change) }
 
 fn signed(percent: Int) -> Text {
+  if F64(percent) == largest_change { return "≥+{percent}%" }
   if percent > 0 { "+{percent}%" } else if percent < 0 { "−{-percent}%" } else { "0" }
 }
 
@@ -177,3 +181,5 @@ pub fn draw_weeks(report: Report, layout: Layout, top: Int) -> List<Html> {
 
   parts + [draw.line(points, "curve effect")] + markers
 }
+
+expect change_axis([0.4, 1e30], 0, 100) == Axis { low: -75, high: 200, start: 0, end: 100 }
