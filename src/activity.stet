@@ -38,6 +38,8 @@ pub spec fn Activity.has_visit(self, name: Str, week: Week) -> Bool {
   @users.get(name) is some(user) and user.visits.has(week)
 }
 
+pub spec fn Activity.signup_of(self, name: Str) -> Week? { (try @users.get(name)).signup }
+
 // Events may come in any order.
 pub fn Activity.record(edit self, event: Event) {
   // A visit marks its own user in its own week, and nothing else marks or unmarks anyone.
@@ -49,6 +51,19 @@ pub fn Activity.record(edit self, event: Event) {
           and name == event.user
           and week == week_of(event.day)))
   }
+
+  // A user's cohort is the week of their earliest sign-up.
+  claim every name: Text {
+    spec before = (old self).signup_of(name)
+    @signup_of(name)
+      == if event.kind is :signup and event.day <= @cutoff and name == event.user {
+        min(before else week_of(event.day), week_of(event.day))
+      } else {
+        before
+      }
+  }
+
+  claim @late_events == old @late_events + if event.day > @cutoff { 1 } else { 0 }
 
   if event.day > @cutoff {
     @late_events += 1

@@ -20,10 +20,10 @@ expect_text() {
 
 printf 'user,event,time\r\na,signup,2020-03-02\r\na,visit,2020-03-09\r\n' > log.csv
 expect_exit 0 "$PROGRAM" table log.csv --as-of 2020-03-16
-expect_text out '2020-03-02      1  100%  /0%/'
+expect_text out '2020-03-02*      1  100%  /0%/'
 
 expect_exit 0 "$PROGRAM" table log.csv --as-of 2020-03-16 -o table.txt
-expect_text table.txt 'Average            100%'
+expect_text table.txt 'Average             100%'
 
 expect_exit 2 "$PROGRAM" table missing
 expect_text err 'no such file or folder'

@@ -1,0 +1,24 @@
+#!/bin/sh
+# Runs a long log and a crowded one through the built program, and checks what it finds in them.
+set -eu
+
+# Two years of cohorts, and one stray sign-up that adds thousands of columns.
+"$PROGRAM" sample --weeks 104 --users 1000 > long.csv
+echo 'stray,signup,1970-01-01' >> long.csv
+"$PROGRAM" svg long.csv -o long.svg
+grep -q '>Weak cohort of 2025-08-11<' long.svg
+grep -q '>Bad week of 2026-05-25<' long.svg
+test "$(tail -n 1 long.svg)" = '</svg>'
+
+# About half a million users, through a pipe. At this size, the sample's tiny strong cohort has some
+# 400 users, so it is judged.
+"$PROGRAM" sample --weeks 26 --users 20000 | "$PROGRAM" table > table.txt
+tail -n 5 table.txt | cut -d : -f 1 | cut -d . -f 1 > found
+cat > expected <<END
+Newer users stay longer
+Weak cohort of 2025-02-24
+Strong cohort of 2025-04-07
+Bad week of 2025-05-12
+Drop at W6
+END
+diff expected found
