@@ -14,3 +14,21 @@
 4. An outage that hit everyone isn't blamed on a cohort, and a poor cohort isn't blamed on a week.
 5. No event is dropped silently: a line that can't be read stops the run, and the report counts
    what it left out.
+
+## Other rules
+- Columns start at W1, the week after sign-up, so visits in the sign-up week aren't shown. Of a
+  user's sign-ups the earliest counts, and the others aren't visits.
+- A week without sign-ups has no row. The newest cohort's size is hatched while its week is running.
+- Events after the as-of day, or after today, are left out. `--as-of` can't be after today.
+- Visitors with no sign-up, and visits from before the sign-up week, are left out.
+- Events other than `signup` and `visit`, and timestamps with no offset, are refused. Spaces around a
+  cell are ignored, and user names are otherwise compared exactly.
+- Averages weigh each user equally. The Average row includes small cohorts and unusual weeks.
+- No cohort or age is judged until four finished weeks have had a returning user. A cohort needs two
+  finished ordinary weeks to be flagged, and a week needs two cohorts.
+- The headline compares the newer and older halves of the cohorts that are neither small nor flagged.
+  It takes four of them, and a gap of 3% and two standard errors.
+- A week in which nobody at all was active is left out of the fit, even if it isn't flagged.
+- Shades run from 0 to the best finished share of a cohort that isn't small, rounded up.
+- With more than 53 columns, the picture's cells show only their shade and a tooltip.
+- The output never replaces a log that's named on the command line.
