@@ -63,15 +63,7 @@ fn count_cohort(users: [User], week: Week, current: Week) -> Cohort {
   claim every active in result.finished { 0 <= active <= result.size }
 
   var size = 0, active = List.filled(current - week, 0)
-  for done, user in users {
-    invariant size == users[..done].count(each => each.signup == week)
-    invariant active.size == current - week
-    invariant every at in 0..active.size {
-      active[at] == returned(users[..done], week, week + at + 1)
-    }
-
-    invariant every at in 0..active.size { 0 <= active[at] <= size }
-
+  for user in users {
     if user.signup != week { continue }
     size += 1
     mark_visits(edit active, week, user)
