@@ -79,13 +79,18 @@ pub fn verdict(found: Trend?) -> Verdict {
   }
 
   side = if trend.ratio < 1.0 { "less" } else { "more" }
-  measure = "Cohorts since {weeks.monday(trend.split)} are {gap(trend.ratio)} {side} active than older ones at the same age"
+  subject = "Cohorts since {weeks.monday(trend.split)}"
+  measure = "{subject} are {gap(trend.ratio)} {side} active than older ones at the same age"
   match trend.direction {
     some(:high) => Verdict { answer: "Newer users stay longer", reason: "{measure}." }
     some(:low) => Verdict { answer: "Newer users leave sooner", reason: "{measure}." }
     none => Verdict {
       answer: "No clear difference between newer and older users",
-      reason: "{measure}, which is too close to call.",
+      reason: if gap(trend.ratio) == "0%" {
+        "{subject} are as active as older ones at the same age."
+      } else {
+        "{measure}, which is too close to call."
+      },
     }
   }
 }
