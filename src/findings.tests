@@ -1,4 +1,8 @@
+import ./picture
+import ./planted { Exact, in_a_row, stretches }
+import ./report { Settings }
 import ./sample
+import ./text_table
 
 fn reason_at(ratio: F64) -> Text {
   split = weeks.week_of(sample.start)
@@ -10,4 +14,36 @@ test "a gap that rounds to 0% is put as no gap" {
     == "Cohorts since 2025-01-06 are as active as older ones at the same age."
   expect reason_at(0.994)
     == "Cohorts since 2025-01-06 are 1% less active than older ones at the same age, which is too close to call."
+}
+
+// The lines under the table, each of whose parts has to be in the picture too.
+fn said_of(exact: Exact) -> List<Text> {
+  log = exact.log()
+  built = report.build(log, Settings { as_of: log.cutoff })
+  svg = picture.render(built)
+  printed = text_table.render(built)
+  lines = (printed.cut_text("left out of averages\n\n").1 else panic("there's a legend")).lines()
+  for line in lines {
+    for part in line.replace(": ", ". ").split_text(". ") {
+      expect svg.contains(">{part.trim_suffix(".")}")
+    }
+  }
+
+  lines.map(line => "{line}")
+}
+
+fn no_difference(since: Str) -> Text {
+  "No clear difference between newer and older users. Cohorts since {since} are as active as older ones at the same age."
+}
+
+test "a mild dip or rise in the last finished week isn't blamed on newer users" {
+  last_week = in_a_row(7, 1, each(0.78, 0.99) / 0.9)
+  expect said_of(Exact { users: 200, shares: stretches([(7, 0.9)]), week_factors: last_week })
+    == [no_difference("2025-01-27"), nothing_found]
+}
+
+test "a day's outage isn't blamed on newer users, however many there are" {
+  last_week = in_a_row(9, 1, 0.88)
+  expect said_of(Exact { users: 5000, shares: stretches([(9, 0.5)]), week_factors: last_week })
+    == [no_difference("2025-02-03"), nothing_found]
 }

@@ -1,7 +1,7 @@
 // Helpers for tests that plant a pattern in a made-up log, and look for it.
-import ./activity { Activity }
+import ./activity { Activity, Event }
 import ./sample { Plan }
-import ./triangle { Triangle }
+import ./triangle { Cohort, Triangle }
 import ./weeks { Week, week_of }
 
 // The number that a plan gives this week, or the cohort that began in it.
@@ -16,4 +16,55 @@ pub fn simulated(plan: Plan, seed: Int) -> Activity {
 pub fn counted(plan: Plan, seed: Int = 1) -> Triangle {
   first = week_of(sample.start)
   triangle.count(simulated(plan, seed).users.values(), first, current: first + plan.weeks - 1)
+}
+
+// A log with no chance in it. Every cohort has a finished week, and both are numbered as in a plan.
+pub data Exact {
+  users: Int,
+  shares: List<F64>,  // Each cohort's share active at W1.
+  decay: F64 = 0.0,   // A share falls as this power of the age.
+  week_factors: Map<Int, F64> = Map(),
+}
+
+pub fn Exact.counted(self) -> Triangle {
+  first = week_of(sample.start)
+  var cohorts = List<Cohort>()
+  for row, share in @shares {
+    finished = List.filled_by(@shares.size - row, at => {
+      turnout = @week_factors.get(row + at + 1) else 1.0
+      active = F64(@users) * share * F64(at + 1).pow(-@decay) * turnout
+      active.round().to_int(0, @users) else panic("a share is at most 100%")
+    })
+
+    cohorts.push(Cohort { week: first + row, size: @users, finished, so_far: 0 })
+  }
+
+  Triangle { current: first + @shares.size + 1, cohorts }
+}
+
+// It's exported on the Monday after its last finished week.
+pub fn Exact.log(self) -> Activity {
+  var log = Activity(sample.start + (@shares.size + 1) * 7)
+  for row, cohort in @counted().cohorts {
+    for member in 0..cohort.size {
+      user = "u{row}-{member}"
+      log.record(Event { user, kind: :signup, day: sample.start + row * 7 })
+      for at, active in cohort.finished {
+        if member >= active { continue }
+        log.record(Event { user, kind: :visit, day: sample.start + (row + at + 1) * 7 })
+      }
+    }
+  }
+
+  log
+}
+
+// Spells out stretches of equal shares, each given as a count and a share.
+pub fn stretches(parts: [(Int, F64)]) -> List<F64> {
+  parts.flat_map(((count, share)) => List.filled(count, share))
+}
+
+// The same factor for `count` weeks or cohorts in a row.
+pub fn in_a_row(first: Int, count: Int, factor: F64) -> Map<Int, F64> {
+  Map.of_pairs(List.filled_by(count, at => (first + at, factor)))
 }
