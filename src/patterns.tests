@@ -1,7 +1,7 @@
 import ./evidence { Direction }
-import ./planted
+import ./planted { Exact, in_a_row }
 import ./sample { Plan }
-import ./triangle { Cohort }
+import ./triangle { Cohort, Share }
 
 fn flags(found: Patterns) -> List<(Text, Int, Direction)> {
   var all = List<(Text, Int, Direction)>()
@@ -62,6 +62,65 @@ test "chance alone raises a flag in at most one log in twenty" {
   }
 
   expect alarms <= 3
+}
+
+fn headline(found: Patterns) -> Trend { found.trend else panic("there's a headline") }
+
+fn is_same_curve(one: [Share], other: [Share]) -> Bool {
+  one.size == other.size and List.filled_by(one.size, at => at).all(at => {
+    ((one[at].fraction() else -1.0) - (other[at].fraction() else -1.0)).abs() < 0.002
+  })
+}
+
+// Apart from the names of those weeks, all that's said has to be what would be said without them.
+fn expect_only_weeks_differ(calm: Exact, week_factors: Map<Int, F64>) {
+  found = find(Exact { ..calm, week_factors }.counted(), 30)
+  (before, after) = (headline(find(calm.counted(), 30)), headline(found))
+  expect (after.split, after.direction) == (before.split, before.direction)
+  expect (after.ratio - before.ratio).abs() < 0.002
+  expect is_same_curve(after.older, before.older) and is_same_curve(after.newer, before.newer)
+  for (shape, week, flag) in flags(found) {
+    factor = week_factors.get(week) else 1.0
+    expect shape == "week" and if flag is :low { factor <= 0.85 } else { factor >= 1.15 }
+  }
+}
+
+fn drifting(cohorts: Int, gain: F64) -> Exact {
+  shares = List.filled_by(cohorts, row => 0.5 * (1.0 + gain * F64(row)))
+  Exact { users: 100_000, shares, decay: 0.3 }
+}
+
+test "no slump or rise of up to a third of the weeks moves the headline or its curves" {
+  weeks = each(4, 5, 6, 7, 9, 12, 15)
+  length = each(1..=weeks / 3)
+  slump = in_a_row(each(1..=weeks - length + 1), length, each(0.3, 0.7, 0.88, 0.98, 1.06, 1.3))
+  expect_only_weeks_differ(drifting(weeks, gain: each(0.0, 0.02)), slump)
+}
+
+type WeekNumber = Int where 1 <= it <= 15
+type Turnout = Int where 30 <= it <= 140
+
+test "nor do any five of fifteen weeks, each by its own amount" (
+  odd_weeks: [(WeekNumber, Turnout); 5],
+  is_gaining: Bool,
+) {
+  week_factors = Map.of(odd_weeks, ((week, percent)) => (Int(week), F64(percent) / 100.0))
+  expect_only_weeks_differ(drifting(15, gain: if is_gaining { 0.02 } else { 0.0 }), week_factors)
+}
+
+test "with chance in the log, a late slump gives a verdict in at most one log in ten" {
+  set_time_limit(120s)
+  slump = in_a_row(10, 5, each(0.7, 0.9, 0.95, 1.1))
+  var verdicts = 0, total = 0.0
+  for seed in 0..30 {
+    found = find(planted.counted(Plan { weeks: 16, users: 500, week_factors: slump }, seed), 30)
+    if headline(found).direction is not none { verdicts += 1 }
+    total += headline(found).ratio
+    expect flags(found).all(((shape, week, _)) => shape != "week" or slump.has(week))
+  }
+
+  expect verdicts <= 3
+  expect (total / 30.0 - 1.0).abs() < 0.03
 }
 
 // Sizes lie on both sides of the minimum, and shares include none and all.
