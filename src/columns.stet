@@ -26,7 +26,7 @@ fn highest_forecast(previous: Effect, next: Effect) -> Forecast? {
 fn beyond(forecast: Forecast?, flag: Direction, column: [Cell], fitted: Fit) -> AgeEffect? {
   Forecast { factor, error } = try forecast
   cells = column.filter(cell => fitted.rows[cell.row].support > 0.0).map(cell => {
-    expected = cell.expected_at(fitted.rows[cell.row].factor * factor)
+    expected = fitted.expected_at(cell, fitted.rows[cell.row].factor * factor)
     Comparison { observed: cell.active, expected, variance: expected }
   })
 

@@ -1,14 +1,18 @@
 // Finds the calendar weeks in which everyone was unusually absent or active.
-import ./evidence { Comparison, Direction, Noise, median }
-import ./fit { Cell, Effect, Fit }
+import ./drift { Drift, Point, least_weeks }
+import ./evidence { Comparison, Direction, Line, Noise }
+import ./fit { Cell, Effect, Fit, FreeFit }
 import ./weeks { Week }
 
 // A week is a suspect on less evidence than it takes to flag it.
 const suspect_change = 0.1
 const suspect_score = 2.0
 
-// Any two weeks lie on a line, so it takes three that agree to say that another is off.
-const least_weeks = 4
+// A week says nothing about the drift unless it's worth this many active users.
+const least_weight = 0.1
+
+// A log with no chance in it still has the fit's own rounding.
+const least_noise = 1e-4
 
 pub data WeekEffect {
   week: Week,
@@ -42,39 +46,43 @@ pub fn has_enough_weeks(cells: [Cell]) -> Bool {
   Set.of(cells.filter(cell => cell.active > 0.0).map(cell => cell.week)).size >= least_weeks
 }
 
-data Drift { intercept: F64, slope: F64 }
-
-// The line that most diagonals' log effects lie on. It's found by repeated medians, so that even a
-// long run of bad weeks doesn't tilt it.
-fn drift(free: [Effect]) -> Drift? {
-  var points = List<(F64, F64)>()
-  for at, effect in free {
-    if effect.factor > 0.0 { points.push((F64(at), effect.factor.ln())) }
+// A week is weighed by its active users, less those that its cells' rows and columns would absorb.
+// The noise is how far cells stray from the fit, where 1 is the variance of a Poisson count.
+fn find_drift(cells: [Cell], free: FreeFit) -> Drift? {
+  var weights = List.filled(free.diagonals.size, 0.0), misfit = 0.0, fitted_cells = 0
+  for cell in cells {
+    (row, column) = (free.rows[cell.row], free.columns[cell.column])
+    expected = cell.users * row.factor * column.factor * free.diagonals[cell.diagonal].factor
+    if expected <= 0.0 { continue }
+    kept = (1.0 - expected / row.support) * (1.0 - expected / column.support)
+    weights[cell.diagonal] += expected * kept
+    misfit += (cell.active - expected).powi(2) / expected
+    fitted_cells += 1
   }
 
-  slopes = points.filter_map(((x, y)) => {
-    median(points.filter(other => other.0 != x).map(other => (other.1 - y) / (other.0 - x)))
-  })
+  var points = List<Point>()
+  for diagonal, weight in weights {
+    if weight >= least_weight {
+      points.push(Point { diagonal, weight, effect: free.diagonals[diagonal].factor.ln() })
+    }
+  }
 
-  slope = try median(slopes)
-  Drift { slope, intercept: try median(points.map(((x, y)) => y - slope * x)) }
+  // Two scales and a drift can be moved between the effects, so three of them aren't free.
+  effects = (free.rows + free.columns).count(effect => effect.support > 0.0) + points.size - 3
+  drift.find(points, noise: max(misfit / F64(max(fitted_cells - effects, 1)), least_noise))
 }
 
 // The weeks with any activity that lie furthest off the drift. Most of those have to stay ordinary,
 // or the word means nothing.
-fn suspects(cells: [Cell]) -> Set<Week> {
-  if not has_enough_weeks(cells) { return Set() }
-
-  free = fit.free_diagonals(cells)
+fn suspects(first: Week, free: [Effect], line: Line) -> Set<Week> {
   heard = free.count(effect => effect.support > 0.0)
-  line = drift(free) else panic("several weeks have activity")
   var scored = List<(Week, F64)>()
   for at, effect in free {
     if effect.support == 0.0 { continue }
-    expected = effect.exposure * (line.intercept + line.slope * F64(at)).exp()
+    expected = effect.exposure * line.at(F64(at)).exp()
     hint = Comparison { observed: effect.support, expected, variance: expected }
     if hint.direction(suspect_change, suspect_score) is not none {
-      scored.push((cells[0].week + at, (effect.support.sqrt() - expected.sqrt()).abs()))
+      scored.push((first + at, (effect.support.sqrt() - expected.sqrt()).abs()))
     }
   }
 
@@ -83,19 +91,26 @@ fn suspects(cells: [Cell]) -> Set<Week> {
 }
 
 // Fits the cells, setting aside the weeks that are off what the ordinary ones predict. That
-// includes some that won't be flagged, such as the first, which only one cohort saw.
+// includes some that won't be flagged, such as the first, which only one cohort saw. A week
+// that's off by less stays in, at its own turnout.
 //
 // A week in which nobody at all was active can't tell one cohort from another. It's always set
 // aside, since a log's tracking may have been off for most of its weeks.
 pub fn fit_ordinary_weeks(cells: [Cell]) -> Fit {
   diagonals = cells.group_by(cell => cell.week)
   silent = Set.of(diagonals.keys().filter(week => diagonals[week].all(cell => cell.active == 0.0)))
-  var unusual = suspects(cells)
+  free = fit.free(cells)
+  found = find_drift(cells, free) else return fit.fit(cells, silent)
+  first = cells[0].week
+  var unusual = suspects(first, free.diagonals, found.line)
   loop {
-    fitted = fit.fit(cells, (copy silent).union(unusual))
+    mild = found.departures.filter(point => not unusual.has(first + point.diagonal))
+    turnouts =
+      Map.of(mild, point => (Week(first + point.diagonal), point.offset_from(found.line).exp()))
+    fitted = fit.fit(cells, (copy silent).union(unusual), turnouts)
     before = unusual.size
     unusual.retain(week => overall(diagonals[week], fitted).clear_direction() is not none)
-    if unusual.size == before { return fitted }
+    if unusual.size == before { return Fit { ..fitted, drift_doubt: found.doubt } }
   }
 }
 

@@ -2,7 +2,7 @@
 //
 // That has no single answer, since a steady drift can be moved between rows, columns and diagonals
 // without changing any cell. Taking most calendar weeks as ordinary settles it, so there are two
-// fits: `free_diagonals` shows which weeks may be unusual, and `fit` goes by the others.
+// fits: `free` shows which weeks may be unusual, and `fit` goes by the others.
 import ./triangle { Triangle }
 import ./weeks { Week }
 
@@ -18,9 +18,14 @@ pub data Effect {
 
 pub data Fit {
   set_aside: Set<Week>,
-  rows: List<Effect>,     // One for each cohort.
-  columns: List<Effect>,  // For ages 1, 2, …
+  turnouts: Map<Week, F64>,  // The diagonal effects that aren't taken as 1.
+  rows: List<Effect>,        // One for each cohort.
+  columns: List<Effect>,     // For ages 1, 2, …
+  drift_doubt: F64 = 0.0,    // The variance that the turnouts add to the rows' drift per week.
 }
+
+// All three kinds of effect, which include an arbitrary drift.
+pub data FreeFit { rows: List<Effect>, columns: List<Effect>, diagonals: List<Effect> }
 
 // A finished cell.
 pub data Cell { row: Int, column: Int, diagonal: Int, week: Week, users: F64, active: F64 }
@@ -72,22 +77,23 @@ fn rescale(
   largest
 }
 
-// Fits rows and columns to the weeks that aren't set aside, whose diagonal effect is taken as 1.
-pub fn fit(cells: [Cell], set_aside: Set<Week>) -> Fit {
+// Fits rows and columns to the weeks that aren't set aside.
+pub fn fit(cells: [Cell], set_aside: Set<Week>, turnouts: Map<Week, F64> = Map()) -> Fit {
   var rows = unfitted(cells, set_aside, cell => cell.row)
   var columns = unfitted(cells, set_aside, cell => cell.column)
-  ordinary = cells.filter(cell => not set_aside.has(cell.week))
+  ordinary = cells
+    .filter(cell => not set_aside.has(cell.week))
+    .map(cell => Cell { ..cell, users: cell.users * (turnouts.get(cell.week) else 1.0) })
   for _ in 0..max_rounds {
     _ = rescale(edit columns, ordinary, cell => cell.column, cell => rows[cell.row].factor)
     change = rescale(edit rows, ordinary, cell => cell.row, cell => columns[cell.column].factor)
     if change < tolerance { break }
   }
 
-  Fit { set_aside, rows, columns }
+  Fit { set_aside, turnouts, rows, columns }
 }
 
-// Fits all three kinds of effect, and returns the diagonals', which include an arbitrary drift.
-pub fn free_diagonals(cells: [Cell]) -> List<Effect> {
+pub fn free(cells: [Cell]) -> FreeFit {
   var rows = unfitted(cells, Set(), cell => cell.row)
   var columns = unfitted(cells, Set(), cell => cell.column)
   var diagonals = unfitted(cells, Set(), cell => cell.diagonal)
@@ -113,13 +119,20 @@ pub fn free_diagonals(cells: [Cell]) -> List<Effect> {
     if change < tolerance { break }
   }
 
-  diagonals
+  FreeFit { rows, columns, diagonals }
 }
 
 pub fn Fit.is_ordinary(self, cell: Cell) -> Bool { not @set_aside.has(cell.week) }
 
+pub fn Fit.turnout(self, cell: Cell) -> F64 { @turnouts.get(cell.week) else 1.0 }
+
 // The active users that a cell would have at this share, which can't be more than everyone.
-pub fn Cell.expected_at(self, share: F64) -> F64 { @users * min(share, 1.0) }
+fn Cell.expected_at(self, share: F64) -> F64 { @users * min(share, 1.0) }
+
+// The active users that a cell would have in its own week, given its share in an ordinary one.
+pub fn Fit.expected_at(self, cell: Cell, share: F64) -> F64 {
+  cell.expected_at(share * @turnout(cell))
+}
 
 // The active users that a cell would have in an ordinary week.
 pub fn Fit.expected(self, cell: Cell) -> F64 {

@@ -41,7 +41,7 @@ pub fn ordinary_cells(cells: [Cell], fitted: Fit) -> Map<Int, List<Cell>> {
 // Compares a cohort's cells with what they'd be if its row effect were `level`.
 pub fn compare(row: [Cell], fitted: Fit, level: F64) -> List<Comparison> {
   row.map(cell => {
-    expected = cell.expected_at(level * fitted.columns[cell.column].factor)
+    expected = fitted.expected_at(cell, level * fitted.columns[cell.column].factor)
     Comparison {
       observed: cell.active,
       expected,

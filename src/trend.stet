@@ -1,5 +1,6 @@
 // Answers whether newer users stay longer, by comparing the newer half of the cohorts with the
-// older half at the same ages. Unusual cohorts and weeks are left out, as are small cohorts.
+// older half at the same ages. Unusual cohorts and weeks are left out, as are small cohorts. A week
+// that's only a little off counts as it would have at an ordinary turnout.
 import ./evidence { Comparison, Direction, Noise }
 import ./fit { Cell, Fit }
 import ./rows { CohortEffect }
@@ -21,27 +22,37 @@ pub data Trend {
   newer: List<Share>,
 }
 
-fn average_curve(half: [List<Cell>], counts: Triangle) -> List<Share> {
+fn average_curve(half: [List<Cell>], counts: Triangle, fitted: Fit) -> List<Share> {
   var curve = List<Share>()
   for cell in half.flat_map(row => row) {
     cohort = counts.cohorts[cell.row]
     curve.grow_to(cell.column + 1, Share {})
-    curve[cell.column].active += cohort.finished[cell.column]
+    corrected = (cell.active / fitted.turnout(cell)).round().to_int_clamped(0, cohort.size)
+    curve[cell.column].active += corrected
     curve[cell.column].users += cohort.size
   }
 
   curve
 }
 
-// The row effect that these cohorts would share.
-fn level_of(half: [List<Cell>], fitted: Fit) -> F64 {
-  cells = half.flat_map(row => row)
-  cells.sum(cell => cell.active)
-    / cells.sum(cell => cell.users * fitted.columns[cell.column].factor)
+// The active users that these cells would have in ordinary weeks, at a row effect of 1.
+fn weight(cells: [Cell], fitted: Fit) -> F64 {
+  cells.sum(cell => cell.users * fitted.columns[cell.column].factor)
 }
 
+// The mean of something that each cohort has, such as its row effect.
+fn mean(half: [List<Cell>], fitted: Fit, value: fn(Int) -> F64) -> F64 {
+  half.sum(row => weight(row, fitted) * value(row[0].row)) / half.sum(row => weight(row, fitted))
+}
+
+// Each cohort has the weight that it would have had if all its weeks were ordinary.
 fn compare(half: [List<Cell>], fitted: Fit, level: F64, noise: Noise) -> Comparison {
-  evidence.total(half.map(row => rows.compare_whole(row, fitted, level)), noise)
+  cohorts = half.map(row => {
+    scale = weight(row, fitted) / fitted.rows[row[0].row].exposure
+    rows.compare_whole(row, fitted, level).scaled(scale)
+  })
+
+  evidence.total(cohorts, noise)
 }
 
 // This is none if there are too few cohorts, or nobody in the older ones came back.
@@ -52,14 +63,17 @@ pub fn find(counts: Triangle, cells: [Cell], fitted: Fit, cohorts: [CohortEffect
 
   older = usual[..usual.size / 2]
   newer = usual[usual.size / 2..]
-  level = level_of(older, fitted)
+  level = mean(older, fitted, row => fitted.rows[row].factor)
+  weeks_apart = mean(newer, fitted, row => F64(counts.cohorts[row].week))
+    - mean(older, fitted, row => F64(counts.cohorts[row].week))
   baseline = try compare(older, fitted, level, Noise {}).relative_variance()
+    + fitted.drift_doubt * weeks_apart.powi(2)
   comparison = compare(newer, fitted, level, Noise { baseline })
   Trend {
     split: counts.cohorts[newer[0][0].row].week,
     ratio: try comparison.ratio(),
     direction: comparison.direction(least_change, least_score),
-    older: average_curve(older, counts),
-    newer: average_curve(newer, counts),
+    older: average_curve(older, counts, fitted),
+    newer: average_curve(newer, counts, fitted),
   }
 }
