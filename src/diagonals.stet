@@ -14,6 +14,10 @@ const least_weight = 0.1
 // A log with no chance in it still has the fit's own rounding.
 const least_noise = 1e-4
 
+// A week below both this turnout and this many active users a cohort is mostly chance.
+const faint_turnout = 0.25
+const faint_active = 30.0
+
 pub data WeekEffect {
   week: Week,
   ratio: F64?,  // Active users, over those expected in an ordinary week.
@@ -112,6 +116,33 @@ pub fn fit_ordinary_weeks(cells: [Cell]) -> Fit {
     unusual.retain(week => overall(diagonals[week], fitted).clear_direction() is not none)
     if unusual.size == before { return Fit { ..fitted, drift_doubt: found.doubt } }
   }
+}
+
+// The one factor by which a week moved every cohort. This is none if it moved them unevenly, by
+// three standard errors of chi-squared, or left too few users to tell.
+fn shared_turnout(diagonal: [Cell], fitted: Fit) -> F64? {
+  cells = compare(diagonal, fitted)
+  total = evidence.total(cells, Noise {})
+  turnout = try total.ratio()
+  if turnout < faint_turnout and total.observed < faint_active * F64(cells.size) { return none }
+  if cells.size == 1 { return turnout }
+
+  misfit = cells.sum(cell => (cell.observed - turnout * cell.expected).powi(2) / cell.variance)
+    / (turnout * max(turnout, 1.0))
+  freedom = F64(cells.size - 1)
+  if misfit <= freedom + 3.0 * (2.0 * freedom).sqrt() { turnout } else { none }
+}
+
+// Fits again, with the weeks that were set aside at their own turnouts. Without them, a late slump
+// would hide the newest cohorts, which have seen nothing else.
+pub fn fit_all_weeks(cells: [Cell], fitted: Fit) -> Fit {
+  diagonals = cells.group_by(cell => cell.week)
+  var turnouts = copy fitted.turnouts
+  for week in fitted.set_aside {
+    if shared_turnout(diagonals[week], fitted) is some(turnout) { turnouts[week] = turnout }
+  }
+
+  Fit { ..fit.fit(cells, fitted.set_aside, turnouts), drift_doubt: fitted.drift_doubt }
 }
 
 // One effect for each finished week that has a cell, in order.

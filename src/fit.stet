@@ -17,7 +17,7 @@ pub data Effect {
 }
 
 pub data Fit {
-  set_aside: Set<Week>,
+  set_aside: Set<Week>,      // Nothing is flagged on these weeks' evidence.
   turnouts: Map<Week, F64>,  // The diagonal effects that aren't taken as 1.
   rows: List<Effect>,        // One for each cohort.
   columns: List<Effect>,     // For ages 1, 2, …
@@ -44,12 +44,12 @@ pub fn finished_cells(counts: Triangle) -> List<Cell> {
   cells
 }
 
-// One effect for each line of cells, supported by those that aren't set aside.
-fn unfitted(cells: [Cell], set_aside: Set<Week>, line: fn(Cell) -> Int) -> List<Effect> {
+// One effect for each line of cells, supported by those that aren't left out.
+fn unfitted(cells: [Cell], left_out: Set<Week>, line: fn(Cell) -> Int) -> List<Effect> {
   var effects = List<Effect>()
   for cell in cells {
     effects.grow_to(line(cell) + 1, Effect {})
-    if not set_aside.has(cell.week) { effects[line(cell)].support += cell.active }
+    if not left_out.has(cell.week) { effects[line(cell)].support += cell.active }
   }
 
   effects
@@ -77,16 +77,17 @@ fn rescale(
   largest
 }
 
-// Fits rows and columns to the weeks that aren't set aside.
+// Fits rows and columns to the weeks that aren't set aside, and to those whose turnout is given.
 pub fn fit(cells: [Cell], set_aside: Set<Week>, turnouts: Map<Week, F64> = Map()) -> Fit {
-  var rows = unfitted(cells, set_aside, cell => cell.row)
-  var columns = unfitted(cells, set_aside, cell => cell.column)
-  ordinary = cells
-    .filter(cell => not set_aside.has(cell.week))
+  left_out = Set.of(set_aside.keys().filter(week => not turnouts.has(week)))
+  var rows = unfitted(cells, left_out, cell => cell.row)
+  var columns = unfitted(cells, left_out, cell => cell.column)
+  known = cells
+    .filter(cell => not left_out.has(cell.week))
     .map(cell => Cell { ..cell, users: cell.users * (turnouts.get(cell.week) else 1.0) })
   for _ in 0..max_rounds {
-    _ = rescale(edit columns, ordinary, cell => cell.column, cell => rows[cell.row].factor)
-    change = rescale(edit rows, ordinary, cell => cell.row, cell => columns[cell.column].factor)
+    _ = rescale(edit columns, known, cell => cell.column, cell => rows[cell.row].factor)
+    change = rescale(edit rows, known, cell => cell.row, cell => columns[cell.column].factor)
     if change < tolerance { break }
   }
 
@@ -123,6 +124,8 @@ pub fn free(cells: [Cell]) -> FreeFit {
 }
 
 pub fn Fit.is_ordinary(self, cell: Cell) -> Bool { not @set_aside.has(cell.week) }
+
+pub fn Fit.is_fitted(self, cell: Cell) -> Bool { @is_ordinary(cell) or @turnouts.has(cell.week) }
 
 pub fn Fit.turnout(self, cell: Cell) -> F64 { @turnouts.get(cell.week) else 1.0 }
 

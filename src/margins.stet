@@ -110,7 +110,7 @@ pub fn draw_ages(report: Report, layout: Layout) -> List<Html> {
 
   if curves.size > 1 {
     parts.push(
-      draw.text(padding, chart.y + 86, "quiet", "* without small or unusual cohorts and weeks")
+      draw.text(padding, chart.y + 86, "quiet", "* no small or unusual cohorts; weeks evened out")
     )
   }
 

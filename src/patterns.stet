@@ -31,11 +31,12 @@ pub fn find(counts: Triangle, min_size: Int) -> Patterns {
     return Patterns { cohorts: [], weeks, ages: [], trend: none }
   }
 
-  cohorts = rows.effects(counts, cells, fitted, min_size)
+  corrected = diagonals.fit_all_weeks(cells, fitted)
+  cohorts = rows.effects(counts, cells, corrected, min_size)
   Patterns {
     weeks,
     ages: columns.effects(cells, fitted),
-    trend: trend.find(counts, cells, fitted, cohorts),
+    trend: trend.find(counts, cells, corrected, cohorts),
     cohorts,
   }
 }

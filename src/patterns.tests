@@ -123,6 +123,26 @@ test "with chance in the log, a late slump gives a verdict in at most one log in
   expect (total / 30.0 - 1.0).abs() < 0.03
 }
 
+test "a poor cohort that has only seen a slump isn't named, and stays out of the headline" {
+  shares = planted.stretches([(9, 0.6), (1, 0.3), (2, 0.6)])
+  found = find(Exact { users: 1000, shares, week_factors: in_a_row(9, 4, 0.7) }.counted(), 30)
+  expect flags(found)
+    == [("week", 9, :low), ("week", 10, :low), ("week", 11, :low), ("week", 12, :low)]
+  expect (headline(found).ratio - 1.0).abs() < 0.002
+}
+
+test "an outage that hit newer users hardest isn't blamed on them" {
+  var counts = drifting(10, gain: 0.0).counted()
+  for row, edit cohort in counts.cohorts {
+    edit active = cohort.finished.last() else panic("every cohort has a finished week")
+    active = active * (14 - row) / 20
+  }
+
+  found = find(counts, 30)
+  expect flags(found) == [("week", 10, :low)]
+  expect (headline(found).ratio - 1.0).abs() < 0.002
+}
+
 // Sizes lie on both sides of the minimum, and shares include none and all.
 table Headcount | users: Int {
   absent        | 0

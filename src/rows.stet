@@ -1,4 +1,4 @@
-// Finds the cohorts that did unusually well or badly, going only by ordinary weeks.
+// Finds the cohorts that did unusually well or badly. Only ordinary weeks can get one flagged.
 import math { pi }
 import ./evidence { Comparison, Direction, Noise, median }
 import ./fit { Cell, Fit }
@@ -16,9 +16,10 @@ pub data CohortEffect {
   to_typical: F64?,  // Its row effect over the median cohort's.
   to_neighbors: F64?,
   flag: Direction?,
+  is_passing: Bool,  // It's unusual, going by all its weeks, so the headline leaves it out.
 }
 
-// The rows that may be judged: those that are large enough, and have some ordinary week to go by.
+// The rows that may be judged: those that are large enough, and have some week to go by.
 fn comparable(counts: Triangle, fitted: Fit, min_size: Int) -> List<Int> {
   claim every row in result {
     0 <= row < counts.cohorts.size and counts.cohorts[row].size >= min_size
@@ -33,14 +34,9 @@ fn comparable(counts: Triangle, fitted: Fit, min_size: Int) -> List<Int> {
   rows
 }
 
-// Each row's cells in ordinary weeks.
-pub fn ordinary_cells(cells: [Cell], fitted: Fit) -> Map<Int, List<Cell>> {
-  cells.filter(cell => fitted.is_ordinary(cell)).group_by(cell => cell.row)
-}
-
 // Compares a cohort's cells with what they'd be if its row effect were `level`.
-pub fn compare(row: [Cell], fitted: Fit, level: F64) -> List<Comparison> {
-  row.map(cell => {
+fn compare(row: [Cell], fitted: Fit, level: F64) -> List<Comparison> {
+  row.filter(cell => fitted.is_fitted(cell)).map(cell => {
     expected = fitted.expected_at(cell, level * fitted.columns[cell.column].factor)
     Comparison {
       observed: cell.active,
@@ -73,12 +69,16 @@ fn judge(rows: [Int], at: Int, by_row: Map<Int, List<Cell>>, fitted: Fit) -> Coh
   // The variance of a median is about π/2 times that of a mean.
   errors = peers.filter_map(peer => compare_whole(by_row[peer], fitted, level).relative_variance())
   noise = Noise { ..same_users, baseline: pi / 2.0 * (median(errors) else 0.0) / F64(peers.size) }
-  cells = compare(by_row[row], fitted, level)
+  cells = compare(by_row[row].filter(cell => fitted.is_ordinary(cell)), fitted, level)
+  has_peers = peers.size >= least_neighborhood
+  flag = if has_peers { evidence.departure(cells, noise) } else { none }
+  lean = flag else evidence.departure(compare(by_row[row], fitted, level), noise)
   CohortEffect {
     row,
     to_typical: evidence.ratio(fitted.rows[row].factor, typical_level(rows, fitted)),
     to_neighbors: evidence.total(cells, noise).ratio(),
-    flag: if peers.size >= least_neighborhood { evidence.departure(cells, noise) } else { none },
+    flag,
+    is_passing: has_peers and lean is not none,
   }
 }
 
@@ -89,6 +89,6 @@ pub fn effects(counts: Triangle, cells: [Cell], fitted: Fit, min_size: Int) -> L
   }
 
   rows = comparable(counts, fitted, min_size)
-  by_row = ordinary_cells(cells, fitted)
+  by_row = cells.group_by(cell => cell.row)
   List.filled_by(rows.size, at => judge(rows, at, by_row, fitted))
 }

@@ -6,7 +6,8 @@ const plain = Plan { weeks: 12, users: 600 }
 
 fn effects_of(counts: Triangle, min_size: Int) -> List<CohortEffect> {
   cells = fit.finished_cells(counts)
-  effects(counts, cells, diagonals.fit_ordinary_weeks(cells), min_size)
+  fitted = diagonals.fit_all_weeks(cells, diagonals.fit_ordinary_weeks(cells))
+  effects(counts, cells, fitted, min_size)
 }
 
 fn flagged(plan: Plan, min_size: Int = 30) -> List<(Int, Direction)> {

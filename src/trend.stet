@@ -1,6 +1,6 @@
 // Answers whether newer users stay longer, by comparing the newer half of the cohorts with the
-// older half at the same ages. Unusual cohorts and weeks are left out, as are small cohorts. A week
-// that's only a little off counts as it would have at an ordinary turnout.
+// older half at the same ages. Unusual and small cohorts are left out. An unusual week counts as it
+// would have at an ordinary turnout.
 import ./evidence { Comparison, Direction, Noise }
 import ./fit { Cell, Fit }
 import ./rows { CohortEffect }
@@ -24,7 +24,7 @@ pub data Trend {
 
 fn average_curve(half: [List<Cell>], counts: Triangle, fitted: Fit) -> List<Share> {
   var curve = List<Share>()
-  for cell in half.flat_map(row => row) {
+  for cell in half.flat_map(row => row.filter(cell => fitted.is_fitted(cell))) {
     cohort = counts.cohorts[cell.row]
     curve.grow_to(cell.column + 1, Share {})
     corrected = (cell.active / fitted.turnout(cell)).round().to_int_clamped(0, cohort.size)
@@ -57,8 +57,8 @@ fn compare(half: [List<Cell>], fitted: Fit, level: F64, noise: Noise) -> Compari
 
 // This is none if there are too few cohorts, or nobody in the older ones came back.
 pub fn find(counts: Triangle, cells: [Cell], fitted: Fit, cohorts: [CohortEffect]) -> Trend? {
-  by_row = rows.ordinary_cells(cells, fitted)
-  usual = cohorts.filter(effect => effect.flag is none).map(effect => by_row[effect.row])
+  by_row = cells.group_by(cell => cell.row)
+  usual = cohorts.filter(effect => not effect.is_passing).map(effect => by_row[effect.row])
   if usual.size < least_cohorts { return none }
 
   older = usual[..usual.size / 2]
