@@ -47,3 +47,22 @@ test "a day's outage isn't blamed on newer users, however many there are" {
   expect said_of(Exact { users: 5000, shares: stretches([(9, 0.5)]), week_factors: last_week })
     == [no_difference("2025-02-03"), nothing_found]
 }
+
+// The lines that name these cohorts of 2025.
+fn naming(label: Str, mondays: [Str], gap: Str) -> List<Text> {
+  mondays.map(day => "{label} cohort of 2025-{day}: {gap} the cohorts around it, at the same ages.")
+}
+
+test "a run of weak or strong cohorts is named, and the ordinary ones after it aren't" {
+  mondays = ["02-10", "02-17", "02-24", "03-03", "03-10"]
+  expect said_of(Exact { users: 30, shares: stretches([(5, 0.8), (5, 0.2), (4, 0.8)]) })
+    == [no_difference("2025-02-03")] + naming("Weak", mondays, "75% below")
+  expect said_of(Exact { users: 30, shares: stretches([(5, 0.3), (5, 0.9), (4, 0.3)]) })
+    == [no_difference("2025-02-03")] + naming("Strong", mondays, "200% above")
+}
+
+test "a run stands out in a long log too" {
+  expect said_of(Exact { users: 1000, shares: stretches([(10, 0.5), (5, 0.3), (11, 0.5)]) })
+    == [no_difference("2025-04-21")]
+      + naming("Weak", ["03-17", "03-24", "03-31", "04-07", "04-14"], "40% below")
+}
