@@ -143,6 +143,66 @@ test "an outage that hit newer users hardest isn't blamed on them" {
   expect (headline(found).ratio - 1.0).abs() < 0.002
 }
 
+// The named cohorts, with each one's activity as a percentage of those around it.
+fn named(found: Patterns) -> List<(Int, Text)> {
+  found.cohorts.filter(effect => effect.flag is not none).map(effect => {
+    (effect.row, (100.0 * (effect.to_neighbors else panic("it was compared"))).to_fixed(0))
+  })
+}
+
+fn with_factors(plain: Exact, factors: Map<Int, F64>) -> Exact {
+  shares = List.filled_by(plain.shares.size, row => plain.shares[row] * (factors.get(row) else 1.0))
+  Exact { ..plain, shares }
+}
+
+test "any run of up to six that ordinary cohorts surround and outnumber is named and left out" {
+  (length, before, after) = (each(1..=6), each(1, 2, 4, 6, 11), each(1, 2, 3, 6, 11))
+  total = before + length + after
+  if before + after <= length or before + after < 4 { return }
+  factor = each(0.0, 0.6, 0.8, 1.2, 1.9)
+  log = with_factors(drifting(total, gain: 0.0), in_a_row(before, length, factor))
+  found = find(log.counted(), 30)
+  expect named(found) == List.filled_by(length, at => (before + at, (100.0 * factor).to_fixed(0)))
+  expect flags(found).size == length
+  expect (headline(found).ratio - 1.0).abs() < 0.002
+}
+
+type Weakness = Int where 0 <= it <= 80
+
+test "so is a run whose cohorts are each weak by their own amount" (percents: [Weakness; 6]) {
+  factors = Map.of_pairs(List.filled_by(6, at => (at + 5, F64(percents[at]) / 100.0)))
+  found = find(with_factors(drifting(14, gain: 0.0), factors).counted(), 30)
+  expect named(found) == List.filled_by(6, at => (at + 5, "{percents[at]}"))
+  expect (headline(found).ratio - 1.0).abs() < 0.002
+}
+
+test "the ordinary cohorts between two runs aren't a run" {
+  (length, gap) = (each(2..=6), each(1..=6))
+  shares = planted.stretches([(6, 0.6), (length, 0.3), (gap, 0.6), (length, 0.3), (6, 0.6)])
+  found = find(Exact { users: 1000, shares }.counted(), 30)
+  expect named(found).map(((row, _)) => shares[row]) == List.filled(2 * length, 0.3)
+}
+
+test "a steady drift names nobody, with or without a run in it" {
+  (length, after) = (each(0, 3, 6), each(2, 3, 8))
+  run = in_a_row(16 - length - after, length, 0.5)
+  found = find(with_factors(drifting(16, gain: each(-0.03, 0.02, 0.06)), run).counted(), 30)
+  expect flags(found).map(((_, row, _)) => row) == run.keys()
+}
+
+test "with chance in the log, a run is named and is no verdict in nine logs of ten" {
+  set_time_limit(120s)
+  run = in_a_row(each(5, 8), 5, each(0.6, 1.4))
+  var misread = 0
+  for seed in 0..20 {
+    found = find(planted.counted(Plan { weeks: 16, users: 600, cohort_factors: run }, seed), 30)
+    is_named = flags(found).map(((_, row, _)) => row) == run.keys()
+    if not is_named or headline(found).direction is not none { misread += 1 }
+  }
+
+  expect misread <= 2
+}
+
 // Sizes lie on both sides of the minimum, and shares include none and all.
 table Headcount | users: Int {
   absent        | 0
