@@ -2,13 +2,22 @@
 import sorted
 
 // A pattern has to be both large enough to matter and too large to be chance.
-const least_change = 0.15
-const least_score = 3.0
+pub const least_change = 0.15
+pub const least_score = 3.0
 
 // What's left of it without its most extreme cell is held to a lower score.
 const least_score_of_rest = 2.0
 
 pub type Direction = low | high
+
+pub fn Direction.sign(self) -> F64 {
+  if self is :low { -1.0 } else { 1.0 }
+}
+
+// Whether a value is beyond a level in this direction, by at least this fraction of it.
+pub fn Direction.is_off(self, value: F64, level: F64, change: F64) -> Bool {
+  value != level and @sign() * (value - level) >= change * level
+}
 
 // A cell's active users, beside the number expected and the variance of their difference.
 pub data Comparison { observed: F64, expected: F64, variance: F64 }
@@ -66,10 +75,9 @@ pub fn Comparison.clear_direction(self) -> Direction? { @direction(least_change,
 
 // One odd cell is in a row, a column and a diagonal alike, so it says nothing about any of them.
 // The cells only depart if they still do without the one that's furthest out.
-pub fn departure(cells: [Comparison], noise: Noise) -> Direction? {
-  direction = try total(cells, noise).clear_direction()
-  sign = if direction is :low { -1.0 } else { 1.0 }
-  furthest = try cells.find_max_by(cell => sign * (cell.observed - cell.expected))
+pub fn departure(cells: [Comparison], noise: Noise, score: F64 = least_score) -> Direction? {
+  direction = try total(cells, noise).direction(least_change, score)
+  furthest = try cells.find_max_by(cell => direction.sign() * (cell.observed - cell.expected))
   rest = total(cells[..furthest] + cells[furthest + 1..], noise)
   if rest.direction(least_change, least_score_of_rest) == direction { direction } else { none }
 }

@@ -94,9 +94,11 @@ pub fn fit(cells: [Cell], set_aside: Set<Week>, turnouts: Map<Week, F64> = Map()
   Fit { set_aside, turnouts, rows, columns }
 }
 
+// It starts from every week being ordinary, and so keeps to that where the cells can't tell, as in
+// the weeks when a first cohort was alone.
 pub fn free(cells: [Cell]) -> FreeFit {
-  var rows = unfitted(cells, Set(), cell => cell.row)
-  var columns = unfitted(cells, Set(), cell => cell.column)
+  start = fit(cells, Set())
+  var rows = start.rows, columns = start.columns
   var diagonals = unfitted(cells, Set(), cell => cell.diagonal)
   for _ in 0..max_rounds {
     _ = rescale(

@@ -1,13 +1,21 @@
 // Finds the cohorts that did unusually well or badly. Only ordinary weeks can get one flagged.
+part runs
+
 import math { pi }
-import ./evidence { Comparison, Direction, Noise, median }
+import ./evidence { Comparison, Direction, Noise, least_change, least_score, median }
 import ./fit { Cell, Fit }
 import ./triangle { Triangle }
 
 // A cohort is compared with the median of this many around it, itself included. A median follows a
-// trend or a lasting step, so neither makes a cohort unusual.
+// trend or a lasting step, so neither makes a cohort unusual. Cohorts in a run are skipped.
 const neighborhood = 9
 const least_neighborhood = 3
+
+// A run is already clear as a whole, so each of its cohorts takes less evidence.
+const least_score_in_run = 2.0
+
+// A drift is only roughly known, so a cohort that's off its neighbors needn't be as far off that.
+const least_change_from_drift = 0.1
 
 const same_users = Noise { has_same_users: true }
 
@@ -59,26 +67,67 @@ fn neighbors(rows: [Int], at: Int) -> [Int] {
   rows[start..].first_items(neighborhood)
 }
 
-fn judge(rows: [Int], at: Int, by_row: Map<Int, List<Cell>>, fitted: Fit) -> CohortEffect {
-  claim result.row == rows[at]
+fn is_nearer(value: F64, this: F64, other: F64) -> Bool {
+  (value - this).abs() < (value - other).abs()
+}
 
-  row = rows[at]
-  peers = neighbors(rows, at)
+// The median row effect of some cohorts, and the relative variance of that estimate.
+data Yardstick { level: F64, error: F64 }
+
+fn yardstick(peers: [Int], by_row: Map<Int, List<Cell>>, fitted: Fit) -> Yardstick {
   level = typical_level(peers, fitted)
 
   // The variance of a median is about π/2 times that of a mean.
   errors = peers.filter_map(peer => compare_whole(by_row[peer], fitted, level).relative_variance())
-  noise = Noise { ..same_users, baseline: pi / 2.0 * (median(errors) else 0.0) / F64(peers.size) }
+  Yardstick { level, error: pi / 2.0 * (median(errors) else 0.0) / F64(peers.size) }
+}
+
+// The steady change in row effect from one row to the next. It's taken over spans long enough to
+// even out chance, and short enough that few of them cross a lasting step.
+fn drift_per_row(rows: [Int], fitted: Fit) -> F64 {
+  span = max(rows.size / 6, 1)
+  slopes = List.filled_by(max(rows.size - span, 0), at => {
+    (early, late) = (rows[at], rows[at + span])
+    (fitted.rows[late].factor - fitted.rows[early].factor) / F64(late - early)
+  })
+
+  median(slopes) else 0.0
+}
+
+fn judge(
+  rows: [Int],
+  at: Int,
+  steady: [Int],
+  by_row: Map<Int, List<Cell>>,
+  fitted: Fit,
+) -> CohortEffect {
+  claim result.row == rows[at]
+
+  row = rows[at]
+  is_in_run = not steady.has(row)
+  place = steady.partition_point(other => other < row)
+  pool = if is_in_run { steady[..place] + [row] + steady[place..] } else { steady.list() }
+  peers = neighbors(pool, place)
+  Yardstick { level, error } = yardstick(peers, by_row, fitted)
+  noise = Noise { ..same_users, baseline: error }
+  score = if is_in_run { least_score_in_run } else { least_score }
   cells = compare(by_row[row].filter(cell => fitted.is_ordinary(cell)), fitted, level)
-  has_peers = peers.size >= least_neighborhood
-  flag = if has_peers { evidence.departure(cells, noise) } else { none }
-  lean = flag else evidence.departure(compare(by_row[row], fitted, level), noise)
+  flag = evidence.departure(cells, noise, score)
+  lean = flag else evidence.departure(compare(by_row[row], fitted, level), noise, score)
+
+  // At either end of the log, and across a run, the median lags behind a steady drift.
+  slope = drift_per_row(steady, fitted)
+  drifted = median(peers.map(peer => fitted.rows[peer].factor + slope * F64(row - peer)))
+    else panic("a cohort is among its own peers")
+  stands_out = peers.size >= least_neighborhood
+    and lean is some(direction)
+    and direction.is_off(fitted.rows[row].factor, drifted, least_change_from_drift)
   CohortEffect {
     row,
     to_typical: evidence.ratio(fitted.rows[row].factor, typical_level(rows, fitted)),
     to_neighbors: evidence.total(cells, noise).ratio(),
-    flag,
-    is_passing: has_peers and lean is not none,
+    flag: if stands_out { flag } else { none },
+    is_passing: stands_out or is_in_run,
   }
 }
 
@@ -90,5 +139,6 @@ pub fn effects(counts: Triangle, cells: [Cell], fitted: Fit, min_size: Int) -> L
 
   rows = comparable(counts, fitted, min_size)
   by_row = cells.group_by(cell => cell.row)
-  List.filled_by(rows.size, at => judge(rows, at, by_row, fitted))
+  steady = outside_runs(rows, by_row, fitted)
+  List.filled_by(rows.size, at => judge(rows, at, steady, by_row, fitted))
 }
