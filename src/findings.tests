@@ -66,3 +66,18 @@ test "a run stands out in a long log too" {
     == [no_difference("2025-04-21")]
       + naming("Weak", ["03-17", "03-24", "03-31", "04-07", "04-14"], "40% below")
 }
+
+test "a recent rise or fall reaches the headline, and is still named" {
+  reason = "active than older ones at the same age."
+  expect said_of(Exact { users: 50, shares: stretches([(7, 0.4), (3, 0.8)]) })
+    == ["Newer users stay longer. Cohorts since 2025-02-10 are 40% more {reason}"]
+      + naming("Strong", ["02-24", "03-03"], "100% above")
+  expect said_of(Exact { users: 40, shares: stretches([(7, 0.8), (3, 0.2)]) })
+    == ["Newer users leave sooner. Cohorts since 2025-02-10 are 30% less {reason}"]
+      + naming("Weak", ["02-24", "03-03"], "75% below")
+}
+
+test "a recent cohort that ordinary ones have followed stays out of the headline" {
+  expect said_of(Exact { users: 30, shares: stretches([(6, 0.8), (1, 0.2), (2, 0.8)]) })
+    == [no_difference("2025-02-03")] + naming("Weak", ["02-17"], "75% below")
+}
