@@ -203,6 +203,65 @@ test "with chance in the log, a run is named and is no verdict in nine logs of t
   expect misread <= 2
 }
 
+// Compares the halves of these rows as the README says, given their true levels.
+fn model_ratio(log: Exact, rows: [Int]) -> F64 {
+  means = [rows[..rows.size / 2], rows[rows.size / 2..]].map(half => {
+    var total = 0.0, weight = 0.0
+    for row in half {
+      for age in 1..=log.shares.size - row {
+        total += log.shares[row] * F64(age).pow(-log.decay)
+        weight += F64(age).pow(-log.decay)
+      }
+    }
+
+    total / weight
+  })
+
+  means[1] / means[0]
+}
+
+test "a lasting change in the newest cohorts counts in full, even in a slump" {
+  (total, changed, factor) = (each(6, 8, 9, 12, 16), each(2..=6), each(0.3, 0.7, 1.4))
+  if changed * 2 > total { return }
+  log = with_factors(drifting(total, gain: 0.0), in_a_row(total - changed, changed, factor))
+  slump = in_a_row(total - total / 3 + 1, total / 3, each(1.0, 0.9, 0.6))
+  found = headline(find(Exact { ..log, week_factors: slump }.counted(), 30))
+  expect (found.ratio - model_ratio(log, List.filled_by(total, row => row))).abs() < 0.002
+  expect found.direction == if factor < 1.0 { :low } else { :high }
+  expect found.newer[0].users == (total - total / 2) * log.users
+}
+
+table Level | share: F64 {
+  poor      | 0.2
+  weak      | 0.35
+  usual     | 0.5
+  strong    | 0.7
+}
+
+test "of the newest four cohorts, those count that are ordinary or part of a lasting change" (
+  newest: [Level; 4],
+) {
+  shares = List.filled(10, 0.5) + newest.map(level => level.share)
+  log = Exact { users: 100_000, shares, decay: 0.3 }
+
+  // The newest cohort has one finished week, so it's never named and always counts.
+  counted = List.filled_by(14, row => row).filter(row => {
+    since = shares[row..]
+    shares[row] == 0.5 or since.all(share => share < 0.5) or since.all(share => share > 0.5)
+  })
+
+  expect (headline(find(log.counted(), 30)).ratio - model_ratio(log, counted)).abs() < 0.002
+}
+
+test "with chance in the log, a recent change is the verdict in nine logs of ten" {
+  set_time_limit(120s)
+  factor = each(0.6, 1.4)
+  plan = Plan { weeks: 18, users: 600, cohort_factors: in_a_row(12, 6, factor) }
+  direction: Direction = if factor < 1.0 { :low } else { :high }
+  found = List.filled_by(20, seed => headline(find(planted.counted(plan, seed), 30)))
+  expect found.count(trend => trend.direction == direction) >= 18
+}
+
 // Sizes lie on both sides of the minimum, and shares include none and all.
 table Headcount | users: Int {
   absent        | 0
