@@ -32,7 +32,7 @@
   <rect width="5" height="5" fill="#f8f9fa"/><rect width="1.5" height="5" fill="#cfd5dc"/>
 </pattern>
 <rect class='paper' width='1212' height='1072'/>
-<text class='quiet' x='32' y='32' dy='.35em'>Weekly retention of 19,267 users, as of 2025-06-04</text><text class='headline' x='32' y='58' dy='.35em'>Newer users stay longer</text><text class='lead' x='32' y='86' dy='.35em'>Cohorts since 2025-03-17 are 14% more active than older ones at the same age.</text><text class='quiet' x='194' y='275' dy='.35em'>Sign-up week</text><text class='end quiet' x='330' y='275' dy='.35em'>Users</text><text class='strong' x='194' y='301' dy='.35em'>Average</text><text class='end strong' x='330' y='301' dy='.35em'></text><text class='quiet middle' x='360' y='275' dy='.35em'>W1</text><g class='average'><title>Average, W1: 8,845 of 17,482 (51%)</title><rect fill='#2f81b4' x='341' y='289' width='38' height='24' rx='2'/><text class='middle light' x='360' y='301' dy='.35em'>51%</text></g>
+<text class='quiet' x='32' y='32' dy='.35em'>Weekly retention of 19,267 users, as of 2025-06-04</text><text class='headline' x='32' y='58' dy='.35em'>Newer users stay longer</text><text class='lead' x='32' y='86' dy='.35em'>Cohorts since 2025-03-17 are 12% more active than older ones at the same age.</text><text class='quiet' x='194' y='275' dy='.35em'>Sign-up week</text><text class='end quiet' x='330' y='275' dy='.35em'>Users</text><text class='strong' x='194' y='301' dy='.35em'>Average</text><text class='end strong' x='330' y='301' dy='.35em'></text><text class='quiet middle' x='360' y='275' dy='.35em'>W1</text><g class='average'><title>Average, W1: 8,845 of 17,482 (51%)</title><rect fill='#2f81b4' x='341' y='289' width='38' height='24' rx='2'/><text class='middle light' x='360' y='301' dy='.35em'>51%</text></g>
 <text class='quiet middle' x='400' y='275' dy='.35em'>W2</text><g class='average'><title>Average, W2: 6,735 of 16,485 (41%)</title><rect fill='#53a6bf' x='381' y='289' width='38' height='24' rx='2'/><text class='middle dark' x='400' y='301' dy='.35em'>41%</text></g>
 <text class='quiet middle' x='440' y='275' dy='.35em'>W3</text><g class='average'><title>Average, W3: 5,640 of 15,651 (36%)</title><rect fill='#64b8c5' x='421' y='289' width='38' height='24' rx='2'/><text class='middle dark' x='440' y='301' dy='.35em'>36%</text></g>
 <text class='quiet middle' x='480' y='275' dy='.35em'>W4</text><g class='average'><title>Average, W4: 4,947 of 14,635 (34%)</title><rect fill='#6ebfc6' x='461' y='289' width='38' height='24' rx='2'/><text class='middle dark' x='480' y='301' dy='.35em'>34%</text></g>
@@ -314,18 +314,18 @@
 <text class='quiet end' x='330' y='128' dy='.35em'>60%</text><polyline class='curve everyone' points='32,152 54,152'/>
 <text class='dark' x='62' y='152' dy='.35em'>Everyone, in all finished weeks</text><polyline class='curve everyone' points='360,148 400,169 440,180 480,185 520,193 560,215 600,216 640,220 680,221 720,222 760,224 800,225 840,227 880,228 920,228 960,225 1000,225 1040,228 1080,228 1120,226'/>
 <circle class='everyone' cx='360' cy='148' r='3'/><circle class='everyone' cx='400' cy='169' r='3'/><circle class='everyone' cx='440' cy='180' r='3'/><circle class='everyone' cx='480' cy='185' r='3'/><circle class='everyone' cx='520' cy='193' r='3'/><circle class='everyone' cx='560' cy='215' r='3'/><circle class='everyone' cx='600' cy='216' r='3'/><circle class='everyone' cx='640' cy='220' r='3'/><circle class='everyone' cx='680' cy='221' r='3'/><circle class='everyone' cx='720' cy='222' r='3'/><circle class='everyone' cx='760' cy='224' r='3'/><circle class='everyone' cx='800' cy='225' r='3'/><circle class='everyone' cx='840' cy='227' r='3'/><circle class='everyone' cx='880' cy='228' r='3'/><circle class='everyone' cx='920' cy='228' r='3'/><circle class='everyone' cx='960' cy='225' r='3'/><circle class='everyone' cx='1000' cy='225' r='3'/><circle class='everyone' cx='1040' cy='228' r='3'/><circle class='everyone' cx='1080' cy='228' r='3'/><circle class='everyone' cx='1120' cy='226' r='3'/><polyline class='curve older' points='32,172 54,172'/>
-<text class='dark' x='62' y='172' dy='.35em'>Cohorts before 2025-03-17 *</text><polyline class='curve older' points='360,148 400,168 440,178 480,185 520,190 560,212 600,213 640,216 680,216 720,218 760,219 800,220 840,222 880,222 920,223 960,225 1000,225 1040,228 1080,228 1120,226'/>
-<circle class='older' cx='360' cy='148' r='3'/><circle class='older' cx='400' cy='168' r='3'/><circle class='older' cx='440' cy='178' r='3'/><circle class='older' cx='480' cy='185' r='3'/><circle class='older' cx='520' cy='190' r='3'/><circle class='older' cx='560' cy='212' r='3'/><circle class='older' cx='600' cy='213' r='3'/><circle class='older' cx='640' cy='216' r='3'/><circle class='older' cx='680' cy='216' r='3'/><circle class='older' cx='720' cy='218' r='3'/><circle class='older' cx='760' cy='219' r='3'/><circle class='older' cx='800' cy='220' r='3'/><circle class='older' cx='840' cy='222' r='3'/><circle class='older' cx='880' cy='222' r='3'/><circle class='older' cx='920' cy='223' r='3'/><circle class='older' cx='960' cy='225' r='3'/><circle class='older' cx='1000' cy='225' r='3'/><circle class='older' cx='1040' cy='228' r='3'/><circle class='older' cx='1080' cy='228' r='3'/><circle class='older' cx='1120' cy='226' r='3'/><polyline class='curve newer' points='32,192 54,192'/>
-<text class='dark' x='62' y='192' dy='.35em'>Cohorts since 2025-03-17 *</text><polyline class='curve newer' points='360,131 400,155 440,167 480,175 520,181 560,207 600,208 640,214 680,212 720,216'/>
-<circle class='newer' cx='360' cy='131' r='3'/><circle class='newer' cx='400' cy='155' r='3'/><circle class='newer' cx='440' cy='167' r='3'/><circle class='newer' cx='480' cy='175' r='3'/><circle class='newer' cx='520' cy='181' r='3'/><circle class='newer' cx='560' cy='207' r='3'/><circle class='newer' cx='600' cy='208' r='3'/><circle class='newer' cx='640' cy='214' r='3'/><circle class='newer' cx='680' cy='212' r='3'/><circle class='newer' cx='720' cy='216' r='3'/><text class='quiet' x='32' y='214' dy='.35em'>* without small or unusual cohorts and weeks</text><text class='strong' x='32' y='268' dy='.35em'>Cohort effect</text><text class='quiet' x='32' y='283' dy='.35em'>against the median cohort</text><polyline class='rule' points='44,316 44,892'/>
+<text class='dark' x='62' y='172' dy='.35em'>Cohorts before 2025-03-17 *</text><polyline class='curve older' points='360,148 400,168 440,178 480,185 520,190 560,212 600,214 640,216 680,217 720,217 760,220 800,221 840,221 880,223 920,226 960,226 1000,226 1040,228 1080,228 1120,226'/>
+<circle class='older' cx='360' cy='148' r='3'/><circle class='older' cx='400' cy='168' r='3'/><circle class='older' cx='440' cy='178' r='3'/><circle class='older' cx='480' cy='185' r='3'/><circle class='older' cx='520' cy='190' r='3'/><circle class='older' cx='560' cy='212' r='3'/><circle class='older' cx='600' cy='214' r='3'/><circle class='older' cx='640' cy='216' r='3'/><circle class='older' cx='680' cy='217' r='3'/><circle class='older' cx='720' cy='217' r='3'/><circle class='older' cx='760' cy='220' r='3'/><circle class='older' cx='800' cy='221' r='3'/><circle class='older' cx='840' cy='221' r='3'/><circle class='older' cx='880' cy='223' r='3'/><circle class='older' cx='920' cy='226' r='3'/><circle class='older' cx='960' cy='226' r='3'/><circle class='older' cx='1000' cy='226' r='3'/><circle class='older' cx='1040' cy='228' r='3'/><circle class='older' cx='1080' cy='228' r='3'/><circle class='older' cx='1120' cy='226' r='3'/><polyline class='curve newer' points='32,192 54,192'/>
+<text class='dark' x='62' y='192' dy='.35em'>Cohorts since 2025-03-17 *</text><polyline class='curve newer' points='360,132 400,157 440,170 480,177 520,183 560,208 600,209 640,214 680,212 720,217'/>
+<circle class='newer' cx='360' cy='132' r='3'/><circle class='newer' cx='400' cy='157' r='3'/><circle class='newer' cx='440' cy='170' r='3'/><circle class='newer' cx='480' cy='177' r='3'/><circle class='newer' cx='520' cy='183' r='3'/><circle class='newer' cx='560' cy='208' r='3'/><circle class='newer' cx='600' cy='209' r='3'/><circle class='newer' cx='640' cy='214' r='3'/><circle class='newer' cx='680' cy='212' r='3'/><circle class='newer' cx='720' cy='217' r='3'/><text class='quiet' x='32' y='214' dy='.35em'>* without small cohorts or passing changes,</text><text class='quiet' x='32' y='228' dy='.35em'>and with unusual weeks evened out</text><text class='strong' x='32' y='268' dy='.35em'>Cohort effect</text><text class='quiet' x='32' y='283' dy='.35em'>against the median cohort</text><polyline class='rule' points='44,316 44,892'/>
 <text class='quiet middle' x='44' y='306' dy='.35em'>−50%</text><polyline class='zero' points='127,316 127,892'/>
 <polyline class='rule' points='168,316 168,892'/>
-<text class='quiet middle' x='168' y='306' dy='.35em'>+25%</text><polyline class='curve effect' points='112,333 107,359 117,385 122,411 119,437 124,463 50,489 127,515 119,541 118,567 133,593 134,645 141,671 139,697 139,723 148,749 138,775 145,801 154,827'/>
-<circle class='effect' cx='112' cy='333' r='2'/><circle class='effect' cx='107' cy='359' r='2'/><circle class='effect' cx='117' cy='385' r='2'/><circle class='effect' cx='122' cy='411' r='2'/><circle class='effect' cx='119' cy='437' r='2'/><circle class='effect' cx='124' cy='463' r='2'/><circle class='cohort' cx='50' cy='489' r='5'/><circle class='effect' cx='127' cy='515' r='2'/><circle class='effect' cx='119' cy='541' r='2'/><circle class='effect' cx='118' cy='567' r='2'/><circle class='effect' cx='133' cy='593' r='2'/><circle class='effect' cx='134' cy='645' r='2'/><circle class='effect' cx='141' cy='671' r='2'/><circle class='effect' cx='139' cy='697' r='2'/><circle class='effect' cx='139' cy='723' r='2'/><circle class='effect' cx='148' cy='749' r='2'/><circle class='effect' cx='138' cy='775' r='2'/><circle class='effect' cx='145' cy='801' r='2'/><circle class='effect' cx='154' cy='827' r='2'/><text class='strong' x='32' y='928' dy='.35em'>Calendar week effect</text><text class='quiet' x='32' y='943' dy='.35em'>against an ordinary week, across cohorts</text><polyline class='rule' points='340,1008 1180,1008'/>
+<text class='quiet middle' x='168' y='306' dy='.35em'>+25%</text><polyline class='curve effect' points='112,333 108,359 119,385 123,411 120,437 126,463 50,489 127,515 119,541 118,567 133,593 132,645 139,671 137,697 136,723 144,749 135,775 141,801 151,827'/>
+<circle class='effect' cx='112' cy='333' r='2'/><circle class='effect' cx='108' cy='359' r='2'/><circle class='effect' cx='119' cy='385' r='2'/><circle class='effect' cx='123' cy='411' r='2'/><circle class='effect' cx='120' cy='437' r='2'/><circle class='effect' cx='126' cy='463' r='2'/><circle class='cohort' cx='50' cy='489' r='5'/><circle class='effect' cx='127' cy='515' r='2'/><circle class='effect' cx='119' cy='541' r='2'/><circle class='effect' cx='118' cy='567' r='2'/><circle class='effect' cx='133' cy='593' r='2'/><circle class='effect' cx='132' cy='645' r='2'/><circle class='effect' cx='139' cy='671' r='2'/><circle class='effect' cx='137' cy='697' r='2'/><circle class='effect' cx='136' cy='723' r='2'/><circle class='effect' cx='144' cy='749' r='2'/><circle class='effect' cx='135' cy='775' r='2'/><circle class='effect' cx='141' cy='801' r='2'/><circle class='effect' cx='151' cy='827' r='2'/><text class='strong' x='32' y='928' dy='.35em'>Calendar week effect</text><text class='quiet' x='32' y='943' dy='.35em'>against an ordinary week, across cohorts</text><polyline class='rule' points='340,1008 1180,1008'/>
 <text class='quiet end' x='330' y='1008' dy='.35em'>−75%</text><polyline class='zero' points='340,948 1180,948'/>
 <text class='quiet end' x='330' y='948' dy='.35em'></text><polyline class='rule' points='340,928 1180,928'/>
-<text class='quiet end' x='330' y='928' dy='.35em'>+25%</text><text class='quiet middle' x='360' y='1024' dy='.35em'>2025-01-13</text><text class='quiet middle' x='440' y='1024' dy='.35em'>2025-01-27</text><text class='quiet middle' x='520' y='1024' dy='.35em'>2025-02-10</text><text class='quiet middle' x='600' y='1024' dy='.35em'>2025-02-24</text><text class='quiet middle' x='680' y='1024' dy='.35em'>2025-03-10</text><text class='quiet middle' x='760' y='1024' dy='.35em'>2025-03-24</text><text class='quiet middle' x='840' y='1024' dy='.35em'>2025-04-07</text><text class='quiet middle' x='920' y='1024' dy='.35em'>2025-04-21</text><text class='quiet middle' x='1000' y='1024' dy='.35em'>2025-05-05</text><text class='quiet middle' x='1080' y='1024' dy='.35em'>2025-05-19</text><polyline class='curve effect' points='360,950 400,944 440,950 480,949 520,947 560,947 600,947 640,949 680,948 720,947 760,949 800,949 840,948 880,949 920,996 960,948 1000,946 1040,948 1080,948 1120,948'/>
-<circle class='effect' cx='360' cy='950' r='2'/><circle class='effect' cx='400' cy='944' r='2'/><circle class='effect' cx='440' cy='950' r='2'/><circle class='effect' cx='480' cy='949' r='2'/><circle class='effect' cx='520' cy='947' r='2'/><circle class='effect' cx='560' cy='947' r='2'/><circle class='effect' cx='600' cy='947' r='2'/><circle class='effect' cx='640' cy='949' r='2'/><circle class='effect' cx='680' cy='948' r='2'/><circle class='effect' cx='720' cy='947' r='2'/><circle class='effect' cx='760' cy='949' r='2'/><circle class='effect' cx='800' cy='949' r='2'/><circle class='effect' cx='840' cy='948' r='2'/><circle class='effect' cx='880' cy='949' r='2'/><circle class='week' cx='920' cy='996' r='5'/><circle class='effect' cx='960' cy='948' r='2'/><circle class='effect' cx='1000' cy='946' r='2'/><circle class='effect' cx='1040' cy='948' r='2'/><circle class='effect' cx='1080' cy='948' r='2'/><circle class='effect' cx='1120' cy='948' r='2'/><g class='cohort low'><title>Weak cohort outline</title><rect class='halo' x='850' y='698' width='27' height='9' rx='2'/><rect class='outline' x='850' y='698' width='27' height='9' rx='2'/></g>
+<text class='quiet end' x='330' y='928' dy='.35em'>+25%</text><text class='quiet middle' x='360' y='1024' dy='.35em'>2025-01-13</text><text class='quiet middle' x='440' y='1024' dy='.35em'>2025-01-27</text><text class='quiet middle' x='520' y='1024' dy='.35em'>2025-02-10</text><text class='quiet middle' x='600' y='1024' dy='.35em'>2025-02-24</text><text class='quiet middle' x='680' y='1024' dy='.35em'>2025-03-10</text><text class='quiet middle' x='760' y='1024' dy='.35em'>2025-03-24</text><text class='quiet middle' x='840' y='1024' dy='.35em'>2025-04-07</text><text class='quiet middle' x='920' y='1024' dy='.35em'>2025-04-21</text><text class='quiet middle' x='1000' y='1024' dy='.35em'>2025-05-05</text><text class='quiet middle' x='1080' y='1024' dy='.35em'>2025-05-19</text><polyline class='curve effect' points='360,950 400,945 440,950 480,949 520,947 560,947 600,947 640,949 680,947 720,947 760,949 800,948 840,947 880,948 920,995 960,947 1000,944 1040,947 1080,946 1120,947'/>
+<circle class='effect' cx='360' cy='950' r='2'/><circle class='effect' cx='400' cy='945' r='2'/><circle class='effect' cx='440' cy='950' r='2'/><circle class='effect' cx='480' cy='949' r='2'/><circle class='effect' cx='520' cy='947' r='2'/><circle class='effect' cx='560' cy='947' r='2'/><circle class='effect' cx='600' cy='947' r='2'/><circle class='effect' cx='640' cy='949' r='2'/><circle class='effect' cx='680' cy='947' r='2'/><circle class='effect' cx='720' cy='947' r='2'/><circle class='effect' cx='760' cy='949' r='2'/><circle class='effect' cx='800' cy='948' r='2'/><circle class='effect' cx='840' cy='947' r='2'/><circle class='effect' cx='880' cy='948' r='2'/><circle class='week' cx='920' cy='995' r='5'/><circle class='effect' cx='960' cy='947' r='2'/><circle class='effect' cx='1000' cy='944' r='2'/><circle class='effect' cx='1040' cy='947' r='2'/><circle class='effect' cx='1080' cy='946' r='2'/><circle class='effect' cx='1120' cy='947' r='2'/><g class='cohort low'><title>Weak cohort outline</title><rect class='halo' x='850' y='698' width='27' height='9' rx='2'/><rect class='outline' x='850' y='698' width='27' height='9' rx='2'/></g>
 <text class='strong' x='890' y='695' dy='.35em'>Weak cohort of 2025-02-17</text><text class='quiet' x='890' y='710' dy='.35em'>44% below the cohorts around it, at the same ages</text><g class='week low'><title>Bad week outline</title><rect class='halo' x='850' y='747' width='9' height='9' rx='2'/><rect class='halo' x='859' y='738' width='9' height='9' rx='2'/><rect class='halo' x='868' y='729' width='9' height='9' rx='2'/><rect class='outline' x='850' y='747' width='9' height='9' rx='2'/><rect class='outline' x='859' y='738' width='9' height='9' rx='2'/><rect class='outline' x='868' y='729' width='9' height='9' rx='2'/></g>
 <text class='strong' x='890' y='735' dy='.35em'>Bad week of 2025-04-21</text><text class='quiet' x='890' y='750' dy='.35em'>59% below an ordinary week, across cohorts</text><g class='age low'><title>Drop outline</title><rect class='halo' x='859' y='769' width='9' height='27' rx='2'/><rect class='outline' x='859' y='769' width='9' height='27' rx='2'/></g>
 <text class='strong' x='890' y='775' dy='.35em'>Drop at W6</text><text class='quiet' x='890' y='790' dy='.35em'>28% below the curve around it, across cohorts</text><rect fill='#f7faf0' x='850' y='822' width='9' height='14' rx='2'/><rect fill='#ecf6e8' x='856' y='822' width='9' height='14' rx='2'/><rect fill='#e0f1e0' x='862' y='822' width='9' height='14' rx='2'/><rect fill='#d5edd8' x='868' y='822' width='9' height='14' rx='2'/><rect fill='#c9e8d0' x='874' y='822' width='9' height='14' rx='2'/><rect fill='#bee4c8' x='880' y='822' width='9' height='14' rx='2'/><rect fill='#addcc8' x='886' y='822' width='9' height='14' rx='2'/><rect fill='#9cd4c7' x='892' y='822' width='9' height='14' rx='2'/><rect fill='#8accc7' x='898' y='822' width='9' height='14' rx='2'/><rect fill='#79c4c6' x='904' y='822' width='9' height='14' rx='2'/><rect fill='#68bcc6' x='910' y='822' width='9' height='14' rx='2'/><rect fill='#5bafc2' x='916' y='822' width='9' height='14' rx='2'/><rect fill='#4ea2be' x='922' y='822' width='9' height='14' rx='2'/><rect fill='#4294ba' x='928' y='822' width='9' height='14' rx='2'/><rect fill='#3587b6' x='934' y='822' width='9' height='14' rx='2'/><rect fill='#287ab2' x='940' y='822' width='9' height='14' rx='2'/><rect fill='#246ca6' x='946' y='822' width='9' height='14' rx='2'/><rect fill='#1f5f99' x='952' y='822' width='9' height='14' rx='2'/><rect fill='#1b518d' x='958' y='822' width='9' height='14' rx='2'/><rect fill='#164480' x='964' y='822' width='9' height='14' rx='2'/><rect fill='#123674' x='970' y='822' width='9' height='14' rx='2'/><text class='quiet' x='990' y='829' dy='.35em'>0% to 70% of the cohort active</text><rect class='hatched' x='850' y='846' width='27' height='16' rx='2'/><text class='quiet' x='890' y='854' dy='.35em'>Unfinished week, left out of every average</text><g class='small'><title>Faded: fewer than 30 users, so not judged</title><rect fill='#3587b6' x='850' y='870' width='27' height='16' rx='2'/><text class='quiet' x='890' y='878' dy='.35em'>Faded: fewer than 30 users, so not judged</text></g>

@@ -110,8 +110,9 @@ pub fn draw_ages(report: Report, layout: Layout) -> List<Html> {
 
   if curves.size > 1 {
     parts.push(
-      draw.text(padding, chart.y + 86, "quiet", "* no small or unusual cohorts; weeks evened out")
+      draw.text(padding, chart.y + 86, "quiet", "* without small cohorts or passing changes,")
     )
+    parts.push(draw.text(padding, chart.y + 100, "quiet", "and with unusual weeks evened out"))
   }
 
   parts

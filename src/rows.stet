@@ -19,12 +19,16 @@ const least_change_from_drift = 0.1
 
 const same_users = Noise { has_same_users: true }
 
+// Whether a cohort is unusual, going by all its weeks, and if so whether the cohorts after it are
+// too.
+pub type Standing = usual | passing | lasting
+
 pub data CohortEffect {
   row: Int,
   to_typical: F64?,  // Its row effect over the median cohort's.
   to_neighbors: F64?,
   flag: Direction?,
-  is_passing: Bool,  // It's unusual, going by all its weeks, so the headline leaves it out.
+  standing: Standing,
 }
 
 // The rows that may be judged: those that are large enough, and have some week to go by.
@@ -94,6 +98,19 @@ fn drift_per_row(rows: [Int], fitted: Fit) -> F64 {
   median(slopes) else 0.0
 }
 
+// At either end of the log, and across a run, the peers' median lags behind a steady drift.
+fn is_off_drift(row: Int, direction: Direction, peers: [Int], slope: F64, fitted: Fit) -> Bool {
+  drifted = median(peers.map(peer => fitted.rows[peer].factor + slope * F64(row - peer)))
+    else panic("a cohort is among its own peers")
+  direction.is_off(fitted.rows[row].factor, drifted, least_change_from_drift)
+}
+
+// A change has lasted if two or more cohorts share it, and so do all that came after.
+fn has_lasted(rows: [Int], at: Int, shares_change: fn(Int) -> Bool) -> Bool {
+  if at + 1 < rows.size { return rows[at + 1..].all(row => shares_change(row)) }
+  at > 0 and shares_change(rows[at - 1])
+}
+
 fn judge(
   rows: [Int],
   at: Int,
@@ -104,30 +121,39 @@ fn judge(
   claim result.row == rows[at]
 
   row = rows[at]
+  own = fitted.rows[row].factor
   is_in_run = not steady.has(row)
   place = steady.partition_point(other => other < row)
   pool = if is_in_run { steady[..place] + [row] + steady[place..] } else { steady.list() }
   peers = neighbors(pool, place)
   Yardstick { level, error } = yardstick(peers, by_row, fitted)
+  direction: Direction = if own < level { :low } else { :high }
+  slope = drift_per_row(steady, fitted)
+  may_depart =
+    peers.size >= least_neighborhood and is_off_drift(row, direction, peers, slope, fitted)
+
   noise = Noise { ..same_users, baseline: error }
   score = if is_in_run { least_score_in_run } else { least_score }
   cells = compare(by_row[row].filter(cell => fitted.is_ordinary(cell)), fitted, level)
-  flag = evidence.departure(cells, noise, score)
-  lean = flag else evidence.departure(compare(by_row[row], fitted, level), noise, score)
+  is_named = may_depart and evidence.departure(cells, noise, score) == direction
+  is_unusual = is_named
+    or is_in_run
+    or (may_depart and evidence.departure(compare(by_row[row], fitted, level), noise) == direction)
 
-  // At either end of the log, and across a run, the median lags behind a steady drift.
-  slope = drift_per_row(steady, fitted)
-  drifted = median(peers.map(peer => fitted.rows[peer].factor + slope * F64(row - peer)))
-    else panic("a cohort is among its own peers")
-  stands_out = peers.size >= least_neighborhood
-    and lean is some(direction)
-    and direction.is_off(fitted.rows[row].factor, drifted, least_change_from_drift)
+  // The newest cohorts have too few weeks to be named, so being nearer to this one is enough.
+  is_lasting = is_unusual and has_lasted(rows, at, other => {
+    comparison = evidence.total(compare(by_row[other], fitted, level), noise)
+    is_nearer(fitted.rows[other].factor, own, level)
+      or (comparison.clear_direction() == direction
+        and is_off_drift(other, direction, peers, slope, fitted))
+  })
+
   CohortEffect {
     row,
-    to_typical: evidence.ratio(fitted.rows[row].factor, typical_level(rows, fitted)),
+    to_typical: evidence.ratio(own, typical_level(rows, fitted)),
     to_neighbors: evidence.total(cells, noise).ratio(),
-    flag: if stands_out { flag } else { none },
-    is_passing: stands_out or is_in_run,
+    flag: if is_named { direction } else { none },
+    standing: if is_lasting { :lasting } else if is_unusual { :passing } else { :usual },
   }
 }
 

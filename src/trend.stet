@@ -1,6 +1,6 @@
 // Answers whether newer users stay longer, by comparing the newer half of the cohorts with the
-// older half at the same ages. Unusual and small cohorts are left out. An unusual week counts as it
-// would have at an ordinary turnout.
+// older half at the same ages. Small cohorts and passing changes are left out. An unusual week
+// counts as it would have at an ordinary turnout.
 import ./evidence { Comparison, Direction, Noise }
 import ./fit { Cell, Fit }
 import ./rows { CohortEffect }
@@ -55,14 +55,22 @@ fn compare(half: [List<Cell>], fitted: Fit, level: F64, noise: Noise) -> Compari
   evidence.total(cohorts, noise)
 }
 
+// A change that's half of a short log makes the earlier cohorts look unusual too. They count even
+// so, since there's nothing else to compare it with.
+fn counted_rows(cohorts: [CohortEffect]) -> List<Int> {
+  first = cohorts.first_where(effect => effect.standing is not :passing)
+  counts_all = first is some(effect) and effect.standing is :lasting
+  cohorts.filter(effect => counts_all or effect.standing is not :passing).map(effect => effect.row)
+}
+
 // This is none if there are too few cohorts, or nobody in the older ones came back.
 pub fn find(counts: Triangle, cells: [Cell], fitted: Fit, cohorts: [CohortEffect]) -> Trend? {
   by_row = cells.group_by(cell => cell.row)
-  usual = cohorts.filter(effect => not effect.is_passing).map(effect => by_row[effect.row])
-  if usual.size < least_cohorts { return none }
+  counted = counted_rows(cohorts).map(row => by_row[row])
+  if counted.size < least_cohorts { return none }
 
-  older = usual[..usual.size / 2]
-  newer = usual[usual.size / 2..]
+  older = counted[..counted.size / 2]
+  newer = counted[counted.size / 2..]
   level = mean(older, fitted, row => fitted.rows[row].factor)
   weeks_apart = mean(newer, fitted, row => F64(counts.cohorts[row].week))
     - mean(older, fitted, row => F64(counts.cohorts[row].week))
