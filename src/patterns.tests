@@ -167,6 +167,14 @@ test "any run of up to six that ordinary cohorts surround and outnumber is named
   expect (headline(found).ratio - 1.0).abs() < 0.002
 }
 
+test "one small cohort that comes back is enough to end a run, weak or strong" {
+  (usual, odd) = [(0.8, 0.4), (0.4, 0.8), (0.5, 1.0)][each(0..3)]
+  shares = planted.stretches([(6, usual), (5, odd), (1, usual)])
+  found = find(Exact { users: 30, shares }.counted(), 30)
+  expect flags(found).map(((_, row, _)) => row) == [6, 7, 8, 9, 10]
+  expect (headline(found).ratio - 1.0).abs() < 0.002
+}
+
 type Weakness = Int where 0 <= it <= 80
 
 test "so is a run whose cohorts are each weak by their own amount" (percents: [Weakness; 6]) {

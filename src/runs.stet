@@ -10,6 +10,17 @@ const least_change_in_run = 0.1
 // The cohorts at these places in a list of rows.
 data Run { start: Int, end: Int, direction: Direction }
 
+// Compares each of these cohorts with the median of their peers.
+fn compare_groups(
+  group: [Int],
+  peers: [Int],
+  by_row: Map<Int, List<Cell>>,
+  fitted: Fit,
+) -> (List<Comparison>, Noise) {
+  Yardstick { level, error } = yardstick(peers, by_row, fitted)
+  (group.map(row => compare_whole(by_row[row], fitted, level)), Noise { baseline: error })
+}
+
 // The cohorts from `start` to `end` are a run if ordinary ones are next to them on both sides and
 // outnumber them. An ordinary cohort is nearer to the level around the run than to the run's, or
 // well clear of the run.
@@ -33,13 +44,17 @@ fn run_at(rows: [Int], start: Int, end: Int, by_row: Map<Int, List<Cell>>, fitte
 
   if ordinary.size <= members.size { return none }
 
-  // Cohorts after a lasting step differ from those on just one side.
+  (cohorts, noise) = compare_groups(members, ordinary, by_row, fitted)
+  if evidence.departure(cohorts, noise) != direction { return none }
+
+  // Cohorts after a lasting step differ from those on just one side. The lower group is measured
+  // against the higher, since an excess over a side of one small cohort could never be clear.
   for side in sides {
     adjoining = side[..side.find_where(row => not ordinary.has(row)) else side.size]
     if adjoining.is_empty() { return none }
-    standard = yardstick(adjoining, by_row, fitted)
-    cohorts = members.map(row => compare_whole(by_row[row], fitted, standard.level))
-    if evidence.departure(cohorts, Noise { baseline: standard.error }) != direction { return none }
+    (lower, higher) = if direction is :low { (members, adjoining) } else { (adjoining, members) }
+    (gaps, doubt) = compare_groups(lower, higher, by_row, fitted)
+    if evidence.total(gaps, doubt).clear_direction() != :low { return none }
   }
 
   Run { start, end, direction }
