@@ -1,6 +1,6 @@
 // Finds the calendar weeks in which everyone was unusually absent or active.
-import ./drift { Drift, Point, least_weeks }
-import ./evidence { Comparison, Direction, Line, Noise }
+import ./drift { Drift, Line, Point, least_weeks }
+import ./evidence { Comparison, Direction, Noise }
 import ./fit { Cell, Effect, Fit, FreeFit }
 import ./weeks { Week }
 

@@ -3,7 +3,7 @@
 // A late slump looks much like a drift downward, and any drift is credited to the cohorts. So this
 // tries many readings of which weeks are ordinary, and keeps the one that explains the most with
 // the fewest jumps.
-import ./evidence { Line }
+import ./evidence { median }
 
 // Any two weeks lie on a line, so it takes three that agree to say that another is off.
 pub const least_weeks = 4
@@ -21,6 +21,10 @@ const ordinary = 0
 
 // A week's log effect. Chance gives it a variance of the log's `noise` over its weight.
 pub data Point { diagonal: Int, effect: F64, weight: F64 }
+
+pub data Line { intercept: F64, slope: F64 }
+
+pub fn Line.at(self, x: F64) -> F64 { @intercept + @slope * x }
 
 pub data Drift {
   line: Line,
@@ -129,11 +133,24 @@ fn improved(points: [Point], noise: F64, take start: Reading) -> Reading {
   }
 }
 
+// The line that most of the points lie on, by repeated medians.
+fn median_line(points: [Point]) -> Line? {
+  slopes = points.filter_map(point => {
+    others = points.filter(other => other.diagonal != point.diagonal)
+    median(
+      others.map(other => (other.effect - point.effect) / F64(other.diagonal - point.diagonal))
+    )
+  })
+
+  slope = try median(slopes)
+  intercept = try median(points.map(point => point.effect - slope * F64(point.diagonal)))
+  Line { intercept, slope }
+}
+
 // Many scattered spells hide one another, so the search also starts from one for each week that's
 // over two standard errors off the line that most weeks lie on.
 fn scattered_spells(points: [Point], noise: F64) -> List<Int> {
-  line = evidence.median_line(points.map(point => (F64(point.diagonal), point.effect)))
-    else panic("there are several weeks")
+  line = median_line(points) else panic("there are several weeks")
   scores = points.map(point => point.offset_from(line).abs() * (point.weight / noise).sqrt())
   furthest = List.filled_by(points.size, at => at).sorted_by(at => -scores[at])
   var spells = List.filled(points.size, ordinary)

@@ -83,17 +83,3 @@ pub fn departure(cells: [Comparison], noise: Noise, score: F64 = least_score) ->
 }
 
 pub fn median(values: [F64]) -> F64? { (try sorted.quantiles(values, [0.5]))[0] }
-
-pub data Line { intercept: F64, slope: F64 }
-
-pub fn Line.at(self, x: F64) -> F64 { @intercept + @slope * x }
-
-// The line that most of the points lie on, by repeated medians. It takes two different x values.
-pub fn median_line(points: [(F64, F64)]) -> Line? {
-  slopes = points.filter_map(((x, y)) => {
-    median(points.filter(other => other.0 != x).map(other => (other.1 - y) / (other.0 - x)))
-  })
-
-  slope = try median(slopes)
-  Line { slope, intercept: try median(points.map(((x, y)) => y - slope * x)) }
-}
