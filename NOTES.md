@@ -6,6 +6,12 @@
 - The spec gives no minimum size. It's 30 users, unless `--min-size` gives another.
 - Row, column and diagonal effects can't tell "each cohort is a little better than the last" from
   "each calendar week is a little better than the last". A steady drift is credited to the cohorts.
+- A short log can't tell a few odd first cohorts from a change in the rest. If the oldest four or
+  fewer differ from a larger number after them, they're named and stay out of the headline, as any
+  named run that ordinary cohorts have followed does. So four cohorts at 40% and then four at 80%
+  give "stay longer", but four and then five give "no clear difference".
+- Should a passing run that's under 15% off, or longer than six cohorts, stay out of the headline?
+  It isn't named, so it counts.
 
 ## Rules that must always hold
 1. A user counts at most once in a cell, however often they visited, and nobody who visited is missed.
@@ -14,6 +20,9 @@
 4. An outage that hit everyone isn't blamed on a cohort, and a poor cohort isn't blamed on a week.
 5. No event is dropped silently: a line that can't be read stops the run, and the report counts
    what it left out.
+6. A calendar week that moved every cohort is never reported as a difference between cohorts, so long
+   as at most a third of the finished weeks did.
+7. A lasting change in the newest cohorts reaches the headline, and a passing one doesn't.
 
 ## Other rules
 - Columns start at W1, the week after sign-up, so visits in the sign-up week aren't shown. Of a
@@ -25,9 +34,18 @@
   cell are ignored, and user names are otherwise compared exactly.
 - Averages weigh each user equally. The Average row includes small cohorts and unusual weeks.
 - No cohort or age is judged until four finished weeks have had a returning user. A cohort needs two
-  finished ordinary weeks to be flagged, and a week needs two cohorts.
-- The headline compares the newer and older halves of the cohorts that are neither small nor flagged.
-  It takes four of them, and a gap of 3% and two standard errors.
+  finished weeks that aren't bad or busy to be flagged, and a week needs two cohorts.
+- The headline's halves are of the cohorts that are neither small nor part of a passing change. It
+  takes four of them, and a gap of 3% and two standard errors. A gap that rounds to 0% is put as "as
+  active as".
+- A later cohort shares a change if it's nearer to the changed cohort than to the ordinary level, or
+  is clearly off the same way. If a lasting change leaves no ordinary cohort before it, all count.
+- A passing cohort can stay out of the headline without being named: in a clear run, or if it has
+  seen only bad or busy weeks.
+- A named week that hit cohorts unevenly, or left under a quarter of the usual activity and under 30
+  active users a cohort, can't be evened out. It's left out of the headline, and so are cohorts that
+  have seen nothing else.
+- A named cohort is also at least 10% off where the log's steady drift would put it.
 - A week in which nobody at all was active is left out of the fit, even if it isn't flagged.
 - Shades run from 0 to the best finished share of a cohort that isn't small, rounded up.
 - With more than 53 columns, the picture's cells show only their shade and a tooltip.

@@ -97,6 +97,11 @@ test "no slump or rise of up to a third of the weeks moves the headline or its c
   expect_only_weeks_differ(drifting(weeks, gain: each(0.0, 0.02)), slump)
 }
 
+test "nor does a slump over 17 weeks of 52" {
+  slump = in_a_row(each(1, 20, 36), 17, each(0.6, 0.97))
+  expect_only_weeks_differ(drifting(52, gain: 0.005), slump)
+}
+
 type WeekNumber = Int where 1 <= it <= 15
 type Turnout = Int where 30 <= it <= 140
 
