@@ -19,8 +19,7 @@ const least_change_from_drift = 0.1
 
 const same_users = Noise { has_same_users: true }
 
-// Whether a cohort is unusual, going by all its weeks, and if so whether the cohorts after it are
-// too.
+// Whether a cohort is unusual, going by all its weeks, and if so whether the change has lasted.
 pub type Standing = usual | passing | lasting
 
 pub data CohortEffect {

@@ -27,6 +27,8 @@ fn average_curve(half: [List<Cell>], counts: Triangle, fitted: Fit) -> List<Shar
   for cell in half.flat_map(row => row.filter(cell => fitted.is_fitted(cell))) {
     cohort = counts.cohorts[cell.row]
     curve.grow_to(cell.column + 1, Share {})
+
+    // Chance can scale a cell past everyone in its cohort, which no share can be.
     corrected = (cell.active / fitted.turnout(cell)).round().to_int_clamped(0, cohort.size)
     curve[cell.column].active += corrected
     curve[cell.column].users += cohort.size
