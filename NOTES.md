@@ -6,12 +6,11 @@
 - The spec gives no minimum size. It's 30 users, unless `--min-size` gives another.
 - Row, column and diagonal effects can't tell "each cohort is a little better than the last" from
   "each calendar week is a little better than the last". A steady drift is credited to the cohorts.
-- A short log can't tell a few odd first cohorts from a change in the rest. If the oldest four or
-  fewer differ from a larger number after them, they're named and stay out of the headline, as any
-  named run that ordinary cohorts have followed does. So four cohorts at 40% and then four at 80%
-  give "stay longer", but four and then five give "no clear difference".
-- Should a passing run that's under 15% off, or longer than six cohorts, stay out of the headline?
-  It isn't named, so it counts.
+- Is one odd first cohort a change in all the rest? It's taken as a poor or strong cohort, so it's
+  named and stays out of the headline. Two or more are the level that the log began with, and count.
+- Should a passing run that's under 15% off, longer than six cohorts or not outnumbered by the
+  ordinary ones around it stay out of the headline, as rule 7 would have it? It can't be told from
+  a lasting change and then another, so it may count.
 
 ## Rules that must always hold
 1. A user counts at most once in a cell, however often they visited, and nobody who visited is missed.
@@ -39,7 +38,8 @@
   takes four of them, and a gap of 3% and two standard errors. A gap that rounds to 0% is put as "as
   active as".
 - A later cohort shares a change if it's nearer to the changed cohort than to the ordinary level, or
-  is clearly off the same way. If a lasting change leaves no ordinary cohort before it, all count.
+  is clearly off the same way. The same goes for an earlier one, and the level that the log began
+  with. If a lasting change has only passing cohorts before it, all count.
 - A passing cohort can stay out of the headline without being named: in a clear run, or if it has
   seen only bad or busy weeks.
 - A named week that hit cohorts unevenly, or left under a quarter of the usual activity and under 30

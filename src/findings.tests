@@ -77,6 +77,13 @@ test "a recent rise or fall reaches the headline, and is still named" {
       + naming("Weak", ["02-24", "03-03"], "75% below")
 }
 
+test "a rise that most cohorts share reaches the headline, and the oldest are still named" {
+  expect said_of(Exact { users: 50, shares: stretches([(4, 0.4), (5, 0.8)]) })
+    == [
+      "Newer users stay longer. Cohorts since 2025-02-03 are 100% more active than older ones at the same age.",
+    ] + naming("Weak", ["01-06", "01-13", "01-20", "01-27"], "50% below")
+}
+
 test "a recent cohort that ordinary ones have followed stays out of the headline" {
   expect said_of(Exact { users: 30, shares: stretches([(6, 0.8), (1, 0.2), (2, 0.8)]) })
     == [no_difference("2025-02-03")] + naming("Weak", ["02-17"], "75% below")

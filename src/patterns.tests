@@ -234,14 +234,46 @@ fn model_ratio(log: Exact, rows: [Int]) -> F64 {
 }
 
 test "a lasting change in the newest cohorts counts in full, even in a slump" {
-  (total, changed, factor) = (each(6, 8, 9, 12, 16), each(2..=6), each(0.3, 0.7, 1.4))
-  if changed * 2 > total { return }
+  total = each(4, 5, 6, 8, 9, 12, 16)
+  (changed, factor) = (each(2..=total - 2), each(0.3, 0.7, 1.4))
   log = with_factors(drifting(total, gain: 0.0), in_a_row(total - changed, changed, factor))
   slump = in_a_row(total - total / 3 + 1, total / 3, each(1.0, 0.9, 0.6))
   found = headline(find(Exact { ..log, week_factors: slump }.counted(), 30))
   expect (found.ratio - model_ratio(log, List.filled_by(total, row => row))).abs() < 0.002
   expect found.direction == if factor < 1.0 { :low } else { :high }
   expect found.newer[0].users == (total - total / 2) * log.users
+}
+
+test "so does one that has lasted for most of a long log" {
+  log = with_factors(drifting(40, gain: 0.0), in_a_row(each(2..=6), 40, each(0.5, 1.8)))
+  found = headline(find(log.counted(), 30))
+  expect (found.ratio - model_ratio(log, List.filled_by(40, row => row))).abs() < 0.002
+  expect found.direction == if log.shares[39] < log.shares[0] { :low } else { :high }
+}
+
+test "one odd first cohort is named, and isn't a change in all the rest" {
+  factor = each(0.4, 1.6)
+  log = with_factors(drifting(each(5, 9, 16), gain: 0.0), in_a_row(0, 1, factor))
+  found = find(log.counted(), 30)
+  expect named(found) == [(0, (100.0 * factor).to_fixed(0))]
+  expect (headline(found).ratio - 1.0).abs() < 0.002
+}
+
+test "a passing cohort stays out of a change that covers most of the log" {
+  odd = each(3..=11)
+  shares = planted.stretches([(3, 0.4), (11, 0.8)])
+  log = with_factors(Exact { users: 100_000, shares, decay: 0.3 }, in_a_row(odd, 1, 0.1))
+
+  // Right after the three weak ones, it's a fourth, since the rise hasn't come yet.
+  counted = List.filled_by(14, row => row).filter(row => row != odd or odd == 3)
+  expect (headline(find(log.counted(), 30)).ratio - model_ratio(log, counted)).abs() < 0.002
+}
+
+test "a lasting change with no ordinary cohort before it is compared with all the others" {
+  shares = planted.stretches([(1, 0.4), (4, 0.8), (1, 0.4), (2, 0.8), (2, 0.4)])
+  log = Exact { users: 1000, shares, decay: 0.3 }
+  found = headline(find(log.counted(), 30))
+  expect (found.ratio - model_ratio(log, List.filled_by(10, row => row))).abs() < 0.002
 }
 
 table Level | share: F64 {
@@ -270,6 +302,15 @@ test "with chance in the log, a recent change is the verdict in nine logs of ten
   set_time_limit(120s)
   factor = each(0.6, 1.4)
   plan = Plan { weeks: 18, users: 600, cohort_factors: in_a_row(12, 6, factor) }
+  direction: Direction = if factor < 1.0 { :low } else { :high }
+  found = List.filled_by(20, seed => headline(find(planted.counted(plan, seed), 30)))
+  expect found.count(trend => trend.direction == direction) >= 18
+}
+
+test "so is an early change, which most of the cohorts share" {
+  set_time_limit(120s)
+  factor = each(0.6, 1.4)
+  plan = Plan { weeks: 14, users: 600, cohort_factors: in_a_row(each(2, 4), 14, factor) }
   direction: Direction = if factor < 1.0 { :low } else { :high }
   found = List.filled_by(20, seed => headline(find(planted.counted(plan, seed), 30)))
   expect found.count(trend => trend.direction == direction) >= 18

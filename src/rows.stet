@@ -19,8 +19,9 @@ const least_change_from_drift = 0.1
 
 const same_users = Noise { has_same_users: true }
 
-// Whether a cohort is unusual, going by all its weeks, and if so whether the change has lasted.
-pub type Standing = usual | passing | lasting
+// Whether a cohort is unusual, going by all its weeks. If so, it's at the level that the log began
+// with, or part of a change that has passed or lasted.
+pub type Standing = usual | original | passing | lasting
 
 pub data CohortEffect {
   row: Int,
@@ -110,6 +111,13 @@ fn has_lasted(rows: [Int], at: Int, shares_change: fn(Int) -> Bool) -> Bool {
   at > 0 and shares_change(rows[at - 1])
 }
 
+// If the oldest cohorts differ from all the rest, it's the rest that changed, however many they
+// are.
+fn standing_of_unusual(rows: [Int], at: Int, shares_change: fn(Int) -> Bool) -> Standing {
+  if has_lasted(rows, at, shares_change) { return :lasting }
+  if has_lasted(rows.reversed(), rows.size - 1 - at, shares_change) { :original } else { :passing }
+}
+
 fn judge(
   rows: [Int],
   at: Int,
@@ -139,20 +147,23 @@ fn judge(
     or is_in_run
     or (may_depart and evidence.departure(compare(by_row[row], fitted, level), noise) == direction)
 
-  // The newest cohorts have too few weeks to be named, so being nearer to this one is enough.
-  is_lasting = is_unusual and has_lasted(rows, at, other => {
-    comparison = evidence.total(compare(by_row[other], fitted, level), noise)
-    is_nearer(fitted.rows[other].factor, own, level)
-      or (comparison.clear_direction() == direction
-        and is_off_drift(other, direction, peers, slope, fitted))
-  })
+  var standing = Standing.usual
+  if is_unusual {
+    // The newest cohorts have too few weeks to be named, so being nearer to this one is enough.
+    standing = standing_of_unusual(rows, at, other => {
+      comparison = evidence.total(compare(by_row[other], fitted, level), noise)
+      is_nearer(fitted.rows[other].factor, own, level)
+        or (comparison.clear_direction() == direction
+          and is_off_drift(other, direction, peers, slope, fitted))
+    })
+  }
 
   CohortEffect {
     row,
     to_typical: evidence.ratio(own, typical_level(rows, fitted)),
     to_neighbors: evidence.total(cells, noise).ratio(),
     flag: if is_named { direction } else { none },
-    standing: if is_lasting { :lasting } else if is_unusual { :passing } else { :usual },
+    standing,
   }
 }
 

@@ -57,7 +57,7 @@ fn compare(half: [List<Cell>], fitted: Fit, level: F64, noise: Noise) -> Compari
   evidence.total(cohorts, noise)
 }
 
-// A change that's half of a short log makes the earlier cohorts look unusual too. They count even
+// In an erratic log, a lasting change may have only passing cohorts before it. They count even
 // so, since there's nothing else to compare it with.
 fn counted_rows(cohorts: [CohortEffect]) -> List<Int> {
   first = cohorts.first_where(effect => effect.standing is not :passing)
