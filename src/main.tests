@@ -2,6 +2,7 @@
 import server/scenarios {
   CommandResult, check_all_or_nothing, read_file, run_command, start_command,
 }
+import ./model { Entry, Run }
 
 // 2020-03-02 is a Monday.
 const log = """
@@ -120,5 +121,78 @@ test "findings are put in words, and --min-size spares a cohort" with scenarios 
 
       """)
     expect not run_command("table --min-size 2000", input: made_up).stdout.contains("Weak cohort")
+  })
+}
+
+// Ways to write the same log.
+data Dialect { turns: ColumnTurns, is_quoted: Bool, is_spaced: Bool, has_crlf: Bool }
+type ColumnTurns = Int where 0 <= it <= 3
+
+fn Dialect.line(self, cells: [Str]) -> Text {
+  quote = if @is_quoted { "\"" } else { "" }
+  turned = cells[@turns..] + cells[..@turns]
+  turned.map(cell => "{quote}{cell}{quote}").join(",") + if @has_crlf { "\r\n" } else { "\n" }
+}
+
+// The header, and then one line for each entry.
+fn Dialect.lines(self, entries: [Entry]) -> List<Text> {
+  [@line(["user", "event", "time", "page"])] + entries.map(entry => {
+    space = if @is_spaced and not entry.is_signup { " " } else { "" }
+    name = ["ann", "Ann", "an", "ann2", "1", "01", "user", "zoë"][entry.person]
+    kind = if entry.is_signup { "signup" } else { "visit" }
+    @line(["{space}{name}", "{kind}{space}", "{space}{entry.time()}", "/home"])
+  })
+}
+
+fn options_of(plan: Run) -> Text {
+  var options = "--min-size {plan.min_size}"
+  if plan.as_of is some(day) { options.add(" --as-of {model.date(day)}") }
+  if plan.since is some(day) { options.add(" --since {model.date(day)}") }
+  options
+}
+
+test "the text table and what it left out match a plain model" (plan: Run, dialect: Dialect)
+    with scenarios {
+  set_time_limit(120s)
+  with_tool(() => {
+    ran = run_command("table {options_of(plan)}", input: dialect.lines(plan.entries()).join(""))
+    if plan.rows().is_empty() {
+      expect ran == refusal(1, "the log has no sign-ups in the weeks to show")
+      return
+    }
+
+    expect (ran.exit_code, ran.stderr) == (0, "")
+    expect ran.stdout.first_bytes(plan.table().size) == plan.table()
+
+    // The model has nothing to say of the headline and the findings, which come in between.
+    said = ran.stdout[plan.table().size..].lines().map(line => "{line}")
+    first = said.find_where(line => line.starts_with("Left out") or line.starts_with("The log"))
+    expect said[first else said.size..] == plan.caveats()
+  })
+}
+
+table Damage    | user: Str | event: Str | time: Str             | problem: Str {
+  blank_user    | " "       | "visit"    | "2027-01-18"          | "the user is blank"
+  other_event   | "ann"     | "Visit"    | "2027-01-18"          | "the event must be signup or visit"
+  second_header | "user"    | "event"    | "time"                | "the event must be signup or visit"
+  no_time       | "ann"     | "signup"   | ""                    | "the time must be like"
+  no_offset     | "ann"     | "visit"    | "2027-01-18T10:00:00" | "the time must be like"
+  late_and_bad  | "ann"     | "click"    | "9999-01-01"          | "the event must be signup or visit"
+}
+
+test "a bad line anywhere stops the run, and nothing is saved" (
+  plan: Run,
+  dialect: Dialect,
+  damage: Damage,
+  place: u8,
+) with scenarios {
+  set_time_limit(120s)
+  var lines = dialect.lines(plan.entries())
+  at = 1 + Int(place) % lines.size
+  lines.insert(at, dialect.line([damage.user, damage.event, damage.time, "/home"]))
+  with_tool(() => {
+    ran = run_command("table -o out {options_of(plan)}", input: lines.join(""))
+    expect (ran.exit_code, ran.stdout) == (1, "") and read_file("out") is none
+    expect ran.stderr.starts_with("cohorts: line {at + 1}: {damage.problem}")
   })
 }
