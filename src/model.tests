@@ -121,7 +121,9 @@ pub fn Run.averages(self) -> List<Cell> {
   averages
 }
 
-fn counted(count: Int, noun: Str) -> Text { "{count} {noun}{if count == 1 { "" } else { "s" }}" }
+pub fn counted(count: Int, noun: Str) -> Text {
+  "{count} {noun}{if count == 1 { "" } else { "s" }}"
+}
 
 pub fn Run.caveats(self) -> List<Text> {
   late = @entries().size - @known().size

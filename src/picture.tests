@@ -1,4 +1,5 @@
 import ./activity { Activity, Event, Kind }
+import ./model { Cell, Run }
 import ./planted
 import ./report { Settings }
 import ./sample { Plan }
@@ -75,67 +76,109 @@ test "the margins have a point for each finished age, judged cohort and finished
   expect svg.count("<circle class='cohort'") == 1 and svg.count("<circle class='week'") == 1
 }
 
-type Person = Int where 0 <= it <= 7
-type EarlyDay = Int where 4 <= it <= 45
-data Entry { person: Person, kind: Kind, day: EarlyDay }
+// The model's day 0.
+const first_day = 20_836
 
-// The model goes by the spec's words, with nothing of the code's. Day 4 is Monday 1970-01-05.
-fn model_tooltips(entries: [Entry], as_of: Day) -> List<Text> {
-  mondays = ["1970-01-05", "1970-01-12", "1970-01-19", "1970-01-26", "1970-02-02", "1970-02-09"]
-  known = entries.filter(entry => entry.day <= as_of)
-  var averages = List.filled(6, (0, 0)), cells = List<Text>()
-  for week, date in mondays {
-    start = 4 + 7 * week
-    members = List.filled_by(8, person => person).filter(person => {
-      signups = known.filter(entry => entry.person == person and entry.kind is :signup)
-      signups.map(entry => entry.day).min() is some(day) and start <= day < start + 7
-    })
-
-    for age in 1..6 {
-      from = start + 7 * age
-      if members.is_empty() or from > as_of { break }
-      active = members.count(person => known.any(entry => {
-        entry.person == person and entry.kind is :visit and from <= entry.day < from + 7
-      }))
-
-      is_over = from + 6 < as_of
-      cells.push("{date}, W{age}{if is_over { "" } else { " so far" }}: {active} of {members.size}")
-      if is_over {
-        averages[age] = (averages[age].0 + active, averages[age].1 + members.size)
-      }
-    }
+fn modeled_picture(plan: Run) -> Text {
+  var log = Activity(first_day + plan.cutoff())
+  for entry in plan.entries() {
+    kind: Kind = if entry.is_signup { :signup } else { :visit }
+    log.record(Event { user: "{entry.person}", kind, day: first_day + entry.day })
   }
 
-  for age, (active, users) in averages {
-    if users > 0 { cells.push("Average, W{age}: {active} of {users}") }
-  }
-
-  cells.sorted()
+  as_of = plan.as_of.map(day => Day(first_day + day))
+  since = plan.since.map(day => Day(first_day + day))
+  render(report.build(log, Settings { min_size: plan.min_size, as_of, since }))
 }
 
-test "every cell and average in the picture matches a plain model" (
-  entries: List<Entry>,
-  as_of: EarlyDay,
-) {
-  var log = Activity(as_of)
-  for entry in entries {
-    log.record(Event { user: "{entry.person}", kind: entry.kind, day: entry.day })
+// What's between the first `before` and the next `after`.
+fn between(text: Str, before: Str, after: Str) -> Str {
+  (text.cut_text(before).1 else panic("it has {before}")).cut_text(after).0
+}
+
+// The words of each text element in a piece of a picture.
+fn words_in(svg: Str) -> List<Text> {
+  svg.split_text("<text ").list()[1..].map(element => "{between(element, ">", "<")}")
+}
+
+data DrawnCell { class: Text, tooltip: Text, words: List<Text>, is_hatched: Bool }
+
+fn drawn_cells(svg: Str) -> List<DrawnCell> {
+  var drawn = List<DrawnCell>()
+  for piece in svg.split_text("<g class='") {
+    (class, some(rest)) = piece.cut_text("</g>").0.cut_text("'><title>") else continue
+    if class is not "cell" | "average" | "unfinished" { continue }
+    tooltip = rest.cut('<').0
+    drawn.push(DrawnCell {
+      class,
+      tooltip,
+      words: words_in(rest),
+      is_hatched: rest.contains("hatched"),
+    })
   }
 
-  built = report.build(log, Settings { as_of, min_size: 2 }) catch _ {
-    expect not entries.any(entry => entry.kind is :signup and entry.day <= as_of)
+  drawn
+}
+
+fn modeled_cell(class: Str, place: Str, cell: Cell) -> DrawnCell {
+  tooltip = "{place}: {cell.active} of {cell.users} ({cell.percent()})"
+  DrawnCell { class, tooltip, words: [cell.percent()], is_hatched: not cell.is_over }
+}
+
+test "every cell and average in the picture matches a plain model" (plan: Run) {
+  set_time_limit(120s)
+  svg = modeled_picture(plan) catch _ {
+    expect plan.rows().is_empty()
     return
   }
 
-  svg = render(built)
-  var drawn = List<Text>()
-  for piece in svg.split_text("<g class='") {
-    (class, some(rest)) = piece.cut_text("'><title>") else continue
-    if class is "cell" | "average" | "unfinished" {
-      drawn.push(rest.cut_text(" (").0)
-      expect rest.cut_text("</g>").0.contains("hatched") == rest.cut(':').0.ends_with("so far")
+  var cells = List<DrawnCell>()
+  for at, cell in plan.averages() {
+    cells.push(modeled_cell("average", "Average, W{at + 1}", cell))
+  }
+
+  for row in plan.rows() {
+    for at, cell in row.cells {
+      (class, suffix) = if cell.is_over { ("cell", "") } else { ("unfinished", " so far") }
+      cells.push(modeled_cell(class, "{row.date}, W{at + 1}{suffix}", cell))
     }
   }
 
-  expect drawn.sorted() == model_tooltips(entries, as_of)
+  expect drawn_cells(svg) == cells
+}
+
+test "so do its rows' labels, its title and what it left out" (plan: Run) {
+  set_time_limit(120s)
+  if plan.rows().is_empty() { return }
+  svg = modeled_picture(plan)
+  drawn = svg.split_text("<g class='row").list()[1..]
+  expect drawn.size == plan.rows().size
+  for at, row in plan.rows() {
+    labels = drawn[at].cut_text("<g ").0.cut_text("</g>").0
+    expect words_in(labels) == [row.date, "{row.users}"]
+    expect (labels.starts_with(" small"), labels.contains("hatched"))
+      == (row.is_small, row.is_growing)
+  }
+
+  words = words_in(svg)
+  users = model.counted(plan.rows().sum(row => row.users), "user")
+  expect words[0] == "Weekly retention of {users}, as of {model.date(plan.exported())}"
+  first = words.find_where(line => line.starts_with("Left out") or line.starts_with("The log"))
+  expect words[first else words.size..] == plan.caveats()
+}
+
+test "so does the curve of everyone, to the pixel" (plan: Run) {
+  set_time_limit(120s)
+  if plan.rows().is_empty() { return }
+  svg = modeled_picture(plan)
+  points = curves(svg, "everyone")[1]
+  expect points.size == plan.averages().size
+
+  // The axis rises from 0 at y = 258 to its top label at y = 128.
+  top = words_in(between(svg, "Average share active, by age", "Everyone"))[2].trim_suffix("%")
+  for at, cell in plan.averages() {
+    height = 258 - (points[at].cut(',').1?.to_int() else panic("a point has a y"))
+    exact = 130.0 * 100.0 * F64(cell.active) / F64(cell.users) / (top.to_float() else 0.0)
+    expect (F64(height) - exact).abs() <= 0.5 + 1e-9
+  }
 }
