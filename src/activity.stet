@@ -11,6 +11,10 @@ pub spec fn User.visited(self, week: Int) -> Bool {
   Week.of(week) is some(valid) and @visits.has(valid)
 }
 
+pub spec fn User.is_known_by(self, last: Week) -> Bool {
+  (@signup else last) <= last and every week in @visits { week <= last }
+}
+
 pub fn User.note(edit self, kind: Kind, week: Week) {
   claim every other: Week {
     @visits.has(other) == ((old @visits).has(other) or (kind is :visit and other == week))
@@ -29,10 +33,51 @@ pub type Activity {
   pub readonly users: Map<Text, User> = Map(),
   pub readonly latest: Day? = none,
   pub readonly late_events: Int = 0,
+  pub readonly events: ProofOnly<List<Event>> = proof_only([]),  // All that were recorded.
 }
-  claim if @latest is some(day) { day <= @cutoff }
+  claim @late_events == @events.count(event => event.day > @cutoff)
 
-pub fn Activity.new(cutoff: Day) -> Activity { Activity { cutoff } }
+  // The latest day is that of the latest event that isn't late.
+  claim if @latest is some(day) { day <= @cutoff and @events.any(event => event.day == day) }
+  claim every event in @events {
+    if event.day <= @cutoff { @latest is some(day) and event.day <= day }
+  }
+
+  // The users are those that the events name.
+  claim every name: Text {
+    @users.has(name) == @events.any(event => event.user == name and event.day <= @cutoff)
+  }
+
+  // A user has visited in a week exactly if some event says so.
+  claim every name: Text, week: Week {
+    @has_visit(name, week) == is_logged(@events, @cutoff, name, :visit, week)
+  }
+
+  // A user's cohort is the week of their earliest sign-up.
+  claim every name: Text {
+    if @signup_of(name) is some(week) { is_logged(@events, @cutoff, name, :signup, week) }
+  }
+
+  claim every name: Text, week: Week {
+    if is_logged(@events, @cutoff, name, :signup, week) {
+      @signup_of(name) is some(earliest) and earliest <= week
+    }
+  }
+
+  // Nobody is on record after the latest day.
+  claim every _, user in @users { @latest is some(day) and user.is_known_by(week_of(day)) }
+
+spec fn is_logged(events: [Event], cutoff: Day, name: Str, kind: Kind, week: Week) -> Bool {
+  events.any(event => {
+    event.user == name and event.kind == kind and event.day <= cutoff and week_of(event.day) == week
+  })
+}
+
+pub fn Activity.new(cutoff: Day) -> Activity {
+  claim result.cutoff == cutoff and result.events.is_empty()
+
+  Activity { cutoff }
+}
 
 pub spec fn Activity.has_visit(self, name: Str, week: Week) -> Bool {
   @users.get(name) is some(user) and user.visits.has(week)
@@ -42,6 +87,8 @@ pub spec fn Activity.signup_of(self, name: Str) -> Week? { (try @users.get(name)
 
 // Events may come in any order.
 pub fn Activity.record(edit self, event: Event) {
+  claim @events == old @events + [event] and @cutoff == old @cutoff
+
   // A visit marks its own user in its own week, and nothing else marks or unmarks anyone.
   claim every name: Text, week: Week {
     @has_visit(name, week)
@@ -65,6 +112,7 @@ pub fn Activity.record(edit self, event: Event) {
 
   claim @late_events == old @late_events + if event.day > @cutoff { 1 } else { 0 }
 
+  @events = proof_only(@events + [event])
   if event.day > @cutoff {
     @late_events += 1
     return
