@@ -6,12 +6,34 @@ import ./weeks { Day }
 
 pub data BadLine { line: Int, problem: Text }
 
-pub type LogReader { rows: csv.LineReader, activity: Activity }
+pub type LogReader { rows: csv.LineReader, pub readonly activity: Activity }
 
 pub fn LogReader.new(cutoff: Day) -> LogReader {
+  claim result.activity.cutoff == cutoff and result.activity.events.is_empty()
+
   var rows = csv.named_line_reader(',')
   rows.max_row_bytes = system.no_limit
   LogReader { rows, activity: Activity(cutoff) }
+}
+
+// The current row has a user, a kind of event and a time.
+spec fn is_readable(rows: csv.LineReader) -> Bool {
+  rows.get("user") is some(user)
+    and not user.trim().is_empty()
+    and rows.get("event") is some(kind)
+    and (kind.trim() == "signup" or kind.trim() == "visit")
+    and rows.get("time") is some(time)
+    and weeks.day_written(time.trim()) is not none
+}
+
+// The current row is this event.
+spec fn spells(rows: csv.LineReader, event: Event) -> Bool {
+  rows.get("user") is some(user)
+    and user.trim() == event.user
+    and rows.get("event") is some(kind)
+    and kind.trim() == (if event.kind is :signup { "signup" } else { "visit" })
+    and rows.get("time") is some(time)
+    and weeks.day_written(time.trim()) == event.day
 }
 
 fn bad_row(rows: csv.LineReader, problem: Str) -> BadLine { BadLine { line: rows.line, problem } }
@@ -22,6 +44,10 @@ fn cell(rows: csv.LineReader, column: Str) -> Str {
 }
 
 fn read_event(rows: csv.LineReader) -> Event {
+  claim succeeds == is_readable(rows)
+  claim if succeeds { spells(rows, result) }
+  claim if fails BadLine(bad) { bad.line == rows.line }
+
   user = cell(rows, "user")
   event = cell(rows, "event")
   time = cell(rows, "time")
@@ -42,11 +68,35 @@ fn LogReader.accept(edit self, parsed: csv.LineResult) {
 }
 
 pub fn LogReader.add_line(edit self, line: [u8]) {
+  spec before = (old @activity).events
+  claim @activity.cutoff == old @activity.cutoff
+
+  // A row is recorded as the one event that it spells, or else refused. csv only asks for more
+  // input after the header, a blank line or an open quote.
+  claim csv.LineReader.add_line.calls.size == 1
+  claim any csv.LineReader.add_line(_, given) returned parsed {
+    given == line and match parsed {
+      :row => succeeds == is_readable(@rows)
+        and if succeeds {
+          @activity.events.last() is some(event)
+            and spells(@rows, event)
+            and @activity.events == before + [event]
+        }
+      :need_input => succeeds and @activity.events == before
+      :invalid(_) => fails
+    }
+  }
+
   parsed = @rows.add_line(line)
   @accept(parsed)
 }
 
 pub fn LogReader.finish(take self) -> Activity {
+  claim if not (old @rows).is_mid_row() { succeeds and identical(result, old @activity) }
+
+  // A last row that csv finds unfinished is refused.
+  claim if succeeds { csv.LineReader.end returned :need_input | :row }
+
   parsed = @rows.end()
   @accept(parsed)
   @activity

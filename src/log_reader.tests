@@ -34,6 +34,26 @@ test "a line that can't be read is named" {
   expect complaint("{header}a,visit").starts_with("2: ")
 }
 
+type Piece = Int where 0 <= it <= 5
+
+test "whatever a quoted cell holds, each row is one event" (notes: [List<Piece>], gap: Bool) {
+  pieces = [",", "\"\"", "\n", "\r\n", " ", "\nb,signup,1970-01-05,\n"]
+  var log = "user,event,time,note\n"
+  for number, note in notes {
+    text = note.map(piece => pieces[piece]).join("")
+    log.add("u{number},signup,1970-01-05,\"{text}\"\n{if gap { "\n" } else { "" }}")
+  }
+
+  var reader = LogReader(100)
+  for line in log.lines() { reader.add_line(line) }
+  expect reader.finish().users.keys() == List.filled_by(notes.size, number => "u{number}")
+}
+
+test "a line that only looks blank, or has a cell too many, isn't skipped" {
+  line = each(" ", ",,", "\"\"", "#a,visit", "a,visit,1970-01-05,")
+  expect complaint("{header}{line}\na,visit,1970-01-05").starts_with("2: ")
+}
+
 test "a damaged log is read or refused, without a panic" (position: u16, new_byte: u8?) {
   var log = copy "{header}\"a\",signup,1970-01-05\na,visit,1970-01-12T08:00:00+01:00\n".bytes
   at = Int(position) % log.size

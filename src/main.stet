@@ -50,12 +50,19 @@ table Trouble | exit_code: u8 {
 
 data Failure { trouble: Trouble, message: Text }
 
+// Nothing is printed or saved about a log unless it was read to its end with no line refused.
+claim before write(_, _) {
+  LogReader.add_line never failed and LogReader.finish returned _
+}
+
 fn option_day(date: time.Date?, option: Str) -> Day? {
   weeks.day_of(try date)
     else fail Failure { trouble: :bad_usage, message: "{option} is before the year 1" }
 }
 
 fn read_activity(log: Path?, cutoff: Day) -> Activity {
+  claim if succeeds { result.cutoff == cutoff }
+
   var reader = LogReader(cutoff)
   io.reader_or_stdin(log).each_line(line => reader.add_line(line))
   reader.finish()

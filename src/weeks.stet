@@ -30,8 +30,16 @@ pub fn date_of(day: Day) -> time.Date { time.Date.from_day_number(day) }
 
 pub fn monday(week: Week) -> time.Date { date_of(week * 7 - 3) }
 
-// Reads a date, or an RFC 3339 timestamp, whose day is taken in UTC.
+// The day that a date or an RFC 3339 timestamp is on in UTC, by std's account of their formats.
+pub spec fn day_written(text: [u8]) -> Day? {
+  if time.parsed_date(text) is some(date) { return Day.of(time.epoch_day(date)) }
+  (seconds, _, _) = try time.parsed_timestamp(text)
+  Day.of(seconds.floor_div(24 * 60 * 60))
+}
+
 pub fn parse_day(text: Str) -> Day? {
+  claim result == day_written(text)
+
   date = time.Date.parse(text) else time.date(try time.parse(text))
   day_of(date)
 }
