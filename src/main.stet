@@ -55,6 +55,11 @@ claim before write(_, _) {
   LogReader.add_line never failed and LogReader.finish returned _
 }
 
+// What's reported on is all that was read.
+claim before report.build(activity, _) {
+  last LogReader.finish returned whole and identical(activity, whole)
+}
+
 fn option_day(date: time.Date?, option: Str) -> Day? {
   weeks.day_of(try date)
     else fail Failure { trouble: :bad_usage, message: "{option} is before the year 1" }

@@ -12,6 +12,8 @@ pub data Settings {
   since: Day? = none,  // Cohorts from before this day's week are left out.
 }
 
+fn Settings.first_week(self) -> Week { week_of(@since else weeks.earliest_day) }
+
 pub type Report {
   pub readonly as_of: Day,
   pub readonly min_size: Int,
@@ -31,19 +33,26 @@ pub type Report {
 pub type NoSignups {}
 
 pub fn build(activity: Activity, settings: Settings) -> Report {
+  // Otherwise, events between the two days would be neither shown nor counted as late.
+  proved require if settings.as_of is some(day) and activity.latest is some(last) { last <= day }
+
   claim if succeeds {
     result.min_size == settings.min_size and result.as_of == (settings.as_of else activity.latest)
   }
 
+  // Each row is counted right, and everyone who signed up in the weeks shown has exactly one.
   claim if succeeds {
-    every cohort in result.triangle.cohorts {
-      triangle.is_counted(cohort, activity.users.values(), week_of(result.as_of))
-    }
+    result.triangle.is_table_of(activity.users.values(), settings.first_week())
+      and result.triangle.current == week_of(result.as_of)
   }
+
+  // A log is only refused if nobody did.
+  claim succeeds == activity.users.values()
+    .any(user => { user.signup is some(week) and week >= settings.first_week() })
 
   latest = activity.latest else fail NoSignups {}
   as_of = settings.as_of else latest
-  since = week_of(settings.since else weeks.earliest_day)
+  since = settings.first_week()
   users = activity.users.values()
   counts = triangle.count(users, since, current: week_of(as_of))
   if counts.cohorts.is_empty() { fail NoSignups {} }

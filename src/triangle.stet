@@ -20,6 +20,11 @@ pub spec fn returned(users: [User], signup: Week, visit: Int) -> Int {
   users.count(user => user.signup == signup and user.visited(visit))
 }
 
+// The number who signed up from one week until just before another.
+pub spec fn signed_up(users: [User], from: Int, until: Int) -> Int {
+  users.count(user => user.signup is some(week) and from <= week < until)
+}
+
 // Each of the cohort's cells counts its users who visited in that week, and the finished cells are
 // exactly those before the current week.
 pub spec fn is_counted(cohort: Cohort, users: [User], current: Week) -> Bool {
@@ -73,28 +78,39 @@ fn count_cohort(users: [User], week: Week, current: Week) -> Cohort {
   Cohort { week, size, finished: active, so_far }
 }
 
+// There's one row for each week from `since` on in which anyone signed up, oldest first.
+pub spec fn Triangle.is_table_of(self, users: [User], since: Week) -> Bool {
+  (every cohort in @cohorts {
+    since <= cohort.week <= @current and cohort.size > 0 and is_counted(cohort, users, @current)
+  })
+    and (every user in users {
+      if user.signup is some(week) and since <= week <= @current {
+        @cohorts.any(cohort => cohort.week == week)
+      }
+    })
+    and every at in 1..@cohorts.size { @cohorts[at - 1].week < @cohorts[at].week }
+}
+
 // Counts the cohorts from the week `since` to the unfinished week `current`.
 pub fn count(users: [User], since: Week, current: Week) -> Triangle {
-  claim result.current == current
-  claim every cohort in result.cohorts { is_counted(cohort, users, current) }
+  claim result.current == current and result.is_table_of(users, since)
 
   // No share is above 100%.
   claim every cohort in result.cohorts {
-    cohort.size > 0 and every active in cohort.finished { 0 <= active <= cohort.size }
+    every active in cohort.finished { 0 <= active <= cohort.size }
   }
 
-  // Everyone who signed up in those weeks has a row, and only one.
-  claim every user in users {
-    if user.signup is some(week) and since <= week <= current {
-      result.cohorts.any(cohort => cohort.week == week)
-    }
-  }
-
-  claim every at in 1..result.cohorts.size { result.cohorts[at - 1].week < result.cohorts[at].week }
+  // The rows add up to everyone who signed up in those weeks.
+  claim result.cohorts.sum(cohort => cohort.size) == signed_up(users, since, until: current + 1)
 
   signups = Set.of(users.filter_map(user => user.signup))
   var cohorts = List<Cohort>()
   for week in since..current + 1 {
+    invariant cohorts.sum(cohort => cohort.size) == signed_up(users, since, until: week)
+
+    prove signed_up(users, since, week + 1)
+      == signed_up(users, since, week) + users.count(user => user.signup == week)
+
     if signups.has(week) { cohorts.push(count_cohort(users, week, current)) }
   }
 
