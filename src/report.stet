@@ -1,5 +1,6 @@
 // All that's known about a log, ready to be printed or drawn.
-import ./activity { Activity, User }
+import ./activity { Activity, Event }
+import ./omissions { Omissions }
 import ./patterns { Patterns }
 import ./triangle { Cohort, Triangle }
 import ./weeks { Day, Week, week_of }
@@ -12,15 +13,24 @@ pub data Settings {
   since: Day? = none,  // Cohorts from before this day's week are left out.
 }
 
-fn Settings.first_week(self) -> Week { week_of(@since else weeks.earliest_day) }
+fn Settings.first_week(self) -> Week {
+  claim match @since {
+    some(day) => weeks.first_day(result) <= day <= weeks.last_day(result)
+    none => every week: Week { result <= week }
+  }
+
+  week_of(@since else weeks.earliest_day)
+}
 
 pub type Report {
   pub readonly as_of: Day,
   pub readonly min_size: Int,
   pub readonly triangle: Triangle,
   pub readonly patterns: Patterns,
+  pub readonly left_out: Omissions,
   pub readonly caveats: List<Text>,
 }
+  claim @left_out.is_told_in(@caveats)
   claim @patterns.spares_small_cohorts(@triangle, @min_size)
 
   // A cell is among the finished ones exactly if its Sunday was over before the report's day.
@@ -48,7 +58,17 @@ pub fn build(activity: Activity, settings: Settings) -> Report {
 
   // A log is only refused if nobody did.
   claim succeeds == activity.users.values()
-    .any(user => { user.signup is some(week) and week >= settings.first_week() })
+    .any(user => user.signup is some(week) and week >= settings.first_week())
+
+  claim if succeeds { result.left_out.is_counted(activity, settings.first_week()) }
+
+  // Nobody vanishes, or is in two places: each user is in a row, or counted as left out.
+  claim if succeeds {
+    result.triangle.cohorts.sum(cohort => cohort.size)
+        + result.left_out.strangers
+        + result.left_out.older_users
+      == activity.users.size
+  }
 
   latest = activity.latest else fail NoSignups {}
   as_of = settings.as_of else latest
@@ -57,7 +77,8 @@ pub fn build(activity: Activity, settings: Settings) -> Report {
   counts = triangle.count(users, since, current: week_of(as_of))
   if counts.cohorts.is_empty() { fail NoSignups {} }
 
-  var caveats = omissions(activity, users, since)
+  left_out = omissions.count(activity.late_events, users, since)
+  var caveats = left_out.sentences(activity.cutoff, since)
   if week_of(latest) < counts.current - 1 {
     caveats.push(
       "The log has nothing after {weeks.date_of(latest)}, so later weeks count as empty."
@@ -65,41 +86,39 @@ pub fn build(activity: Activity, settings: Settings) -> Report {
   }
 
   found = patterns.find(counts, settings.min_size)
-  Report { as_of, min_size: settings.min_size, triangle: counts, patterns: found, caveats }
+  Report {
+    as_of,
+    min_size: settings.min_size,
+    triangle: counts,
+    patterns: found,
+    left_out,
+    caveats,
+  }
+}
+
+// A visit that isn't late shows in the table, if it's after the sign-up week of a user who's shown.
+pub proof fn no_visit_is_missed(
+  activity: Activity,
+  settings: Settings,
+  event: Event,
+  signup: Week,
+) {
+  require (settings.as_of else activity.cutoff) == activity.cutoff
+  require activity.events.has(event) and event.kind is :visit and event.day <= activity.cutoff
+  require activity.signup_of(event.user) == signup
+  require settings.first_week() <= signup < week_of(event.day)
+
+  spec visit = week_of(event.day)
+  claim if build(activity, settings) returns report { report.triangle.shows_visit(signup, visit) }
+
+  prove activity.has_visit(event.user, visit)
+  (users, user) = (activity.users.values(), activity.users[event.user])
+  if build(activity, settings) returns report {
+    triangle.visit_is_shown(report.triangle, users, settings.first_week(), user, visit)
+  }
 }
 
 // The newest cohort may still grow, so it isn't called small yet.
 pub fn Report.is_small(self, cohort: Cohort) -> Bool {
   cohort.size < @min_size and cohort.week < @triangle.current
-}
-
-fn visited_before_signup(user: User) -> Bool {
-  user.signup is some(signup) and user.visits.any(visit => visit < signup)
-}
-
-fn omissions(activity: Activity, users: [User], since: Week) -> List<Text> {
-  var sentences = List<Text>()
-  if activity.late_events > 0 {
-    events = activity.late_events.with_noun("event", "events")
-    sentences.push("Left out: {events} dated after {weeks.date_of(activity.cutoff)}.")
-  }
-
-  strangers = users.count(user => user.signup is none)
-  if strangers > 0 {
-    sentences.push("Left out: {strangers.with_noun("visitor", "visitors")} with no sign-up.")
-  }
-
-  older = users.count(user => user.signup is some(week) and week < since)
-  if older > 0 {
-    who = older.with_noun("user", "users")
-    sentences.push("Left out: {who} who signed up before {weeks.monday(since)}.")
-  }
-
-  early = users.count(visited_before_signup)
-  if early > 0 {
-    who = early.with_noun("user", "users")
-    sentences.push("Left out: visits by {who} from before their sign-up week.")
-  }
-
-  sentences
 }

@@ -91,6 +91,23 @@ pub spec fn Triangle.is_table_of(self, users: [User], since: Week) -> Bool {
     and every at in 1..@cohorts.size { @cohorts[at - 1].week < @cohorts[at].week }
 }
 
+// The cell for these two weeks is there, and has someone in it.
+pub spec fn Triangle.shows_visit(self, signup: Week, visit: Week) -> Bool {
+  any cohort in @cohorts {
+    cohort.week == signup
+      and (cohort.finished.get(visit - signup - 1) else cohort.so_far else 0) > 0
+  }
+}
+
+pub proof fn visit_is_shown(counts: Triangle, users: [User], since: Week, user: User, visit: Week) {
+  require counts.is_table_of(users, since)
+  require any other in users { identical(other, user) }
+  require user.visits.has(visit) and visit <= counts.current
+  claim if user.signup is some(week) and since <= week < visit { counts.shows_visit(week, visit) }
+
+  if user.signup is some(week) { prove returned(users, week, visit) > 0 }
+}
+
 // Counts the cohorts from the week `since` to the unfinished week `current`.
 pub fn count(users: [User], since: Week, current: Week) -> Triangle {
   claim result.current == current and result.is_table_of(users, since)
