@@ -127,16 +127,16 @@ pub fn free(cells: [Cell]) -> FreeFit {
 
 pub fn Fit.is_ordinary(self, cell: Cell) -> Bool { not @set_aside.has(cell.week) }
 
-pub fn Fit.is_fitted(self, cell: Cell) -> Bool { @is_ordinary(cell) or @turnouts.has(cell.week) }
+pub fn Fit.is_fitted(self, week: Week) -> Bool { not @set_aside.has(week) or @turnouts.has(week) }
 
-pub fn Fit.turnout(self, cell: Cell) -> F64 { @turnouts.get(cell.week) else 1.0 }
+pub fn Fit.turnout(self, week: Week) -> F64 { @turnouts.get(week) else 1.0 }
 
 // The active users that a cell would have at this share, which can't be more than everyone.
 fn Cell.expected_at(self, share: F64) -> F64 { @users * min(share, 1.0) }
 
 // The active users that a cell would have in its own week, given its share in an ordinary one.
 pub fn Fit.expected_at(self, cell: Cell, share: F64) -> F64 {
-  cell.expected_at(share * @turnout(cell))
+  cell.expected_at(share * @turnout(cell.week))
 }
 
 // The active users that a cell would have in an ordinary week.

@@ -4,7 +4,7 @@
 import ./evidence { Comparison, Direction, Noise }
 import ./fit { Cell, Fit }
 import ./rows { CohortEffect }
-import ./triangle { Share, Triangle }
+import ./triangle { Cohort, Share, Triangle }
 import ./weeks { Week }
 
 // This is one question and not a search, so it takes less evidence than a flag does.
@@ -22,18 +22,54 @@ pub data Trend {
   newer: List<Share>,
 }
 
-fn average_curve(half: [List<Cell>], counts: Triangle, fitted: Fit) -> List<Share> {
-  var curve = List<Share>()
-  for cell in half.flat_map(row => row.filter(cell => fitted.is_fitted(cell))) {
-    cohort = counts.cohorts[cell.row]
-    curve.grow_to(cell.column + 1, Share {})
+// The active users that a cell would have had at an ordinary turnout. Chance can scale it past
+// everyone in its cohort, which no share can be.
+fn evened_out(active: Int, turnout: F64, size: Int) -> Int {
+  (F64(active) / turnout).round().to_int_clamped(0, size)
+}
 
-    // Chance can scale a cell past everyone in its cohort, which no share can be.
-    corrected = (cell.active / fitted.turnout(cell)).round().to_int_clamped(0, cohort.size)
-    curve[cell.column].active += corrected
-    curve[cell.column].users += cohort.size
+// A cell enters a curve exactly if its week is over, and is ordinary or can be evened out.
+spec fn enters(cohort: Cohort, at: Int, fitted: Fit) -> Bool {
+  0 <= at < cohort.finished.size
+    and Week.of(cohort.week + at + 1) is some(week)
+    and (not fitted.set_aside.has(week) or fitted.turnouts.has(week))
+}
+
+spec fn entered_share(cohort: Cohort, at: Int, fitted: Fit) -> Share {
+  if not enters(cohort, at, fitted) { return Share {} }
+  turnout = fitted.turnouts.get(Week(cohort.week + at + 1)) else 1.0
+  Share { active: evened_out(cohort.finished[at], turnout, cohort.size), users: cohort.size }
+}
+
+spec fn is_average_of(curve: [Share], half: [Cohort], fitted: Fit) -> Bool {
+  every at: Size {
+    (curve.get(at)?.users else 0) == half.sum(cohort => entered_share(cohort, at, fitted).users)
+      and (curve.get(at)?.active else 0)
+        == half.sum(cohort => entered_share(cohort, at, fitted).active)
+  }
+}
+
+fn add_cohort(edit curve: List<Share>, cohort: Cohort, fitted: Fit) {
+  claim every at: Size {
+    spec (before, added) = ((old curve).get(at) else Share {}, entered_share(cohort, at, fitted))
+    (curve.get(at)?.users else 0) == before.users + added.users
+      and (curve.get(at)?.active else 0) == before.active + added.active
   }
 
+  for at, active in cohort.finished {
+    week = Week(cohort.week + at + 1)
+    if not fitted.is_fitted(week) { continue }
+    curve.grow_to(at + 1, Share {})
+    curve[at].active += evened_out(active, fitted.turnout(week), cohort.size)
+    curve[at].users += cohort.size
+  }
+}
+
+fn average_curve(half: [Cohort], fitted: Fit) -> List<Share> {
+  claim is_average_of(result, half, fitted)
+
+  var curve = List<Share>()
+  for cohort in half { add_cohort(edit curve, cohort, fitted) }
   curve
 }
 
@@ -60,6 +96,10 @@ fn compare(half: [List<Cell>], fitted: Fit, level: F64, noise: Noise) -> Compari
 // In an erratic log, a lasting change may have only passing cohorts before it. They count even
 // so, since there's nothing else to compare it with.
 fn counted_rows(cohorts: [CohortEffect]) -> List<Int> {
+  // Only cohorts that were judged count, and all of them do unless they're passing.
+  claim every row in result { cohorts.any(effect => effect.row == row) }
+  claim every effect in cohorts { effect.standing is :passing or result.has(effect.row) }
+
   first = cohorts.first_where(effect => effect.standing is not :passing)
   counts_all = first is some(effect) and effect.standing is :lasting
   cohorts.filter(effect => counts_all or effect.standing is not :passing).map(effect => effect.row)
@@ -67,23 +107,32 @@ fn counted_rows(cohorts: [CohortEffect]) -> List<Int> {
 
 // This is none if there are too few cohorts, or nobody in the older ones came back.
 pub fn find(counts: Triangle, cells: [Cell], fitted: Fit, cohorts: [CohortEffect]) -> Trend? {
-  by_row = cells.group_by(cell => cell.row)
-  counted = counted_rows(cohorts).map(row => by_row[row])
+  spec chosen = counted_rows(cohorts).map(row => counts.cohorts[row])
+  claim if result is some(trend) {
+    trend.split == chosen[chosen.size / 2].week
+      and is_average_of(trend.older, chosen[..chosen.size / 2], fitted)
+      and is_average_of(trend.newer, chosen[chosen.size / 2..], fitted)
+  }
+
+  counted = counted_rows(cohorts)
   if counted.size < least_cohorts { return none }
 
-  older = counted[..counted.size / 2]
-  newer = counted[counted.size / 2..]
+  middle = counted.size / 2
+  by_row = cells.group_by(cell => cell.row)
+  older = counted[..middle].map(row => by_row[row])
+  newer = counted[middle..].map(row => by_row[row])
   level = mean(older, fitted, row => fitted.rows[row].factor)
   weeks_apart = mean(newer, fitted, row => F64(counts.cohorts[row].week))
     - mean(older, fitted, row => F64(counts.cohorts[row].week))
   baseline = try compare(older, fitted, level, Noise {}).relative_variance()
     + fitted.drift_doubt * weeks_apart.powi(2)
   comparison = compare(newer, fitted, level, Noise { baseline })
+  members = counted.map(row => counts.cohorts[row])
   Trend {
-    split: counts.cohorts[newer[0][0].row].week,
+    split: members[middle].week,
     ratio: try comparison.ratio(),
     direction: comparison.direction(least_change, least_score),
-    older: average_curve(older, counts, fitted),
-    newer: average_curve(newer, counts, fitted),
+    older: average_curve(members[..middle], fitted),
+    newer: average_curve(members[middle..], fitted),
   }
 }

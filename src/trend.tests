@@ -35,3 +35,17 @@ test "there's no verdict on fewer than four cohorts, or on small ones" {
   expect trend_of(Plan { ..plain, weeks: 6 }) is not none
   expect trend_of(Plan { ..plain, users: 20 }) is none
 }
+
+test "in ordinary weeks, each half's curve is the Average row of its own cohorts" {
+  shares = List.filled_by(each(4, 7, 12), row => 0.5 + 0.01 * F64(row))
+  counts = planted.Exact { users: 1000, shares, decay: 0.3 }.counted()
+  cells = fit.finished_cells(counts)
+  fitted = fit.fit(cells, Set())
+  found = find(counts, cells, fitted, rows.effects(counts, cells, fitted, 30))
+    else panic("there's a trend")
+  for (curve, is_older) in [(found.older, true), (found.newer, false)] {
+    cohorts = counts.cohorts.filter(cohort => (cohort.week < found.split) == is_older)
+    half = Triangle { ..counts, cohorts }
+    expect curve == List.filled_by(half.oldest_age() - 1, at => half.average(at + 1))
+  }
+}
