@@ -19,7 +19,15 @@ pub spec fn Patterns.spares_small_cohorts(self, counts: Triangle, min_size: Int)
   }
 }
 
+// The statistics are never shown the unfinished week, so it can't change what they find.
 pub fn find(counts: Triangle, min_size: Int) -> Patterns {
+  claim result.spares_small_cohorts(counts, min_size)
+  claim identical(result, find_in_finished(counts.finished_part(), min_size))
+
+  find_in_finished(counts.finished_part(), min_size)
+}
+
+fn find_in_finished(counts: Triangle, min_size: Int) -> Patterns {
   claim result.spares_small_cohorts(counts, min_size)
 
   cells = fit.finished_cells(counts)

@@ -76,6 +76,27 @@ test "the margins have a point for each finished age, judged cohort and finished
   expect svg.count("<circle class='cohort'") == 1 and svg.count("<circle class='week'") == 1
 }
 
+test "a flood in the unfinished week changes nothing that's drawn of the finished ones" {
+  calm = planted.simulated(sample.story(12, 500), 1)
+  var flooded = copy calm
+  day = calm.latest else panic("the sample has events")
+  for user in calm.users.keys() {
+    flooded.record(Event { user, kind: :visit, day })
+    flooded.record(Event { user: "new {user}", kind: :signup, day })
+  }
+
+  (before, after) =
+    (render(report.build(calm, Settings {})), render(report.build(flooded, Settings {})))
+  expect drawn_cells(before) != drawn_cells(after)
+  expect drawn_cells(before).filter(cell => not cell.is_hatched)
+    == drawn_cells(after).filter(cell => not cell.is_hatched)
+
+  // The headline follows the title. The outlines, the curves and the findings follow the grid.
+  expect words_in(before)[1..3] == words_in(after)[1..3]
+  expect between(before, "<g class='age low'>", "</svg>")
+    == between(after, "<g class='age low'>", "</svg>")
+}
+
 // The model's day 0.
 const first_day = 20_836
 

@@ -1,8 +1,10 @@
 // All that's known about a log, ready to be printed or drawn.
-import ./activity { Activity, Event }
+part proofs/unfinished_week
+
+import ./activity { Activity, Event, User }
 import ./omissions { Omissions }
 import ./patterns { Patterns }
-import ./triangle { Cohort, Triangle }
+import ./triangle { Cohort, Triangle, returned }
 import ./weeks { Day, Week, week_of }
 
 pub const default_min_size = 30
@@ -59,6 +61,10 @@ pub fn build(activity: Activity, settings: Settings) -> Report {
   // A log is only refused if nobody did.
   claim succeeds == activity.users.values()
     .any(user => user.signup is some(week) and week >= settings.first_week())
+
+  claim if succeeds {
+    identical(result.patterns, patterns.find(result.triangle, settings.min_size))
+  }
 
   claim if succeeds { result.left_out.is_counted(activity, settings.first_week()) }
 

@@ -152,6 +152,15 @@ pub fn Cohort.share(self, active: Int) -> Share { Share { active, users: @size }
 // The most weeks that any cohort has been followed for, including the unfinished one.
 pub fn Triangle.oldest_age(self) -> Int { @current - (@cohorts.first()?.week else @current) }
 
+pub fn Cohort.finished_part(self) -> Cohort { Cohort { ..self, so_far: none } }
+
+// The table without its unfinished week: neither that week's visits nor its cohort. Each row keeps
+// its number.
+pub fn Triangle.finished_part(self) -> Triangle {
+  over = @cohorts.find_where(cohort => cohort.week >= @current) else @cohorts.size
+  Triangle { current: @current, cohorts: @cohorts[..over].map(cohort => cohort.finished_part()) }
+}
+
 // Pools the finished cells of one age, so that each user has the same weight.
 pub fn Triangle.average(self, age: Int) -> Share {
   require age >= 1
