@@ -1,7 +1,11 @@
 // Puts the patterns into words.
+import ./columns { AgeEffect }
+import ./diagonals { WeekEffect }
 import ./evidence { Direction }
 import ./report { Report }
+import ./rows { CohortEffect }
 import ./trend { Trend }
+import ./triangle { Cohort }
 import ./weeks
 
 pub table Shape | low: Str      | high: Str {
@@ -30,41 +34,66 @@ fn finding(shape: Shape, flag: Direction, subject: Str, ratio: F64?, yardstick: 
   }
 }
 
+fn cohort_finding(effect: CohortEffect, cohort: Cohort) -> Finding? {
+  claim (result is none) == (effect.flag is none)
+  claim if result is some(found) { found.flag == effect.flag and found.names(cohort) }
+
+  subject = "of {weeks.monday(cohort.week)}"
+  finding(
+    :cohort,
+    try effect.flag,
+    subject,
+    effect.to_neighbors,
+    "the cohorts around it, at the same ages",
+  )
+}
+
+fn week_finding(effect: WeekEffect) -> Finding? {
+  subject = "of {weeks.monday(effect.week)}"
+  finding(:week, try effect.flag, subject, effect.ratio, "an ordinary week, across cohorts")
+}
+
+fn age_finding(effect: AgeEffect) -> Finding {
+  finding(
+    :age,
+    effect.flag,
+    "at W{effect.age}",
+    effect.ratio,
+    "the curve around it, across cohorts",
+  )
+}
+
+spec fn Finding.names(self, cohort: Cohort) -> Bool {
+  kind = if @flag is :low { "Weak" } else { "Strong" }
+  @shape is :cohort and @title == "{kind} cohort of {weeks.monday(cohort.week)}"
+}
+
 pub fn list(report: Report) -> List<Finding> {
-  var all = List<Finding>()
-  for effect in report.patterns.cohorts {
-    flag = effect.flag else continue
-    monday = weeks.monday(report.triangle.cohorts[effect.row].week)
-    all.push(
-      finding(
-        :cohort,
-        flag,
-        "of {monday}",
-        effect.to_neighbors,
-        "the cohorts around it, at the same ages",
-      )
-    )
+  // Whatever is called a weak or strong cohort has at least the minimum size.
+  claim every found in result {
+    if found.shape is :cohort
+        or found.title.starts_with("Weak")
+        or found.title.starts_with("Strong") {
+      any cohort in report.triangle.cohorts {
+        cohort.size >= report.min_size and found.names(cohort)
+      }
+    }
   }
 
-  for effect in report.patterns.weeks {
-    flag = effect.flag else continue
-    monday = weeks.monday(effect.week)
-    all.push(finding(:week, flag, "of {monday}", effect.ratio, "an ordinary week, across cohorts"))
+  // Every cohort that's flagged is named.
+  claim every effect in report.patterns.cohorts {
+    if effect.flag is some(flag) {
+      any found in result {
+        found.flag == flag and found.names(report.triangle.cohorts[effect.row])
+      }
+    }
   }
 
-  for effect in report.patterns.ages {
-    all.push(
-      finding(
-        :age,
-        effect.flag,
-        "at W{effect.age}",
-        effect.ratio,
-        "the curve around it, across cohorts",
-      )
-    )
-  }
-
-  all
+  report.patterns.cohorts.filter_map(
+    effect => cohort_finding(effect, report.triangle.cohorts[effect.row])
+  )
+    + report.patterns.weeks.filter_map(week_finding)
+    + report.patterns.ages.map(age_finding)
 }
 
 pub const nothing_found = "No cohort, week or age stands out."

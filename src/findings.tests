@@ -18,7 +18,7 @@ test "a gap that rounds to 0% is put as no gap" {
 
 // The lines under the table, each of whose parts has to be in the picture too.
 fn said_of(exact: Exact) -> List<Text> {
-  log = exact.log()
+  log = planted.log_of(exact.counted())
   built = report.build(log, Settings { as_of: log.cutoff })
   svg = picture.render(built)
   printed = text_table.render(built)

@@ -119,6 +119,13 @@ pub fn draw_ages(report: Report, layout: Layout) -> List<Html> {
 }
 
 pub fn draw_cohorts(report: Report, layout: Layout) -> List<Html> {
+  // No dot is level with a cohort that's below the minimum size.
+  claim before draw.dot(center, _, _) {
+    any row in 0..report.triangle.cohorts.size {
+      report.may_single_out(row) and center.y == layout.cell(row, 1).center().y
+    }
+  }
+
   ratios = report.patterns.cohorts.filter_map(effect => effect.to_typical)
   if ratios.is_empty() { return [] }
   axis = change_axis(ratios, padding + 12, padding + cohort_chart_width)

@@ -14,7 +14,14 @@ pub fn outline(shape: Shape, flag: Direction, subject: Str, areas: [Area]) -> Ht
   draw.group("{shape.name} {flag.name}", "{shape.label(flag)} {subject}", lines)
 }
 
+// An area is as high as this row, and level with it.
+spec fn is_row(area: Area, layout: Layout, row: Int) -> Bool {
+  area.y == layout.cell(row, 1).y and area.height == layout.cell(row, 1).height
+}
+
 fn row_area(counts: Triangle, layout: Layout, row: Int) -> Area {
+  claim is_row(result, layout, row)
+
   layout.date_cell(row).through(layout.cell(row, counts.cohorts[row].finished.size))
 }
 
@@ -34,6 +41,18 @@ fn column_area(counts: Triangle, layout: Layout, age: Int) -> Area {
 }
 
 pub fn draw_outlines(report: Report, layout: Layout) -> List<Html> {
+  // A cohort's outline is around one row of at least the minimum size, and has that row's date.
+  claim before outline(shape, _, subject, areas) {
+    if shape is :cohort {
+      any row, cohort in report.triangle.cohorts {
+        report.may_single_out(row)
+          and subject == "of {weeks.monday(cohort.week)}"
+          and areas.size == 1
+          and is_row(areas[0], layout, row)
+      }
+    }
+  }
+
   counts = report.triangle
   var parts = List<Html>()
   for effect in report.patterns.ages {

@@ -13,10 +13,14 @@ pub data Patterns {
   trend: Trend?,
 }
 
+// A cohort below the minimum size has no effect, and isn't the one that the headline dates from.
 pub spec fn Patterns.spares_small_cohorts(self, counts: Triangle, min_size: Int) -> Bool {
-  every effect in @cohorts {
+  (every effect in @cohorts {
     0 <= effect.row < counts.cohorts.size and counts.cohorts[effect.row].size >= min_size
-  }
+  })
+    and if @trend is some(found) {
+      any cohort in counts.cohorts { cohort.week == found.split and cohort.size >= min_size }
+    }
 }
 
 // The statistics are never shown the unfinished week, so it can't change what they find.

@@ -1,8 +1,12 @@
+import arrays
 import ./activity { Activity, Event, Kind }
+import ./draw { Area }
 import ./model { Cell, Run }
 import ./planted
 import ./report { Settings }
 import ./sample { Plan }
+import ./text_table
+import ./triangle { Cohort, Triangle }
 import ./weeks { Day }
 
 fn picture_of(plan: Plan) -> Text {
@@ -53,6 +57,79 @@ test "a cohort below the minimum size is neither outlined nor named" {
   expect not render(report.build(log, Settings { min_size: 885 })).contains("Weak cohort")
   expect render(report.build(log, Settings { min_size: 30 }))
     .contains(">Weak cohort of 2025-01-27</text>")
+}
+
+table Headcount | users: Int {
+  absent        | 0
+  one           | 1
+  small         | 29
+  enough        | 30
+  more          | 45
+}
+
+type Quarters = Int where 0 <= it <= 4
+
+// A cohort keeps to one level, except that it may be silent at one age.
+data OddRow { size: Headcount, level: Quarters, silent_age: u8? }
+
+fn odd_report(drawn: [OddRow; 9], outage: u8) -> Report {
+  first = weeks.week_of(sample.start)
+  var cohorts: List<Cohort> = [
+    Cohort { week: first - 1, size: 30, finished: List.filled(9, 15), so_far: 0 },
+  ]
+  for at, row in drawn {
+    size = row.size.users
+    finished = List.filled_by(8 - at, column => {
+      is_silent = at + column == Int(outage) or row.silent_age.map(age => Int(age)) == column
+      if is_silent { 0 } else { size * row.level / 4 }
+    })
+
+    if size > 0 {
+      cohorts.push(Cohort { week: first + at, size, finished, so_far: 0 })
+    }
+  }
+
+  log = planted.log_of(Triangle { current: first + 9, cohorts })
+  report.build(log, Settings { as_of: log.cutoff })
+}
+
+fn box_of(attributes: Str) -> Area {
+  [x, y, width, height] = arrays.map(["x", "y", "width", "height"], name => {
+    between(attributes, "{name}='", "'").to_int() else panic("a box is in whole pixels")
+  })
+
+  Area { x, y, width, height }
+}
+
+fn overlap(one: Area, other: Area) -> Bool {
+  one.x < other.right()
+    and other.x < one.right()
+    and one.y < other.bottom()
+    and other.y < one.bottom()
+}
+
+test "in any log, just the findings are outlined, and no small cohort or hatched cell is" (
+  drawn: [OddRow; 9],
+  outage: u8,
+) {
+  set_time_limit(120s)
+  built = odd_report(drawn, outage)
+  (svg, printed) = (render(built), text_table.render(built))
+  for cohort in built.triangle.cohorts {
+    name = " cohort of {weeks.monday(cohort.week)}"
+    expect svg.contains(name) == printed.contains(name)
+    if cohort.size < 30 { expect not svg.contains(name) }
+  }
+
+  // Each finding has an outline in the grid, and one in the key.
+  found = findings.list(built)
+  expect svg.count(" low'><title>") + svg.count(" high'><title>") == 2 * found.size
+  hatched = svg.split_text("<rect class='hatched' ").list()[1..].map(rest => box_of(rest))
+  for finding in found {
+    boxes = outlined(svg, finding.title).map(attributes => box_of(attributes))
+    expect not boxes.is_empty() and printed.contains("\n{finding.title}: {finding.detail}.\n")
+    expect not boxes.any(box => hatched.any(cell => overlap(box, cell)))
+  }
 }
 
 // The points of each line of this class.

@@ -42,16 +42,18 @@ pub fn Exact.counted(self) -> Triangle {
   Triangle { current: first + @shares.size + 1, cohorts }
 }
 
-// It's exported on the Monday after its last finished week.
-pub fn Exact.log(self) -> Activity {
-  var log = Activity(sample.start + (@shares.size + 1) * 7)
-  for row, cohort in @counted().cohorts {
+// A log that has these finished cells. It's exported on the Monday of the unfinished week.
+pub fn log_of(counts: Triangle) -> Activity {
+  var log = Activity(sample.start + number(counts.current) * 7)
+  for row, cohort in counts.cohorts {
+    monday = sample.start + number(cohort.week) * 7
     for member in 0..cohort.size {
       user = "u{row}-{member}"
-      log.record(Event { user, kind: :signup, day: sample.start + row * 7 })
+      log.record(Event { user, kind: :signup, day: monday })
       for at, active in cohort.finished {
-        if member >= active { continue }
-        log.record(Event { user, kind: :visit, day: sample.start + (row + at + 1) * 7 })
+        if member < active {
+          log.record(Event { user, kind: :visit, day: monday + (at + 1) * 7 })
+        }
       }
     }
   }

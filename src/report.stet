@@ -124,6 +124,11 @@ pub proof fn no_visit_is_missed(
   }
 }
 
+// This row is there, and its cohort has at least the minimum size.
+pub spec fn Report.may_single_out(self, row: Int) -> Bool {
+  0 <= row < @triangle.cohorts.size and @triangle.cohorts[row].size >= @min_size
+}
+
 // The newest cohort may still grow, so it isn't called small yet.
 pub fn Report.is_small(self, cohort: Cohort) -> Bool {
   cohort.size < @min_size and cohort.week < @triangle.current
