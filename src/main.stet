@@ -74,6 +74,13 @@ fn read_activity(log: Path?, cutoff: Day) -> Activity {
 }
 
 fn read_report(options: Options) -> Report {
+  claim if succeeds { result.min_size == options.min_size }
+
+  // A report is never dated after today, so a week that's still running never counts as finished.
+  claim if succeeds {
+    any Clock.now returned now { result.as_of <= time.date(now).day_number() }
+  }
+
   today = weeks.day_of(time.date(Clock.now())) else panic("the clock is past the year 0")
   as_of = option_day(options.as_of, "--as-of")
   since = option_day(options.since, "--since")

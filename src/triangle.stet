@@ -142,9 +142,18 @@ pub fn Share.fraction(self) -> F64? {
   if @users == 0 { none } else { F64(@active) / F64(@users) }
 }
 
-// The nearest whole percentage, as in "42%", or nothing if there's nobody to take a share of.
+fn nearest_percent(part: Int, whole: Int) -> Int {
+  // It's within half a point, and a half rounds up.
+  claim if part >= 0 and whole > 0 { -whole < 2 * (result * whole - 100 * part) <= whole }
+
+  (part * 200 + whole) / (whole * 2)
+}
+
+// As in "42%", or nothing if there's nobody to take a share of.
 pub fn Share.percent(self) -> Text {
-  if @users == 0 { "" } else { "{(@active * 200 + @users) / (@users * 2)}%" }
+  claim if @users > 0 { result == "{nearest_percent(@active, @users)}%" }
+
+  if @users == 0 { "" } else { "{nearest_percent(@active, @users)}%" }
 }
 
 pub fn Cohort.share(self, active: Int) -> Share { Share { active, users: @size } }
