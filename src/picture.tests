@@ -2,7 +2,7 @@ import arrays
 import ./activity { Activity, Event, Kind }
 import ./draw { Area }
 import ./model { Cell, Run }
-import ./planted
+import ./planted { Exact }
 import ./report { Settings }
 import ./sample { Plan }
 import ./text_table
@@ -11,6 +11,11 @@ import ./weeks { Day }
 
 fn picture_of(plan: Plan) -> Text {
   render(report.build(planted.simulated(plan, 1), Settings {}))
+}
+
+fn exact_picture(exact: Exact) -> Text {
+  log = planted.log_of(exact.counted())
+  render(report.build(log, Settings { as_of: log.cutoff }))
 }
 
 test "finished cells are shaded, and each cohort's unfinished week is hatched" {
@@ -93,11 +98,12 @@ fn odd_report(drawn: [OddRow; 9], outage: u8) -> Report {
   report.build(log, Settings { as_of: log.cutoff })
 }
 
-fn box_of(attributes: Str) -> Area {
-  [x, y, width, height] = arrays.map(["x", "y", "width", "height"], name => {
-    between(attributes, "{name}='", "'").to_int() else panic("a box is in whole pixels")
-  })
+fn number_in(element: Str, attribute: Str) -> Int {
+  between(" {element}", " {attribute}='", "'").to_int() else panic("pixels are whole")
+}
 
+fn box_of(rect: Str) -> Area {
+  [x, y, width, height] = arrays.map(["x", "y", "width", "height"], name => number_in(rect, name))
   Area { x, y, width, height }
 }
 
@@ -279,4 +285,71 @@ test "so does the curve of everyone, to the pixel" (plan: Run) {
     exact = 130.0 * 100.0 * F64(cell.active) / F64(cell.users) / (top.to_float() else 0.0)
     expect (F64(height) - exact).abs() <= 0.5 + 1e-9
   }
+}
+
+// Where the text element with these words is.
+fn place_of(svg: Str, words: Str) -> (Int, Int) {
+  element = svg.split_text("<text ").first_where(text => text.contains("'>{words}</text>"))
+    else panic("the picture says {words}")
+  (number_in(element, "x"), number_in(element, "y"))
+}
+
+// The first shape after this tooltip.
+fn shape_after(svg: Str, tooltip: Str) -> Text { between(svg, "<title>{tooltip}</title>", "/>") }
+
+test "each cell is under its age and level with its label" (plan: Run) {
+  set_time_limit(120s)
+  if plan.rows().is_empty() { return }
+  svg = modeled_picture(plan)
+  for cell in drawn_cells(svg) {
+    center = box_of(shape_after(svg, cell.tooltip)).center()
+    label = cell.tooltip.cut(',').0
+    age = between(cell.tooltip, ", ", ":").trim_suffix(" so far")
+    expect (center.x, center.y) == (place_of(svg, age).0, place_of(svg, label).1)
+  }
+}
+
+test "a larger share is darker, from the palest at 0 to the darkest at the best" {
+  svg = exact_picture(Exact { users: 100, shares: [0.0, 0.1, 0.2, 0.4, 0.6, 0.8] })
+  first_weeks =
+    drawn_cells(svg).filter(cell => cell.class == "cell" and cell.tooltip.contains("W1:"))
+  fills = first_weeks.map(cell => "{between(shape_after(svg, cell.tooltip), "fill='", "'")}")
+  expect (fills.size, fills[0], fills[5]) == (6, "#f7faf0", "#123674")
+
+  // Red comes first in a color, and falls all along the scale.
+  expect fills == fills.sorted().reversed() and Set.of(fills).size == 6
+}
+
+test "cells are numbered up to 53 columns, and keep their tooltips after that" {
+  columns = each(53, 54)
+  cells = drawn_cells(exact_picture(Exact { users: 2, shares: List.filled(columns - 1, 0.5) }))
+  expect cells.all(
+    cell => cell.tooltip.contains(" of ") and cell.words.is_empty() == (columns > 53)
+  )
+}
+
+test "a strong cohort's outline is dashed, and a weak one's isn't" {
+  svg = exact_picture(Exact { users: 1000, shares: [0.5, 0.5, 0.2, 0.5, 0.5, 0.8, 0.5, 0.5, 0.5] })
+  expect svg.contains("<g class='cohort low'><title>Weak cohort of 2025-01-20<")
+  expect svg.contains("<g class='cohort high'><title>Strong cohort of 2025-02-10<")
+}
+
+test "the margins show each half, cohort and week where their labels say" {
+  shares = planted.stretches([(6, 0.4), (6, 0.6)])
+  svg = exact_picture(Exact { users: 1000, shares, week_factors: planted.in_a_row(7, 1, 0.6) })
+
+  // The axis of ages rises from 0 at y = 258 to 60% at y = 128. Each label follows its sample.
+  for (class, label, y) in [("older", "before", 171), ("newer", "since", 128)] {
+    expect words_in(between(svg, "curve {class}", "</svg>"))[0] == "Cohorts {label} 2025-02-17 *"
+    expect curves(svg, class)[1].all(point => point.ends_with(",{y}"))
+  }
+
+  // Cohorts are 20% off the median, on an axis from −25% at x = 44 to +25% at x = 168.
+  expect curves(svg, "effect")[0]
+    == List.filled_by(12, row => "{if row < 6 { 56 } else { 156 }},{333 + 26 * row}")
+
+  // The bad week is under the top row's seventh cell, and 10 points up an axis of 75 in 80 pixels.
+  dot = between(svg, "<circle class='week'", "/>")
+  expect (number_in(dot, "cx"), number_in(dot, "cy"))
+    == (place_of(svg, "W7").0, place_of(svg, "−50%").1 - 11)
 }
