@@ -69,6 +69,14 @@ test "an event dated after today changes no cell" with scenarios {
   })
 }
 
+test "--as-of may be today, but not tomorrow" with scenarios {
+  with_tool(() => {
+    expect run_command("table log --as-of {model.date(model.today)}").exit_code == 0
+    expect run_command("table log --as-of {model.date(model.today + 1)}")
+      == refusal(2, "--as-of is after today, {model.date(model.today)}")
+  })
+}
+
 test "each mistake has a message and an exit code" with scenarios {
   with_tool(() => {
     expect run_command("table", input: "{log}\ncy,click,2020-03-24")

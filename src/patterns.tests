@@ -316,6 +316,36 @@ test "so is an early change, which most of the cohorts share" {
   expect found.count(trend => trend.direction == direction) >= 18
 }
 
+test "a verdict takes a gap of 3%, however many users there are" {
+  (factor, direction) = [(0.96, -1), (0.98, 0), (1.02, 0), (1.04, 1)][each(0..4)]
+  log = with_factors(Exact { ..drifting(12, gain: 0.0), users: 1_000_000 }, in_a_row(6, 6, factor))
+  found = headline(find(log.counted(), 30))
+  expect (found.ratio - factor).abs() < 0.002
+  expect (found.direction?.sign() else 0.0) == F64(direction)
+}
+
+test "nothing is judged until four finished weeks have had a returning user" {
+  // Of these five weeks, the first is silent, and the second may be.
+  silent = each(1, 2)
+  log = Exact {
+    users: 1000,
+    shares: [0.5, 0.5, 0.1, 0.5, 0.5],
+    week_factors: in_a_row(1, silent, 0.0),
+  }
+
+  found = find(log.counted(), 30)
+  expect found.cohorts.is_empty() == (silent == 2)
+  if silent == 2 { expect found.ages.is_empty() and found.trend is none }
+}
+
+test "a nearly silent week is left out of the curves, unless it still has many users" {
+  users = each(400, 4000)
+  log = Exact { users, shares: List.filled(10, 0.5), week_factors: in_a_row(10, 1, 0.1) }
+
+  // Only the oldest cohort has a tenth week, and it's that one.
+  expect headline(find(log.counted(), 30)).older.size == if users == 400 { 9 } else { 10 }
+}
+
 // Sizes lie on both sides of the minimum, and shares include none and all.
 table Headcount | users: Int {
   absent        | 0

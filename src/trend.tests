@@ -49,3 +49,14 @@ test "in ordinary weeks, each half's curve is the Average row of its own cohorts
     expect curve == List.filled_by(half.oldest_age() - 1, at => half.average(at + 1))
   }
 }
+
+test "doubt about a slump can make a gap too close to call" {
+  counts =
+    planted.Exact { users: 10_000, shares: planted.stretches([(6, 0.5), (6, 0.55)]) }.counted()
+  cells = fit.finished_cells(counts)
+  drift_doubt = each(0.0, 1e-4)
+  fitted = Fit { ..fit.fit(cells, Set()), drift_doubt }
+  found = find(counts, cells, fitted, rows.effects(counts, cells, fitted, 30))
+    else panic("there's a trend")
+  expect (found.direction is none) == (drift_doubt > 0.0)
+}
