@@ -244,7 +244,34 @@ test "a lasting change in the newest cohorts counts in full, even in a slump" {
   expect found.newer[0].users == (total - total / 2) * log.users
 }
 
-test "so does one that has lasted for most of a long log" {
+// Makes the cohorts' sizes uneven, and takes away one week's sign-ups.
+fn ragged(take counts: Triangle) -> Triangle {
+  for row, edit cohort in counts.cohorts {
+    times = [1, 10, 3, 1, 30][row % 5]
+    cohort.size *= times
+    for edit active in cohort.finished { active *= times }
+  }
+
+  _ = counts.cohorts.remove(4)
+  counts
+}
+
+test "no slump, early or late, moves the figure of a lasting change, even in a ragged log" {
+  set_time_limit(120s)
+  log = with_factors(drifting(12, gain: 0.0), in_a_row(each(2..=10), 12, each(0.4, 1.4)))
+  length = each(1, 4)
+  hit = Exact { ..log, week_factors: in_a_row(each(1..=13 - length), length, each(0.5, 0.9, 1.2)) }
+  for (calm, slumped) in [
+    (log.counted(), hit.counted()),
+    (ragged(log.counted()), ragged(hit.counted())),
+  ] {
+    (before, after) = (headline(find(calm, 30)), headline(find(slumped, 30)))
+    expect (after.split, after.direction) == (before.split, before.direction)
+    expect (after.ratio - before.ratio).abs() < 0.002
+  }
+}
+
+test "a change counts in full even if it has lasted for most of a long log" {
   log = with_factors(drifting(40, gain: 0.0), in_a_row(each(2..=6), 40, each(0.5, 1.8)))
   found = headline(find(log.counted(), 30))
   expect (found.ratio - model_ratio(log, List.filled_by(40, row => row))).abs() < 0.002
