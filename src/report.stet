@@ -117,7 +117,6 @@ pub proof fn no_visit_is_missed(
   spec visit = week_of(event.day)
   claim if build(activity, settings) returns report { report.triangle.shows_visit(signup, visit) }
 
-  prove activity.has_visit(event.user, visit)
   (users, user) = (activity.users.values(), activity.users[event.user])
   if build(activity, settings) returns report {
     triangle.visit_is_shown(report.triangle, users, settings.first_week(), user, visit)

@@ -104,8 +104,6 @@ pub proof fn visit_is_shown(counts: Triangle, users: [User], since: Week, user: 
   require any other in users { identical(other, user) }
   require user.visits.has(visit) and visit <= counts.current
   claim if user.signup is some(week) and since <= week < visit { counts.shows_visit(week, visit) }
-
-  if user.signup is some(week) { prove returned(users, week, visit) > 0 }
 }
 
 // Counts the cohorts from the week `since` to the unfinished week `current`.

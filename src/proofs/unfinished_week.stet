@@ -74,12 +74,7 @@ proof fn row_is_shared(
 
   cohort = a.cohorts[row]
   prove cohort.week < a.current
-  prove those.count(user => user.signup == cohort.week) > 0
-  prove b.cohorts.any(other => other.week == cohort.week)
   if b.cohorts.find_where(other => other.week == cohort.week) is some(at) {
-    prove every earlier in 0..=at { b.cohorts[earlier].week <= cohort.week }
-    prove at < b.finished_part().cohorts.size
-    prove b.cohorts[at].finished == cohort.finished
     prove b.finished_part().cohorts[at] == a.finished_part().cohorts[row]
   }
 }
