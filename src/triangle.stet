@@ -164,6 +164,14 @@ pub fn Cohort.finished_part(self) -> Cohort { Cohort { ..self, so_far: none } }
 // The table without its unfinished week: neither that week's visits nor its cohort. Each row keeps
 // its number.
 pub fn Triangle.finished_part(self) -> Triangle {
+  claim result.cohorts.size <= @cohorts.size and result.current == @current
+  claim every row, kept in result.cohorts {
+    kept.week < @current and kept == Cohort { ..@cohorts[row], so_far: none }
+  }
+
+  // No finished cohort is dropped with it.
+  claim if @cohorts.get(result.cohorts.size) is some(next) { next.week >= @current }
+
   over = @cohorts.find_where(cohort => cohort.week >= @current) else @cohorts.size
   Triangle { current: @current, cohorts: @cohorts[..over].map(cohort => cohort.finished_part()) }
 }
