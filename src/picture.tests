@@ -1,4 +1,3 @@
-import arrays
 import ./activity { Activity, Event, Kind }
 import ./draw { Area }
 import ./model { Cell, Run }
@@ -103,8 +102,8 @@ fn number_in(element: Str, attribute: Str) -> Int {
 }
 
 fn box_of(rect: Str) -> Area {
-  [x, y, width, height] = arrays.map(["x", "y", "width", "height"], name => number_in(rect, name))
-  Area { x, y, width, height }
+  (x, y) = (number_in(rect, "x"), number_in(rect, "y"))
+  Area { x, y, width: number_in(rect, "width"), height: number_in(rect, "height") }
 }
 
 fn overlap(one: Area, other: Area) -> Bool {
