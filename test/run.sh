@@ -25,6 +25,22 @@ expect_text out '2020-03-02*      1  100%  /0%/'
 expect_exit 0 "$PROGRAM" table log.csv --as-of 2020-03-16 -o table.txt
 expect_text table.txt 'Average             100%'
 
+# However the log reaches the tool, and whatever the output calls it, it isn't replaced.
+cp log.csv original.csv
+ln -s log.csv link.csv
+ln log.csv twin.csv
+for output in log.csv ./log.csv link.csv twin.csv; do
+  for operand in log.csv link.csv - ''; do
+    expect_exit 2 "$PROGRAM" table $operand -o "$output" < log.csv
+    expect_text err '--out would overwrite the log'
+    cmp log.csv original.csv
+  done
+done
+
+# Any other file is, even one with the same bytes.
+expect_exit 0 "$PROGRAM" table --as-of 2020-03-16 -o original.csv < log.csv
+cmp original.csv table.txt
+
 expect_exit 2 "$PROGRAM" table missing
 expect_text err 'no such file or folder'
 
