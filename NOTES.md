@@ -49,4 +49,5 @@
 - A week in which nobody at all was active is left out of the fit, even if it isn't flagged.
 - Shades run from 0 to the best finished share of a cohort that isn't small, rounded up.
 - With more than 53 columns, the picture's cells show only their shade and a tooltip.
-- The output never replaces a log that's named on the command line.
+- `--out` never replaces the log, whether that's named or redirected to standard input. A log that
+  comes through a pipe can't be recognized.

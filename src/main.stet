@@ -65,11 +65,30 @@ fn option_day(date: time.Date?, option: Str) -> Day? {
     else fail Failure { trouble: :bad_usage, message: "{option} is before the year 1" }
 }
 
-fn read_activity(log: Path?, cutoff: Day) -> Activity {
+fn refuse_to_overwrite(log: io.Stat?, out: Path?) {
+  (some(input), some(path)) = (log, out) else return
+  if io.stat(path) is some(output) and output.is_same_file(input) {
+    fail Failure { trouble: :bad_usage, message: "--out would overwrite the log" }
+  }
+}
+
+// Standard input may be redirected from a file, which the output mustn't replace either.
+fn open_log(log: Path?, out: Path?) -> io.Reader {
+  if log is some(path) {
+    refuse_to_overwrite(io.stat(path), out)
+    return io.reader(path)
+  }
+
+  file = io.open_stdin() else return io.stdin()
+  refuse_to_overwrite(file.stat(), out)
+  file.into_reader()
+}
+
+fn read_activity(options: Options, cutoff: Day) -> Activity {
   claim if succeeds { result.cutoff == cutoff }
 
   var reader = LogReader(cutoff)
-  io.reader_or_stdin(log).each_line(line => reader.add_line(line))
+  open_log(options.log?.path(), options.out?.path()).each_line(line => reader.add_line(line))
   reader.finish()
 }
 
@@ -90,26 +109,16 @@ fn read_report(options: Options) -> Report {
     fail Failure { trouble: :bad_usage, message: "--as-of is after today, {weeks.date_of(today)}" }
   }
 
-  activity = read_activity(options.log?.path(), cutoff: as_of else today) catch e {
+  activity = read_activity(options, cutoff: as_of else today) catch e {
     fail match e {
       BadLine(bad) => Failure { trouble: :bad_log, message: "line {bad.line}: {bad.problem}" }
       io.Error(reason) => Failure { trouble: :bad_usage, message: "{reason}" }
+      Failure(failure) => failure
     }
   }
 
   report.build(activity, report.Settings { min_size: options.min_size, as_of, since }) catch _ {
     fail Failure { trouble: :bad_log, message: "the log has no sign-ups in the weeks to show" }
-  }
-}
-
-fn refuse_to_overwrite(log: Path?, out: Path?) {
-  (some(input), some(output)) = (log, out) else return
-  is_same = io.is_same_file(input, output) catch e {
-    fail Failure { trouble: :bad_usage, message: "{e}" }
-  }
-
-  if is_same {
-    fail Failure { trouble: :bad_usage, message: "--out would overwrite the log" }
   }
 }
 
@@ -120,7 +129,6 @@ fn write(out: Path?, text: Str) {
 }
 
 fn publish(options: Options, render: fn(Report) -> Text) {
-  refuse_to_overwrite(options.log?.path(), options.out?.path())
   write(options.out?.path(), render(read_report(options)))
 }
 
