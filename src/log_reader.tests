@@ -24,6 +24,14 @@ test "columns are found by name, and others are ignored" {
   expect activity.users["Lee, Ann"] == User { signup: 1, visits: Set.of([2]) }
 }
 
+test "a log may have a space after each comma, even in its header" {
+  activity = read_log("""
+    time, event, user
+    1970-01-05, signup, "Lee, Ann"
+    """)
+  expect activity.users.keys() == ["Lee, Ann"]
+}
+
 test "a line that can't be read is named" {
   expect complaint("user,event\na,visit") == "2: the header has no column named time"
   expect complaint("{header} ,visit,1970-01-05") == "2: the user is blank"
