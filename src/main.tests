@@ -133,13 +133,22 @@ test "findings are put in words, and --min-size spares a cohort" with scenarios 
 }
 
 // Ways to write the same log.
-data Dialect { turns: ColumnTurns, is_quoted: Bool, is_spaced: Bool, has_crlf: Bool }
+data Dialect {
+  turns: ColumnTurns,
+  is_quoted: Bool,
+  is_spaced: Bool,  // Some of a visit's cells have spaces, inside any quotes.
+  is_padded: Bool,  // Every cell has them, even in the header and around quotes.
+  has_crlf: Bool,
+}
+
 type ColumnTurns = Int where 0 <= it <= 3
 
 fn Dialect.line(self, cells: [Str]) -> Text {
   quote = if @is_quoted { "\"" } else { "" }
+  pad = if @is_padded { " " } else { "" }
   turned = cells[@turns..] + cells[..@turns]
-  turned.map(cell => "{quote}{cell}{quote}").join(",") + if @has_crlf { "\r\n" } else { "\n" }
+  written = turned.map(cell => "{pad}{quote}{pad}{cell}{pad}{quote}{pad}")
+  written.join(",") + if @has_crlf { "\r\n" } else { "\n" }
 }
 
 // The header, and then one line for each entry.
