@@ -11,35 +11,47 @@ pub type LogReader { rows: csv.LineReader, pub readonly activity: Activity }
 pub fn LogReader.new(cutoff: Day) -> LogReader {
   claim result.activity.cutoff == cutoff and result.activity.events.is_empty()
 
-  var rows = csv.named_line_reader(',')
-  rows.max_row_bytes = system.no_limit
+  leniency = csv.Leniency { trim_around_quotes: true }
+  rows = csv.named_line_reader_with(csv.Options { leniency, max_row_bytes: system.no_limit })
   LogReader { rows, activity: Activity(cutoff) }
+}
+
+// The current row's cell in a column, whose name may have spaces around it in the header.
+fn cell_under(rows: csv.LineReader, column: Str) -> Str? {
+  claim if rows.get(column) is some(text) { result == text }
+  claim if result is some(text) {
+    any name in rows.names {
+      (name == column or name.trim() == column) and rows.get(name) == text
+    }
+  }
+
+  rows.get(column) else rows.get(try rows.names.first_where(name => name.trim() == column))
 }
 
 // The current row has a user, a kind of event and a time.
 spec fn is_readable(rows: csv.LineReader) -> Bool {
-  rows.get("user") is some(user)
+  cell_under(rows, "user") is some(user)
     and not user.trim().is_empty()
-    and rows.get("event") is some(kind)
+    and cell_under(rows, "event") is some(kind)
     and (kind.trim() == "signup" or kind.trim() == "visit")
-    and rows.get("time") is some(time)
+    and cell_under(rows, "time") is some(time)
     and weeks.day_written(time.trim()) is not none
 }
 
 // The current row is this event.
 spec fn spells(rows: csv.LineReader, event: Event) -> Bool {
-  rows.get("user") is some(user)
+  cell_under(rows, "user") is some(user)
     and user.trim() == event.user
-    and rows.get("event") is some(kind)
+    and cell_under(rows, "event") is some(kind)
     and kind.trim() == (if event.kind is :signup { "signup" } else { "visit" })
-    and rows.get("time") is some(time)
+    and cell_under(rows, "time") is some(time)
     and weeks.day_written(time.trim()) == event.day
 }
 
 fn bad_row(rows: csv.LineReader, problem: Str) -> BadLine { BadLine { line: rows.line, problem } }
 
 fn cell(rows: csv.LineReader, column: Str) -> Str {
-  text = rows.get(column) else fail bad_row(rows, "the header has no column named {column}")
+  text = cell_under(rows, column) else fail bad_row(rows, "the header has no column named {column}")
   text.trim()
 }
 
