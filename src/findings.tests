@@ -1,5 +1,5 @@
 import ./picture
-import ./planted { Exact, in_a_row, stretches }
+import ./planted { Exact, bent, in_a_row, stretches }
 import ./report { Settings }
 import ./sample
 import ./text_table
@@ -87,4 +87,19 @@ test "a rise that most cohorts share reaches the headline, and the oldest are st
 test "a recent cohort that ordinary ones have followed stays out of the headline" {
   expect said_of(Exact { users: 30, shares: stretches([(6, 0.8), (1, 0.2), (2, 0.8)]) })
     == [no_difference("2025-02-03")] + naming("Weak", ["02-17"], "75% below")
+}
+
+test "newer cohorts that start as usual and then fall away are said to leave sooner" {
+  // From 50% at W1, the older seven are at 28% by W7, and the newer seven at 13%.
+  log = Exact {
+    users: 2000,
+    shares: stretches([(14, 0.5)]),
+    decay: 0.3,
+    bends: bent(7, 7, :faster),
+  }
+
+  expect said_of(log) == [
+    "Newer users leave sooner. Cohorts since 2025-02-24 are 25% less active than older ones at the same age.",
+    nothing_found,
+  ]
 }

@@ -24,15 +24,39 @@ pub data Exact {
   shares: List<F64>,  // Each cohort's share active at W1.
   decay: F64 = 0.0,   // A share falls as this power of the age.
   week_factors: Map<Int, F64> = Map(),
+  bends: Map<Int, Bend> = Map(),  // by cohort
+}
+
+// Ways for a cohort to start as usual at W1, and then part from the others.
+pub type Bend = faster | slower | steady_loss | cliff | dip
+
+pub fn Bend.factor(self, age: Int) -> F64 {
+  match self {
+    :faster => F64(age).pow(-0.4)
+    :slower => F64(age).pow(0.25)
+    :steady_loss => F64(0.85).powi(age - 1)
+    :cliff => if age >= 3 { 0.5 } else { 1.0 }
+    :dip => if age == 2 { 0.4 } else { 1.0 }
+  }
+}
+
+// The same bend for `count` cohorts in a row.
+pub fn bent(first: Int, count: Int, bend: Bend) -> Map<Int, Bend> {
+  Map.of_pairs(List.filled_by(count, at => (first + at, bend)))
+}
+
+// A cohort's share active in an ordinary week.
+pub fn Exact.share(self, row: Int, age: Int) -> F64 {
+  @shares[row] * F64(age).pow(-@decay) * (@bends.get(row)?.factor(age) else 1.0)
 }
 
 pub fn Exact.counted(self) -> Triangle {
   first = week_of(sample.start)
   var cohorts = List<Cohort>()
-  for row, share in @shares {
+  for row in 0..@shares.size {
     finished = List.filled_by(@shares.size - row, at => {
       turnout = @week_factors.get(row + at + 1) else 1.0
-      active = F64(@users) * share * F64(at + 1).pow(-@decay) * turnout
+      active = F64(@users) * @share(row, at + 1) * turnout
       active.round().to_int(0, @users) else panic("a share is at most 100%")
     })
 
