@@ -23,41 +23,49 @@ fn highest_forecast(previous: Effect, next: Effect) -> Forecast? {
   Forecast { factor: higher.factor, error: 1.0 / higher.support }
 }
 
-fn beyond(forecast: Forecast?, flag: Direction, column: [Cell], fitted: Fit) -> AgeEffect? {
-  Forecast { factor, error } = try forecast
-  cells = column.filter(cell => fitted.rows[cell.row].support > 0.0).map(cell => {
-    expected = fitted.expected_at(cell, fitted.rows[cell.row].factor * factor)
-    Comparison { observed: cell.active, expected, variance: expected }
-  })
+// The column effect so many ages from a cell's, on its own curve.
+fn beside(cell: Cell, ages: Int, fitted: Fit) -> Effect {
+  if cell.age + ages < 1 { return Effect {} }
+  fitted.columns.get(cell.column() + ages) else Effect {}
+}
 
-  noise = Noise { baseline: error }
+fn forecast(cell: Cell, flag: Direction, fitted: Fit) -> Forecast? {
+  previous = beside(cell, -1, fitted)
+  match flag {
+    :low => lowest_forecast(beside(cell, -2, fitted), previous)
+    :high => highest_forecast(previous, beside(cell, 1, fitted))
+  }
+}
+
+// Each curve has its own forecast, and their errors add up in `doubt`.
+fn beyond(flag: Direction, column: [Cell], fitted: Fit) -> AgeEffect? {
+  var cells = List<Comparison>(), doubt = 0.0
+  known = column.filter(cell => fitted.rows[cell.row].support > 0.0)
+  for _, alike in known.group_by(cell => cell.curve) {
+    Forecast { factor, error } = forecast(alike[0], flag, fitted) else continue
+    compared = alike.map(cell => {
+      expected = fitted.expected_at(cell, fitted.rows[cell.row].factor * factor)
+      Comparison { observed: cell.active, expected, variance: expected }
+    })
+
+    doubt += error * compared.sum(cell => cell.expected).powi(2)
+    cells.append(compared)
+  }
+
+  noise = Noise { baseline: try evidence.ratio(doubt, cells.sum(cell => cell.expected).powi(2)) }
   if evidence.departure(cells, noise) != flag { return none }
-  AgeEffect { age: column[0].column + 1, ratio: try evidence.total(cells, noise).ratio(), flag }
+  AgeEffect { age: column[0].age, ratio: try evidence.total(cells, noise).ratio(), flag }
 }
 
 // The unusual ages, in order.
 pub fn effects(cells: [Cell], fitted: Fit) -> List<AgeEffect> {
-  by_column = cells.filter(cell => fitted.is_ordinary(cell)).group_by(cell => cell.column)
-  curve = fitted.columns
+  by_age = cells.filter(cell => fitted.is_ordinary(cell)).group_by(cell => cell.age)
   var found = List<AgeEffect>()
-  for at in 1..curve.size {
-    column = by_column.get(at) else continue
-
+  for age in by_age.keys().sorted() {
     // Coming down from a bump isn't a drop.
-    follows_bump = found.last() is some(last) and last.age == at and last.flag is :high
-    floor = if at < 2 or follows_bump {
-      none
-    } else {
-      lowest_forecast(curve[at - 2], curve[at - 1])
-    }
-
-    ceiling = if at + 1 < curve.size {
-      highest_forecast(curve[at - 1], curve[at + 1])
-    } else {
-      none
-    }
-
-    unusual = beyond(floor, :low, column, fitted) else beyond(ceiling, :high, column, fitted)
+    follows_bump = found.last() is some(last) and last.age == age - 1 and last.flag is :high
+    drop = if follows_bump { none } else { beyond(:low, by_age[age], fitted) }
+    unusual = drop else beyond(:high, by_age[age], fitted)
     if unusual is some(effect) { found.push(effect) }
   }
 

@@ -30,7 +30,7 @@ fn compare(diagonal: [Cell], fitted: Fit) -> List<Comparison> {
   for cell in diagonal {
     expected = fitted.expected(cell)
     if expected <= 0.0 { continue }
-    fit_error = 1.0 / fitted.rows[cell.row].support + 1.0 / fitted.columns[cell.column].support
+    fit_error = 1.0 / fitted.rows[cell.row].support + 1.0 / fitted.columns[cell.column()].support
     variance = expected + expected * expected * fit_error
     comparisons.push(Comparison { observed: cell.active, expected, variance })
   }
@@ -55,8 +55,8 @@ pub fn has_enough_weeks(cells: [Cell]) -> Bool {
 fn find_drift(cells: [Cell], free: FreeFit) -> Drift? {
   var weights = List.filled(free.diagonals.size, 0.0), misfit = 0.0, fitted_cells = 0
   for cell in cells {
-    (row, column) = (free.rows[cell.row], free.columns[cell.column])
-    expected = cell.users * row.factor * column.factor * free.diagonals[cell.diagonal].factor
+    (row, column) = (free.rows[cell.row], free.columns[cell.column()])
+    expected = free.expected(cell)
     if expected <= 0.0 { continue }
     kept = (1.0 - expected / row.support) * (1.0 - expected / column.support)
     weights[cell.diagonal] += expected * kept

@@ -20,7 +20,7 @@ pub data Fit {
   set_aside: Set<Week>,      // Nothing is flagged on these weeks' evidence.
   turnouts: Map<Week, F64>,  // The diagonal effects that aren't taken as 1.
   rows: List<Effect>,        // One for each cohort.
-  columns: List<Effect>,     // For ages 1, 2, …
+  columns: List<Effect>,     // Each curve's ages 1, 2, …, with an empty column between curves.
   drift_doubt: F64 = 0.0,    // The variance that the turnouts add to the rows' drift per week.
 }
 
@@ -28,16 +28,27 @@ pub data Fit {
 pub data FreeFit { rows: List<Effect>, columns: List<Effect>, diagonals: List<Effect> }
 
 // A finished cell.
-pub data Cell { row: Int, column: Int, diagonal: Int, week: Week, users: F64, active: F64 }
+pub data Cell {
+  row: Int,
+  age: Int,
+  diagonal: Int,
+  week: Week,
+  users: F64,
+  active: F64,
+  curve: Int = 0,  // Where its cohort's curve begins among the column effects.
+}
+
+pub fn Cell.column(self) -> Int { @curve + @age - 1 }
 
 // The fit and the findings see the counts only through these cells.
 pub fn finished_cells(counts: Triangle) -> List<Cell> {
   var cells = List<Cell>()
   for row, cohort in counts.cohorts {
-    for column, active in cohort.finished {
-      week = cohort.week + column + 1
+    for at, active in cohort.finished {
+      age = at + 1
+      week = cohort.week + age
       diagonal = week - counts.cohorts[0].week - 1
-      cells.push(Cell { row, column, diagonal, week, users: F64(cohort.size), active: F64(active) })
+      cells.push(Cell { row, age, diagonal, week, users: F64(cohort.size), active: F64(active) })
     }
   }
 
@@ -81,13 +92,13 @@ fn rescale(
 pub fn fit(cells: [Cell], set_aside: Set<Week>, turnouts: Map<Week, F64> = Map()) -> Fit {
   left_out = Set.of(set_aside.keys().filter(week => not turnouts.has(week)))
   var rows = unfitted(cells, left_out, cell => cell.row)
-  var columns = unfitted(cells, left_out, cell => cell.column)
+  var columns = unfitted(cells, left_out, cell => cell.column())
   known = cells
     .filter(cell => not left_out.has(cell.week))
     .map(cell => Cell { ..cell, users: cell.users * (turnouts.get(cell.week) else 1.0) })
   for _ in 0..max_rounds {
-    _ = rescale(edit columns, known, cell => cell.column, cell => rows[cell.row].factor)
-    change = rescale(edit rows, known, cell => cell.row, cell => columns[cell.column].factor)
+    _ = rescale(edit columns, known, cell => cell.column(), cell => rows[cell.row].factor)
+    change = rescale(edit rows, known, cell => cell.row, cell => columns[cell.column()].factor)
     if change < tolerance { break }
   }
 
@@ -104,25 +115,30 @@ pub fn free(cells: [Cell]) -> FreeFit {
     _ = rescale(
       edit columns,
       cells,
-      cell => cell.column,
+      cell => cell.column(),
       cell => rows[cell.row].factor * diagonals[cell.diagonal].factor,
     )
     _ = rescale(
       edit rows,
       cells,
       cell => cell.row,
-      cell => columns[cell.column].factor * diagonals[cell.diagonal].factor,
+      cell => columns[cell.column()].factor * diagonals[cell.diagonal].factor,
     )
     change = rescale(
       edit diagonals,
       cells,
       cell => cell.diagonal,
-      cell => rows[cell.row].factor * columns[cell.column].factor,
+      cell => rows[cell.row].factor * columns[cell.column()].factor,
     )
     if change < tolerance { break }
   }
 
   FreeFit { rows, columns, diagonals }
+}
+
+pub fn FreeFit.expected(self, cell: Cell) -> F64 {
+  (row, column) = (@rows[cell.row], @columns[cell.column()])
+  cell.users * row.factor * column.factor * @diagonals[cell.diagonal].factor
 }
 
 pub fn Fit.is_ordinary(self, cell: Cell) -> Bool { not @set_aside.has(cell.week) }
@@ -141,5 +157,5 @@ pub fn Fit.expected_at(self, cell: Cell, share: F64) -> F64 {
 
 // The active users that a cell would have in an ordinary week.
 pub fn Fit.expected(self, cell: Cell) -> F64 {
-  cell.expected_at(@rows[cell.row].factor * @columns[cell.column].factor)
+  cell.expected_at(@rows[cell.row].factor * @columns[cell.column()].factor)
 }

@@ -49,7 +49,7 @@ fn comparable(counts: Triangle, fitted: Fit, min_size: Int) -> List<Int> {
 // Compares a cohort's cells with what they'd be if its row effect were `level`.
 fn compare(row: [Cell], fitted: Fit, level: F64) -> List<Comparison> {
   row.filter(cell => fitted.is_fitted(cell.week)).map(cell => {
-    expected = fitted.expected_at(cell, level * fitted.columns[cell.column].factor)
+    expected = fitted.expected_at(cell, level * fitted.columns[cell.column()].factor)
     Comparison {
       observed: cell.active,
       expected,

@@ -75,7 +75,7 @@ fn average_curve(half: [Cohort], fitted: Fit) -> List<Share> {
 
 // The active users that these cells would have in ordinary weeks, at a row effect of 1.
 fn weight(cells: [Cell], fitted: Fit) -> F64 {
-  cells.sum(cell => cell.users * fitted.columns[cell.column].factor)
+  cells.sum(cell => cell.users * fitted.columns[cell.column()].factor)
 }
 
 // The mean of something that each cohort has, such as its row effect.
