@@ -45,6 +45,8 @@
 - A named week that hit cohorts unevenly, or left under a quarter of the usual activity and under 30
   active users a cohort, can't be evened out. It's left out of the headline, and so are cohorts that
   have seen nothing else.
+- A log has at most four age curves. One odd cell or one uneven outage doesn't earn a cohort its own,
+  and a cohort whose curve shares no age with the others' isn't judged.
 - A named cohort is also at least 10% off where the log's steady drift would put it.
 - A week in which nobody at all was active is left out of the fit, even if it isn't flagged.
 - Shades run from 0 to the best finished share of a cohort that isn't small, rounded up.

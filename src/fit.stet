@@ -159,3 +159,20 @@ pub fn Fit.expected_at(self, cell: Cell, share: F64) -> F64 {
 pub fn Fit.expected(self, cell: Cell) -> F64 {
   cell.expected_at(@rows[cell.row].factor * @columns[cell.column()].factor)
 }
+
+// The active users that these cells would have in ordinary weeks, at a row effect of 1.
+pub fn Fit.weight(self, cells: [Cell]) -> F64 {
+  cells.sum(cell => cell.users * @columns[cell.column()].factor)
+}
+
+pub fn Fit.knows_age(self, cell: Cell) -> Bool {
+  @columns.get(cell.column()) is some(effect) and effect.exposure > 0.0
+}
+
+// These cells as they'd be on a curve. Those from other curves are kept if it has their ages.
+pub fn Fit.moved_to(self, curve: Int, cells: [Cell]) -> List<Cell> {
+  cells.filter_map(cell => {
+    moved = Cell { ..cell, curve }
+    if cell.curve == curve or @knows_age(moved) { moved } else { none }
+  })
+}

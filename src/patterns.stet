@@ -1,5 +1,6 @@
 // Everything that the fit finds in a triangle.
 import ./columns { AgeEffect }
+import ./curves
 import ./diagonals { WeekEffect }
 import ./fit
 import ./rows { CohortEffect }
@@ -34,7 +35,7 @@ pub fn find(counts: Triangle, min_size: Int) -> Patterns {
 fn find_in_finished(counts: Triangle, min_size: Int) -> Patterns {
   claim result.spares_small_cohorts(counts, min_size)
 
-  cells = fit.finished_cells(counts)
+  cells = curves.separate(fit.finished_cells(counts))
   fitted = diagonals.fit_ordinary_weeks(cells)
   weeks = diagonals.effects(cells, fitted)
 
@@ -43,7 +44,7 @@ fn find_in_finished(counts: Triangle, min_size: Int) -> Patterns {
     return Patterns { cohorts: [], weeks, ages: [], trend: none }
   }
 
-  corrected = diagonals.fit_all_weeks(cells, fitted)
+  corrected = curves.on_one_scale(diagonals.fit_all_weeks(cells, fitted), cells)
   cohorts = rows.effects(counts, cells, corrected, min_size)
   Patterns {
     weeks,

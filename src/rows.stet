@@ -141,7 +141,12 @@ fn judge(
 
   noise = Noise { ..same_users, baseline: error }
   score = if is_in_run { least_score_in_run } else { least_score }
-  cells = compare(by_row[row].filter(cell => fitted.is_ordinary(cell)), fitted, level)
+
+  // It's named by its own ages, against the curve that its peers are on.
+  typical = peers.min_by(peer => (fitted.rows[peer].factor - level).abs())
+    else panic("a cohort is among its own peers")
+  ordinary = by_row[row].filter(cell => fitted.is_ordinary(cell))
+  cells = compare(fitted.moved_to(by_row[typical][0].curve, ordinary), fitted, level)
   is_named = may_depart and evidence.departure(cells, noise, score) == direction
   is_unusual = is_named
     or is_in_run

@@ -2,7 +2,7 @@
 part of rows
 
 // A run is also compared with this many cohorts on each side, which is enough to outnumber it.
-const longest_run = 6
+pub const longest_run = 6
 
 // A run as a whole has to be off by as much as a flag takes, and each of its cohorts by this.
 const least_change_in_run = 0.1

@@ -73,20 +73,15 @@ fn average_curve(half: [Cohort], fitted: Fit) -> List<Share> {
   curve
 }
 
-// The active users that these cells would have in ordinary weeks, at a row effect of 1.
-fn weight(cells: [Cell], fitted: Fit) -> F64 {
-  cells.sum(cell => cell.users * fitted.columns[cell.column()].factor)
-}
-
 // The mean of something that each cohort has, such as its row effect.
 fn mean(half: [List<Cell>], fitted: Fit, value: fn(Int) -> F64) -> F64 {
-  half.sum(row => weight(row, fitted) * value(row[0].row)) / half.sum(row => weight(row, fitted))
+  half.sum(row => fitted.weight(row) * value(row[0].row)) / half.sum(row => fitted.weight(row))
 }
 
 // Each cohort has the weight that it would have had if all its weeks were ordinary.
 fn compare(half: [List<Cell>], fitted: Fit, level: F64, noise: Noise) -> Comparison {
   cohorts = half.map(row => {
-    scale = weight(row, fitted) / fitted.rows[row[0].row].exposure
+    scale = fitted.weight(row) / fitted.rows[row[0].row].exposure
     rows.compare_whole(row, fitted, level).scaled(scale)
   })
 
