@@ -1,3 +1,4 @@
+import ./patterns
 import ./picture
 import ./planted { Exact, bent, in_a_row, stretches }
 import ./report { Settings }
@@ -102,4 +103,20 @@ test "newer cohorts that start as usual and then fall away are said to leave soo
     "Newer users leave sooner. Cohorts since 2025-02-24 are 25% less active than older ones at the same age.",
     nothing_found,
   ]
+}
+
+test "a handful of returning users doesn't make newer cohorts thousands of times better" {
+  // Of 100 users each, the older three had 8 visits in W1 to W3, and the newer three had 6.
+  visits: List<List<Int>> = [
+    [2, 0, 0, 0, 3, 1],
+    [0, 3, 1, 1, 1],
+    [1, 1, 0, 0],
+    [1, 1, 0],
+    [1, 0],
+    [3],
+  ]
+  var counts = Exact { users: 100, shares: stretches([(6, 0.0)]) }.counted()
+  for row, edit cohort in counts.cohorts { cohort.finished = visits[row] }
+  found = patterns.find(counts, 30).trend else panic("there's a headline")
+  expect found.direction is none and 0.5 < found.ratio < 2.0
 }
