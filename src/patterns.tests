@@ -66,6 +66,35 @@ test "chance alone raises a flag in at most one log in twenty" {
 
 fn headline(found: Patterns) -> Trend { found.trend else panic("there's a headline") }
 
+// The same comparison as the headline's, on the counts as they are.
+fn plain_ratio(counts: Triangle, split: Int) -> F64? {
+  older = Triangle { ..counts, cohorts: counts.cohorts.filter(cohort => cohort.week < split) }
+  var observed = 0.0, expected = 0.0
+  for cohort in counts.cohorts[older.cohorts.size..] {
+    for at, active in cohort.finished {
+      observed += F64(active)
+      expected += F64(cohort.size) * try older.average(at + 1).fraction()
+    }
+  }
+
+  evidence.ratio(observed, expected)
+}
+
+test "with about one user back in a cell, the figure is ten times off in at most 1 log in 100" {
+  set_time_limit(120s)
+  (weeks, users, rate) = [(8, 100, 0.025), (10, 40, 0.05)][each(0..2)]
+  plan = Plan { weeks, users, cohort_factors: in_a_row(0, weeks, rate) }
+  var wild = 0
+  for seed in 0..500 {
+    counts = planted.counted(plan, seed)
+    trend = find(counts, 30).trend else continue
+    plain = plain_ratio(counts, trend.split) else continue
+    if not (plain / 10.0 <= trend.ratio <= plain * 10.0) { wild += 1 }
+  }
+
+  expect wild <= 5
+}
+
 fn is_same_curve(one: [Share], other: [Share]) -> Bool {
   one.size == other.size and List.filled_by(one.size, at => at).all(at => {
     ((one[at].fraction() else -1.0) - (other[at].fraction() else -1.0)).abs() < 0.002
