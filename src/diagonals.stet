@@ -8,8 +8,10 @@ import ./weeks { Week }
 const suspect_change = 0.1
 const suspect_score = 2.0
 
-// A week says nothing about the drift unless it's worth this many active users.
-const least_weight = 0.1
+// A week says nothing about the drift unless it's worth this many active users. With fewer,
+// empty cells can send its effect toward 0 or infinity. With more, a slump in a small log is
+// missed.
+const least_weight = 2.0
 
 // A log with no chance in it still has the fit's own rounding.
 const least_noise = 1e-4
