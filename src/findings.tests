@@ -120,3 +120,8 @@ test "a handful of returning users doesn't make newer cohorts thousands of times
   found = patterns.find(counts, 30).trend else panic("there's a headline")
   expect found.direction is none and 0.5 < found.ratio < 2.0
 }
+
+test "newer users stay longer than older ones who never came back" {
+  expect said_of(Exact { users: 200, shares: stretches([(6, 0.0), (6, 0.5)]) })[0]
+    == "Newer users stay longer. Cohorts since 2025-02-17 have users who came back, and older ones had none at the same age."
+}
