@@ -307,6 +307,19 @@ test "a change counts in full even if it has lasted for most of a long log" {
   expect found.direction == if log.shares[39] < log.shares[0] { :low } else { :high }
 }
 
+test "a change from or to nobody coming back is a verdict, wherever it begins" {
+  total = each(8, 14)
+  (first, is_rise) = (each(2..=total - 4), each(true, false))
+  dead = if is_rise { in_a_row(0, first, 0.0) } else { in_a_row(first, total, 0.0) }
+  var counts = with_factors(drifting(total, gain: 0.0), dead).counted()
+
+  // One user who comes back at an age that no other cohort has reached changes nothing.
+  counts.cohorts[0].finished[total - 1] += each(0, 1)
+  found = headline(find(counts, 30))
+  expect found.direction == if is_rise { :high } else { :low }
+  expect found.ratio < 100.0
+}
+
 test "one odd first cohort is named, and isn't a change in all the rest" {
   factor = each(0.4, 1.6)
   log = with_factors(drifting(each(5, 9, 16), gain: 0.0), in_a_row(0, 1, factor))
