@@ -36,7 +36,7 @@
   finished weeks that aren't bad or busy to be flagged, and a week needs two cohorts.
 - The headline's halves are of the cohorts that are neither small nor part of a passing change. It
   takes four of them, and a gap of 3% and two standard errors. A gap that rounds to 0% is put as "as
-  active as".
+  active as". If nobody in the older half came back at the ages compared, there's no percentage.
 - A later cohort shares a change if it's nearer to the changed cohort than to the ordinary level, or
   is clearly off the same way. The same goes for an earlier one, and the level that the log began
   with. If a lasting change has only passing cohorts before it, all count.
@@ -48,6 +48,8 @@
 - A log has at most four age curves. One odd cell or one uneven outage doesn't earn a cohort its own,
   and a cohort whose curve shares no age with the others' isn't judged.
 - A named cohort is also at least 10% off where the log's steady drift would put it.
+- If the oldest cohorts came back only at ages that no later one has reached, the fit and the findings
+  ignore those visits, unless they're most of the log's.
 - A week in which nobody at all was active is left out of the fit, even if it isn't flagged.
 - Shades run from 0 to the best finished share of a cohort that isn't small, rounded up.
 - With more than 53 columns, the picture's cells show only their shade and a tooltip.

@@ -107,15 +107,21 @@ pub fn verdict(found: Trend?) -> Verdict {
     reason: "That takes four finished weeks with returning users, and four cohorts of the minimum size.",
   }
 
-  side = if trend.ratio < 1.0 { "less" } else { "more" }
   subject = "Cohorts since {weeks.monday(trend.split)}"
-  measure = "{subject} are {gap(trend.ratio)} {side} active than older ones at the same age"
+  measure = match trend.ratio {
+    some(ratio) => {
+      side = if ratio < 1.0 { "less" } else { "more" }
+      "{subject} are {gap(ratio)} {side} active than older ones at the same age"
+    }
+    none => "{subject} have users who came back, and older ones had none at the same age"
+  }
+
   match trend.direction {
     some(:high) => Verdict { answer: "Newer users stay longer", reason: "{measure}." }
     some(:low) => Verdict { answer: "Newer users leave sooner", reason: "{measure}." }
     none => Verdict {
       answer: "No clear difference between newer and older users",
-      reason: if gap(trend.ratio) == "0%" {
+      reason: if trend.ratio is some(ratio) and gap(ratio) == "0%" {
         "{subject} are as active as older ones at the same age."
       } else {
         "{measure}, which is too close to call."

@@ -118,10 +118,15 @@ test "a handful of returning users doesn't make newer cohorts thousands of times
   var counts = Exact { users: 100, shares: stretches([(6, 0.0)]) }.counted()
   for row, edit cohort in counts.cohorts { cohort.finished = visits[row] }
   found = patterns.find(counts, 30).trend else panic("there's a headline")
-  expect found.direction is none and 0.5 < found.ratio < 2.0
+  expect found.direction is none and found.ratio is some(ratio) and 0.5 < ratio < 2.0
 }
 
 test "newer users stay longer than older ones who never came back" {
   expect said_of(Exact { users: 200, shares: stretches([(6, 0.0), (6, 0.5)]) })[0]
     == "Newer users stay longer. Cohorts since 2025-02-17 have users who came back, and older ones had none at the same age."
+}
+
+test "a few returning users against none are too close to call" {
+  expect said_of(Exact { users: 40, shares: stretches([(5, 0.0), (1, 0.025), (4, 0.0)]) })[0]
+    == "No clear difference between newer and older users. Cohorts since 2025-02-10 have users who came back, and older ones had none at the same age, which is too close to call."
 }

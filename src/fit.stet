@@ -55,6 +55,24 @@ pub fn finished_cells(counts: Triangle) -> List<Cell> {
   cells
 }
 
+// If the oldest cohorts only came back at ages that no later one has reached, their row effects go
+// to 0 and those columns' to infinity. So those visits are taken out, unless they're most of the
+// log.
+pub fn without_unmatched_visits(cells: [Cell]) -> List<Cell> {
+  total = cells.sum(cell => cell.active)
+  var first_matched = 0, earliest_age = Int.max_value(), active = 0.0
+  for row, own in cells.group_by(cell => cell.row) {
+    if earliest_age > own.size and active < total / 2.0 { first_matched = row }
+    if own.first_where(cell => cell.active > 0.0) is some(first) {
+      earliest_age = min(earliest_age, first.age)
+    }
+
+    active += own.sum(cell => cell.active)
+  }
+
+  cells.map(cell => if cell.row < first_matched { Cell { ..cell, active: 0.0 } } else { cell })
+}
+
 // One effect for each line of cells, supported by those that aren't left out.
 fn unfitted(cells: [Cell], left_out: Set<Week>, line: fn(Cell) -> Int) -> List<Effect> {
   var effects = List<Effect>()

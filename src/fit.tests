@@ -41,3 +41,14 @@ test "where nobody came back, nobody is expected" {
   fitted = fit(cells, Set())
   expect cells.all(cell => fitted.expected(cell) == 0.0)
 }
+
+test "visits at ages that newer cohorts haven't reached stay in, if they're most of the log" {
+  var cells = finished_cells(exact())
+  for edit cell in cells {
+    if cell.age < 3 {
+      cell.active = if cell.row == 3 { 1.0 } else { 0.0 }
+    }
+  }
+
+  expect without_unmatched_visits(cells) == cells
+}

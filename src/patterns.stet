@@ -35,7 +35,7 @@ pub fn find(counts: Triangle, min_size: Int) -> Patterns {
 fn find_in_finished(counts: Triangle, min_size: Int) -> Patterns {
   claim result.spares_small_cohorts(counts, min_size)
 
-  cells = curves.separate(fit.finished_cells(counts))
+  cells = curves.separate(fit.without_unmatched_visits(fit.finished_cells(counts)))
   fitted = diagonals.fit_ordinary_weeks(cells)
   weeks = diagonals.effects(cells, fitted)
 

@@ -66,6 +66,8 @@ test "chance alone raises a flag in at most one log in twenty" {
 
 fn headline(found: Patterns) -> Trend { found.trend else panic("there's a headline") }
 
+fn Trend.figure(self) -> F64 { @ratio else panic("the older half had active users") }
+
 // The same comparison as the headline's, on the counts as they are.
 fn plain_ratio(counts: Triangle, split: Int) -> F64? {
   older = Triangle { ..counts, cohorts: counts.cohorts.filter(cohort => cohort.week < split) }
@@ -89,7 +91,7 @@ test "with about one user back in a cell, the figure is ten times off in at most
     counts = planted.counted(plan, seed)
     trend = find(counts, 30).trend else continue
     plain = plain_ratio(counts, trend.split) else continue
-    if not (plain / 10.0 <= trend.ratio <= plain * 10.0) { wild += 1 }
+    if not (trend.ratio is some(ratio) and plain / 10.0 <= ratio <= plain * 10.0) { wild += 1 }
   }
 
   expect wild <= 5
@@ -106,7 +108,7 @@ fn expect_only_weeks_differ(calm: Exact, week_factors: Map<Int, F64>) {
   found = find(Exact { ..calm, week_factors }.counted(), 30)
   (before, after) = (headline(find(calm.counted(), 30)), headline(found))
   expect (after.split, after.direction) == (before.split, before.direction)
-  expect (after.ratio - before.ratio).abs() < 0.002
+  expect (after.figure() - before.figure()).abs() < 0.002
   expect is_same_curve(after.older, before.older) and is_same_curve(after.newer, before.newer)
   for (shape, week, flag) in flags(found) {
     factor = week_factors.get(week) else 1.0
@@ -149,7 +151,7 @@ test "with chance in the log, a late slump gives a verdict in at most one log in
   for seed in 0..30 {
     found = find(planted.counted(Plan { weeks: 16, users: 500, week_factors: slump }, seed), 30)
     if headline(found).direction is not none { verdicts += 1 }
-    total += headline(found).ratio
+    total += headline(found).figure()
     expect flags(found).all(((shape, week, _)) => shape != "week" or slump.has(week))
   }
 
@@ -162,7 +164,7 @@ test "a poor cohort that has only seen a slump isn't named, and stays out of the
   found = find(Exact { users: 1000, shares, week_factors: in_a_row(9, 4, 0.7) }.counted(), 30)
   expect flags(found)
     == [("week", 9, :low), ("week", 10, :low), ("week", 11, :low), ("week", 12, :low)]
-  expect (headline(found).ratio - 1.0).abs() < 0.002
+  expect (headline(found).figure() - 1.0).abs() < 0.002
 }
 
 test "an outage that hit newer users hardest isn't blamed on them" {
@@ -174,7 +176,7 @@ test "an outage that hit newer users hardest isn't blamed on them" {
 
   found = find(counts, 30)
   expect flags(found) == [("week", 10, :low)]
-  expect (headline(found).ratio - 1.0).abs() < 0.002
+  expect (headline(found).figure() - 1.0).abs() < 0.002
 }
 
 // The named cohorts, with each one's activity as a percentage of those around it.
@@ -198,7 +200,7 @@ test "any run of up to six that ordinary cohorts surround and outnumber is named
   found = find(log.counted(), 30)
   expect named(found) == List.filled_by(length, at => (before + at, (100.0 * factor).to_fixed(0)))
   expect flags(found).size == length
-  expect (headline(found).ratio - 1.0).abs() < 0.002
+  expect (headline(found).figure() - 1.0).abs() < 0.002
 }
 
 test "one small cohort that comes back is enough to end a run, weak or strong" {
@@ -206,7 +208,7 @@ test "one small cohort that comes back is enough to end a run, weak or strong" {
   shares = planted.stretches([(6, usual), (5, odd), (1, usual)])
   found = find(Exact { users: 30, shares }.counted(), 30)
   expect flags(found).map(((_, row, _)) => row) == [6, 7, 8, 9, 10]
-  expect (headline(found).ratio - 1.0).abs() < 0.002
+  expect (headline(found).figure() - 1.0).abs() < 0.002
 }
 
 type Weakness = Int where 0 <= it <= 80
@@ -215,7 +217,7 @@ test "so is a run whose cohorts are each weak by their own amount" (percents: [W
   factors = Map.of_pairs(List.filled_by(6, at => (at + 5, F64(percents[at]) / 100.0)))
   found = find(with_factors(drifting(14, gain: 0.0), factors).counted(), 30)
   expect named(found) == List.filled_by(6, at => (at + 5, "{percents[at]}"))
-  expect (headline(found).ratio - 1.0).abs() < 0.002
+  expect (headline(found).figure() - 1.0).abs() < 0.002
 }
 
 test "the ordinary cohorts between two runs aren't a run" {
@@ -268,7 +270,7 @@ test "a lasting change in the newest cohorts counts in full, even in a slump" {
   log = with_factors(drifting(total, gain: 0.0), in_a_row(total - changed, changed, factor))
   slump = in_a_row(total - total / 3 + 1, total / 3, each(1.0, 0.9, 0.6))
   found = headline(find(Exact { ..log, week_factors: slump }.counted(), 30))
-  expect (found.ratio - model_ratio(log, List.filled_by(total, row => row))).abs() < 0.002
+  expect (found.figure() - model_ratio(log, List.filled_by(total, row => row))).abs() < 0.002
   expect found.direction == if factor < 1.0 { :low } else { :high }
   expect found.newer[0].users == (total - total / 2) * log.users
 }
@@ -296,14 +298,14 @@ test "no slump, early or late, moves the figure of a lasting change, even in a r
   ] {
     (before, after) = (headline(find(calm, 30)), headline(find(slumped, 30)))
     expect (after.split, after.direction) == (before.split, before.direction)
-    expect (after.ratio - before.ratio).abs() < 0.002
+    expect (after.figure() - before.figure()).abs() < 0.002
   }
 }
 
 test "a change counts in full even if it has lasted for most of a long log" {
   log = with_factors(drifting(40, gain: 0.0), in_a_row(each(2..=6), 40, each(0.5, 1.8)))
   found = headline(find(log.counted(), 30))
-  expect (found.ratio - model_ratio(log, List.filled_by(40, row => row))).abs() < 0.002
+  expect (found.figure() - model_ratio(log, List.filled_by(40, row => row))).abs() < 0.002
   expect found.direction == if log.shares[39] < log.shares[0] { :low } else { :high }
 }
 
@@ -313,11 +315,15 @@ test "a change from or to nobody coming back is a verdict, wherever it begins" {
   dead = if is_rise { in_a_row(0, first, 0.0) } else { in_a_row(first, total, 0.0) }
   var counts = with_factors(drifting(total, gain: 0.0), dead).counted()
 
-  // One user who comes back at an age that no other cohort has reached changes nothing.
-  counts.cohorts[0].finished[total - 1] += each(0, 1)
   found = headline(find(counts, 30))
   expect found.direction == if is_rise { :high } else { :low }
-  expect found.ratio < 100.0
+  expect if is_rise and first >= total / 2 { found.ratio is none } else { found.figure() < 100.0 }
+
+  // One user who comes back at an age that only the dead cohorts have reached changes nothing.
+  if not is_rise { return }
+  counts.cohorts[0].finished[total - each(1, first)] += 1
+  other = headline(find(counts, 30))
+  expect (other.split, other.ratio, other.direction) == (found.split, found.ratio, found.direction)
 }
 
 test "one odd first cohort is named, and isn't a change in all the rest" {
@@ -325,7 +331,7 @@ test "one odd first cohort is named, and isn't a change in all the rest" {
   log = with_factors(drifting(each(5, 9, 16), gain: 0.0), in_a_row(0, 1, factor))
   found = find(log.counted(), 30)
   expect named(found) == [(0, (100.0 * factor).to_fixed(0))]
-  expect (headline(found).ratio - 1.0).abs() < 0.002
+  expect (headline(found).figure() - 1.0).abs() < 0.002
 }
 
 test "a passing cohort stays out of a change that covers most of the log" {
@@ -335,14 +341,14 @@ test "a passing cohort stays out of a change that covers most of the log" {
 
   // Right after the three weak ones, it's a fourth, since the rise hasn't come yet.
   counted = List.filled_by(14, row => row).filter(row => row != odd or odd == 3)
-  expect (headline(find(log.counted(), 30)).ratio - model_ratio(log, counted)).abs() < 0.002
+  expect (headline(find(log.counted(), 30)).figure() - model_ratio(log, counted)).abs() < 0.002
 }
 
 test "a lasting change with no ordinary cohort before it is compared with all the others" {
   shares = planted.stretches([(1, 0.4), (4, 0.8), (1, 0.4), (2, 0.8), (2, 0.4)])
   log = Exact { users: 1000, shares, decay: 0.3 }
   found = headline(find(log.counted(), 30))
-  expect (found.ratio - model_ratio(log, List.filled_by(10, row => row))).abs() < 0.002
+  expect (found.figure() - model_ratio(log, List.filled_by(10, row => row))).abs() < 0.002
 }
 
 table Level | share: F64 {
@@ -364,7 +370,7 @@ test "of the newest four cohorts, those count that are ordinary or part of a las
     shares[row] == 0.5 or since.all(share => share < 0.5) or since.all(share => share > 0.5)
   })
 
-  expect (headline(find(log.counted(), 30)).ratio - model_ratio(log, counted)).abs() < 0.002
+  expect (headline(find(log.counted(), 30)).figure() - model_ratio(log, counted)).abs() < 0.002
 }
 
 test "with chance in the log, a recent change is the verdict in nine logs of ten" {
@@ -420,7 +426,7 @@ test "a lasting change in how fast users leave counts in full, and is blamed on 
 
   // If the older half has both kinds of cohort, the oldest weigh more there than in the model.
   margin = if first >= total / 2 { 0.002 } else { 0.05 }
-  expect (headline(found).ratio - same_age_ratio(log)).abs() < margin
+  expect (headline(found).figure() - same_age_ratio(log)).abs() < margin
 }
 
 test "a passing one is named by its own ages, and leaves the weeks and the headline alone" {
@@ -433,7 +439,7 @@ test "a passing one is named by its own ages, and leaves the weeks and the headl
   log = Exact { ..drifting(16, gain: 0.0), bends: bent(first, length, bend) }
   found = find(log.counted(), 30)
   expect flagged(found, "week").is_empty()
-  expect (headline(found).ratio - 1.0).abs() < 0.002
+  expect (headline(found).figure() - 1.0).abs() < 0.002
 
   // The oldest age is left out, since no other cohort has reached it.
   expect named(found) == log.bends.keys().map(row => {
@@ -471,7 +477,7 @@ test "a verdict takes a gap of 3%, however many users there are" {
   (factor, direction) = [(0.96, -1), (0.98, 0), (1.02, 0), (1.04, 1)][each(0..4)]
   log = with_factors(Exact { ..drifting(12, gain: 0.0), users: 1_000_000 }, in_a_row(6, 6, factor))
   found = headline(find(log.counted(), 30))
-  expect (found.ratio - factor).abs() < 0.002
+  expect (found.figure() - factor).abs() < 0.002
   expect (found.direction?.sign() else 0.0) == F64(direction)
 }
 

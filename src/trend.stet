@@ -16,7 +16,7 @@ const least_cohorts = 4
 
 pub data Trend {
   split: Week,            // The first of the newer cohorts.
-  ratio: F64,             // The newer cohorts' activity over the older ones'.
+  ratio: F64?,            // The newer cohorts' activity over the older ones', if those had any.
   direction: Direction?,  // None if there's no clear difference.
   older: List<Share>,     // Average curves, for ages 1, 2, …
   newer: List<Share>,
@@ -88,6 +88,32 @@ fn compare(half: [List<Cell>], fitted: Fit, level: F64, noise: Noise) -> Compari
   evidence.total(cohorts, noise)
 }
 
+// The newer half of these rows, beside what it would have had at the older half's level.
+fn compare_halves(counts: Triangle, cells: [Cell], fitted: Fit, counted: [Int]) -> Comparison? {
+  by_row = cells.group_by(cell => cell.row)
+  older = counted[..counted.size / 2].map(row => by_row[row])
+  newer = counted[counted.size / 2..].map(row => by_row[row])
+  level = mean(older, fitted, row => fitted.rows[row].factor)
+  weeks_apart = mean(newer, fitted, row => F64(counts.cohorts[row].week))
+    - mean(older, fitted, row => F64(counts.cohorts[row].week))
+  baseline = try compare(older, fitted, level, Noise {}).relative_variance()
+    + fitted.drift_doubt * weeks_apart.powi(2)
+  compare(newer, fitted, level, Noise { baseline })
+}
+
+// One curve's active users, beside what it would have had at the other's shares.
+fn compare_curves(curve: [Share], other: [Share]) -> Comparison {
+  var ages = List<Comparison>()
+  for at, share in curve {
+    yardstick = other.get(at) else break
+    expected = F64(share.users) * (yardstick.fraction() else continue)
+    variance = expected * (1.0 + F64(share.users) / F64(yardstick.users))
+    ages.push(Comparison { observed: F64(share.active), expected, variance })
+  }
+
+  evidence.total(ages, Noise { has_same_users: true })
+}
+
 // In an erratic log, a lasting change may have only passing cohorts before it. They count even
 // so, since there's nothing else to compare it with.
 fn counted_rows(cohorts: [CohortEffect]) -> List<Int> {
@@ -100,7 +126,7 @@ fn counted_rows(cohorts: [CohortEffect]) -> List<Int> {
   cohorts.filter(effect => counts_all or effect.standing is not :passing).map(effect => effect.row)
 }
 
-// This is none if there are too few cohorts, or nobody in the older ones came back.
+// This is none if there are too few cohorts, or nobody in them came back.
 pub fn find(counts: Triangle, cells: [Cell], fitted: Fit, cohorts: [CohortEffect]) -> Trend? {
   spec chosen = counted_rows(cohorts).map(row => counts.cohorts[row])
   claim if result is some(trend) {
@@ -113,21 +139,30 @@ pub fn find(counts: Triangle, cells: [Cell], fitted: Fit, cohorts: [CohortEffect
   if counted.size < least_cohorts { return none }
 
   middle = counted.size / 2
-  by_row = cells.group_by(cell => cell.row)
-  older = counted[..middle].map(row => by_row[row])
-  newer = counted[middle..].map(row => by_row[row])
-  level = mean(older, fitted, row => fitted.rows[row].factor)
-  weeks_apart = mean(newer, fitted, row => F64(counts.cohorts[row].week))
-    - mean(older, fitted, row => F64(counts.cohorts[row].week))
-  baseline = try compare(older, fitted, level, Noise {}).relative_variance()
-    + fitted.drift_doubt * weeks_apart.powi(2)
-  comparison = compare(newer, fitted, level, Noise { baseline })
   members = counted.map(row => counts.cohorts[row])
+  split = members[middle].week
+  older = average_curve(members[..middle], fitted)
+  newer = average_curve(members[middle..], fitted)
+
+  // There's no level to measure the newer half against, so the older is measured against it.
+  shortfall = compare_curves(older, newer)
+  if shortfall.ratio() == 0.0 {
+    is_clear = shortfall.direction(least_change, least_score) is not none
+    return Trend {
+      split,
+      ratio: none,
+      direction: if is_clear { :high } else { none },
+      older,
+      newer,
+    }
+  }
+
+  comparison = try compare_halves(counts, cells, fitted, counted)
   Trend {
-    split: members[middle].week,
+    split,
     ratio: try comparison.ratio(),
     direction: comparison.direction(least_change, least_score),
-    older: average_curve(members[..middle], fitted),
-    newer: average_curve(members[middle..], fitted),
+    older,
+    newer,
   }
 }

@@ -17,7 +17,7 @@ fn direction_of(plan: Plan) -> Direction? {
 
 test "a gain is found and measured" {
   found = trend_of(Plan { ..plain, gain: 0.35 }) else panic("there's a trend")
-  expect found.direction == :high and 1.1 < found.ratio < 1.2
+  expect found.direction == :high and found.ratio is some(ratio) and 1.1 < ratio < 1.2
   expect planted.number(found.split) == 6
   expect (found.older.size, found.newer.size) == (12, 6)
 }
