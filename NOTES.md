@@ -3,6 +3,8 @@
 ## Open questions
 - The spec doesn't say how to know that a week is unfinished. A log doesn't record when it was
   exported, so the week of its latest event is taken as unfinished, unless `--as-of` gives the day.
+  So one event that's misdated after the export, but not after today, makes the weeks before it count
+  as finished, with no warning. Should the tool warn of a few late events, or require `--as-of`?
 - The spec gives no minimum size. It's 30 users, unless `--min-size` gives another.
 - Row, column and diagonal effects can't tell "each cohort is a little better than the last" from
   "each calendar week is a little better than the last". A steady drift is credited to the cohorts.
@@ -10,7 +12,14 @@
   named and stays out of the headline. Two or more are the level that the log began with, and count.
 - Should a passing run that's under 15% off, longer than six cohorts or not outnumbered by the
   ordinary ones around it stay out of the headline, as rule 7 would have it? It can't be told from
-  a lasting change and then another, so it may count.
+  a lasting change and then another, so it may count. Seven cohorts at half the usual level in a
+  year's log give "leave sooner" and aren't named, even with fifteen ordinary ones after them.
+- Should the newest cohort count in the headline on its one finished week? It does, so a very large
+  one can decide the verdict alone.
+- Should a drop at W2, or a bump that lasts two weeks, be named? Neither is. A drop is measured from
+  the two ages before it, and the end of such a bump is called a drop.
+- Should a quoted cell be allowed to span lines? It is, as in any CSV. So a cell that opens with a
+  stray quote takes in every line up to one that ends with another, and their events aren't counted.
 
 ## Rules that must always hold
 1. A user counts at most once in a cell, however often they visited, and nobody who visited is missed.
