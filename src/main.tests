@@ -69,6 +69,62 @@ test "an event dated after today changes no cell" with scenarios {
   })
 }
 
+// Six cohorts of 70 from 2025-01-06 on, up to this day of February. Each has five visits a day.
+fn steady_log(last_of_february: Int) -> Text {
+  var text = "user,event,time\n"
+  for cohort in 0..6 {
+    monday = sample.start + 7 * cohort
+    for member in 0..70 {
+      text.add("u{cohort}-{member},signup,{weeks.date_of(monday)}\n")
+      if member >= 35 { continue }
+      for day in monday + 7 + member % 7..=sample.start + 25 + last_of_february by 7 {
+        text.add("u{cohort}-{member},visit,{weeks.date_of(day)}\n")
+      }
+    }
+  }
+
+  text
+}
+
+test "a log with one visit dated a week after its export needs --as-of" with scenarios {
+  misdated = "{steady_log(19)}u0-0,visit,2025-02-26\n"
+  with_tool(() => {
+    command = each("table", "svg", "table -o out", "table --since 2025-02-10")
+    expect run_command(command, input: misdated) == refusal(
+      1,
+      "the log seems to end on 2025-02-19, but has 1 event dated after that; give --as-of with the day it was exported",
+    )
+    expect read_file("out") is none
+    expect run_command("table --as-of 2025-02-19", input: misdated).stdout.ends_with("""
+      2025-02-10     70  /21%/
+      Average              50%    50%    50%    50%    50%
+
+      /…/ unfinished week, left out of averages
+
+      No clear difference between newer and older users. Cohorts since 2025-01-20 are as active as older ones at the same age.
+      No cohort, week or age stands out.
+      Left out: 1 event dated after 2025-02-19.
+
+      """)
+  })
+}
+
+test "a log exported early on a Monday is read" with scenarios {
+  with_tool(() => {
+    ran = run_command("table", input: "{steady_log(23)}u0-0,visit,2025-02-24T00:10:00Z\n")
+    expect ran.stdout.contains("as of 2025-02-24\n") and ran.stdout.ends_with("""
+      2025-02-10     70  50%  /0%/
+      Average            50%   50%   50%   50%   50%   50%
+
+      /…/ unfinished week, left out of averages
+
+      No clear difference between newer and older users. Cohorts since 2025-01-27 are as active as older ones at the same age.
+      No cohort, week or age stands out.
+
+      """)
+  })
+}
+
 test "--as-of may be today, but not tomorrow" with scenarios {
   with_tool(() => {
     expect run_command("table log --as-of {model.date(model.today)}").exit_code == 0
