@@ -85,6 +85,16 @@ pub spec fn Activity.has_visit(self, name: Str, week: Week) -> Bool {
 
 pub spec fn Activity.signup_of(self, name: Str) -> Week? { (try @users.get(name)).signup }
 
+// The number of events dated after one day, up to and including another.
+pub spec fn Activity.events_between(self, after: Int, until: Int) -> Int {
+  @events.count(event => after < event.day <= until and event.day <= @cutoff)
+}
+
+// The events after this day are fewer than 1 in 100 of those in the seven days ending with it.
+pub spec fn Activity.trails_off_after(self, day: Int) -> Bool {
+  100 * @events_between(day, @cutoff) < @events_between(day - 7, day)
+}
+
 // Events may come in any order.
 pub fn Activity.record(edit self, event: Event) {
   claim @events == old @events + [event] and @cutoff == old @cutoff

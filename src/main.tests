@@ -224,24 +224,38 @@ fn options_of(plan: Run) -> Text {
   options
 }
 
+fn expect_as_modeled(plan: Run, dialect: Dialect) {
+  ran = run_command("table {options_of(plan)}", input: dialect.lines(plan.entries()).join(""))
+  if plan.refusal() is some(message) {
+    expect ran == refusal(1, message)
+    return
+  }
+
+  expect (ran.exit_code, ran.stderr) == (0, "")
+  expect ran.stdout.first_bytes(plan.table().size) == plan.table()
+
+  // The model has nothing to say of the headline and the findings, which come in between.
+  said = ran.stdout[plan.table().size..].lines().map(line => "{line}")
+  first = said.find_where(line => line.starts_with("Left out") or line.starts_with("The log"))
+  expect said[first else said.size..] == plan.caveats()
+}
+
 test "the text table and what it left out match a plain model" (plan: Run, dialect: Dialect)
     with scenarios {
   set_time_limit(120s)
-  with_tool(() => {
-    ran = run_command("table {options_of(plan)}", input: dialect.lines(plan.entries()).join(""))
-    if plan.rows().is_empty() {
-      expect ran == refusal(1, "the log has no sign-ups in the weeks to show")
-      return
-    }
+  with_tool(() => expect_as_modeled(plan, dialect))
+}
 
-    expect (ran.exit_code, ran.stderr) == (0, "")
-    expect ran.stdout.first_bytes(plan.table().size) == plan.table()
+type Repeats = Int where 0 <= it <= 400
 
-    // The model has nothing to say of the headline and the findings, which come in between.
-    said = ran.stdout[plan.table().size..].lines().map(line => "{line}")
-    first = said.find_where(line => line.starts_with("Left out") or line.starts_with("The log"))
-    expect said[first else said.size..] == plan.caveats()
-  })
+test "so does a log with busy days, after which the other events may look misdated" (
+  plan: Run,
+  busy: [(Entry, Repeats); 2],
+  dialect: Dialect,
+) with scenarios {
+  set_time_limit(120s)
+  others = plan.others + busy.flat_map(((entry, repeats)) => List.filled(repeats, entry))
+  with_tool(() => expect_as_modeled(Run { ..plan, others, as_of: none }, dialect))
 }
 
 table Damage    | user: Str | event: Str | time: Str             | problem: Str {

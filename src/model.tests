@@ -62,6 +62,24 @@ pub fn Run.exported(self) -> Int { @as_of else @latest() }
 
 fn monday(day: Int) -> Int { day - day % 7 }
 
+// The first day with fewer events after it than 1 in 100 of those in the seven days ending with it.
+fn Run.end(self) -> Int? {
+  days = @known().map(entry => Int(entry.day))
+  List.filled_by(today + 1, day => day).first_where(end => {
+    100 * days.count(day => day > end) < days.count(day => end - 6 <= day <= end)
+  })
+}
+
+// Why nothing is shown, if that's so.
+pub fn Run.refusal(self) -> Text? {
+  if @as_of is none and @end() is some(end) and monday(@latest()) > monday(end + 1) {
+    strays = counted(@known().count(entry => entry.day > end), "event")
+    return "the log seems to end on {date(end)}, but has {strays} dated after that; give --as-of with the day it was exported"
+  }
+
+  if @rows().is_empty() { "the log has no sign-ups in the weeks to show" } else { none }
+}
+
 fn Run.first_monday(self) -> Int { monday(@since else 0) }
 
 fn Run.signup_monday(self, person: Int) -> Int? {

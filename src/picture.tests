@@ -231,7 +231,7 @@ fn modeled_cell(class: Str, place: Str, cell: Cell) -> DrawnCell {
 test "every cell and average in the picture matches a plain model" (plan: Run) {
   set_time_limit(120s)
   svg = modeled_picture(plan) catch _ {
-    expect plan.rows().is_empty()
+    expect plan.refusal() is not none
     return
   }
 
@@ -252,7 +252,7 @@ test "every cell and average in the picture matches a plain model" (plan: Run) {
 
 test "so do its rows' labels, its title and what it left out" (plan: Run) {
   set_time_limit(120s)
-  if plan.rows().is_empty() { return }
+  if plan.refusal() is not none { return }
   svg = modeled_picture(plan)
   drawn = svg.split_text("<g class='row").list()[1..]
   expect drawn.size == plan.rows().size
@@ -272,7 +272,7 @@ test "so do its rows' labels, its title and what it left out" (plan: Run) {
 
 test "so does the curve of everyone, to the pixel" (plan: Run) {
   set_time_limit(120s)
-  if plan.rows().is_empty() { return }
+  if plan.refusal() is not none { return }
   svg = modeled_picture(plan)
   points = curves(svg, "everyone")[1]
   expect points.size == plan.averages().size
@@ -298,7 +298,7 @@ fn shape_after(svg: Str, tooltip: Str) -> Text { between(svg, "<title>{tooltip}<
 
 test "each cell is under its age and level with its label" (plan: Run) {
   set_time_limit(120s)
-  if plan.rows().is_empty() { return }
+  if plan.refusal() is not none { return }
   svg = modeled_picture(plan)
   for cell in drawn_cells(svg) {
     center = box_of(shape_after(svg, cell.tooltip)).center()

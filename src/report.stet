@@ -52,6 +52,16 @@ pub fn build(activity: Activity, settings: Settings) -> Report {
     result.min_size == settings.min_size and result.as_of == (settings.as_of else activity.latest)
   }
 
+  // Whichever day the log was really exported on, a few events that are dated later don't finish a
+  // week whose Sunday hadn't come by then.
+  claim if succeeds and settings.as_of is none {
+    every exported: Day {
+      if activity.trails_off_after(exported) {
+        weeks.last_day(result.triangle.current - 1) <= exported
+      }
+    }
+  }
+
   // Each row is counted right, and everyone who signed up in the weeks shown has exactly one.
   claim if succeeds {
     result.triangle.is_table_of(activity.users.values(), settings.first_week())
