@@ -1,10 +1,6 @@
 # Notes
 
 ## Open questions
-- The spec doesn't say how to know that a week is unfinished. A log doesn't record when it was
-  exported, so the week of its latest event is taken as unfinished, unless `--as-of` gives the day.
-  So one event that's misdated after the export, but not after today, makes the weeks before it count
-  as finished, with no warning. Should the tool warn of a few late events, or require `--as-of`?
 - The spec gives no minimum size. It's 30 users, unless `--min-size` gives another.
 - Row, column and diagonal effects can't tell "each cohort is a little better than the last" from
   "each calendar week is a little better than the last". A steady drift is credited to the cohorts.
@@ -31,8 +27,11 @@
 6. A calendar week that moved every cohort is never reported as a difference between cohorts, so long
    as at most a third of the finished weeks did.
 7. A lasting change in the newest cohorts reaches the headline, and a passing one doesn't.
+8. Within README.md's limits, misdated events never put an unfinished week into an average.
 
 ## Other rules
+- A log's end is found from all its events up to today, repeats and those that `--since` hides
+  included. A log that has misdated events and no sign-ups to show is refused for the former.
 - Columns start at W1, the week after sign-up, so visits in the sign-up week aren't shown. Of a
   user's sign-ups the earliest counts, and the others aren't visits.
 - A week without sign-ups has no row. The newest cohort's size is hatched while its week is running.

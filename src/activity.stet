@@ -33,9 +33,17 @@ pub type Activity {
   pub readonly users: Map<Text, User> = Map(),
   pub readonly latest: Day? = none,
   pub readonly late_events: Int = 0,
+  pub readonly timely_events: Int = 0,
+  pub readonly daily: Map<Int, Int> = Map(),  // The timely events of each day that has any.
   pub readonly events: ProofOnly<List<Event>> = proof_only([]),  // All that were recorded.
 }
   claim @late_events == @events.count(event => event.day > @cutoff)
+  claim @timely_events == @events.count(event => event.day <= @cutoff)
+  claim every day: Int {
+    (@daily.get(day) else 0) == @events.count(event => event.day == day and day <= @cutoff)
+  }
+
+  claim every event in @events { event.day > @cutoff or @daily.has(event.day) }
 
   // The latest day is that of the latest event that isn't late.
   claim if @latest is some(day) { day <= @cutoff and @events.any(event => event.day == day) }
@@ -90,6 +98,25 @@ pub spec fn Activity.events_between(self, after: Int, until: Int) -> Int {
   @events.count(event => after < event.day <= until and event.day <= @cutoff)
 }
 
+pub fn Activity.events_on(self, day: Int) -> Int {
+  claim result == @events_between(day - 1, day)
+
+  @daily.get(day) else 0
+}
+
+pub proof fn spans_add_up(activity: Activity, first: Int, middle: Int, last: Int) {
+  require first <= middle <= last
+  claim activity.events_between(first, last)
+    == activity.events_between(first, middle) + activity.events_between(middle, last)
+}
+
+pub proof fn none_are_earlier(activity: Activity, first: Int, after: Int, until: Int) {
+  require every day, _ in activity.daily { first <= day }
+  require after < first
+  claim if until < first { activity.events_between(after, until) == 0 }
+  claim activity.events_between(after, activity.cutoff) == activity.timely_events
+}
+
 // The events after this day are fewer than 1 in 100 of those in the seven days ending with it.
 pub spec fn Activity.trails_off_after(self, day: Int) -> Bool {
   100 * @events_between(day, @cutoff) < @events_between(day - 7, day)
@@ -128,6 +155,8 @@ pub fn Activity.record(edit self, event: Event) {
     return
   }
 
+  @timely_events += 1
+  @daily.get_or_insert(event.day, 0) += 1
   @latest = max(@latest else event.day, event.day)
   edit user = @users.get_or_insert(event.user, User {})
   user.note(event.kind, week_of(event.day))

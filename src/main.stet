@@ -4,9 +4,10 @@ import io
 import system
 import time
 import ./activity { Activity }
+import ./log_end { Misdated }
 import ./log_reader { BadLine, LogReader }
 import ./picture
-import ./report { Report }
+import ./report { NoSignups, Report }
 import ./sample
 import ./text_table
 import ./weeks { Day }
@@ -117,8 +118,13 @@ fn read_report(options: Options) -> Report {
     }
   }
 
-  report.build(activity, report.Settings { min_size: options.min_size, as_of, since }) catch _ {
-    fail Failure { trouble: :bad_log, message: "the log has no sign-ups in the weeks to show" }
+  report.build(activity, report.Settings { min_size: options.min_size, as_of, since }) catch e {
+    message: Text = match e {
+      NoSignups(_) => "the log has no sign-ups in the weeks to show"
+      Misdated(misdated) => misdated.message()
+    }
+
+    fail Failure { trouble: :bad_log, message }
   }
 }
 

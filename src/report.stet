@@ -2,6 +2,7 @@
 part proofs/unfinished_week
 
 import ./activity { Activity, Event, User }
+import ./log_end
 import ./omissions { Omissions }
 import ./patterns { Patterns }
 import ./triangle { Cohort, Triangle, returned }
@@ -68,9 +69,11 @@ pub fn build(activity: Activity, settings: Settings) -> Report {
       and result.triangle.current == week_of(result.as_of)
   }
 
-  // A log is only refused if nobody did.
-  claim succeeds == activity.users.values()
-    .any(user => user.signup is some(week) and week >= settings.first_week())
+  // A log is only refused if nobody did, or if its day isn't given and it has misdated events.
+  claim succeeds
+    == (activity.users.values()
+        .any(user => user.signup is some(week) and week >= settings.first_week())
+      and not (settings.as_of is none and log_end.is_misdated(activity)))
 
   claim if succeeds {
     identical(result.patterns, patterns.find(result.triangle, settings.min_size))
@@ -86,6 +89,7 @@ pub fn build(activity: Activity, settings: Settings) -> Report {
       == activity.users.size
   }
 
+  if settings.as_of is none { log_end.check(activity) }
   latest = activity.latest else fail NoSignups {}
   as_of = settings.as_of else latest
   since = settings.first_week()

@@ -28,7 +28,9 @@ pub fn day_of(date: time.Date) -> Day? { Day.of(date.day_number()) }
 
 pub fn date_of(day: Day) -> time.Date { time.Date.from_day_number(day) }
 
-pub fn monday(week: Week) -> time.Date { date_of(week * 7 - 3) }
+pub fn start_of(week: Week) -> Day { week * 7 - 3 }
+
+pub fn monday(week: Week) -> time.Date { date_of(start_of(week)) }
 
 // The day that a date or an RFC 3339 timestamp is on in UTC, by std's account of their formats.
 pub spec fn day_written(text: [u8]) -> Day? {
