@@ -1,6 +1,6 @@
 import ./patterns
 import ./picture
-import ./planted { Exact, bent, in_a_row, stretches }
+import ./planted { Exact, bent, in_a_row, on_curve, stretches }
 import ./report { Settings }
 import ./sample
 import ./text_table
@@ -129,4 +129,17 @@ test "newer users stay longer than older ones who never came back" {
 test "a few returning users against none are too close to call" {
   expect said_of(Exact { users: 40, shares: stretches([(5, 0.0), (1, 0.025), (4, 0.0)]) })[0]
     == "No clear difference between newer and older users. Cohorts since 2025-02-10 have users who came back, and older ones had none at the same age, which is too close to call."
+}
+
+test "a reminder that lifts W4 and W5 is named at both" {
+  expect said_of(on_curve(100, [40.0, 40.0, 40.0, 60.0, 60.0, 40.0, 40.0, 40.0, 40.0, 40.0])) == [
+    no_difference("2025-02-10"),
+    "Bump at W4: 50% above the curve around it, across cohorts.",
+    "Bump at W5: 50% above the curve around it, across cohorts.",
+  ]
+}
+
+test "the end of a reminder that's too small to name isn't a drop" {
+  expect said_of(on_curve(200, [80.0, 66.0, 56.0, 58.0, 58.0, 40.0, 38.0, 37.0, 36.0, 35.0]))
+    == [no_difference("2025-02-10"), nothing_found]
 }

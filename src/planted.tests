@@ -24,6 +24,7 @@ pub data Exact {
   shares: List<F64>,  // Each cohort's share active at W1.
   decay: F64 = 0.0,   // A share falls as this power of the age.
   week_factors: Map<Int, F64> = Map(),
+  age_factors: Map<Int, F64> = Map(),
   bends: Map<Int, Bend> = Map(),  // by cohort
 }
 
@@ -47,7 +48,14 @@ pub fn bent(first: Int, count: Int, bend: Bend) -> Map<Int, Bend> {
 
 // A cohort's share active in an ordinary week.
 pub fn Exact.share(self, row: Int, age: Int) -> F64 {
-  @shares[row] * F64(age).pow(-@decay) * (@bends.get(row)?.factor(age) else 1.0)
+  usual = F64(age).pow(-@decay) * (@age_factors.get(age) else 1.0)
+  @shares[row] * usual * (@bends.get(row)?.factor(age) else 1.0)
+}
+
+// Cohorts that all have these percentages active at W1, W2, …
+pub fn on_curve(users: Int, percents: [F64]) -> Exact {
+  age_factors = Map.of_pairs(List.filled_by(percents.size, at => (at + 1, percents[at])))
+  Exact { users, shares: List.filled(percents.size, 0.01), age_factors }
 }
 
 pub fn Exact.counted(self) -> Triangle {
