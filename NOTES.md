@@ -12,8 +12,6 @@
   year's log give "leave sooner" and aren't named, even with fifteen ordinary ones after them.
 - Should the newest cohort count in the headline on its one finished week? It does, so a very large
   one can decide the verdict alone.
-- Should a drop at W2, or a bump that lasts two weeks, be named? Neither is. A drop is measured from
-  the two ages before it, and the end of such a bump is called a drop.
 - Should a quoted cell be allowed to span lines? It is, as in any CSV. So a cell that opens with a
   stray quote takes in every line up to one that ends with another, and their events aren't counted.
 
@@ -28,6 +26,7 @@
    as at most a third of the finished weeks did.
 7. A lasting change in the newest cohorts reaches the headline, and a passing one doesn't.
 8. Within README.md's limits, misdated events never put an unfinished week into an average.
+9. Coming down from a bump of one or two ages is never called a drop, within README.md's limits.
 
 ## Other rules
 - A log's end is found from all its events up to today, repeats and those that `--since` hides
@@ -55,6 +54,11 @@
   have seen nothing else.
 - A log has at most four age curves. One odd cell or one uneven outage doesn't earn a cohort its own,
   and a cohort whose curve shares no age with the others' isn't judged.
+- Each age of a two-age rise is judged by itself, so one may be named without the other. If one is no
+  higher than the ages around the two, the other is measured as a one-age bump.
+- A real drop right after a rise is measured from the curve that was running before the rise.
+- A rise right after a dip is only named if it goes above the ages before the dip, or if the curve
+  clearly falls again after it.
 - A named cohort is also at least 10% off where the log's steady drift would put it.
 - If the oldest cohorts came back only at ages that no later one has reached, the fit and the findings
   ignore those visits, unless they're most of the log's.
