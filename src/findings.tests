@@ -25,6 +25,7 @@ fn said_of(exact: Exact) -> List<Text> {
   printed = text_table.render(built)
   lines = (printed.cut_text("left out of averages\n\n").1 else panic("there's a legend")).lines()
   for line in lines {
+    if svg.replace("&#39;", "'").contains(">{line}<") { continue }
     for part in line.replace(": ", ". ").split_text(". ") {
       expect svg.contains(">{part.trim_suffix(".")}")
     }
@@ -142,4 +143,25 @@ test "a reminder that lifts W4 and W5 is named at both" {
 test "the end of a reminder that's too small to name isn't a drop" {
   expect said_of(on_curve(200, [80.0, 66.0, 56.0, 58.0, 58.0, 40.0, 38.0, 37.0, 36.0, 35.0]))
     == [no_difference("2025-02-10"), nothing_found]
+}
+
+// Cohorts of 100, of which the eighth and newest is from a campaign that brought 600.
+fn with_campaign(shares: [(Int, F64)]) -> Exact {
+  Exact { users: 100, shares: stretches(shares), sizes: Map.of_pairs([(7, 600)]) }
+}
+
+test "one week of a large, odd cohort is too early to judge" {
+  (share, side) = [(0.2, "below"), (0.6, "above")][each(0..2)]
+  expect said_of(with_campaign([(7, 0.4), (1, share)])) == [
+    no_difference("2025-01-27"),
+    nothing_found,
+    "Too early to judge the cohort of 2025-02-24: its one finished week is 50% {side} the cohorts around it, so it's left out of the headline.",
+  ]
+}
+
+test "it counts if the cohort before it has changed too" {
+  expect said_of(with_campaign([(6, 0.4), (2, 0.2)]))
+    == [
+      "Newer users leave sooner. Cohorts since 2025-02-03 are 27% less active than older ones at the same age.",
+    ] + naming("Weak", ["02-17"], "50% below")
 }

@@ -23,6 +23,7 @@ pub data Exact {
   users: Int,
   shares: List<F64>,  // Each cohort's share active at W1.
   decay: F64 = 0.0,   // A share falls as this power of the age.
+  sizes: Map<Int, Int> = Map(),  // The cohorts that don't have `users` users.
   week_factors: Map<Int, F64> = Map(),
   age_factors: Map<Int, F64> = Map(),
   bends: Map<Int, Bend> = Map(),  // by cohort
@@ -62,13 +63,14 @@ pub fn Exact.counted(self) -> Triangle {
   first = week_of(sample.start)
   var cohorts = List<Cohort>()
   for row in 0..@shares.size {
+    size = @sizes.get(row) else @users
     finished = List.filled_by(@shares.size - row, at => {
       turnout = @week_factors.get(row + at + 1) else 1.0
-      active = F64(@users) * @share(row, at + 1) * turnout
-      active.round().to_int(0, @users) else panic("a share is at most 100%")
+      active = F64(size) * @share(row, at + 1) * turnout
+      active.round().to_int(0, size) else panic("a share is at most 100%")
     })
 
-    cohorts.push(Cohort { week: first + row, size: @users, finished, so_far: 0 })
+    cohorts.push(Cohort { week: first + row, size, finished, so_far: 0 })
   }
 
   Triangle { current: first + @shares.size + 1, cohorts }
