@@ -364,13 +364,67 @@ test "of the newest four cohorts, those count that are ordinary or part of a las
   shares = List.filled(10, 0.5) + newest.map(level => level.share)
   log = Exact { users: 100_000, shares, decay: 0.3 }
 
-  // The newest cohort has one finished week, so it's never named and always counts.
-  counted = List.filled_by(14, row => row).filter(row => {
-    since = shares[row..]
-    shares[row] == 0.5 or since.all(share => share < 0.5) or since.all(share => share > 0.5)
+  // If the newest cohort is odd by itself, the others are read as if it weren't there.
+  sides = shares.map(share => (share > 0.5, share < 0.5))
+  known = if shares[13] == 0.5 or sides[13] == sides[12] { 14 } else { 13 }
+  counted = List.filled_by(known, row => row).filter(row => {
+    since = sides[min(row, known - 2)..known]
+    shares[row] == 0.5 or since.all(side => side == sides[row])
   })
 
   expect (headline(find(log.counted(), 30)).figure() - model_ratio(log, counted)).abs() < 0.002
+}
+
+fn without_row(take counts: Triangle, row: Int) -> Triangle {
+  _ = counts.cohorts.remove(row)
+  counts
+}
+
+test "whatever came before it, one week of an odd cohort of any size changes no headline" {
+  set_time_limit(120s)
+  total = each(5, 8, 14)
+  (factor, opposite) = [(0.0, 1.3), (0.6, 1.3), (1.5, 0.7)][each(0..3)]
+  calm = Exact { ..drifting(total, gain: each(0.0, 0.01)), users: 2000 }
+  earlier = [
+    calm,
+    with_factors(calm, in_a_row(1, 1, 0.5)),
+    with_factors(calm, in_a_row(total - 3, 2, opposite)),
+    Exact { ..calm, week_factors: in_a_row(each(3, total), 1, each(0.6, 0.9, 1.2)) },
+  ][each(0..4)]
+  sizes = Map.of_pairs([(total - 1, each(500, 100_000))])
+  counts = with_factors(Exact { ..earlier, sizes }, in_a_row(total - 1, 1, factor)).counted()
+  expect find(counts, 30).trend == find(without_row(counts, total - 1), 30).trend
+}
+
+test "nor does it water down a change in how fast the cohorts before it leave" {
+  sizes = Map.of_pairs([(13, 1_000_000)])
+  log = Exact { ..drifting(14, gain: 0.0), bends: bent(7, 7, :faster), sizes }
+  counts = with_factors(log, in_a_row(13, 1, 1.6)).counted()
+  expect headline(find(counts, 30)) == headline(find(without_row(counts, 13), 30))
+}
+
+test "nor does an odd cohort whose other week had nobody active at all" {
+  log = Exact {
+    users: 1000,
+    shares: planted.stretches([(8, 0.4), (1, each(0.2, 0.6)), (1, 0.4)]),
+    sizes: Map.of_pairs([(8, 6000)]),
+    week_factors: in_a_row(each(9, 10), 1, 0.0),
+  }
+
+  expect (headline(find(log.counted(), 30)).figure() - 1.0).abs() < 0.002
+}
+
+test "with chance in the log, a large, odd newest cohort is a verdict in at most one log in ten" {
+  set_time_limit(120s)
+  plan = Plan {
+    weeks: 12,
+    users: 300,
+    size_factors: in_a_row(9, 1, 6.0),
+    cohort_factors: in_a_row(9, 1, each(0.5, 1.5)),
+  }
+
+  found = List.filled_by(40, seed => headline(find(planted.counted(plan, seed), 30)))
+  expect found.count(trend => trend.direction is not none) <= 4
 }
 
 test "with chance in the log, a recent change is the verdict in nine logs of ten" {
