@@ -10,8 +10,6 @@
   ordinary ones around it stay out of the headline, as rule 7 would have it? It can't be told from
   a lasting change and then another, so it may count. Seven cohorts at half the usual level in a
   year's log give "leave sooner" and aren't named, even with fifteen ordinary ones after them.
-- Should the newest cohort count in the headline on its one finished week? It does, so a very large
-  one can decide the verdict alone.
 - Should a quoted cell be allowed to span lines? It is, as in any CSV. So a cell that opens with a
   stray quote takes in every line up to one that ends with another, and their events aren't counted.
 
@@ -27,6 +25,7 @@
 7. A lasting change in the newest cohorts reaches the headline, and a passing one doesn't.
 8. Within README.md's limits, misdated events never put an unfinished week into an average.
 9. Coming down from a bump of one or two ages is never called a drop, within README.md's limits.
+10. One week of one clearly odd cohort never decides the headline.
 
 ## Other rules
 - A log's end is found from all its events up to today, repeats and those that `--since` hides
@@ -49,6 +48,11 @@
   with. If a lasting change has only passing cohorts before it, all count.
 - A passing cohort can stay out of the headline without being named: in a clear run, or if it has
   seen only bad or busy weeks.
+- The headline is worked out as if a cohort that's too early to judge weren't in the log. So it
+  neither ends a change in the cohorts before it, nor counts among the four that a headline takes.
+- Such a cohort stays out without its line if its week was a bad one, or if it isn't clearly off once
+  the other cohorts' turnout that week is allowed for. So does one that has more finished weeks, if
+  all but one of them are left out of the headline.
 - A named week that hit cohorts unevenly, or left under a quarter of the usual activity and under 30
   active users a cohort, can't be evened out. It's left out of the headline, and so are cohorts that
   have seen nothing else.
@@ -59,7 +63,8 @@
 - A real drop right after a rise is measured from the curve that was running before the rise.
 - A rise right after a dip is only named if it goes above the ages before the dip, or if the curve
   clearly falls again after it.
-- A named cohort is also at least 10% off where the log's steady drift would put it.
+- A cohort that's named, or too early to judge, is also at least 10% off where the log's steady
+  drift would put it.
 - If the oldest cohorts came back only at ages that no later one has reached, the fit and the findings
   ignore those visits, unless they're most of the log's.
 - A week in which nobody at all was active is left out of the fit, even if it isn't flagged.

@@ -96,6 +96,26 @@ pub fn list(report: Report) -> List<Finding> {
     + report.patterns.ages.map(age_finding)
 }
 
+fn too_early_note(cohort: Cohort, ratio: F64) -> Text {
+  side = if ratio < 1.0 { "below" } else { "above" }
+  "Too early to judge the cohort of {weeks.monday(cohort.week)}: its one finished week is {gap(ratio)} {side} the cohorts around it, so it's left out of the headline."
+}
+
+// What's said after the findings.
+pub fn notes(report: Report) -> List<Text> {
+  // No cohort below the minimum size is called too early to judge.
+  claim before too_early_note(cohort, _) { cohort.size >= report.min_size }
+
+  var early_ones = List<Text>()
+  for effect in report.patterns.cohorts {
+    if effect.too_early is some(early) and early.is_told {
+      early_ones.push(too_early_note(report.triangle.cohorts[effect.row], early.to_neighbors))
+    }
+  }
+
+  early_ones + report.caveats
+}
+
 pub const nothing_found = "No cohort, week or age stands out."
 
 // The answer to "do newer users stay longer?", and what it rests on.

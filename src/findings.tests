@@ -1,3 +1,4 @@
+import ./activity { Event }
 import ./patterns
 import ./picture
 import ./planted { Exact, bent, in_a_row, on_curve, stretches }
@@ -21,11 +22,11 @@ test "a gap that rounds to 0% is put as no gap" {
 fn said_of(exact: Exact) -> List<Text> {
   log = planted.log_of(exact.counted())
   built = report.build(log, Settings { as_of: log.cutoff })
-  svg = picture.render(built)
+  svg = picture.render(built).replace("&#39;", "'")
   printed = text_table.render(built)
   lines = (printed.cut_text("left out of averages\n\n").1 else panic("there's a legend")).lines()
   for line in lines {
-    if svg.replace("&#39;", "'").contains(">{line}<") { continue }
+    if svg.contains(">{line}<") { continue }
     for part in line.replace(": ", ". ").split_text(". ") {
       expect svg.contains(">{part.trim_suffix(".")}")
     }
@@ -164,4 +165,16 @@ test "it counts if the cohort before it has changed too" {
     == [
       "Newer users leave sooner. Cohorts since 2025-02-03 are 27% less active than older ones at the same age.",
     ] + naming("Weak", ["02-17"], "50% below")
+}
+
+test "such a cohort isn't outlined, and its line comes before what was left out" {
+  var log = planted.log_of(with_campaign([(2, 0.4), (1, 0.1), (4, 0.4), (1, 0.2)]).counted())
+  log.record(Event { user: "stranger", kind: :visit, day: sample.start })
+  built = report.build(log, Settings { as_of: log.cutoff })
+  for output in [picture.render(built), text_table.render(built)] {
+    places = ["Weak cohort of 2025-01-20", "Too early to judge", "Left out: 1 visitor"].map(
+      words => output.find_bytes(words) else panic("it says {words}")
+    )
+    expect places.is_sorted() and not output.contains("Weak cohort of 2025-02-24")
+  }
 }

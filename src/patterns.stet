@@ -32,7 +32,22 @@ pub fn find(counts: Triangle, min_size: Int) -> Patterns {
   find_in_finished(counts.finished_part(), min_size)
 }
 
+// The headline is worked out afresh without a cohort that's too early to judge, since even its size
+// or its not sharing a change would sway what's made of the others.
 fn find_in_finished(counts: Triangle, min_size: Int) -> Patterns {
+  claim result.spares_small_cohorts(counts, min_size)
+
+  found = find_in_all(counts, min_size)
+  early = found.cohorts
+    .filter(effect => effect.too_early is not none)
+    .map(effect => counts.cohorts[effect.row].week)
+  if early.is_empty() { return found }
+
+  rest = Triangle { ..counts, cohorts: counts.cohorts.filter(cohort => not early.has(cohort.week)) }
+  Patterns { ..found, trend: find_in_all(rest, min_size).trend }
+}
+
+fn find_in_all(counts: Triangle, min_size: Int) -> Patterns {
   claim result.spares_small_cohorts(counts, min_size)
 
   cells = curves.separate(fit.without_unmatched_visits(fit.finished_cells(counts)))

@@ -7,6 +7,9 @@ fn flags(found: Patterns) -> List<(Text, Int, Direction)> {
   var all = List<(Text, Int, Direction)>()
   for effect in found.cohorts {
     if effect.flag is some(flag) { all.push(("cohort", effect.row, flag)) }
+    if effect.too_early is some(early) and early.is_told {
+      all.push(("too early", effect.row, if early.to_neighbors < 1.0 { :low } else { :high }))
+    }
   }
 
   for effect in found.weeks {
@@ -50,7 +53,8 @@ test "however short the log, one planted pattern is never taken for another" {
   outage = find(planted.counted(Plan { ..plain, week_factors: planted_factor }), 30)
   expect flags(outage).all(flag => flag == ("week", at, :low))
   poor = find(planted.counted(Plan { ..plain, cohort_factors: planted_factor }), 30)
-  expect flags(poor).all(flag => flag == ("cohort", at, :low))
+  shape = if at == week_count - 3 { "too early" } else { "cohort" }
+  expect flags(poor).all(flag => flag == (shape, at, :low))
 }
 
 test "chance alone raises a flag in at most one log in twenty" {
@@ -375,6 +379,51 @@ test "of the newest four cohorts, those count that are ordinary or part of a las
   expect (headline(find(log.counted(), 30)).figure() - model_ratio(log, counted)).abs() < 0.002
 }
 
+fn with_newest(factor: F64, size: Int, week_factor: F64 = 1.0) -> Triangle {
+  log = Exact {
+    ..drifting(10, gain: 0.0),
+    sizes: Map.of_pairs([(9, size)]),
+    week_factors: in_a_row(10, 1, week_factor),
+  }
+
+  with_factors(log, in_a_row(9, 1, factor)).counted()
+}
+
+// The cohorts that are said to be too early to judge, and how many users the newer half has.
+fn early_and_counted(counts: Triangle) -> (List<Int>, Int) {
+  found = find(counts, 30)
+  (flagged(found, "too early"), headline(found).newer[0].users)
+}
+
+test "too early to judge takes 15%, three standard errors and the minimum size" {
+  expect early_and_counted(with_newest(each(0.84, 1.16), 100_000)) == ([9], 500_000)
+  expect early_and_counted(with_newest(each(0.86, 1.14), 100_000)) == ([], 500_000)
+  expect early_and_counted(with_newest(0.6, 60)) == ([9], 500_000)
+  expect early_and_counted(with_newest(0.6, 50)) == ([], 400_050)
+  expect flagged(find(with_newest(0.0, 30), 30), "too early") == [9]
+  expect flags(find(with_newest(0.0, 29), 30)).is_empty()
+}
+
+test "a bad week never makes a cohort too early to judge, and a busy one doesn't by itself" {
+  (factor, turnout) = (each(0.5, 1.0, 1.4), each(0.0, 0.3, 0.8, 0.9, 1.3))
+  found = find(with_newest(factor, 600_000, turnout), 30)
+  expect flagged(found, "too early").is_empty() == (factor == 1.0 or turnout <= 0.85)
+  expect (headline(found).figure() - 1.0).abs() < 0.002
+}
+
+test "nor does one that's too faint to name, in more than one log in twenty" {
+  set_time_limit(120s)
+  plan = Plan {
+    weeks: 10,
+    users: each(40, 100),
+    size_factors: in_a_row(7, 1, 15.0),
+    week_factors: in_a_row(8, 1, each(0.6, 0.8, 1.0)),
+  }
+
+  found = List.filled_by(60, seed => find(planted.counted(plan, seed), 30))
+  expect found.count(one => not flagged(one, "too early").is_empty()) <= 3
+}
+
 fn without_row(take counts: Triangle, row: Int) -> Triangle {
   _ = counts.cohorts.remove(row)
   counts
@@ -383,7 +432,7 @@ fn without_row(take counts: Triangle, row: Int) -> Triangle {
 test "whatever came before it, one week of an odd cohort of any size changes no headline" {
   set_time_limit(120s)
   total = each(5, 8, 14)
-  (factor, opposite) = [(0.0, 1.3), (0.6, 1.3), (1.5, 0.7)][each(0..3)]
+  (factor, opposite) = [(0.0, 1.3), (0.6, 1.3), (1.4, 0.7)][each(0..3)]
   calm = Exact { ..drifting(total, gain: each(0.0, 0.01)), users: 2000 }
   earlier = [
     calm,

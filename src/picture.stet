@@ -40,7 +40,7 @@ pub fn render(report: Report) -> Text {
     bottom += 16 + key.height(found)
   }
 
-  for sentence in report.caveats {
+  for sentence in findings.notes(report) {
     bottom += 18
     parts.push(draw.text(padding, bottom, "quiet", sentence))
   }

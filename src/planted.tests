@@ -21,8 +21,8 @@ pub fn counted(plan: Plan, seed: Int = 1) -> Triangle {
 // A log with no chance in it. Every cohort has a finished week, and both are numbered as in a plan.
 pub data Exact {
   users: Int,
-  shares: List<F64>,  // Each cohort's share active at W1.
-  decay: F64 = 0.0,   // A share falls as this power of the age.
+  shares: List<F64>,             // Each cohort's share active at W1.
+  decay: F64 = 0.0,              // A share falls as this power of the age.
   sizes: Map<Int, Int> = Map(),  // The cohorts that don't have `users` users.
   week_factors: Map<Int, F64> = Map(),
   age_factors: Map<Int, F64> = Map(),

@@ -29,6 +29,13 @@ pub data CohortEffect {
   to_neighbors: F64?,
   flag: Direction?,
   standing: Standing,
+  too_early: TooEarly?,
+}
+
+// A cohort has just one week to go by, is clearly off in it, and shares that with no other cohort.
+pub data TooEarly {
+  to_neighbors: F64,
+  is_told: Bool,  // It's the cohort's one finished week, and the week itself can't be to blame.
 }
 
 // The rows that may be judged: those that are large enough, and have some week to go by.
@@ -118,6 +125,30 @@ fn standing_of_unusual(rows: [Int], at: Int, shares_change: fn(Int) -> Bool) -> 
   if has_lasted(rows.reversed(), rows.size - 1 - at, shares_change) { :original } else { :passing }
 }
 
+// How the other cohorts did in a cell's week, over what the fit expects. Their own effects take up
+// part of any gap, so it's measured against the part that they leave.
+fn others_turnout(own: Cell, by_row: Map<Int, List<Cell>>, fitted: Fit) -> F64 {
+  var gap = 0.0, weight = 0.0
+  for row, cells in by_row {
+    cell = cells.last_where(cell => cell.week == own.week) else continue
+    expected = fitted.expected(cell) * fitted.turnout(cell.week)
+    if row == own.row or expected <= 0.0 { continue }
+    gap += cell.active - expected
+    weight += expected * (1.0 - expected / fitted.rows[row].support)
+      * (1.0 - expected / fitted.columns[cell.column()].support)
+  }
+
+  1.0 + (evidence.ratio(gap, weight) else 0.0)
+}
+
+// An outage may hit new users hardest, so a bad week is always a possible cause. So is one that
+// isn't clearly off in the other cohorts, since a large cohort can show what small ones can't.
+fn may_blame_week(cell: Cell, own: Comparison, by_row: Map<Int, List<Cell>>, fitted: Fit) -> Bool {
+  if not fitted.is_ordinary(cell) and fitted.turnout(cell.week) < 1.0 { return true }
+  moved = own.scaled(others_turnout(cell, by_row, fitted))
+  Comparison { ..moved, observed: own.observed }.clear_direction() != own.clear_direction()
+}
+
 fn judge(
   rows: [Int],
   at: Int,
@@ -135,7 +166,10 @@ fn judge(
   peers = neighbors(pool, place)
   Yardstick { level, error } = yardstick(peers, by_row, fitted)
   direction: Direction = if own < level { :low } else { :high }
-  slope = drift_per_row(steady, fitted)
+
+  // In a short log, a cohort's one odd week could pass for the drift that it's measured against.
+  has_one_week = by_row[row].count(cell => fitted.is_fitted(cell.week)) == 1
+  slope = drift_per_row(steady.filter(other => other != row or not has_one_week), fitted)
   may_depart =
     peers.size >= least_neighborhood and is_off_drift(row, direction, peers, slope, fitted)
 
@@ -145,10 +179,13 @@ fn judge(
   // It's named by its own ages, against the curve that its peers are on.
   typical = peers.min_by(peer => (fitted.rows[peer].factor - level).abs())
     else panic("a cohort is among its own peers")
-  ordinary = by_row[row].filter(cell => fitted.is_ordinary(cell))
-  cells = compare(fitted.moved_to(by_row[typical][0].curve, ordinary), fitted, level)
+  moved = fitted.moved_to(by_row[typical][0].curve, by_row[row])
+  cells = compare(moved.filter(cell => fitted.is_ordinary(cell)), fitted, level)
   is_named = may_depart and evidence.departure(cells, noise, score) == direction
+  whole = evidence.total(compare(moved, fitted, level), noise)
+  is_off_once = has_one_week and may_depart and whole.clear_direction() == direction
   is_unusual = is_named
+    or is_off_once
     or is_in_run
     or (may_depart and evidence.departure(compare(by_row[row], fitted, level), noise) == direction)
 
@@ -163,12 +200,21 @@ fn judge(
     })
   }
 
+  var too_early: TooEarly? = none
+  if is_off_once and standing is :passing {
+    too_early = TooEarly {
+      to_neighbors: whole.ratio() else panic("what's off was compared with something"),
+      is_told: by_row[row] is [only] and not may_blame_week(only, whole, by_row, fitted),
+    }
+  }
+
   CohortEffect {
     row,
     to_typical: evidence.ratio(own, typical_level(rows, fitted)),
     to_neighbors: evidence.total(cells, noise).ratio(),
     flag: if is_named { direction } else { none },
     standing,
+    too_early,
   }
 }
 

@@ -46,6 +46,6 @@ pub fn render(report: Report) -> Text {
   found = findings.list(report)
   for finding in found { text.add("{finding.title}: {finding.detail}.\n") }
   if found.is_empty() { text.add("{findings.nothing_found}\n") }
-  for sentence in report.caveats { text.add("{sentence}\n") }
+  for sentence in findings.notes(report) { text.add("{sentence}\n") }
   text
 }
