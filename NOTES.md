@@ -1,17 +1,9 @@
 # Notes
 
 ## Open questions
-- The spec gives no minimum size. It's 30 users, unless `--min-size` gives another.
-- Row, column and diagonal effects can't tell "each cohort is a little better than the last" from
-  "each calendar week is a little better than the last". A steady drift is credited to the cohorts.
-- Is one odd first cohort a change in all the rest? It's taken as a poor or strong cohort, so it's
-  named and stays out of the headline. Two or more are the level that the log began with, and count.
-- Should a passing run that's under 15% off, longer than six cohorts or not outnumbered by the
-  ordinary ones around it stay out of the headline, as rule 7 would have it? It can't be told from
-  a lasting change and then another, so it may count. Seven cohorts at half the usual level in a
-  year's log give "leave sooner" and aren't named, even with fifteen ordinary ones after them.
-- Should a quoted cell be allowed to span lines? It is, as in any CSV. So a cell that opens with a
-  stray quote takes in every line up to one that ends with another, and their events aren't counted.
+- Should a cohort whose one finished week was a bad one, and which did far worse still than the
+  others, be called too early to judge? "A bad week never earns it" is taken to mean no, so it stays
+  out of the headline with no line.
 
 ## Rules that must always hold
 1. A user counts at most once in a cell, however often they visited, and nobody who visited is missed.
@@ -22,12 +14,21 @@
    what it left out.
 6. A calendar week that moved every cohort is never reported as a difference between cohorts, so long
    as at most a third of the finished weeks did.
-7. A lasting change in the newest cohorts reaches the headline, and a passing one doesn't.
+7. A lasting change in the newest cohorts reaches the headline, and a passing one doesn't, so long as
+   that's at most six cohorts, at least 15% off, outnumbered by the ordinary ones around it, and
+   clear against each side alone.
 8. Within README.md's limits, misdated events never put an unfinished week into an average.
 9. Coming down from a bump of one or two ages is never called a drop, within README.md's limits.
 10. One week of one clearly odd cohort never decides the headline.
 
 ## Other rules
+- The minimum size is 30 users, unless `--min-size` gives another.
+- A steady drift is credited to the cohorts, and never to the calendar weeks.
+- One odd first cohort is a poor or strong cohort, so it's named and stays out of the headline. Two
+  or more are the level that the log began with, and count.
+- A passing run outside rule 7's limits may count in the headline, and may not be named.
+- A quoted cell may span lines, as in any CSV. So one that opens with a stray quote takes in every
+  line up to one that ends with another, and their events aren't counted.
 - A log's end is found from all its events up to today, repeats and those that `--since` hides
   included. A log that has misdated events and no sign-ups to show is refused for the former.
 - Columns start at W1, the week after sign-up, so visits in the sign-up week aren't shown. Of a
