@@ -97,6 +97,10 @@ pub fn build(activity: Activity, settings: Settings) -> Report {
   counts = triangle.count(users, since, current: week_of(as_of))
   if counts.cohorts.is_empty() { fail NoSignups {} }
 
+  // A row has someone in it. Saying so keeps the proof of when a log is refused quick.
+  prove users.count(user => user.signup == counts.cohorts[0].week) > 0
+  prove users.any(user => user.signup is some(week) and week >= since)
+
   left_out = omissions.count(activity.late_events, users, since)
   var caveats = left_out.sentences(activity.cutoff, since)
   if week_of(latest) < counts.current - 1 {
