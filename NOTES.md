@@ -1,9 +1,8 @@
 # Notes
 
 ## Open questions
-- Should a cohort whose one finished week was a bad one, and which did far worse still than the
-  others, be called too early to judge? "A bad week never earns it" is taken to mean no, so it stays
-  out of the headline with no line.
+- Is the pool one segment in the like-for-like verdict? It's taken to be, so a change of mix among
+  the pooled segments isn't seen, and can give a verdict.
 
 ## Rules that must always hold
 1. A user counts at most once in a cell, however often they visited, and nobody who visited is missed.
@@ -20,6 +19,13 @@
 8. Within README.md's limits, misdated events never put an unfinished week into an average.
 9. Coming down from a bump of one or two ages is never called a drop, within README.md's limits.
 10. One week of one clearly odd cohort never decides the headline.
+11. A change in the mix of segments alone never gives a like-for-like verdict, beyond chance's one
+    log in twenty.
+12. Each user is in exactly one segment, whatever the order of the lines, so the segments' counts add
+    up to the whole table's in every cell.
+13. In every segment, an unfinished week enters no average or finding, and a small cohort is never
+    singled out.
+14. No name of a segment or a column, however long or odd, breaks the text or the picture.
 
 ## Other rules
 - The minimum size is 30 users, unless `--min-size` gives another.
@@ -51,9 +57,9 @@
   seen only bad or busy weeks.
 - The headline is worked out as if a cohort that's too early to judge weren't in the log. So it
   neither ends a change in the cohorts before it, nor counts among the four that a headline takes.
-- Such a cohort stays out without its line if its week was a bad one, or if it isn't clearly off once
-  the other cohorts' turnout that week is allowed for. So does one that has more finished weeks, if
-  all but one of them are left out of the headline.
+- Such a cohort stays out without its line if its week was a bad one, however much worse it did than
+  the others, or if it isn't clearly off once their turnout that week is allowed for. So does one
+  that has more finished weeks, if all but one of them are left out of the headline.
 - A named week that hit cohorts unevenly, or left under a quarter of the usual activity and under 30
   active users a cohort, can't be evened out. It's left out of the headline, and so are cohorts that
   have seen nothing else.
@@ -73,3 +79,19 @@
 - With more than 53 columns, the picture's cells show only their shade and a tooltip.
 - `--out` never replaces the log, whether that's named or redirected to standard input. A log that
   comes through a pipe can't be recognized.
+- With `--by`, a user's segment is that column's cell in their earliest sign-up, trimmed and compared
+  exactly. Of several sign-ups that day, it's the first value in byte order that isn't empty, or else
+  `(blank)`. A log without the column is a bad one.
+- Segments go largest first, by sign-ups in the finished weeks shown, with ties in byte order. Any
+  after the eighth are pooled as `(other)`, last. One with no sign-ups in the weeks shown isn't listed.
+- A cell that really says `(blank)` is in that segment, and one that says `(other)` is in the pool if
+  there is one. So no two segments have the same name.
+- `--only` takes any segment, a pooled one or the pool. The as-of date, refusals and what's left out
+  are the whole log's, and a last line counts the other segments' users in the weeks shown.
+- The like-for-like verdict is on the headline's halves, and takes as much evidence. A segment's own
+  unusual weeks are evened out, its passing or too-early cohorts left out, and its small ones count.
+- A segment isn't compared if either half has fewer of its users than the minimum size.
+- The "Mix" line is for the segment whose share of the halves' users rose most, if by 5 points or more
+  before rounding. Here and in "ordinary for its mix", a tie goes to the earlier segment.
+- A weak or strong cohort is ordinary for its mix if, like for like, it's under a third as far off the
+  cohorts around it. Segments that those lack aren't compared.
