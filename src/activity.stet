@@ -3,7 +3,21 @@ import ./weeks { Day, Week, week_of }
 
 pub type Kind = signup | visit
 
-pub data Event { user: Str, kind: Kind, day: Day }
+pub data Event {
+  user: Str,
+  kind: Kind,
+  day: Day,
+  label: Str? = none,  // Its cell in the column that the log is split by, if there is one.
+}
+
+// The sign-up that decides a user's segment.
+pub data Origin { day: Day, label: Text }
+
+// An earlier day comes first, then a label that isn't empty, and then byte order.
+fn Origin.yields_to(self, day: Day, label: Str) -> Bool {
+  if day != @day { return day < @day }
+  not label.is_empty() and (@label.is_empty() or label < @label)
+}
 
 pub data User { signup: Week? = none, visits: Set<Week> = Set() }
 
@@ -31,6 +45,7 @@ pub fn User.note(edit self, kind: Kind, week: Week) {
 pub type Activity {
   pub readonly cutoff: Day,  // Events after this day are only counted, in `late_events`.
   pub readonly users: Map<Text, User> = Map(),
+  pub readonly origins: Map<Text, Origin> = Map(),  // Empty unless the log is split.
   pub readonly latest: Day? = none,
   pub readonly late_events: Int = 0,
   pub readonly timely_events: Int = 0,
@@ -72,8 +87,35 @@ pub type Activity {
     }
   }
 
+  // A user's origin is one of their sign-ups. None of the others is earlier, and none on the same
+  // day has a label if it has none, or one that's before its own.
+  claim every name: Text {
+    if @origins.get(name) is some(origin) {
+      @events.any(event => {
+        is_signup(event, @cutoff)
+          and event.user == name
+          and event.day == origin.day
+          and event.label == origin.label
+      })
+    }
+  }
+
+  claim every event in @events {
+    if is_signup(event, @cutoff) and event.label is some(label) {
+      @origins.get(event.user) is some(origin)
+        and origin.day <= event.day
+        and (origin.day < event.day
+          or label == ""
+          or (origin.label != "" and origin.label <= label))
+    }
+  }
+
   // Nobody is on record after the latest day.
   claim every _, user in @users { @latest is some(day) and user.is_known_by(week_of(day)) }
+
+spec fn is_signup(event: Event, cutoff: Day) -> Bool {
+  event.kind is :signup and event.day <= cutoff
+}
 
 spec fn is_logged(events: [Event], cutoff: Day, name: Str, kind: Kind, week: Week) -> Bool {
   events.any(event => {
@@ -160,4 +202,9 @@ pub fn Activity.record(edit self, event: Event) {
   @latest = max(@latest else event.day, event.day)
   edit user = @users.get_or_insert(event.user, User {})
   user.note(event.kind, week_of(event.day))
+  if event.kind is :signup and event.label is some(label) {
+    if @origins.get(event.user)?.yields_to(event.day, label) else true {
+      @origins[event.user] = Origin { day: event.day, label }
+    }
+  }
 }

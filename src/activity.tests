@@ -22,3 +22,25 @@ test "an event after the cutoff is only counted" {
   expect activity.users["a"].visits.is_empty()
   expect (activity.latest, activity.late_events) == (30, 2)
 }
+
+fn label_of(signups: [(Day, Str)]) -> Text? {
+  var activity = Activity(30)
+  activity.record(Event { user: "a", kind: :visit, day: 0, label: "A visit" })
+  for (day, label) in signups {
+    activity.record(Event { user: "a", kind: :signup, day, label })
+  }
+
+  (try activity.origins.get("a")).label
+}
+
+test "the earliest day's first label counts, in any order" {
+  (signups, label): (List<(Day, Str)>, Text?) = match each(0..5) {
+    0 => ([(5, "ads"), (4, "search")], "search")
+    1 => ([(4, "search"), (4, ""), (4, "ads"), (4, "émail")], "ads")
+    2 => ([(4, "ads"), (4, "Search")], "Search")
+    3 => ([(4, ""), (5, "ads")], "")
+    else => ([(31, "ads")], none)
+  }
+
+  expect label_of(signups) == label and label_of(signups.reversed()) == label
+}

@@ -1,9 +1,9 @@
-import ./activity { User }
+import ./activity { Origin, User }
 
 const header = "user,event,time\n"
 
-fn read_log(log: [u8]) -> Activity {
-  var reader = LogReader(100)
+fn read_log(log: [u8], split_by: Text? = none) -> Activity {
+  var reader = LogReader(100, split_by)
   for line in log.split('\n') { reader.add_line(line) }
   reader.finish()
 }
@@ -30,6 +30,16 @@ test "a log may have a space after each comma, even in its header" {
     1970-01-05, signup, "Lee, Ann"
     """)
   expect activity.users.keys() == ["Lee, Ann"]
+}
+
+test "a sign-up's label is its trimmed cell in the column that the log is split by" {
+  log = "user,event,time, plan\na,signup,1970-01-05, Pro \nb,visit,1970-01-05,free"
+  expect read_log(log, "plan").origins == Map.of_pairs([("a", Origin { day: 4, label: "Pro" })])
+  expect read_log(log).origins.is_empty()
+  expect read_log(log, "Plan") fails BadLine {
+    line: 2,
+    problem: "the header has no column named Plan",
+  }
 }
 
 test "a line that can't be read is named" {
