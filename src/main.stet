@@ -7,7 +7,7 @@ import ./activity { Activity }
 import ./log_end { Misdated }
 import ./log_reader { BadLine, LogReader }
 import ./picture
-import ./report { NoSignups, Report }
+import ./report { NoSignups, Report, Scope }
 import ./sample
 import ./text_table
 import ./weeks { Day }
@@ -24,7 +24,9 @@ data Options {
   as_of: time.Date?,  // the day the log was exported (default: that of its latest event)
   since: time.Date?,  // leave out cohorts from before this day's week
   min_size: MinSize = report.default_min_size,  // never single out a cohort with fewer users
-}
+  by: Text?,  // split users into segments by this column of their sign-up
+  only: Text?,  // show just this segment
+} where only is none or by is not none, "--only needs --by"
 
 data SampleOptions {
   weeks: SampleWeeks = 22,   // how many weeks it covers
@@ -40,7 +42,12 @@ Command is cli.Cli
 SampleOptions is cli.Cli
 
 Options is cli.Cli {
-  log as "LOG", out as "-o --out FILE", as_of as "--as-of DATE", since as "--since DATE"
+  log as "LOG",
+  out as "-o --out FILE",
+  as_of as "--as-of DATE",
+  since as "--since DATE",
+  by as "--by COLUMN",
+  only as "--only NAME"
 }
 
 table Trouble | exit_code: u8 {
@@ -88,7 +95,7 @@ fn open_log(log: Path?, out: Path?) -> io.Reader {
 fn read_activity(options: Options, cutoff: Day) -> Activity {
   claim if succeeds { result.cutoff == cutoff }
 
-  var reader = LogReader(cutoff)
+  var reader = LogReader(cutoff, options.by)
   open_log(options.log?.path(), options.out?.path()).each_line(line => reader.add_line(line))
   reader.finish()
 }
@@ -118,13 +125,20 @@ fn read_report(options: Options) -> Report {
     }
   }
 
-  report.build(activity, report.Settings { min_size: options.min_size, as_of, since }) catch e {
+  settings = report.Settings { min_size: options.min_size, as_of, since }
+  whole = report.build(activity, settings) catch e {
     message: Text = match e {
       NoSignups(_) => "the log has no sign-ups in the weeks to show"
       Misdated(misdated) => misdated.message()
     }
 
     fail Failure { trouble: :bad_log, message }
+  }
+
+  (some(column), some(segment)) = (options.by, options.only) else return whole
+  whole.only(activity, Scope { column, segment }) else fail Failure {
+    trouble: :bad_log,
+    message: "the segment {segment} has no sign-ups in the weeks to show",
   }
 }
 

@@ -283,3 +283,87 @@ test "a bad line anywhere stops the run, and nothing is saved" (
     expect ran.stderr.starts_with("cohorts: line {at + 1}: {damage.problem}")
   })
 }
+
+const channel_log = """
+  user,event,time,channel
+  ann,signup,2025-01-14,search
+  ann,signup,2025-01-07, ads 
+  ann,visit,2025-01-15,search
+  ann,visit,2025-01-16,
+  bob,signup,2025-01-08T09:00:00Z,search
+  bob,signup,2025-01-08T10:00:00Z,
+  bob,signup,2025-01-08T11:00:00Z,ads
+  bob,visit,2025-01-21,
+  cy,signup,2025-01-13,ads
+  cy,visit,2025-01-22,
+  di,signup,2025-01-06,
+  di,visit,2025-01-13,ads
+  ed,signup,2025-01-06,Ads
+  flo,signup,2025-01-13,search
+  flo,visit,2025-01-20,
+  gus,signup,2025-01-13,search
+  hal,signup,2025-01-06,blog
+  hal,visit,2025-01-20,
+  ida,signup,2025-01-06,email
+  jo,signup,2025-01-20,forum
+  kim,signup,2025-01-06,podcast
+  kim,visit,2025-01-28,
+  lee,signup,2025-01-06,radio
+  lee,visit,2025-01-14,
+  mo,signup,2025-01-27,tv
+  ned,signup,2025-01-28,tv
+  oz,signup,2025-01-29,tv
+  pat,signup,2025-01-29,tv
+  quin,visit,2025-01-22,ads
+  """
+
+test "--only gives one segment's report, with the whole log's day and what it left out"
+    with scenarios {
+  with_tool(() => {
+    expect run_command("table --by channel --only ads", input: channel_log).stdout == """
+      Share of each cohort active in each later week, as of 2025-01-29 (channel: ads)
+
+      Cohort       Users    W1    W2    W3
+      2025-01-06*      2   50%   50%  /0%/
+      2025-01-13*      1  100%  /0%/
+      Average              67%   50%
+
+      /…/ unfinished week, left out of averages
+      *   fewer than 30 users, so not judged
+
+      Too little to tell whether newer users stay longer. That takes four finished weeks with returning users, and four cohorts of the minimum size.
+      No cohort, week or age stands out.
+      Left out: 1 visitor with no sign-up.
+      Left out: 13 users in other segments.
+
+      """
+
+    svg = run_command("svg --by channel --only (other)", input: channel_log).stdout
+    expect svg.contains(">Weekly retention of 5 users, as of 2025-01-29 (channel: (other))</text>")
+    expect svg.contains(">Left out: 11 users in other segments.</text>")
+  })
+}
+
+test "a log's only segment has the log's own report" with scenarios {
+  with_tool(() => {
+    expect run_command("table log --by event --only signup").stdout
+      == expected_table.replace("2020-03-24\n", "2020-03-24 (event: signup)\n")
+  })
+}
+
+test "a missing column or segment, --only without --by and a misdated log are refused"
+    with scenarios {
+  with_tool(() => {
+    expect run_command("table --by plan", input: channel_log)
+      == refusal(1, "line 2: the header has no column named plan")
+    expect run_command("table --by channel --only blog --since 2025-01-13", input: channel_log)
+      == refusal(1, "the segment blog has no sign-ups in the weeks to show")
+    alone = run_command("table --only ads", input: channel_log)
+    expect alone.exit_code == 2 and alone.stderr.contains("--only needs --by")
+
+    // The misdated event isn't this segment's.
+    misdated = "{steady_log(19)}u0-0,visit,2025-02-26\n"
+    expect run_command("table --by user --only u1-1", input: misdated)
+      == run_command("table", input: misdated)
+  })
+}

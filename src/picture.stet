@@ -6,17 +6,17 @@ import ./grid
 import ./key
 import ./layout { Layout, padding }
 import ./margins
+import ./names
 import ./outlines
 import ./report { Report }
 import ./shades { Scale }
-import ./weeks
 
 pub fn render(report: Report) -> Text {
   places = Layout(report.triangle)
   scale = Scale(report)
   verdict = findings.verdict(report.patterns.trend)
-  users = report.triangle.cohorts.sum(cohort => cohort.size).with_noun("user", "users")
-  subject = "Weekly retention of {users}, as of {weeks.date_of(report.as_of)}"
+  users = report.triangle.users().with_noun("user", "users")
+  subject = "Weekly retention of {users}, {report.dateline(names.printable)}"
   var parts: List<Html> = [
     draw.text(padding, 32, "quiet", subject),
     draw.text(padding, 58, "headline", verdict.answer),

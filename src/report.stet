@@ -5,6 +5,7 @@ import ./activity { Activity, Event, User }
 import ./log_end
 import ./omissions { Omissions }
 import ./patterns { Patterns }
+import ./segments
 import ./triangle { Cohort, Triangle, returned }
 import ./weeks { Day, Week, week_of }
 
@@ -25,8 +26,13 @@ fn Settings.first_week(self) -> Week {
   week_of(@since else weeks.earliest_day)
 }
 
+// The one segment that a report is about.
+pub data Scope { column: Text, segment: Text }
+
 pub type Report {
   pub readonly as_of: Day,
+  pub readonly since: Week,
+  pub readonly scope: Scope? = none,
   pub readonly min_size: Int,
   pub readonly triangle: Triangle,
   pub readonly patterns: Patterns,
@@ -112,12 +118,41 @@ pub fn build(activity: Activity, settings: Settings) -> Report {
   found = patterns.find(counts, settings.min_size)
   Report {
     as_of,
+    since,
     min_size: settings.min_size,
     triangle: counts,
     patterns: found,
     left_out,
     caveats,
   }
+}
+
+// The report on some of the users. Its day and what it left out are still the whole log's.
+pub fn Report.narrowed_to(self, users: [User]) -> Report {
+  counts = triangle.count(users, @since, @triangle.current)
+  found = patterns.find(counts, @min_size)
+  Report { ..self, triangle: counts, patterns: found }
+}
+
+// This is none if the segment has no sign-ups in the weeks shown.
+pub fn Report.only(self, activity: Activity, take scope: Scope) -> Report? {
+  users = segments.users_of(activity, @since, @triangle.current, scope.segment)
+  if users.is_empty() { return none }
+
+  var alone = @narrowed_to(users)
+  others = @triangle.users() - alone.triangle.users()
+  if others > 0 {
+    alone.caveats.push("Left out: {others.with_noun("user", "users")} in other segments.")
+  }
+
+  Report { ..alone, scope }
+}
+
+// As in "as of 2026-03-02 (channel: ads)", with each name as `show` puts it.
+pub fn Report.dateline(self, show: fn(Str) -> Text) -> Text {
+  date = "as of {weeks.date_of(@as_of)}"
+  scope = @scope else return date
+  "{date} ({show(scope.column)}: {show(scope.segment)})"
 }
 
 // A visit that isn't late shows in the table, if it's after the sign-up week of a user who's shown.

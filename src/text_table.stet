@@ -1,6 +1,7 @@
 // The report as plain text.
 import unicode
 import ./findings
+import ./names
 import ./report { Report }
 import ./triangle { Cohort }
 import ./weeks
@@ -34,7 +35,7 @@ pub fn render(report: Report) -> Text {
   alignments[0] = :left
 
   var text =
-    "Share of each cohort active in each later week, as of {weeks.date_of(report.as_of)}\n\n"
+    "Share of each cohort active in each later week, {report.dateline(names.printable)}\n\n"
   text.add(unicode.format_table(rows, alignments))
   text.add("\n/…/ unfinished week, left out of averages\n")
   if counts.cohorts.any(cohort => report.is_small(cohort)) {

@@ -156,6 +156,8 @@ pub fn Share.percent(self) -> Text {
 
 pub fn Cohort.share(self, active: Int) -> Share { Share { active, users: @size } }
 
+pub fn Triangle.users(self) -> Int { @cohorts.sum(cohort => cohort.size) }
+
 // The most weeks that any cohort has been followed for, including the unfinished one.
 pub fn Triangle.oldest_age(self) -> Int { @current - (@cohorts.first()?.week else @current) }
 
