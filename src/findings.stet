@@ -20,6 +20,8 @@ pub fn Shape.label(self, flag: Direction) -> Str {
 
 pub data Finding { shape: Shape, flag: Direction, title: Text, detail: Text }
 
+pub fn Finding.sentence(self) -> Text { "{@title}: {@detail}." }
+
 // As in "12%", for both 0.88 and 1.12.
 pub fn gap(ratio: F64) -> Text { "{((ratio - 1.0).abs() * 100.0).to_fixed(0)}%" }
 
@@ -101,8 +103,7 @@ fn too_early_note(cohort: Cohort, ratio: F64) -> Text {
   "Too early to judge the cohort of {weeks.monday(cohort.week)}: its one finished week is {gap(ratio)} {side} the cohorts around it, so it's left out of the headline."
 }
 
-// What's said after the findings.
-pub fn notes(report: Report) -> List<Text> {
+pub fn too_early_notes(report: Report) -> List<Text> {
   // No cohort below the minimum size is called too early to judge.
   claim before too_early_note(cohort, _) { cohort.size >= report.min_size }
 
@@ -113,13 +114,18 @@ pub fn notes(report: Report) -> List<Text> {
     }
   }
 
-  early_ones + report.caveats
+  early_ones
 }
+
+// What's said after the findings.
+pub fn notes(report: Report) -> List<Text> { too_early_notes(report) + report.caveats }
 
 pub const nothing_found = "No cohort, week or age stands out."
 
 // The answer to "do newer users stay longer?", and what it rests on.
 pub data Verdict { answer: Text, reason: Text }
+
+pub fn Verdict.sentences(self) -> Text { "{@answer}. {@reason}" }
 
 pub fn verdict(found: Trend?) -> Verdict {
   trend = found else return Verdict {

@@ -4,6 +4,7 @@ import io
 import system
 import time
 import ./activity { Activity }
+import ./breakdown { Breakdown }
 import ./log_end { Misdated }
 import ./log_reader { BadLine, LogReader }
 import ./picture
@@ -100,12 +101,14 @@ fn read_activity(options: Options, cutoff: Day) -> Activity {
   reader.finish()
 }
 
-fn read_report(options: Options) -> Report {
-  claim if succeeds { result.min_size == options.min_size }
+data Analysis { report: Report, breakdown: Breakdown? = none }
+
+fn analyze(options: Options) -> Analysis {
+  claim if succeeds { result.report.min_size == options.min_size }
 
   // A report is never dated after today, so a week that's still running never counts as finished.
   claim if succeeds {
-    any Clock.now returned now { result.as_of <= time.date(now).day_number() }
+    any Clock.now returned now { result.report.as_of <= time.date(now).day_number() }
   }
 
   today = weeks.day_of(time.date(Clock.now())) else panic("the clock is past the year 0")
@@ -135,11 +138,15 @@ fn read_report(options: Options) -> Report {
     fail Failure { trouble: :bad_log, message }
   }
 
-  (some(column), some(segment)) = (options.by, options.only) else return whole
-  whole.only(activity, Scope { column, segment }) else fail Failure {
+  column = options.by else return Analysis { report: whole }
+  segment = options.only
+    else return Analysis { breakdown: breakdown.build(activity, whole, column), report: whole }
+  alone = whole.only(activity, Scope { column, segment }) else fail Failure {
     trouble: :bad_log,
     message: "the segment {segment} has no sign-ups in the weeks to show",
   }
+
+  Analysis { report: alone }
 }
 
 fn write(out: Path?, text: Str) {
@@ -148,8 +155,9 @@ fn write(out: Path?, text: Str) {
   }
 }
 
-fn publish(options: Options, render: fn(Report) -> Text) {
-  write(options.out?.path(), render(read_report(options)))
+fn publish(options: Options, render: fn(Report, Breakdown?) -> Text) {
+  analysis = analyze(options)
+  write(options.out?.path(), render(analysis.report, analysis.breakdown))
 }
 
 fn print_sample(options: SampleOptions) {
@@ -161,7 +169,7 @@ fn print_sample(options: SampleOptions) {
 
 fn run(command: Command) {
   match command {
-    :svg(options) => publish(options, picture.render)
+    :svg(options) => publish(options, (shown, _) => picture.render(shown))
     :table(options) => publish(options, text_table.render)
     :sample(options) => print_sample(options)
   }

@@ -317,6 +317,50 @@ const channel_log = """
   quin,visit,2025-01-22,ads
   """
 
+test "--by adds each segment's Average row and its own lines" with scenarios {
+  with_tool(() => {
+    expect run_command("table --by channel", input: channel_log).stdout == """
+      Share of each cohort active in each later week, as of 2025-01-29
+
+      Cohort       Users    W1    W2     W3
+      2025-01-06*      8   38%   25%  /13%/
+      2025-01-13*      3   67%  /0%/
+      2025-01-20*      1  /0%/
+      2025-01-27     /4/
+      Average              45%   25%
+
+      /…/ unfinished week, left out of averages
+      *   fewer than 30 users, so not judged
+
+      Too little to tell whether newer users stay longer. That takes four finished weeks with returning users, and four cohorts of the minimum size.
+      No cohort, week or age stands out.
+      Left out: 1 visitor with no sign-up.
+
+      channel  Users    W1    W2
+      ads          3   67%   50%
+      search       2   50%
+      (blank)      1  100%    0%
+      Ads          1    0%    0%
+      blog         1    0%  100%
+      email        1    0%    0%
+      forum        1
+      podcast      1    0%    0%
+      (other)      5  100%    0%
+
+      ads: Too little to tell whether newer users stay longer. That takes four finished weeks with returning users, and four cohorts of the minimum size.
+      search: Too little to tell whether newer users stay longer. That takes four finished weeks with returning users, and four cohorts of the minimum size.
+      (blank): Too little to tell whether newer users stay longer. That takes four finished weeks with returning users, and four cohorts of the minimum size.
+      Ads: Too little to tell whether newer users stay longer. That takes four finished weeks with returning users, and four cohorts of the minimum size.
+      blog: Too little to tell whether newer users stay longer. That takes four finished weeks with returning users, and four cohorts of the minimum size.
+      email: Too little to tell whether newer users stay longer. That takes four finished weeks with returning users, and four cohorts of the minimum size.
+      forum: Too little to tell whether newer users stay longer. That takes four finished weeks with returning users, and four cohorts of the minimum size.
+      podcast: Too little to tell whether newer users stay longer. That takes four finished weeks with returning users, and four cohorts of the minimum size.
+      (other): Too little to tell whether newer users stay longer. That takes four finished weeks with returning users, and four cohorts of the minimum size.
+
+      """
+  })
+}
+
 test "--only gives one segment's report, with the whole log's day and what it left out"
     with scenarios {
   with_tool(() => {

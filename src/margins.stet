@@ -61,8 +61,7 @@ fn rule(chart: Area, y: Int, is_zero: Bool, label: Str) -> List<Html> {
 data Curve { class: Text, label: Text, shares: List<Share> }
 
 fn average_curves(report: Report) -> List<Curve> {
-  counts = report.triangle
-  everyone = List.filled_by(max(counts.oldest_age() - 1, 0), at => counts.average(at + 1))
+  everyone = report.triangle.averages()
   var curves: List<Curve> = [
     Curve { class: "everyone", label: "Everyone, in all finished weeks", shares: everyone },
   ]

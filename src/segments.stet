@@ -6,6 +6,8 @@ const most_named = 8
 const blank = "(blank)"
 const pool = "(other)"
 
+pub data Group { name: Text, users: List<User> }
+
 data Member { segment: Str, user: read User }
 
 fn members(activity: Activity, since: Week) -> List<Member> {
@@ -37,13 +39,26 @@ fn users_where(all: [Member], is_wanted: fn(Str) -> Bool) -> List<User> {
   all.filter(member => is_wanted(member.segment)).map(member => copy member.user)
 }
 
-// The users of one segment, which may be a pooled one or the pool.
-pub fn users_of(activity: Activity, since: Week, current: Week, name: Str) -> List<User> {
-  all = members(activity, since)
-  if name == pool {
-    names = named(all, current)
-    if not names.has(pool) { return users_where(all, segment => not names.has(segment)) }
+// The named segments in order, and then the pool if anyone is left for it.
+pub fn split(activity: Activity, since: Week, current: Week) -> List<Group> {
+  var rest = members(activity, since), groups = List<Group>()
+  for name in named(rest, current) {
+    groups.push(Group { name, users: users_where(rest, segment => segment == name) })
+    rest = rest.filter(member => member.segment != name)
   }
 
-  users_where(all, segment => segment == name)
+  if not rest.is_empty() {
+    groups.push(Group { name: pool, users: users_where(rest, _ => true) })
+  }
+
+  groups
+}
+
+// The users of one segment, which may be a pooled one or the pool.
+pub fn users_of(activity: Activity, since: Week, current: Week, name: Str) -> List<User> {
+  if name != pool {
+    return users_where(members(activity, since), segment => segment == name)
+  }
+
+  split(activity, since, current).first_where(group => group.name == pool)?.users else []
 }

@@ -14,8 +14,7 @@ fn activity_of(signups: [(Str, Day)]) -> Activity {
 fn one_each(labels: Str) -> List<(Str, Day)> { labels.split(' ').map(label => (label, Day(4))) }
 
 fn names_in(signups: [(Str, Day)]) -> Text {
-  activity = activity_of(signups)
-  named(members(activity, since: 1), current: 3).join(" ")
+  split(activity_of(signups), since: 1, current: 3).map(group => group.name).join(" ")
 }
 
 fn size_of(name: Str, signups: [(Str, Day)]) -> Int {
@@ -29,7 +28,7 @@ test "segments go by their sign-ups in the finished weeks shown, and then in byt
 
 test "any after the eighth are pooled, and can still be asked for" {
   signups = one_each("j i h g f e d c b a")
-  expect names_in(signups) == "a b c d e f g h"
+  expect names_in(signups) == "a b c d e f g h (other)"
   expect ["h", "j", "(other)", "k", "A", ""].map(name => size_of(name, signups))
     == [1, 1, 2, 0, 0, 0]
   expect size_of("(other)", signups[..8]) == 0
@@ -41,5 +40,5 @@ test "a label that spells (blank) or (other) is in that segment" {
   expect size_of("(other)", one_each("(other) a")) == 1
 
   crowded = one_each("(other) a b c d e f g h")
-  expect (names_in(crowded), size_of("(other)", crowded)) == ("a b c d e f g", 2)
+  expect (names_in(crowded), size_of("(other)", crowded)) == ("a b c d e f g (other)", 2)
 }

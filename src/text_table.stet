@@ -1,9 +1,10 @@
 // The report as plain text.
 import unicode
+import ./breakdown { Breakdown }
 import ./findings
 import ./names
 import ./report { Report }
-import ./triangle { Cohort }
+import ./triangle { Cohort, Triangle }
 import ./weeks
 
 // Slashes stand for the picture's hatching.
@@ -19,7 +20,28 @@ fn cohort_row(cohort: Cohort, is_small: Bool) -> List<Text> {
   row
 }
 
-pub fn render(report: Report) -> Text {
+// The first row is the header, which is the longest.
+fn aligned(rows: [List<Text>]) -> Text {
+  var alignments = List.filled(rows[0].size, unicode.Align.right)
+  alignments[0] = :left
+  unicode.format_table(rows, alignments)
+}
+
+fn segment_table(breakdown: Breakdown, whole: Triangle) -> Text {
+  var header: List<Text> = [names.printable(breakdown.column), "Users"]
+  for age in 1..whole.oldest_age() { header.push("W{age}") }
+
+  var rows: List<List<Text>> = [header]
+  for segment in breakdown.segments {
+    counts = segment.report.triangle
+    labels: List<Text> = [names.printable(segment.name), counts.users().with_commas()]
+    rows.push(labels + counts.averages().map(share => share.percent()))
+  }
+
+  aligned(rows)
+}
+
+pub fn render(report: Report, breakdown: Breakdown? = none) -> Text {
   counts = report.triangle
   var header: List<Text> = ["Cohort", "Users"], averages: List<Text> = ["Average", ""]
   for age in 1..=counts.oldest_age() {
@@ -31,22 +53,24 @@ pub fn render(report: Report) -> Text {
   for cohort in counts.cohorts { rows.push(cohort_row(cohort, report.is_small(cohort))) }
   if counts.oldest_age() > 1 { rows.push(averages) }
 
-  var alignments = List.filled(header.size, unicode.Align.right)
-  alignments[0] = :left
-
   var text =
     "Share of each cohort active in each later week, {report.dateline(names.printable)}\n\n"
-  text.add(unicode.format_table(rows, alignments))
+  text.add(aligned(rows))
   text.add("\n/…/ unfinished week, left out of averages\n")
   if counts.cohorts.any(cohort => report.is_small(cohort)) {
     text.add("*   fewer than {report.min_size.with_commas()} users, so not judged\n")
   }
 
   verdict = findings.verdict(report.patterns.trend)
-  text.add("\n{verdict.answer}. {verdict.reason}\n")
+  text.add("\n{verdict.sentences()}\n")
   found = findings.list(report)
-  for finding in found { text.add("{finding.title}: {finding.detail}.\n") }
+  for finding in found { text.add("{finding.sentence()}\n") }
   if found.is_empty() { text.add("{findings.nothing_found}\n") }
   for sentence in findings.notes(report) { text.add("{sentence}\n") }
+  if breakdown is some(split) {
+    text.add("\n{segment_table(split, counts)}\n")
+    for line in split.lines(names.printable) { text.add("{line}\n") }
+  }
+
   text
 }

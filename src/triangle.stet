@@ -195,6 +195,11 @@ pub fn Triangle.average(self, age: Int) -> Share {
   share
 }
 
+// The Average row, for ages 1, 2, … No cohort has finished the table's last column.
+pub fn Triangle.averages(self) -> List<Share> {
+  List.filled_by(max(@oldest_age() - 1, 0), at => @average(at + 1))
+}
+
 // An average is taken over just the cohorts whose week at that age is over.
 pub proof fn averages_leave_out_unfinished_weeks(
   users: [User],
