@@ -1,17 +1,30 @@
 // A report on each segment of a log, and what's said about them all.
 import ./activity { Activity }
 import ./findings
+import ./mix { Shift }
 import ./report { Report }
 import ./segments
+import ./weeks { Week }
 
 pub data Segment { name: Text, report: Report }
 
-pub data Breakdown { column: Text, segments: List<Segment> }
+pub data Breakdown {
+  column: Text,
+  segments: List<Segment>,
+  shift: Shift? = none,  // From the headline's older half to its newer, if it's large.
+}
+
+fn mix_of(parts: [Segment], signups: [Week]) -> List<Int> {
+  parts.map(segment => segment.report.triangle.users_in(signups))
+}
 
 pub fn build(activity: Activity, whole: Report, take column: Text) -> Breakdown {
   groups = segments.split(activity, whole.since, whole.triangle.current)
   parts = groups.map(group => Segment { name: group.name, report: whole.narrowed_to(group.users) })
-  Breakdown { column, segments: parts }
+  headline = whole.patterns.trend else return Breakdown { column, segments: parts }
+  halves = headline.halves
+  shift = mix.largest_rise(mix_of(parts, halves.older), mix_of(parts, halves.newer))
+  Breakdown { column, segments: parts, shift: if shift.is_large() { shift } else { none } }
 }
 
 fn own_lines(report: Report) -> List<Text> {
@@ -23,6 +36,13 @@ fn own_lines(report: Report) -> List<Text> {
 // Each name is as `show` puts it.
 pub fn Breakdown.lines(self, show: fn(Str) -> Text) -> List<Text> {
   var lines = List<Text>()
+  if @shift is some(shift) {
+    name = show(@segments[shift.segment].name)
+    lines.push(
+      "Mix: {name} went from {shift.before.percent()} to {shift.after.percent()} of users."
+    )
+  }
+
   for segment in @segments {
     for line in own_lines(segment.report) { lines.push("{show(segment.name)}: {line}") }
   }

@@ -2,6 +2,7 @@ import random
 import unicode
 import ./activity { Event }
 import ./names
+import ./planted { Exact, staged }
 import ./report { Scope, Settings }
 import ./sample
 import ./text_table
@@ -130,4 +131,28 @@ test "no name adds a line to the text, or puts its table out of line" (drawn: Te
 
   alone = whole.only(log, Scope { column: odd, segment: odd }) else panic("it has a sign-up")
   expect text_table.render(alone).lines().size == text_table.render(whole).lines().size + 1
+}
+
+// What --by adds to the text.
+fn added_for(segments: [(Str, Exact)], column: Str = "channel") -> Text {
+  log = planted.split_log_of(segments)
+  whole = report.build(log, Settings { as_of: log.cutoff })
+  printed = text_table.render(whole, build(log, whole, column))
+  expect printed.starts_with(text_table.render(whole))
+  printed[text_table.render(whole).size + 1..]
+}
+
+fn lines_for(segments: [(Str, Exact)], start: Str) -> List<Text> {
+  added_for(segments).lines().filter(line => line.starts_with(start)).map(line => "{line}")
+}
+
+test "the mix is of the headline's halves, and is told if a share rose by 5 points" {
+  organic = ("organic", staged([(10, 150, 0.4)]))
+  expect lines_for([organic, ("ads", staged([(5, 50, 0.4), (5, 65, 0.4)]))], "Mix")
+    == ["Mix: ads went from 25% to 30% of users."]
+  expect lines_for([organic, ("ads", staged([(5, 50, 0.4), (5, 60, 0.4)]))], "Mix").is_empty()
+
+  // The campaign's cohort is weak, so it's in neither half.
+  campaign = staged([(6, 50, 0.1), (1, 900, 0.1), (3, 50, 0.1)])
+  expect lines_for([organic, ("ads", campaign)], "Mix").is_empty()
 }

@@ -8,7 +8,14 @@ import ./text_table
 
 fn reason_at(ratio: F64) -> Text {
   split = weeks.week_of(sample.start)
-  verdict(Trend { split, ratio, direction: none, older: [], newer: [] }).reason
+  verdict(Trend {
+    split,
+    ratio,
+    direction: none,
+    older: [],
+    newer: [],
+    halves: trend.Halves {},
+  }).reason
 }
 
 test "a gap that rounds to 0% is put as no gap" {

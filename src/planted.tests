@@ -79,11 +79,23 @@ pub fn Exact.counted(self) -> Triangle {
 // A log that has these finished cells. It's exported on the Monday of the unfinished week.
 pub fn log_of(counts: Triangle) -> Activity {
   var log = Activity(sample.start + number(counts.current) * 7)
+  record_users(edit log, counts, label: none)
+  log
+}
+
+// The same, with a table for each segment.
+pub fn split_log_of(segments: [(Str, Exact)]) -> Activity {
+  var log = Activity(sample.start + number(segments[0].1.counted().current) * 7)
+  for (label, exact) in segments { record_users(edit log, exact.counted(), label) }
+  log
+}
+
+fn record_users(edit log: Activity, counts: Triangle, label: Str?) {
   for row, cohort in counts.cohorts {
     monday = sample.start + number(cohort.week) * 7
     for member in 0..cohort.size {
-      user = "u{row}-{member}"
-      log.record(Event { user, kind: :signup, day: monday })
+      user = "{label else "u"}{row}-{member}"
+      log.record(Event { user, kind: :signup, day: monday, label })
       for at, active in cohort.finished {
         if member < active {
           log.record(Event { user, kind: :visit, day: monday + (at + 1) * 7 })
@@ -91,8 +103,16 @@ pub fn log_of(counts: Triangle) -> Activity {
       }
     }
   }
+}
 
-  log
+// Cohorts in stretches, each given as a count, their users and their share active at every age.
+pub fn staged(parts: [(Int, Int, F64)]) -> Exact {
+  sizes = parts.flat_map(((count, users, _)) => List.filled(count, users))
+  Exact {
+    users: 0,
+    shares: stretches(parts.map(((count, _, share)) => (count, share))),
+    sizes: Map.of_pairs(List.filled_by(sizes.size, row => (row, sizes[row]))),
+  }
 }
 
 // Spells out stretches of equal shares, each given as a count and a share.

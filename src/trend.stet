@@ -20,7 +20,11 @@ pub data Trend {
   direction: Direction?,  // None if there's no clear difference.
   older: List<Share>,     // Average curves, for ages 1, 2, …
   newer: List<Share>,
+  halves: Halves,
 }
+
+// The sign-up weeks of the cohorts in each half.
+pub data Halves { older: List<Week> = [], newer: List<Week> = [] }
 
 // The active users that a cell would have had at an ordinary turnout. Chance can scale it past
 // everyone in its cohort, which no share can be.
@@ -131,6 +135,8 @@ pub fn find(counts: Triangle, cells: [Cell], fitted: Fit, cohorts: [CohortEffect
   spec chosen = counted_rows(cohorts).map(row => counts.cohorts[row])
   claim if result is some(trend) {
     trend.split == chosen[chosen.size / 2].week
+      and trend.halves.older == chosen[..chosen.size / 2].map(cohort => cohort.week)
+      and trend.halves.newer == chosen[chosen.size / 2..].map(cohort => cohort.week)
       and is_average_of(trend.older, chosen[..chosen.size / 2], fitted)
       and is_average_of(trend.newer, chosen[chosen.size / 2..], fitted)
   }
@@ -143,6 +149,10 @@ pub fn find(counts: Triangle, cells: [Cell], fitted: Fit, cohorts: [CohortEffect
   split = members[middle].week
   older = average_curve(members[..middle], fitted)
   newer = average_curve(members[middle..], fitted)
+  halves = Halves {
+    older: members[..middle].map(cohort => cohort.week),
+    newer: members[middle..].map(cohort => cohort.week),
+  }
 
   // There's no level to measure the newer half against, so the older is measured against it.
   shortfall = compare_curves(older, newer)
@@ -154,6 +164,7 @@ pub fn find(counts: Triangle, cells: [Cell], fitted: Fit, cohorts: [CohortEffect
       direction: if is_clear { :high } else { none },
       older,
       newer,
+      halves,
     }
   }
 
@@ -164,5 +175,6 @@ pub fn find(counts: Triangle, cells: [Cell], fitted: Fit, cohorts: [CohortEffect
     direction: comparison.direction(least_change, least_score),
     older,
     newer,
+    halves,
   }
 }

@@ -158,6 +158,10 @@ pub fn Cohort.share(self, active: Int) -> Share { Share { active, users: @size }
 
 pub fn Triangle.users(self) -> Int { @cohorts.sum(cohort => cohort.size) }
 
+pub fn Triangle.users_in(self, signups: [Week]) -> Int {
+  @cohorts.filter(cohort => signups.has(cohort.week)).sum(cohort => cohort.size)
+}
+
 // The most weeks that any cohort has been followed for, including the unfinished one.
 pub fn Triangle.oldest_age(self) -> Int { @current - (@cohorts.first()?.week else @current) }
 
