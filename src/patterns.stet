@@ -2,16 +2,25 @@
 import ./columns { AgeEffect }
 import ./curves
 import ./diagonals { WeekEffect }
-import ./fit
+import ./fit { Cell, Fit }
 import ./rows { CohortEffect }
 import ./trend { Trend }
 import ./triangle { Triangle }
+import ./weeks { Week }
 
 pub data Patterns {
   cohorts: List<CohortEffect>,  // Only those that can be judged.
   weeks: List<WeekEffect>,
   ages: List<AgeEffect>,  // Only the unusual ones.
   trend: Trend?,
+  basis: Basis,
+}
+
+// What the headline was worked out from.
+pub data Basis {
+  cells: List<Cell>,
+  fitted: Fit,
+  passing: List<Week>,  // The cohorts that it left out as passing or too early to judge.
 }
 
 // A cohort below the minimum size has no effect, and isn't the one that the headline dates from.
@@ -44,7 +53,9 @@ fn find_in_finished(counts: Triangle, min_size: Int) -> Patterns {
   if early.is_empty() { return found }
 
   rest = Triangle { ..counts, cohorts: counts.cohorts.filter(cohort => not early.has(cohort.week)) }
-  Patterns { ..found, trend: find_in_all(rest, min_size).trend }
+  again = find_in_all(rest, min_size)
+  basis = Basis { ..again.basis, passing: again.basis.passing + early }
+  Patterns { ..found, trend: again.trend, basis }
 }
 
 fn find_in_all(counts: Triangle, min_size: Int) -> Patterns {
@@ -52,20 +63,26 @@ fn find_in_all(counts: Triangle, min_size: Int) -> Patterns {
 
   cells = curves.separate(fit.without_unmatched_visits(fit.finished_cells(counts)))
   fitted = diagonals.fit_ordinary_weeks(cells)
-  weeks = diagonals.effects(cells, fitted)
+  calendar = diagonals.effects(cells, fitted)
 
   // Until a bad week could be recognized, it would be blamed on a cohort or an age.
   if not diagonals.has_enough_weeks(cells) {
-    return Patterns { cohorts: [], weeks, ages: [], trend: none }
+    basis = Basis { cells, fitted, passing: [] }
+    return Patterns { cohorts: [], weeks: calendar, ages: [], trend: none, basis }
   }
 
   corrected = curves.on_one_scale(diagonals.fit_all_weeks(cells, fitted), cells)
   cohorts = rows.effects(counts, cells, corrected, min_size)
+  counted = trend.counted_rows(cohorts)
+  passing = cohorts
+    .filter(effect => not counted.has(effect.row))
+    .map(effect => counts.cohorts[effect.row].week)
   Patterns {
-    weeks,
+    weeks: calendar,
     ages: columns.effects(cells, fitted),
     trend: trend.find(counts, cells, corrected, cohorts),
     cohorts,
+    basis: Basis { cells, fitted: corrected, passing },
   }
 }
 

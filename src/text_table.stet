@@ -69,6 +69,7 @@ pub fn render(report: Report, breakdown: Breakdown? = none) -> Text {
   for sentence in findings.notes(report) { text.add("{sentence}\n") }
   if breakdown is some(split) {
     text.add("\n{segment_table(split, counts)}\n")
+    if split.lead() is some(lead) { text.add("{lead}\n") }
     for line in split.lines(names.printable) { text.add("{line}\n") }
   }
 

@@ -8,8 +8,8 @@ import ./triangle { Cohort, Share, Triangle }
 import ./weeks { Week }
 
 // This is one question and not a search, so it takes less evidence than a flag does.
-const least_change = 0.03
-const least_score = 2.0
+pub const least_change = 0.03
+pub const least_score = 2.0
 
 // With one cohort in a half, this would be a verdict on that cohort.
 const least_cohorts = 4
@@ -120,7 +120,7 @@ fn compare_curves(curve: [Share], other: [Share]) -> Comparison {
 
 // In an erratic log, a lasting change may have only passing cohorts before it. They count even
 // so, since there's nothing else to compare it with.
-fn counted_rows(cohorts: [CohortEffect]) -> List<Int> {
+pub fn counted_rows(cohorts: [CohortEffect]) -> List<Int> {
   // Only cohorts that were judged count, and all of them do unless they're passing.
   claim every row in result { cohorts.any(effect => effect.row == row) }
   claim every effect in cohorts { effect.standing is :passing or result.has(effect.row) }

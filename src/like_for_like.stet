@@ -1,0 +1,118 @@
+// Asks the headline's question with the mix of segments held still. The newer half's activity is
+// set against what it would be if each user were as active as their segment's older half.
+import ./evidence { Direction }
+import ./fit { Fit }
+import ./patterns { Basis }
+import ./trend { Halves, Trend, least_change, least_score }
+import ./triangle { Cohort, Triangle }
+import ./weeks { Week }
+
+// A segment's cohorts in each of the headline's halves, and the fit that evens out its weeks.
+pub data Pair { older: List<Cohort>, newer: List<Cohort>, fitted: Fit }
+
+// This is none if either half has too few users. Small cohorts count, and passing ones don't.
+pub fn pair(counts: Triangle, basis: Basis, halves: Halves, min_size: Int) -> Pair? {
+  kept = counts.finished_part().cohorts.filter(cohort => not basis.passing.has(cohort.week))
+  older = kept.filter(cohort => halves.older.has(cohort.week))
+  newer = kept.filter(cohort => halves.newer.has(cohort.week))
+  if min(older.sum(cohort => cohort.size), newer.sum(cohort => cohort.size)) < min_size {
+    return none
+  }
+
+  Pair { older, newer, fitted: basis.fitted }
+}
+
+// A half's cells at one age, as they would have been at an ordinary turnout.
+data Tally { users: F64 = 0.0, active: F64 = 0.0, weeks: F64 = 0.0 }
+
+fn Tally.share(self) -> F64 { @active / @users }
+
+fn Tally.mean_week(self) -> F64 { @weeks / @users }
+
+// The turnout in a cohort's week at some age, if that's over and is ordinary or can be evened out.
+fn turnout(cohort: Cohort, age: Int, fitted: Fit) -> F64? {
+  if age > cohort.finished.size { return none }
+  week = Week(cohort.week + age)
+  if fitted.is_fitted(week) { fitted.turnout(week) } else { none }
+}
+
+fn tally(half: [Cohort], age: Int, fitted: Fit) -> Tally? {
+  var total = Tally {}
+  for cohort in half {
+    factor = turnout(cohort, age, fitted) else continue
+    total.users += F64(cohort.size)
+    total.active += F64(cohort.finished[age - 1]) / factor
+    total.weeks += F64(cohort.size) * F64(cohort.week)
+  }
+
+  if total.users > 0.0 { total } else { none }
+}
+
+// An age that both halves have seen.
+data Match { age: Int, older: Tally, newer: Tally }
+
+fn Match.expected(self) -> F64 { @newer.users * @older.share() }
+
+// What one user adds to the variance of an evened-out count. The first term is the headline's. The
+// second is for an older half of a few dozen users, all of whom may be active by chance.
+fn Match.variance(self, turnout: F64) -> F64 {
+  (older, newer, most) = (@older.share(), @newer.share(), 1.0 / turnout)
+  max(max(max(older, newer) * (most - older), newer * (most - newer)), 0.0)
+}
+
+// A cohort's cells have the same users, so they may all err together, as in the headline.
+fn variance(half: [Cohort], matches: [Match], fitted: Fit, weight: fn(Match) -> F64) -> F64 {
+  half.sum(cohort => {
+    errors = matches.filter_map(both => {
+      weight(both)
+        * (F64(cohort.size) * both.variance(try turnout(cohort, both.age, fitted))).sqrt()
+    })
+
+    errors.sum().powi(2)
+  })
+}
+
+// One segment's active users in the newer half, beside those expected.
+data Gap {
+  observed: F64,
+  expected: F64,
+  variance: F64,
+  slump_error: F64,  // The standard error that's owed to a slump that may have been misread.
+}
+
+fn Pair.gap(self) -> Gap {
+  var matches = List<Match>()
+  for age in 1..=@newer[0].finished.size {
+    older = tally(@older, age, @fitted) else continue
+    newer = tally(@newer, age, @fitted) else continue
+    matches.push(Match { age, older, newer })
+  }
+
+  Gap {
+    observed: matches.sum(both => both.newer.active),
+    expected: matches.sum(both => both.expected()),
+    variance: variance(@newer, matches, @fitted, _ => 1.0)
+      + variance(@older, matches, @fitted, both => both.newer.users / both.older.users),
+    slump_error: max(@fitted.drift_doubt, 0.0).sqrt()
+      * matches.sum(both => both.expected() * (both.newer.mean_week() - both.older.mean_week())),
+  }
+}
+
+// The headline with its ratio and direction worked out like for like. As there, this is none if
+// nobody came back.
+pub fn compare(headline: Trend, pairs: [Pair]) -> Trend? {
+  gaps = pairs.map(one => one.gap())
+  (observed, expected) = (gaps.sum(gap => gap.observed), gaps.sum(gap => gap.expected))
+  if observed == 0.0 and expected == 0.0 { return none }
+
+  // Segments have different users, but may have the same slump.
+  error = (gaps.sum(gap => gap.variance) + gaps.sum(gap => gap.slump_error).powi(2)).sqrt()
+  side: Direction = if observed < expected { :low } else { :high }
+  is_clear = side.is_off(observed, expected, least_change)
+    and (observed - expected).abs() >= least_score * error
+  Trend {
+    ..headline,
+    ratio: evidence.ratio(observed, expected),
+    direction: if is_clear { side } else { none },
+  }
+}
