@@ -30,7 +30,8 @@ pub fn build(activity: Activity, whole: Report, take column: Text) -> Breakdown 
   var pairs = List<Pair>(), not_compared = List<Text>()
   for segment in parts {
     own = segment.report
-    match like_for_like.pair(own.triangle, own.patterns.basis, halves, whole.min_size) {
+    basis = own.patterns.basis.within(whole.patterns.basis)
+    match like_for_like.pair(own.triangle, basis, halves, whole.min_size) {
       some(pair) => pairs.push(pair)
       none => not_compared.push(segment.name)
     }

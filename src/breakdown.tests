@@ -266,3 +266,16 @@ test "a verdict takes 3% and two standard errors" {
   both = staged([(5, users, 0.5), (5, users, share)])
   expect lines_for([("a", both), ("b", both)], "Like for like: {answer}").size == 1
 }
+
+test "a segment whose older half never came back is compared at every age" {
+  segments = [("a", staged([(5, 100, 0.0), (5, 100, 0.2)])), ("b", staged([(10, 100, 0.5)]))]
+  expect lines_for(segments, "Like") == [
+    "Like for like: Newer users stay longer. Cohorts since 2025-02-10 are 40% more active than older ones at the same age.",
+  ]
+}
+
+test "weeks in which a segment's tracking was off are left out" {
+  ios = staged([(10, 100, 0.5)])
+  android = Exact { ..ios, week_factors: in_a_row(each(1, 9), 2, 0.0) }
+  expect lines_for([("ios", ios), ("android", android)], "Like") == [no_difference]
+}

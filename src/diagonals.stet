@@ -147,6 +147,28 @@ pub fn fit_all_weeks(cells: [Cell], fitted: Fit) -> Fit {
   Fit { ..fit.fit(cells, fitted.set_aside, turnouts), drift_doubt: fitted.drift_doubt }
 }
 
+// Fits one segment of a log again. It may be too small to show that a week moved everyone, so those
+// that were unusual in the whole log are measured too, at the segment's own turnout. And it may
+// have a silent week by chance, so that's only left out if it's clearly off.
+pub fn fit_as_segment(cells: [Cell], own: Fit, whole: Fit) -> Fit {
+  var set_aside = Set<Week>(), mild = Map<Week, F64>()
+  for week, diagonal in cells.group_by(cell => cell.week) {
+    if own.turnouts.get(week) is some(turnout) {
+      if own.set_aside.has(week) { set_aside.add(week) } else { mild[week] = turnout }
+    } else if whole.set_aside.has(week)
+        or whole.turnouts.has(week)
+        or (own.set_aside.has(week) and not is_silent_by_chance(diagonal, own)) {
+      set_aside.add(week)
+    }
+  }
+
+  fit_all_weeks(cells, Fit { ..fit.fit(cells, set_aside, mild), drift_doubt: own.drift_doubt })
+}
+
+fn is_silent_by_chance(diagonal: [Cell], fitted: Fit) -> Bool {
+  diagonal.all(cell => cell.active == 0.0) and overall(diagonal, fitted).clear_direction() is none
+}
+
 // One effect for each finished week that has a cell, in order.
 pub fn effects(cells: [Cell], fitted: Fit) -> List<WeekEffect> {
   diagonals = cells.group_by(cell => cell.week)

@@ -8,7 +8,24 @@ import ./triangle { Cohort, Triangle }
 import ./weeks { Week }
 
 // A segment's cohorts in each of the headline's halves, and the fit that evens out its weeks.
-pub data Pair { older: List<Cohort>, newer: List<Cohort>, fitted: Fit }
+pub data Pair {
+  older: List<Cohort>,
+  newer: List<Cohort>,
+  fitted: Fit,
+  turnout_errors: Map<Week, F64>,
+}
+
+// The relative standard error of each turnout that isn't taken as 1. It's a ratio to ordinary
+// weeks, which may be just as thin, and a busy week goes by the users that one of those would have
+// had. A week that's hardly moved adds hardly any doubt, though.
+fn turnout_errors(basis: Basis) -> Map<Week, F64> {
+  diagonals = basis.cells.group_by(cell => cell.week)
+  Map.of(basis.fitted.turnouts.keys(), week => {
+    active = diagonals[week].sum(cell => cell.active)
+    factor = basis.fitted.turnout(week)
+    (week, min((2.0 * max(factor, 1.0) / active).sqrt(), factor.ln().abs()))
+  })
+}
 
 // This is none if either half has too few users. Small cohorts count, and passing ones don't.
 pub fn pair(counts: Triangle, basis: Basis, halves: Halves, min_size: Int) -> Pair? {
@@ -19,7 +36,7 @@ pub fn pair(counts: Triangle, basis: Basis, halves: Halves, min_size: Int) -> Pa
     return none
   }
 
-  Pair { older, newer, fitted: basis.fitted }
+  Pair { older, newer, fitted: basis.fitted, turnout_errors: turnout_errors(basis) }
 }
 
 // A half's cells at one age, as they would have been at an ordinary turnout.
@@ -72,6 +89,15 @@ fn variance(half: [Cohort], matches: [Match], fitted: Fit, weight: fn(Match) -> 
   })
 }
 
+// How far a half's share at one age would move, relatively, if every turnout erred the same way.
+fn Pair.turnout_error(self, half: [Cohort], age: Int, total: Tally) -> F64 {
+  errors = half.map(cohort => {
+    F64(cohort.size) * (@turnout_errors.get(Week(cohort.week + age)) else 0.0)
+  })
+
+  errors.sum() / total.users
+}
+
 // One segment's active users in the newer half, beside those expected.
 data Gap {
   observed: F64,
@@ -88,11 +114,20 @@ fn Pair.gap(self) -> Gap {
     matches.push(Match { age, older, newer })
   }
 
+  sampling = variance(@newer, matches, @fitted, _ => 1.0)
+    + variance(@older, matches, @fitted, both => both.newer.users / both.older.users)
+
+  // The turnouts may rest on far fewer users than the counts that they move.
+  evening = matches.sum(both => {
+    max(both.expected(), both.newer.active) * (
+      @turnout_error(@newer, both.age, both.newer) - @turnout_error(@older, both.age, both.older)
+    )
+  })
+
   Gap {
     observed: matches.sum(both => both.newer.active),
     expected: matches.sum(both => both.expected()),
-    variance: variance(@newer, matches, @fitted, _ => 1.0)
-      + variance(@older, matches, @fitted, both => both.newer.users / both.older.users),
+    variance: sampling + evening * evening,
     slump_error: max(@fitted.drift_doubt, 0.0).sqrt()
       * matches.sum(both => both.expected() * (both.newer.mean_week() - both.older.mean_week())),
   }

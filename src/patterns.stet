@@ -86,6 +86,12 @@ fn find_in_all(counts: Triangle, min_size: Int) -> Patterns {
   }
 }
 
+// A segment's basis for comparing like with like, given the whole log's.
+pub fn Basis.within(self, whole: Basis) -> Basis {
+  fitted = diagonals.fit_as_segment(@cells, @fitted, whole.fitted)
+  Basis { ..self, fitted: curves.on_one_scale(fitted, @cells) }
+}
+
 pub fn Patterns.cohort_effect(self, row: Int) -> CohortEffect? {
   @cohorts.first_where(effect => effect.row == row)
 }
