@@ -3,8 +3,10 @@ import ./activity { Activity }
 import ./findings { Verdict }
 import ./like_for_like { Pair }
 import ./mix { Shift }
+import ./patterns { Basis }
 import ./report { Report }
 import ./segments
+import ./trend { Trend }
 import ./weeks { Week }
 
 pub data Segment { name: Text, report: Report }
@@ -15,39 +17,61 @@ pub data Breakdown {
   shift: Shift? = none,      // From the headline's older half to its newer, if it's large.
   verdict: Verdict? = none,  // Like for like.
   not_compared: List<Text> = [],
+  explained: List<Explained>,
 }
+
+// A weak or strong cohort that's ordinary for its mix, and the shift to it from the other cohorts.
+pub data Explained { week: Week, shift: Shift }
 
 fn mix_of(parts: [Segment], signups: [Week]) -> List<Int> {
   parts.map(segment => segment.report.triangle.users_in(signups))
 }
 
-pub fn build(activity: Activity, whole: Report, take column: Text) -> Breakdown {
-  groups = segments.split(activity, whole.since, whole.triangle.current)
-  parts = groups.map(group => Segment { name: group.name, report: whole.narrowed_to(group.users) })
-  headline = whole.patterns.trend else return Breakdown { column, segments: parts }
-  halves = headline.halves
-  shift = mix.largest_rise(mix_of(parts, halves.older), mix_of(parts, halves.newer))
-  var pairs = List<Pair>(), not_compared = List<Text>()
-  for segment in parts {
-    own = segment.report
-    basis = own.patterns.basis.within(whole.patterns.basis)
-    match like_for_like.pair(own.triangle, basis, halves, whole.min_size) {
-      some(pair) => pairs.push(pair)
-      none => not_compared.push(segment.name)
+// Each segment has a basis.
+fn explain(whole: Report, parts: [Segment], bases: [Basis]) -> List<Explained> {
+  cohorts = whole.triangle.finished_part().cohorts.map(cohort => cohort.week)
+  var explained = List<Explained>()
+  for effect in whole.patterns.cohorts {
+    if effect.flag is none { continue }
+    week = cohorts[effect.row]
+    ratio = effect.to_neighbors else panic("whatever is flagged was compared with something")
+    if like_for_like.is_ordinary(week, ratio, effect.neighbors.map(row => cohorts[row]), bases) {
+      others = mix_of(parts, cohorts.filter(other => other != week))
+      explained.push(Explained { week, shift: mix.largest_rise(others, mix_of(parts, [week])) })
     }
   }
 
-  Breakdown {
-    column,
-    segments: parts,
-    shift: if shift.is_large() { shift } else { none },
-    verdict: if pairs.is_empty() {
-      none
-    } else {
-      findings.verdict(like_for_like.compare(headline, pairs))
-    },
-    not_compared,
+  explained
+}
+
+fn Breakdown.compare_halves(edit self, headline: Trend, bases: [Basis], min_size: Int) {
+  halves = headline.halves
+  shift = mix.largest_rise(mix_of(@segments, halves.older), mix_of(@segments, halves.newer))
+  if shift.is_large() { @shift = shift }
+
+  var pairs = List<Pair>()
+  for at, segment in @segments {
+    match like_for_like.pair(segment.report.triangle, bases[at], halves, min_size) {
+      some(pair) => pairs.push(pair)
+      none => @not_compared.push(segment.name)
+    }
   }
+
+  if not pairs.is_empty() {
+    @verdict = findings.verdict(like_for_like.compare(headline, pairs))
+  }
+}
+
+pub fn build(activity: Activity, whole: Report, take column: Text) -> Breakdown {
+  groups = segments.split(activity, whole.since, whole.triangle.current)
+  parts = groups.map(group => Segment { name: group.name, report: whole.narrowed_to(group.users) })
+  bases = parts.map(segment => segment.report.patterns.basis.within(whole.patterns.basis))
+  var built = Breakdown { column, explained: explain(whole, parts, bases), segments: parts }
+  if whole.patterns.trend is some(headline) {
+    built.compare_halves(headline, bases, whole.min_size)
+  }
+
+  built
 }
 
 pub fn Breakdown.lead(self) -> Text? { "Like for like: {(try @verdict).sentences()}" }
@@ -70,6 +94,13 @@ pub fn Breakdown.lines(self, show: fn(Str) -> Text) -> List<Text> {
 
   if not @not_compared.is_empty() {
     lines.push("Not compared: {@not_compared.map(name => show(name)).join(", ")}.")
+  }
+
+  for cohort in @explained {
+    Shift { segment, before, after } = cohort.shift
+    lines.push(
+      "The cohort of {weeks.monday(cohort.week)} is ordinary for its mix: {after.percent()} {show(@segments[segment].name)}, against {before.percent()} in the others."
+    )
   }
 
   for segment in @segments {

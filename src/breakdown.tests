@@ -279,3 +279,65 @@ test "weeks in which a segment's tracking was off are left out" {
   android = Exact { ..ios, week_factors: in_a_row(each(1, 9), 2, 0.0) }
   expect lines_for([("ios", ios), ("android", android)], "Like") == [no_difference]
 }
+
+test "a campaign's cohort is ordinary for its mix, and one that's weak in each segment isn't" {
+  organic = staged([(6, 120, 0.6), (1, 120, 0.3), (3, 120, 0.6)])
+  ads = staged([(2, 30, 0.2), (1, 480, 0.2), (3, 30, 0.2), (1, 30, 0.1), (3, 30, 0.2)])
+  expect added_for([("organic", organic), ("ads", ads)]) == """
+    channel  Users   W1   W2   W3   W4   W5   W6   W7   W8   W9  W10
+    organic  1,200  57%  57%  56%  56%  60%  60%  60%  60%  60%  60%
+    ads        750  20%  20%  20%  20%  20%  20%  20%  20%  20%  20%
+
+    Like for like: No clear difference between newer and older users. Cohorts since 2025-02-10 are as active as older ones at the same age.
+    The cohort of 2025-01-20 is ordinary for its mix: 80% ads, against 20% in the others.
+    organic: No clear difference between newer and older users. Cohorts since 2025-02-03 are as active as older ones at the same age.
+    organic: Weak cohort of 2025-02-17: 50% below the cohorts around it, at the same ages.
+    ads: No clear difference between newer and older users. Cohorts since 2025-02-10 are 13% less active than older ones at the same age, which is too close to call.
+
+    """
+}
+
+// Ten cohorts, of which the third has its own users and share.
+fn third_apart(usual: (Int, F64), third: (Int, F64)) -> Exact {
+  staged([(2, usual.0, usual.1), (1, third.0, third.1), (7, usual.0, usual.1)])
+}
+
+fn explained(segments: [(Str, Exact)]) -> List<Text> {
+  start = "The cohort of 2025-01-20 is ordinary for its mix: "
+  lines_for(segments, "The cohort").map(line => "{line.trim_prefix(start)}")
+}
+
+test "like for like, it has to be under a third as far off" {
+  // The cohort is 55% or 57% below the others, and like for like 17% or 20%.
+  for (share, lines) in [(0.14, 1), (0.13, 0)] {
+    ads = third_apart((50, 0.2), (800, share))
+    expect explained([("organic", staged([(10, 200, 0.6)])), ("ads", ads)]).size == lines
+  }
+}
+
+test "a strong cohort may be ordinary for its mix too" {
+  invited = third_apart((20, 0.8), (200, 0.8))
+  expect explained([("ads", staged([(10, 200, 0.3)])), ("invited", invited)])
+    == ["50% invited, against 9% in the others."]
+}
+
+test "a segment that the cohorts around it lack isn't compared, and may leave nothing to compare" {
+  tv = ("tv", third_apart((0, 0.0), (300, 0.1)))
+  expect explained([("organic", staged([(10, 100, 0.6)])), tv])
+    == ["75% tv, against 0% in the others."]
+  expect explained([("organic", third_apart((100, 0.6), (100, 0.3))), tv]).is_empty()
+  expect explained([("organic", third_apart((100, 0.6), (0, 0.0))), tv]).is_empty()
+}
+
+test "a segment with a user or two in the cohorts around it is still compared fairly" {
+  // One in four of those users came back, though the median cohort had none who did.
+  shares = [0.0, 1.0, 0.25, 0.0, 0.0, 1.0, 0.0, 0.0, 0.0, 0.0]
+  ads = Exact { users: 1, shares, sizes: Map.of_pairs([(2, 400)]) }
+  expect explained([("organic", staged([(10, 100, 0.6)])), ("ads", ads)])
+    == ["80% ads, against 1% in the others."]
+}
+
+test "two poor campaigns don't excuse each other" {
+  ads = staged([(2, 40, 0.5), (1, 400, 0.2), (2, 40, 0.5), (1, 400, 0.2), (4, 40, 0.5)])
+  expect explained([("organic", staged([(10, 100, 0.6)])), ("ads", ads)]).is_empty()
+}

@@ -3,6 +3,7 @@
 import ./evidence { Direction }
 import ./fit { Fit }
 import ./patterns { Basis }
+import ./rows
 import ./trend { Halves, Trend, least_change, least_score }
 import ./triangle { Cohort, Triangle }
 import ./weeks { Week }
@@ -150,4 +151,18 @@ pub fn compare(headline: Trend, pairs: [Pair]) -> Trend? {
     ratio: evidence.ratio(observed, expected),
     direction: if is_clear { side } else { none },
   }
+}
+
+// Whether a cohort, whose activity is `ratio` times that of the cohorts around it, is under a third
+// as far off them like for like. Segments that those lack aren't compared.
+pub fn is_ordinary(cohort: Week, ratio: F64, around: [Week], segments: [Basis]) -> Bool {
+  parts = segments.filter_map(basis => {
+    by_signup = basis.cells.group_by(cell => Week(cell.week - cell.age))
+    peers = around.filter_map(week => copy try by_signup.get(week))
+    rows.compare_in_segment(try by_signup.get(cohort), peers, basis.fitted)
+  })
+
+  if parts.is_empty() { return false }
+  (observed, expected) = (parts.sum(part => part.observed), parts.sum(part => part.expected))
+  observed == expected or 3.0 * (observed - expected).abs() < (ratio - 1.0).abs() * expected
 }

@@ -17,6 +17,9 @@ const least_score_in_run = 2.0
 // A drift is only roughly known, so a cohort that's off its neighbors needn't be as far off that.
 const least_change_from_drift = 0.1
 
+// The median of cohorts with fewer active users than this is too coarse, and is often 0.
+const least_active_for_median = 5.0
+
 const same_users = Noise { has_same_users: true }
 
 // Whether a cohort is unusual, going by all its weeks. If so, it's at the level that the log began
@@ -27,6 +30,7 @@ pub data CohortEffect {
   row: Int,
   to_typical: F64?,  // Its row effect over the median cohort's.
   to_neighbors: F64?,
+  neighbors: List<Int>,  // The rows that it's compared with, besides its own.
   flag: Direction?,
   standing: Standing,
   too_early: TooEarly?,
@@ -212,10 +216,24 @@ fn judge(
     row,
     to_typical: evidence.ratio(own, typical_level(rows, fitted)),
     to_neighbors: evidence.total(cells, noise).ratio(),
+    neighbors: peers.filter(peer => peer != row),
     flag: if is_named { direction } else { none },
     standing,
     too_early,
   }
+}
+
+// Compares one segment's cells in a cohort with its cells in the cohorts around it, however small
+// they are. This is none if either has no week to go by.
+pub fn compare_in_segment(own: [Cell], around: [List<Cell>], fitted: Fit) -> Comparison? {
+  peers = around.filter(row => row.any(cell => fitted.is_fitted(cell.week)))
+  factors = peers.map(row => fitted.rows[row[0].row].factor)
+  is_thin =
+    peers.count(row => row.all(cell => cell.active < least_active_for_median)) * 2 > peers.size
+  level = if is_thin { factors.sum() / F64(factors.size) } else { try median(factors) }
+  typical = peers[try factors.find_min_by(factor => (factor - level).abs())]
+  cells = compare(fitted.moved_to(typical[0].curve, own), fitted, level)
+  if cells.is_empty() { none } else { evidence.total(cells, same_users) }
 }
 
 // A cohort below the minimum size gets no effect at all, so nothing can be said or drawn about it.
