@@ -69,7 +69,7 @@ pub fn draw_grid(report: Report, layout: Layout, scale: Scale) -> List<Html> {
   var parts = labels(layout, heading_row, "quiet", "Sign-up week", "Users")
   parts.append(labels(layout, average_row, "strong", "Average", ""))
   for age in 1..=layout.columns {
-    if not layout.is_compact() or age % 4 == 0 {
+    if layout.has_heading(age) {
       middle = layout.cell(heading_row, age).center()
       parts.push(draw.text(middle.x, middle.y, "quiet middle", "W{age}"))
     }

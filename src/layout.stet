@@ -26,6 +26,8 @@ pub fn Layout.new(counts: Triangle) -> Layout {
 
 pub fn Layout.is_compact(self) -> Bool { @columns > most_numbered_columns }
 
+pub fn Layout.has_heading(self, age: Int) -> Bool { not @is_compact() or age % 4 == 0 }
+
 // Row -1 holds the averages, and row -2 the headings.
 pub fn Layout.cell(self, row: Int, age: Int) -> Area {
   y = if row < 0 { grid_top - 6 + row * 26 } else { grid_top + row * @cell_height }

@@ -169,7 +169,7 @@ fn print_sample(options: SampleOptions) {
 
 fn run(command: Command) {
   match command {
-    :svg(options) => publish(options, (shown, _) => picture.render(shown))
+    :svg(options) => publish(options, picture.render)
     :table(options) => publish(options, text_table.render)
     :sample(options) => print_sample(options)
   }

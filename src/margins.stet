@@ -1,14 +1,17 @@
 // The curves around the grid: by age above it, by cohort to its left and by calendar week below.
 import markup
+import ./breakdown { Segment }
 import ./draw { Area, Point }
 import ./evidence { Direction }
 import ./findings { Shape }
 import ./layout { Layout, heading_row, padding }
+import ./names
 import ./report { Report }
 import ./triangle { Share }
 import ./weeks
 
 const age_chart_height = 130
+const segment_chart_height = 190
 const cohort_chart_width = 136
 const week_chart_height = 80
 const least_date_spacing = 76
@@ -18,6 +21,14 @@ const largest_change = 200.0
 
 // The room that the calendar weeks' curve takes, with its labels.
 pub const week_margin = week_chart_height + 60
+
+// The same for the segments' curves.
+pub const segment_margin = segment_chart_height + 60
+
+// The room for a curve's label, in multiples of its font's size.
+const label_ems = 19
+
+const segment_style: Html = embed "segment_style.svg"
 
 // A range of percentages, laid along pixels from `start` to `end`.
 data Axis { low: Int, high: Int, start: Int, end: Int } where low < high
@@ -58,7 +69,7 @@ fn rule(chart: Area, y: Int, is_zero: Bool, label: Str) -> List<Html> {
   ]
 }
 
-data Curve { class: Text, label: Text, shares: List<Share> }
+data Curve { class: Text, label: Text, shares: List<Share>, needs_dots: Bool = false }
 
 fn average_curves(report: Report) -> List<Curve> {
   everyone = report.triangle.averages()
@@ -74,17 +85,15 @@ fn average_curves(report: Report) -> List<Curve> {
   curves
 }
 
-pub fn draw_ages(report: Report, layout: Layout) -> List<Html> {
-  bottom = layout.cell(heading_row, 1).y - 4
-  chart = Area { ..layout.grid(), y: bottom - age_chart_height, height: age_chart_height }
-  curves = average_curves(report)
+// Draws shares by age in a chart that's as wide as the grid, with their labels to its left.
+fn draw_curves(title: Str, curves: [Curve], chart: Area, layout: Layout) -> List<Html> {
   percents = curves
     .flat_map(curve => curve.shares.filter_map(share => share.fraction()))
     .map(share => share * 100.0)
   top = if reach(percents, 2) > 10 { reach(percents, 20) } else { reach(percents, 2) }
-  axis = Axis { low: 0, high: top, start: bottom, end: chart.y }
+  axis = Axis { low: 0, high: top, start: chart.bottom(), end: chart.y }
 
-  var parts: List<Html> = [draw.text(padding, chart.y, "strong", "Average share active, by age")]
+  var parts: List<Html> = [draw.text(padding, chart.y, "strong", title)]
   for tick in [0, top / 2, top] {
     parts.append(rule(chart, axis.at(F64(tick)), tick == 0, "{tick}%"))
   }
@@ -102,11 +111,19 @@ pub fn draw_ages(report: Report, layout: Layout) -> List<Html> {
     )
     parts.push(draw.text(padding + 30, y, "dark", curve.label))
     parts.push(draw.line(points, "curve {curve.class}"))
-    if not layout.is_compact() {
+    if curve.needs_dots or not layout.is_compact() {
       parts.append(points.map(point => draw.dot(point, 3, curve.class)))
     }
   }
 
+  parts
+}
+
+pub fn draw_ages(report: Report, layout: Layout) -> List<Html> {
+  bottom = layout.cell(heading_row, 1).y - 4
+  chart = Area { ..layout.grid(), y: bottom - age_chart_height, height: age_chart_height }
+  curves = average_curves(report)
+  var parts = draw_curves("Average share active, by age", curves, chart, layout)
   if curves.size > 1 {
     parts.push(
       draw.text(padding, chart.y + 86, "quiet", "* without small cohorts or passing changes,")
@@ -115,6 +132,25 @@ pub fn draw_ages(report: Report, layout: Layout) -> List<Html> {
   }
 
   parts
+}
+
+pub fn draw_segments(segments: [Segment], column: Str, layout: Layout, top: Int) -> List<Html> {
+  chart = Area { ..layout.grid(), y: top + 36, height: segment_chart_height }
+  curves = List.filled_by(segments.size, at => {
+    shares = segments[at].report.triangle.averages()
+    label = names.shortened(segments[at].name, label_ems)
+    Curve { class: "segment{at + 1}", label, needs_dots: shares.size == 1, shares }
+  })
+
+  title = "Average share active, by {names.shortened(column, label_ems / 2)}"
+  var parts = draw_curves(title, curves, chart, layout)
+  for age in 1..layout.columns {
+    if not layout.has_heading(age) { continue }
+    x = layout.cell(0, age).center().x
+    parts.push(draw.text(x, chart.bottom() + 14, "quiet middle", "W{age}"))
+  }
+
+  parts + [segment_style]
 }
 
 pub fn draw_cohorts(report: Report, layout: Layout) -> List<Html> {

@@ -1,8 +1,8 @@
 import ./activity { Activity, Event, Kind }
 import ./draw { Area }
 import ./model { Cell, Run }
-import ./planted { Exact }
-import ./report { Settings }
+import ./planted { Exact, staged }
+import ./report { Scope, Settings }
 import ./sample { Plan }
 import ./text_table
 import ./triangle { Cohort, Triangle }
@@ -351,4 +351,75 @@ test "the margins show each half, cohort and week where their labels say" {
   dot = between(svg, "<circle class='week'", "/>")
   expect (number_in(dot, "cx"), number_in(dot, "cy"))
     == (place_of(svg, "W7").0, place_of(svg, "−50%").1 - 11)
+}
+
+// The picture of a split log, and the lines that follow the segments' table in its text.
+fn split_picture(segments: [(Str, Exact)], column: Str = "channel") -> (Text, List<Text>) {
+  log = planted.split_log_of(segments)
+  whole = report.build(log, Settings { as_of: log.cutoff })
+  split = breakdown.build(log, whole, column)
+  printed = text_table.render(whole, split)
+  lines = (printed.split_text("\n\n").last() else panic("there's text")).lines()
+  (render(whole, split), lines.map(line => "{line}"))
+}
+
+// A log with every kind of line. The second segment has a campaign, and the third is new.
+fn three_segments(second: Str, third: Str) -> List<(Str, Exact)> {
+  [
+    ("organic", staged([(10, 200, 0.6)])),
+    (second, staged([(2, 40, 0.3), (1, 600, 0.3), (7, 40, 0.3)])),
+    (third, staged([(5, 0, 0.0), (5, 60, 0.45)])),
+  ]
+}
+
+test "the picture has every line about the segments, and the first is under the headline" {
+  (svg, lines) = split_picture(three_segments("ads", "tv"))
+  expect lines.map(line => line.first_bytes(4))
+    == ["Like", "Mix:", "Not ", "The ", "orga", "ads:", "tv: "]
+  words = words_in(svg)
+  expect words[3] == lines[0] and words.last_items(6) == lines[1..]
+  expect place_of(svg, words[2]).1 < place_of(svg, lines[0]).1 < place_of(svg, words[2]).1 + 24
+  expect place_of(svg, lines[6]).1 < number_in(svg, "height")
+}
+
+test "each segment has a labelled curve of its averages" {
+  (svg, _) = split_picture(three_segments("ads", "tv"))
+
+  // The axis falls 190 pixels from 60%, level with the title, to 0.
+  top = place_of(svg, "Average share active, by channel").1
+  for at, (name, ages, depth) in [("organic", 10, 0), ("ads", 10, 95), ("tv", 5, 47)] {
+    class = "segment{at + 1}"
+    expect words_in(between(svg, "curve {class}", "</svg>"))[0] == name
+      and svg.contains(".{class} ")
+    expect curves(svg, class)[1]
+      == List.filled_by(ages, age => "{place_of(svg, "W{age + 1}").0},{top + depth}")
+  }
+}
+
+test "no name gets into the picture's markup, or runs off it" {
+  odd = each("</text><script>&'\"]]>", "a\n\u{0}\u{202e}\u{ffff}", "W", "語").repeat(each(1, 500))
+  segments = three_segments(odd, "{odd}2")
+  (svg, _) = split_picture(segments, column: odd)
+  plain = split_picture(three_segments("ads", "tv")).0
+  expect (svg.count("<"), svg.count("\n")) == (plain.count("<"), plain.count("\n"))
+  expect not svg.contains("\u{202e}") and not svg.contains("\u{ffff}")
+
+  log = planted.split_log_of(segments)
+  alone = report.build(log, Settings { as_of: log.cutoff })
+      .only(log, Scope { column: odd, segment: odd })
+    else panic("it has sign-ups")
+  for drawn in [svg, render(alone)] {
+    // Each of these is at most 12 pixels wide, and the rest of a line about 5.5 a character.
+    for line in words_in(drawn) {
+      wide = line.count("W") + line.count("語")
+      if wide > 1 {
+        right = padding + 12 * wide + 11 * (line.char_count() - wide) / 2
+        expect right < number_in(drawn, "width") < 1600
+      }
+    }
+  }
+
+  // A label ends before the axis's numbers begin, at x = 300.
+  label = words_in(between(svg, "curve segment2", "</svg>"))[0]
+  expect 62 + 12 * (label.count("W") + label.count("語")) < 300
 }
