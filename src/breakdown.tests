@@ -2,6 +2,7 @@ import random
 import unicode
 import ./activity { Event }
 import ./names
+import ./picture
 import ./planted { Exact, in_a_row, staged }
 import ./report { Scope, Settings }
 import ./sample
@@ -340,4 +341,70 @@ test "a segment with a user or two in the cohorts around it is still compared fa
 test "two poor campaigns don't excuse each other" {
   ads = staged([(2, 40, 0.5), (1, 400, 0.2), (2, 40, 0.5), (1, 400, 0.2), (4, 40, 0.5)])
   expect explained([("organic", staged([(10, 100, 0.6)])), ("ads", ads)]).is_empty()
+}
+
+table Headcount | users: Int {
+  absent        | 0
+  one           | 1
+  small         | 29
+  enough        | 30
+  more          | 60
+}
+
+type Quarters = Int where 0 <= it <= 4
+
+// Each cohort keeps to one level, and a segment may be silent in one week.
+data OddSegment { cohorts: [(Headcount, Quarters); 8], outage: u8 }
+
+fn OddSegment.exact(self) -> Exact {
+  stages = @cohorts.map(((size, level)) => (1, size.users, F64(level) / 4.0))
+  Exact { ..staged(stages), week_factors: in_a_row(@outage, 1, 0.0) }
+}
+
+fn lines_of(log: Activity) -> List<Text> {
+  whole = report.build(log, Settings { as_of: log.cutoff })
+  split = build(log, whole, "channel")
+  expect picture.render(whole, split).ends_with("</svg>\n")
+  var lines = split.lines(names.printable)
+  if split.lead() is some(lead) { lines.push(lead) }
+  lines
+}
+
+test "in any log, no segment's small cohort is singled out, and the unfinished week changes nothing" (
+  drawn: [OddSegment; 2],
+) {
+  set_time_limit(120s)
+  steady = staged([(8, 20, 0.5)])
+  segments = [("a", drawn[0].exact()), ("b", drawn[1].exact()), ("c", steady)]
+  var log = planted.split_log_of(segments)
+  lines = lines_of(log)
+  expect not lines.any(line => line.contains("NaN") or line.contains("inf"))
+  for (name, exact) in segments {
+    for cohort in exact.counted().cohorts.filter(cohort => cohort.size < 30) {
+      mention = " cohort of {weeks.monday(cohort.week)}"
+      expect not lines.any(line => line.starts_with("{name}: ") and line.contains(mention))
+    }
+  }
+
+  // Everyone visits, signs up again and brings a friend to the steady segment.
+  day = log.cutoff
+  for user in log.users.keys() {
+    log.record(Event { user, kind: :visit, day, label: "" })
+    log.record(Event { user, kind: :signup, day, label: "A" })
+    log.record(Event { user: "new {user}", kind: :signup, day, label: "c" })
+  }
+
+  expect lines_of(log) == lines
+}
+
+test "a segment's own lines are those that --only gives" {
+  ads = staged([(2, 100, 0.4), (1, 100, 0.1), (4, 100, 0.4), (1, 600, 0.2)])
+  log = planted.split_log_of([("organic", staged([(8, 100, 0.6)])), ("ads", ads)])
+  alone = report.build(log, Settings { as_of: log.cutoff })
+      .only(log, Scope { column: "channel", segment: "ads" })
+    else panic("it has sign-ups")
+  own = lines_of(log).filter_map(line => "{try line.strip_prefix("ads: ")}")
+  expect own.map(line => line.first_bytes(9)) == ["No clear ", "Weak coho", "Too early"]
+  expect text_table.render(alone)
+    .ends_with("\n\n{own.join("\n")}\nLeft out: 800 users in other segments.\n")
 }

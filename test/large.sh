@@ -22,3 +22,15 @@ Bad week of 2025-05-12
 Drop at W6
 END
 diff expected found
+
+# The same users, split by the last digit of their names. The mix has nothing to do with how they
+# behave, so the verdict is the headline's.
+"$PROGRAM" sample --weeks 26 --users 20000 | sed -E '1s/$/,digit/; 2,$s/^[^,]*(.),.*/&,\1/' > split.csv
+"$PROGRAM" table split.csv --by digit > split.txt
+head -n "$(wc -l < table.txt)" split.txt | cmp - table.txt
+grep -q '^Like for like: Newer users stay longer' split.txt
+grep -q '^(other): Bad week of 2025-05-12' split.txt
+
+# Everyone is a segment, so nearly all are pooled.
+"$PROGRAM" svg long.csv --by user -o long.svg
+grep -q '>(other): Weak cohort of 2025-08-11' long.svg
