@@ -7,6 +7,7 @@ import ./patterns { Basis }
 import ./report { Report }
 import ./segments
 import ./trend { Trend }
+import ./triangle { cell_is_counted }
 import ./weeks { Week }
 
 pub data Segment { name: Text, report: Report }
@@ -62,9 +63,53 @@ fn Breakdown.compare_halves(edit self, headline: Trend, bases: [Basis], min_size
   }
 }
 
-pub fn build(activity: Activity, whole: Report, take column: Text) -> Breakdown {
+// In every cell of the table, and in each cohort's size, the segments' counts add up to the
+// whole's.
+spec fn add_up(parts: [Segment], whole: Report) -> Bool {
+  every signup: Week, visit: Week {
+    if whole.since <= signup <= visit <= whole.triangle.current {
+      parts.sum(segment => segment.report.triangle.count_at(signup, visit))
+        == whole.triangle.count_at(signup, visit)
+    }
+  }
+}
+
+fn report_on_each(activity: Activity, whole: Report) -> List<Segment> {
+  proved require whole.triangle.is_table_of(activity.users.values(), whole.since)
+  claim add_up(result, whole)
+  claim every segment in result {
+    segment.report.as_of == whole.as_of and segment.report.min_size == whole.min_size
+  }
+
   groups = segments.split(activity, whole.since, whole.triangle.current)
   parts = groups.map(group => Segment { name: group.name, report: whole.narrowed_to(group.users) })
+  prove every signup: Week, visit: Week {
+    if whole.since <= signup <= visit <= whole.triangle.current {
+      parts.sum(segment => segment.report.triangle.count_at(signup, visit))
+        == whole.triangle.count_at(signup, visit)
+    }
+  } by {
+    if whole.since <= signup <= visit <= whole.triangle.current {
+      cell_is_counted(whole.triangle, activity.users.values(), whole.since, signup, visit)
+      prove every at in 0..parts.size {
+        parts[at].report.triangle.count_at(signup, visit) == groups[at].in_cell(signup, visit)
+      } by {
+        cell_is_counted(parts[at].report.triangle, groups[at].users, whole.since, signup, visit)
+      }
+    }
+  }
+
+  parts
+}
+
+pub fn build(activity: Activity, whole: Report, take column: Text) -> Breakdown {
+  proved require whole.triangle.is_table_of(activity.users.values(), whole.since)
+  claim add_up(result.segments, whole)
+  claim every segment in result.segments {
+    segment.report.as_of == whole.as_of and segment.report.min_size == whole.min_size
+  }
+
+  parts = report_on_each(activity, whole)
   bases = parts.map(segment => segment.report.patterns.basis.within(whole.patterns.basis))
   var built = Breakdown { column, explained: explain(whole, parts, bases), segments: parts }
   if whole.patterns.trend is some(headline) {

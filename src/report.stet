@@ -40,6 +40,7 @@ pub type Report {
   pub readonly caveats: List<Text>,
 }
   claim @left_out.is_told_in(@caveats)
+  claim @triangle.current == week_of(@as_of)
   claim @patterns.spares_small_cohorts(@triangle, @min_size)
 
   // A cell is among the finished ones exactly if its Sunday was over before the report's day.
@@ -73,6 +74,7 @@ pub fn build(activity: Activity, settings: Settings) -> Report {
   claim if succeeds {
     result.triangle.is_table_of(activity.users.values(), settings.first_week())
       and result.triangle.current == week_of(result.as_of)
+      and result.since == settings.first_week()
   }
 
   // A log is only refused if nobody did, or if its day isn't given and it has misdated events.
@@ -129,6 +131,10 @@ pub fn build(activity: Activity, settings: Settings) -> Report {
 
 // The report on some of the users. Its day and what it left out are still the whole log's.
 pub fn Report.narrowed_to(self, users: [User]) -> Report {
+  claim result.triangle.is_table_of(users, @since) and result.triangle.current == @triangle.current
+  claim result.as_of == @as_of and result.min_size == @min_size and result.caveats == @caveats
+  claim identical(result.patterns, patterns.find(result.triangle, @min_size))
+
   counts = triangle.count(users, @since, @triangle.current)
   found = patterns.find(counts, @min_size)
   Report { ..self, triangle: counts, patterns: found }
@@ -136,6 +142,8 @@ pub fn Report.narrowed_to(self, users: [User]) -> Report {
 
 // This is none if the segment has no sign-ups in the weeks shown.
 pub fn Report.only(self, activity: Activity, take scope: Scope) -> Report? {
+  claim if result is some(alone) { alone.as_of == @as_of and alone.min_size == @min_size }
+
   users = segments.users_of(activity, @since, @triangle.current, scope.segment)
   if users.is_empty() { return none }
 

@@ -1,5 +1,6 @@
 // Sorts the users who are shown into segments, by the label of their earliest sign-up.
 import ./activity { Activity, User }
+import ./triangle { is_in_cell }
 import ./weeks { Week }
 
 const most_named = 8
@@ -10,9 +11,32 @@ pub data Group { name: Text, users: List<User> }
 
 data Member { segment: Str, user: read User }
 
+spec fn in_cell(all: [Member], signup: Week, visit: Week) -> Int {
+  all.count(member => is_in_cell(member.user, signup, visit))
+}
+
+pub spec fn Group.in_cell(self, signup: Week, visit: Week) -> Int {
+  @users.count(user => is_in_cell(user, signup, visit))
+}
+
 fn members(activity: Activity, since: Week) -> List<Member> {
+  claim every signup: Week, visit: Week {
+    if signup >= since {
+      in_cell(result, signup, visit)
+        == activity.users.values().count(user => is_in_cell(user, signup, visit))
+    }
+  }
+
   var all = List<Member>()
   for name, user in activity.users {
+    invariant every signup: Week, visit: Week {
+      if signup >= since {
+        in_cell(all, signup, visit)
+            + _rest.entry_list().count(left => is_in_cell(left.value, signup, visit))
+          == activity.users.values().count(one => is_in_cell(one, signup, visit))
+      }
+    }
+
     if not (user.signup is some(week) and week >= since) { continue }
     origin = activity.origins.get(name) else panic("every sign-up has a label")
     all.push(Member { segment: if origin.label.is_empty() { blank } else { origin.label }, user })
@@ -41,8 +65,23 @@ fn users_where(all: [Member], is_wanted: fn(Str) -> Bool) -> List<User> {
 
 // The named segments in order, and then the pool if anyone is left for it.
 pub fn split(activity: Activity, since: Week, current: Week) -> List<Group> {
+  // Nobody is lost or counted twice, in any cell.
+  claim every signup: Week, visit: Week {
+    if signup >= since {
+      result.sum(group => group.in_cell(signup, visit))
+        == activity.users.values().count(user => is_in_cell(user, signup, visit))
+    }
+  }
+
   var rest = members(activity, since), groups = List<Group>()
   for name in named(rest, current) {
+    invariant every signup: Week, visit: Week {
+      if signup >= since {
+        groups.sum(group => group.in_cell(signup, visit)) + in_cell(rest, signup, visit)
+          == activity.users.values().count(user => is_in_cell(user, signup, visit))
+      }
+    }
+
     groups.push(Group { name, users: users_where(rest, segment => segment == name) })
     rest = rest.filter(member => member.segment != name)
   }

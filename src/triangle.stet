@@ -106,6 +106,29 @@ pub proof fn visit_is_shown(counts: Triangle, users: [User], since: Week, user: 
   claim if user.signup is some(week) and since <= week < visit { counts.shows_visit(week, visit) }
 }
 
+// Who belongs in the cell for two weeks. If they're the same, that's the cohort's size.
+pub spec fn is_in_cell(user: User, signup: Week, visit: Week) -> Bool {
+  user.signup == signup and (visit == signup or user.visited(visit))
+}
+
+// The count in that cell, which is 0 if there's no such row.
+pub spec fn Triangle.count_at(self, signup: Week, visit: Week) -> Int {
+  cohort = @cohorts.first_where(row => row.week == signup) else return 0
+  if visit == signup { return cohort.size }
+  cohort.finished.get(visit - signup - 1) else cohort.so_far else 0
+}
+
+pub proof fn cell_is_counted(
+  counts: Triangle,
+  users: [User],
+  since: Week,
+  signup: Week,
+  visit: Week,
+) {
+  require counts.is_table_of(users, since) and since <= signup <= visit <= counts.current
+  claim counts.count_at(signup, visit) == users.count(user => is_in_cell(user, signup, visit))
+}
+
 // Counts the cohorts from the week `since` to the unfinished week `current`.
 pub fn count(users: [User], since: Week, current: Week) -> Triangle {
   claim result.current == current and result.is_table_of(users, since)
