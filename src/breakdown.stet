@@ -93,8 +93,6 @@ fn report_on_each(activity: Activity, whole: Report) -> List<Segment> {
       cell_is_counted(whole.triangle, activity.users.values(), whole.since, signup, visit)
       prove every at in 0..parts.size {
         parts[at].report.triangle.count_at(signup, visit) == groups[at].in_cell(signup, visit)
-      } by {
-        cell_is_counted(parts[at].report.triangle, groups[at].users, whole.since, signup, visit)
       }
     }
   }
