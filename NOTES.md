@@ -90,8 +90,14 @@
   are the whole log's, and a last line counts the other segments' users in the weeks shown.
 - The like-for-like verdict is on the headline's halves, and takes as much evidence. A segment's own
   unusual weeks are evened out, its passing or too-early cohorts left out, and its small ones count.
-- A segment isn't compared if either half has fewer of its users than the minimum size.
+- A segment isn't compared if either half has fewer of its users than the minimum size, not counting
+  those in its passing or too-early cohorts.
+- A week that's unusual in the whole log is evened out in each segment too, by that segment's own
+  turnout. A segment's silent week counts as ordinary, unless it's clearly off or is such a week.
 - The "Mix" line is for the segment whose share of the halves' users rose most, if by 5 points or more
   before rounding. Here and in "ordinary for its mix", a tie goes to the earlier segment.
 - A weak or strong cohort is ordinary for its mix if, like for like, it's under a third as far off the
-  cohorts around it. Segments that those lack aren't compared.
+  cohorts around it. Segments that those lack aren't compared. A segment's level there is its median
+  cohort's, or their mean if most never have five active users.
+- A name's control characters and direction marks are shown as �. The text never shortens a name. The
+  picture cuts a long one in the middle, has it whole in a tooltip, and widens to fit its lines.
