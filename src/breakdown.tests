@@ -408,3 +408,86 @@ test "a segment's own lines are those that --only gives" {
   expect text_table.render(alone)
     .ends_with("\n\n{own.join("\n")}\nLeft out: 800 users in other segments.\n")
 }
+
+// Eight countries that are alike, and are listed if these others are smaller.
+fn after_eight(listed: Exact, others: [(Str, Exact)]) -> List<(Str, Exact)> {
+  "au br ca de es fr gb us".split(' ').map(name => (name, copy listed)) + others
+}
+
+// The lines that compare the segments, without each one's own.
+fn compared(segments: [(Str, Exact)]) -> List<Text> {
+  starts = ["Like for like: ", "Mix: ", "Not compared: ", "The cohort of "]
+  lines_for(segments, "").filter(line => starts.any(start => line.starts_with(start)))
+}
+
+// Ten cohorts, with each half's users and share.
+fn halved(older: (Int, F64), newer: (Int, F64)) -> Exact {
+  staged([(5, older.0, older.1), (5, newer.0, newer.1)])
+}
+
+const steady_country = staged([(10, 20, 0.6)])
+const small_country = staged([(10, 10, 0.6)])
+
+test "a launch in a pooled country is no decline" {
+  launch = after_eight(steady_country, [("nz", small_country), ("pt", halved((0, 0.0), (35, 0.2)))])
+  expect compared(launch)
+    == [no_difference, "Mix: pt went from 0% to 17% of users.", "Not compared: 1 pooled segment."]
+
+  // The pool's row and its own line don't allow for its mix.
+  expect lines_for(launch, "(other)") == [
+    "(other)    275  35%  36%  37%  40%  45%  60%  60%  60%  60%  60%",
+    "(other): No clear difference between newer and older users. Cohorts since 2025-02-24 are as active as older ones at the same age.",
+  ]
+}
+
+test "nor is a shift from one pooled country to another" {
+  pooled = [("nz", halved((30, 1.0), (6, 1.0))), ("pt", halved((6, 0.0), (30, 0.0)))]
+  expect compared(after_eight(steady_country, pooled))
+    == [no_difference, "Mix: pt went from 3% to 15% of users."]
+}
+
+test "a shift in the pool doesn't hide a loss in it" {
+  pooled = [("nz", halved((10, 0.9), (60, 0.5))), ("pt", halved((60, 0.2), (10, 0.1)))]
+  expect compared(after_eight(staged([(10, 40, 0.6)]), pooled)) == [
+    "Like for like: Newer users leave sooner. Cohorts since 2025-02-10 are 10% less active than older ones at the same age.",
+    "Mix: nz went from 3% to 15% of users.",
+  ]
+}
+
+test "a campaign in a pooled country is ordinary for its mix" {
+  pooled = [("nz", small_country), ("pt", staged([(4, 0, 0.0), (1, 150, 0.2), (5, 0, 0.0)]))]
+  expect compared(after_eight(steady_country, pooled)) == [
+    no_difference,
+    "Not compared: 1 pooled segment.",
+    "The cohort of 2025-02-03 is ordinary for its mix: 47% pt, against 0% in the others.",
+  ]
+}
+
+test "a pooled segment takes the minimum size in each half, or is counted after the names" {
+  var segments = after_eight(steady_country, [
+    ("ie", staged([(10, 6, 0.5)])),
+    ("it", staged([(9, 6, 1.0), (1, 5, 1.0)])),
+    ("jp", staged([(10, 5, 0.4)])),
+  ])
+  segments[7] = ("us", halved((0, 0.0), (40, 0.6)))
+  expect compared(segments) == [
+    no_difference,
+    "Mix: us went from 0% to 20% of users.",
+    "Not compared: us, 2 pooled segments.",
+  ]
+}
+
+test "there's no verdict if each user is a segment" {
+  plain = planted.log_of(staged([(3, 40, 0.6), (3, 40, 0.3)]).counted())
+  var log = Activity(plain.cutoff)
+  for user, known in plain.users {
+    signup = known.signup else panic("everyone signed up")
+    log.record(Event { user, kind: :signup, day: weeks.start_of(signup), label: user })
+    for week in known.visits {
+      log.record(Event { user, kind: :visit, day: weeks.start_of(week) })
+    }
+  }
+
+  expect lines_of(log).filter(line => not line.starts_with("u") and not line.starts_with("("))
+    == ["Not compared: u0-0, u0-1, u0-10, u0-11, u0-12, u0-13, u0-14, u0-15, 232 pooled segments."]
+}
