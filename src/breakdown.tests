@@ -7,6 +7,7 @@ import ./planted { Exact, in_a_row, staged }
 import ./report { Scope, Settings }
 import ./sample
 import ./text_table
+import ./triangle { Share }
 
 // A plain model of the segments, by the words of README.md. Day 0 is a Monday, and the log is
 // exported on day 30, so week 4 is unfinished.
@@ -490,4 +491,94 @@ test "there's no verdict if each user is a segment" {
 
   expect lines_of(log).filter(line => not line.starts_with("u") and not line.starts_with("("))
     == ["Not compared: u0-0, u0-1, u0-10, u0-11, u0-12, u0-13, u0-14, u0-15, 232 pooled segments."]
+}
+
+// A cohort's users, in fours so that every share is exact.
+type Fours = Int where 0 <= it <= 5
+
+// A segment whose cohorts are alike within each half.
+data Halved { older: (Fours, Quarters), newer: (Fours, Quarters) }
+
+fn Halved.exact(self) -> Exact {
+  halved((4 * @older.0, F64(@older.1) / 4.0), (4 * @newer.0, F64(@newer.1) / 4.0))
+}
+
+fn Halved.size(self) -> Int { @older.0 + @newer.0 }
+
+// Five cohorts of 8 reach the minimum size, and five of 4 don't.
+fn Halved.is_compared(self) -> Bool { min(@older.0, @newer.0) >= 2 }
+
+// These model the lines by the words of README.md, for segments that are in order.
+fn modeled_mix(all: [(Text, Halved)]) -> List<Text> {
+  (before, after) = (all.sum(((_, one)) => one.older.0), all.sum(((_, one)) => one.newer.0))
+  rises = all.map(((_, one)) => one.newer.0 * before - one.older.0 * after)
+  at = rises.find_where(rise => rises.all(other => other <= rise)) else panic("one is largest")
+  if 20 * rises[at] < before * after { return [] }
+
+  (name, one) = all[at]
+  was = Share { active: one.older.0, users: before }
+  now = Share { active: one.newer.0, users: after }
+  ["Mix: {name} went from {was.percent()} to {now.percent()} of users."]
+}
+
+fn modeled_not_compared(all: [(Text, Halved)]) -> List<Text> {
+  var missing = List<Text>(), pooled = 0
+  for at, (name, one) in all {
+    if one.is_compared() { continue }
+    if all.size > 8 and (at >= 8 or name == "(other)") { pooled += 1 } else { missing.push(name) }
+  }
+
+  if pooled == 1 { missing.push("1 pooled segment") }
+  if pooled > 1 { missing.push("{pooled} pooled segments") }
+  if missing.is_empty() { [] } else { ["Not compared: {missing.join(", ")}."] }
+}
+
+fn modeled_percent(all: [(Text, Halved)]) -> F64 {
+  kept = all.map(((_, one)) => one).filter(one => one.is_compared())
+  observed = kept.sum(one => one.newer.0 * one.newer.1)
+  100.0 * (F64(observed) / F64(kept.sum(one => one.newer.0 * one.older.1)) - 1.0)
+}
+
+// How much more active a verdict says that the newer half is.
+fn percent_in(lead: Str) -> F64 {
+  (head, some(tail)) = lead.cut('%') else return 0.0
+  size = head.cut_last(' ').1?.to_float() else panic("a number comes before it")
+  if tail.starts_with(" less") { -size } else { size }
+}
+
+test "each segment, listed or pooled, is compared with itself or is said not to be" (
+  drawn: [Halved; 12],
+) {
+  set_time_limit(120s)
+
+  // With these two, there are always halves and a verdict.
+  steady = Halved { older: (4, 2), newer: (4, 2) }
+  var all: List<(Text, Halved)> = [("y", steady), ("z", steady)]
+  for at, one in drawn {
+    if one.size() > 0 {
+      all.push((if at == 0 { "(other)" } else { "s{at}" }, one))
+    }
+  }
+
+  all.sort_by(((name, one)) => (-one.size(), name[..]))
+  lines = compared(all.map(((name, one)) => (name[..], one.exact())))
+  expect (percent_in(lines[0]) - modeled_percent(all)).abs() < 0.501
+  expect lines[1..] == modeled_mix(all) + modeled_not_compared(all)
+}
+
+// A segment whose users are always as active, however many of them there are.
+data Steady { fours: [Fours; 8], level: Quarters }
+
+fn Steady.exact(self) -> Exact {
+  staged(@fours.map(fours => (1, 4 * fours, F64(@level) / 4.0)))
+}
+
+test "no change of mix, in the list or the pool, moves the verdict off no difference" (
+  drawn: [Steady; 4],
+) {
+  set_time_limit(120s)
+  others = ["nz", "pt", "se", "za"]
+  segments =
+    after_eight(staged([(8, 12, 0.5)]), List.filled_by(4, at => (others[at], drawn[at].exact())))
+  for lead in lines_for(segments, "Like") { expect lead.contains(" as active as ") }
 }
