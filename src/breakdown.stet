@@ -2,15 +2,16 @@
 import ./activity { Activity }
 import ./findings { Verdict }
 import ./like_for_like { Pair }
-import ./mix { Shift }
+import ./mix { Presence, Shift }
 import ./patterns { Basis }
 import ./report { Report }
-import ./segments
+import ./segments { Pooled }
 import ./trend { Trend }
-import ./triangle { cell_is_counted }
+import ./triangle { Triangle, cell_is_counted }
 import ./weeks { Week }
 
-pub data Segment { name: Text, report: Report }
+// A listed segment, or else the pool and the segments in it.
+pub data Segment { name: Text, report: Report, pooled: List<Pooled> }
 
 pub data Breakdown {
   column: Text,
@@ -24,8 +25,24 @@ pub data Breakdown {
 // A weak or strong cohort that's ordinary for its mix, and the shift to it from the other cohorts.
 pub data Explained { week: Week, shift: Shift }
 
-fn mix_of(parts: [Segment], signups: [Week]) -> List<Int> {
-  parts.map(segment => segment.report.triangle.users_in(signups))
+fn Segment.is_pool(self) -> Bool { not @pooled.is_empty() }
+
+fn presence(segment: Str, counts: Triangle, before: [Week], after: [Week]) -> Presence {
+  Presence {
+    segment,
+    size: counts.users() - counts.users_in([counts.current]),
+    before: counts.users_in(before),
+    after: counts.users_in(after),
+  }
+}
+
+// The segment, listed or pooled, whose share rose most from some cohorts to others.
+fn largest_rise(parts: [Segment], before: [Week], after: [Week]) -> Shift {
+  mix.largest_rise(parts.flat_map(segment => if segment.is_pool() {
+    segment.pooled.map(one => presence(one.name, one.counts, before, after))
+  } else {
+    [presence(segment.name, segment.report.triangle, before, after)]
+  }))
 }
 
 // Each segment has a basis.
@@ -37,8 +54,8 @@ fn explain(whole: Report, parts: [Segment], bases: [Basis]) -> List<Explained> {
     week = cohorts[effect.row]
     ratio = effect.to_neighbors else panic("whatever is flagged was compared with something")
     if like_for_like.is_ordinary(week, ratio, effect.neighbors.map(row => cohorts[row]), bases) {
-      others = mix_of(parts, cohorts.filter(other => other != week))
-      explained.push(Explained { week, shift: mix.largest_rise(others, mix_of(parts, [week])) })
+      others = cohorts.filter(other => other != week)
+      explained.push(Explained { week, shift: largest_rise(parts, others, [week]) })
     }
   }
 
@@ -47,7 +64,7 @@ fn explain(whole: Report, parts: [Segment], bases: [Basis]) -> List<Explained> {
 
 fn Breakdown.compare_halves(edit self, headline: Trend, bases: [Basis], min_size: Int) {
   halves = headline.halves
-  shift = mix.largest_rise(mix_of(@segments, halves.older), mix_of(@segments, halves.newer))
+  shift = largest_rise(@segments, halves.older, halves.newer)
   if shift.is_large() { @shift = shift }
 
   var pairs = List<Pair>()
@@ -82,7 +99,12 @@ fn report_on_each(activity: Activity, whole: Report) -> List<Segment> {
   }
 
   groups = segments.split(activity, whole.since, whole.triangle.current)
-  parts = groups.map(group => Segment { name: group.name, report: whole.narrowed_to(group.users) })
+  parts = groups.map(group => Segment {
+    name: group.name,
+    report: whole.narrowed_to(group.users),
+    pooled: group.pooled(whole.triangle.current),
+  })
+
   prove every signup: Week, visit: Week {
     if whole.since <= signup <= visit <= whole.triangle.current {
       parts.sum(segment => segment.report.triangle.count_at(signup, visit))
@@ -129,7 +151,7 @@ fn own_lines(report: Report) -> List<Text> {
 pub fn Breakdown.lines(self, show: fn(Str) -> Text) -> List<Text> {
   var lines = List<Text>()
   if @shift is some(shift) {
-    name = show(@segments[shift.segment].name)
+    name = show(shift.segment)
     lines.push(
       "Mix: {name} went from {shift.before.percent()} to {shift.after.percent()} of users."
     )
@@ -142,7 +164,7 @@ pub fn Breakdown.lines(self, show: fn(Str) -> Text) -> List<Text> {
   for cohort in @explained {
     Shift { segment, before, after } = cohort.shift
     lines.push(
-      "The cohort of {weeks.monday(cohort.week)} is ordinary for its mix: {after.percent()} {show(@segments[segment].name)}, against {before.percent()} in the others."
+      "The cohort of {weeks.monday(cohort.week)} is ordinary for its mix: {after.percent()} {show(segment)}, against {before.percent()} in the others."
     )
   }
 

@@ -1,13 +1,20 @@
 // Sorts the users who are shown into segments, by the label of their earliest sign-up.
 import ./activity { Activity, User }
-import ./triangle { is_in_cell }
+import ./triangle { Triangle, is_in_cell }
 import ./weeks { Week }
 
 const most_named = 8
 const blank = "(blank)"
 const pool = "(other)"
 
-pub data Group { name: Text, users: List<User> }
+pub data Group {
+  name: Text,
+  users: List<User>,
+  labels: List<Text> = [],  // In the pool, each user's own segment.
+}
+
+// A segment that's in the pool.
+pub data Pooled { name: Text, counts: Triangle }
 
 data Member { segment: Str, user: read User }
 
@@ -87,10 +94,23 @@ pub fn split(activity: Activity, since: Week, current: Week) -> List<Group> {
   }
 
   if not rest.is_empty() {
-    groups.push(Group { name: pool, users: users_where(rest, _ => true) })
+    labels: List<Text> = rest.map(member => "{member.segment}")
+    groups.push(Group { name: pool, users: users_where(rest, _ => true), labels })
   }
 
   groups
+}
+
+// The segments in this group, if it's the pool.
+pub fn Group.pooled(self, current: Week) -> List<Pooled> {
+  places = List.filled_by(@labels.size, at => at).group_by(at => @labels[at][..])
+  places.map((name, own) => {
+    users = own.map(at => copy @users[at])
+
+    // There may be a segment for each user, so the weeks before its first aren't searched.
+    first = users.filter_map(user => user.signup).min() else panic("a member has signed up")
+    Pooled { name, counts: triangle.count(users, first, current) }
+  })
 }
 
 // The users of one segment, which may be a pooled one or the pool.

@@ -182,7 +182,7 @@ pub fn Cohort.share(self, active: Int) -> Share { Share { active, users: @size }
 pub fn Triangle.users(self) -> Int { @cohorts.sum(cohort => cohort.size) }
 
 pub fn Triangle.users_in(self, signups: [Week]) -> Int {
-  @cohorts.filter(cohort => signups.has(cohort.week)).sum(cohort => cohort.size)
+  @cohorts.sum(cohort => if signups.has(cohort.week) { cohort.size } else { 0 })
 }
 
 // The most weeks that any cohort has been followed for, including the unfinished one.
