@@ -1,7 +1,7 @@
 // A report on each segment of a log, and what's said about them all.
 import ./activity { Activity }
 import ./findings { Verdict }
-import ./like_for_like { Pair }
+import ./like_for_like { Panel }
 import ./mix { Presence, Shift }
 import ./patterns { Basis }
 import ./report { Report }
@@ -19,6 +19,7 @@ pub data Breakdown {
   shift: Shift? = none,      // From the headline's older half to its newer, if it's large.
   verdict: Verdict? = none,  // Like for like.
   not_compared: List<Text> = [],
+  pooled_not_compared: Int = 0,
   explained: List<Explained>,
 }
 
@@ -67,16 +68,21 @@ fn Breakdown.compare_halves(edit self, headline: Trend, bases: [Basis], min_size
   shift = largest_rise(@segments, halves.older, halves.newer)
   if shift.is_large() { @shift = shift }
 
-  var pairs = List<Pair>()
+  var panels = List<Panel>()
   for at, segment in @segments {
-    match like_for_like.pair(segment.report.triangle, bases[at], halves, min_size) {
-      some(pair) => pairs.push(pair)
-      none => @not_compared.push(segment.name)
+    if segment.is_pool() {
+      panel = like_for_like.pooled(segment.pooled, bases[at], halves, min_size)
+      @pooled_not_compared += segment.pooled.size - panel.pairs.size
+      panels.push(panel)
+    } else {
+      panel = like_for_like.listed(segment.report.triangle, bases[at], halves, min_size)
+      if panel.pairs.is_empty() { @not_compared.push(segment.name) }
+      panels.push(panel)
     }
   }
 
-  if not pairs.is_empty() {
-    @verdict = findings.verdict(like_for_like.compare(headline, pairs))
+  if panels.any(panel => not panel.pairs.is_empty()) {
+    @verdict = findings.verdict(like_for_like.compare(headline, panels))
   }
 }
 
@@ -157,9 +163,12 @@ pub fn Breakdown.lines(self, show: fn(Str) -> Text) -> List<Text> {
     )
   }
 
-  if not @not_compared.is_empty() {
-    lines.push("Not compared: {@not_compared.map(name => show(name)).join(", ")}.")
+  var missing = @not_compared.map(name => show(name))
+  if @pooled_not_compared > 0 {
+    missing.push(@pooled_not_compared.with_noun("pooled segment", "pooled segments"))
   }
+
+  if not missing.is_empty() { lines.push("Not compared: {missing.join(", ")}.") }
 
   for cohort in @explained {
     Shift { segment, before, after } = cohort.shift

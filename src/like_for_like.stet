@@ -4,17 +4,16 @@ import ./evidence { Direction }
 import ./fit { Fit }
 import ./patterns { Basis }
 import ./rows
+import ./segments { Pooled }
 import ./trend { Halves, Trend, least_change, least_score }
 import ./triangle { Cohort, Triangle }
 import ./weeks { Week }
 
-// A segment's cohorts in each of the headline's halves, and the fit that evens out its weeks.
-pub data Pair {
-  older: List<Cohort>,
-  newer: List<Cohort>,
-  fitted: Fit,
-  turnout_errors: Map<Week, F64>,
-}
+// A segment's cohorts in each of the headline's halves.
+pub data Pair { older: List<Cohort>, newer: List<Cohort> }
+
+// Segments whose weeks are evened out by one fit: a listed one, or those in the pool.
+pub data Panel { pairs: List<Pair>, fitted: Fit, turnout_errors: Map<Week, F64> }
 
 // The relative standard error of each turnout that isn't taken as 1. It's a ratio to ordinary
 // weeks, which may be just as thin, and a busy week goes by the users that one of those would have
@@ -29,7 +28,7 @@ fn turnout_errors(basis: Basis) -> Map<Week, F64> {
 }
 
 // This is none if either half has too few users. Small cohorts count, and passing ones don't.
-pub fn pair(counts: Triangle, basis: Basis, halves: Halves, min_size: Int) -> Pair? {
+fn pair(counts: Triangle, basis: Basis, halves: Halves, min_size: Int) -> Pair? {
   kept = counts.finished_part().cohorts.filter(cohort => not basis.passing.has(cohort.week))
   older = kept.filter(cohort => halves.older.has(cohort.week))
   newer = kept.filter(cohort => halves.newer.has(cohort.week))
@@ -37,7 +36,19 @@ pub fn pair(counts: Triangle, basis: Basis, halves: Halves, min_size: Int) -> Pa
     return none
   }
 
-  Pair { older, newer, fitted: basis.fitted, turnout_errors: turnout_errors(basis) }
+  Pair { older, newer }
+}
+
+// It has no pair if the segment isn't compared.
+pub fn listed(counts: Triangle, basis: Basis, halves: Halves, min_size: Int) -> Panel {
+  pairs: List<Pair> = if pair(counts, basis, halves, min_size) is some(one) { [one] } else { [] }
+  Panel { pairs, fitted: basis.fitted, turnout_errors: turnout_errors(basis) }
+}
+
+// There may be thousands of pooled segments, each too thin to fit, so they go by the pool's basis.
+pub fn pooled(segments: [Pooled], basis: Basis, halves: Halves, min_size: Int) -> Panel {
+  pairs = segments.filter_map(one => pair(one.counts, basis, halves, min_size))
+  Panel { pairs, fitted: basis.fitted, turnout_errors: turnout_errors(basis) }
 }
 
 // A half's cells at one age, as they would have been at an ordinary turnout.
@@ -91,7 +102,7 @@ fn variance(half: [Cohort], matches: [Match], fitted: Fit, weight: fn(Match) -> 
 }
 
 // How far a half's share at one age would move, relatively, if every turnout erred the same way.
-fn Pair.turnout_error(self, half: [Cohort], age: Int, total: Tally) -> F64 {
+fn Panel.turnout_error(self, half: [Cohort], age: Int, total: Tally) -> F64 {
   errors = half.map(cohort => {
     F64(cohort.size) * (@turnout_errors.get(Week(cohort.week + age)) else 0.0)
   })
@@ -104,31 +115,39 @@ data Gap {
   observed: F64,
   expected: F64,
   variance: F64,
+  evening: F64,      // The standard error that's owed to the turnouts.
   slump_error: F64,  // The standard error that's owed to a slump that may have been misread.
 }
 
-fn Pair.gap(self) -> Gap {
+fn Pair.matches(self, fitted: Fit) -> List<Match> {
   var matches = List<Match>()
   for age in 1..=@newer[0].finished.size {
-    older = tally(@older, age, @fitted) else continue
-    newer = tally(@newer, age, @fitted) else continue
+    older = tally(@older, age, fitted) else continue
+    newer = tally(@newer, age, fitted) else continue
     matches.push(Match { age, older, newer })
   }
 
-  sampling = variance(@newer, matches, @fitted, _ => 1.0)
-    + variance(@older, matches, @fitted, both => both.newer.users / both.older.users)
+  matches
+}
+
+fn Panel.gap(self, one: Pair) -> Gap {
+  matches = one.matches(@fitted)
+  sampling = variance(one.newer, matches, @fitted, _ => 1.0)
+    + variance(one.older, matches, @fitted, both => both.newer.users / both.older.users)
 
   // The turnouts may rest on far fewer users than the counts that they move.
   evening = matches.sum(both => {
     max(both.expected(), both.newer.active) * (
-      @turnout_error(@newer, both.age, both.newer) - @turnout_error(@older, both.age, both.older)
+      @turnout_error(one.newer, both.age, both.newer)
+        - @turnout_error(one.older, both.age, both.older)
     )
   })
 
   Gap {
     observed: matches.sum(both => both.newer.active),
     expected: matches.sum(both => both.expected()),
-    variance: sampling + evening * evening,
+    variance: sampling,
+    evening,
     slump_error: max(@fitted.drift_doubt, 0.0).sqrt()
       * matches.sum(both => both.expected() * (both.newer.mean_week() - both.older.mean_week())),
   }
@@ -136,13 +155,16 @@ fn Pair.gap(self) -> Gap {
 
 // The headline with its ratio and direction worked out like for like. As there, this is none if
 // nobody came back.
-pub fn compare(headline: Trend, pairs: [Pair]) -> Trend? {
-  gaps = pairs.map(one => one.gap())
+pub fn compare(headline: Trend, panels: [Panel]) -> Trend? {
+  by_panel = panels.map(panel => panel.pairs.map(one => panel.gap(one)))
+  gaps = by_panel.flat_map(own => own)
   (observed, expected) = (gaps.sum(gap => gap.observed), gaps.sum(gap => gap.expected))
   if observed == 0.0 and expected == 0.0 { return none }
 
-  // Segments have different users, but may have the same slump.
-  error = (gaps.sum(gap => gap.variance) + gaps.sum(gap => gap.slump_error).powi(2)).sqrt()
+  // Segments have different users, but a panel's have the same turnouts, and all may have the same
+  // slump.
+  apart = by_panel.sum(own => own.sum(gap => gap.variance) + own.sum(gap => gap.evening).powi(2))
+  error = (apart + gaps.sum(gap => gap.slump_error).powi(2)).sqrt()
   side: Direction = if observed < expected { :low } else { :high }
   is_clear = side.is_off(observed, expected, least_change)
     and (observed - expected).abs() >= least_score * error

@@ -52,10 +52,10 @@ fn Story.trends(self, seed: Int) -> (Trend, Trend)? {
 
   whole = patterns.find(Triangle { current, cohorts }, 30)
   headline = try whole.trend
-  pairs = parts.filter_map(
-    part => pair(part, patterns.find(part, 30).basis.within(whole.basis), headline.halves, 30)
+  panels = parts.map(
+    part => listed(part, patterns.find(part, 30).basis.within(whole.basis), headline.halves, 30)
   )
-  (headline, try compare(headline, pairs))
+  (headline, try compare(headline, panels))
 }
 
 fn Story.verdicts(self, seed: Int) -> (Direction?, Direction?) {
