@@ -1,7 +1,7 @@
 // A report on each segment of a log, and what's said about them all.
 import ./activity { Activity }
 import ./findings { Verdict }
-import ./like_for_like { Panel }
+import ./like_for_like { Panel, Part }
 import ./mix { Presence, Shift }
 import ./patterns { Basis }
 import ./report { Report }
@@ -46,6 +46,15 @@ fn largest_rise(parts: [Segment], before: [Week], after: [Week]) -> Shift {
   }))
 }
 
+// Each segment's part in a cohort, unless the cohorts around it lack that segment.
+fn Segment.parts_in(self, basis: Basis, cohort: Week, around: [Week]) -> List<Part> {
+  if @is_pool() {
+    return @pooled.filter_map(one => like_for_like.pooled_part(one.counts, basis, cohort, around))
+  }
+
+  if like_for_like.listed_part(basis, cohort, around) is some(found) { [found] } else { [] }
+}
+
 // Each segment has a basis.
 fn explain(whole: Report, parts: [Segment], bases: [Basis]) -> List<Explained> {
   cohorts = whole.triangle.finished_part().cohorts.map(cohort => cohort.week)
@@ -54,7 +63,10 @@ fn explain(whole: Report, parts: [Segment], bases: [Basis]) -> List<Explained> {
     if effect.flag is none { continue }
     week = cohorts[effect.row]
     ratio = effect.to_neighbors else panic("whatever is flagged was compared with something")
-    if like_for_like.is_ordinary(week, ratio, effect.neighbors.map(row => cohorts[row]), bases) {
+    around = effect.neighbors.map(row => cohorts[row])
+    var found = List<Part>()
+    for at, segment in parts { found.append(segment.parts_in(bases[at], week, around)) }
+    if like_for_like.is_ordinary(ratio, found) {
       others = cohorts.filter(other => other != week)
       explained.push(Explained { week, shift: largest_rise(parts, others, [week]) })
     }

@@ -493,6 +493,36 @@ test "there's no verdict if each user is a segment" {
     == ["Not compared: u0-0, u0-1, u0-10, u0-11, u0-12, u0-13, u0-14, u0-15, 232 pooled segments."]
 }
 
+const large_country = staged([(10, 100, 0.6)])
+
+test "a pooled segment is measured against its own users in the cohorts around" {
+  // The cohort is 38% or 39% below the others, and like for like 11% or 14%.
+  for (share, lines) in [(0.1, 1), (0.08, 0)] {
+    pooled = [("nz", staged([(10, 5, 0.6)])), ("pt", third_apart((20, 0.2), (700, share)))]
+    expect explained(after_eight(large_country, pooled)).size == lines
+  }
+
+  // It was weak in the only pooled segment that's in it, which is usually the better one.
+  swapped = [("nz", third_apart((10, 0.9), (800, 0.2))), ("pt", third_apart((90, 0.1), (0, 0.0)))]
+  expect explained(after_eight(large_country, swapped)).is_empty()
+}
+
+test "a pooled segment is compared fairly if it's thin, has its own curve or had an outage" {
+  shares = [0.0, 1.0, 0.25, 0.0, 0.0, 1.0, 0.0, 0.0, 0.0, 0.0]
+  thin = Exact { users: 1, shares, sizes: Map.of_pairs([(2, 800)]) }
+  steep = Exact { ..third_apart((20, 0.6), (800, 0.6)), decay: 1.0 }
+  cut_off = Exact { ..third_apart((20, 0.2), (800, 0.2)), week_factors: in_a_row(7, 1, 0.0) }
+  pooled = [("nz", small_country), ("pt", [thin, steep, cut_off][each(0..3)])]
+  [line] = explained(after_eight(large_country, pooled)) else panic("it's explained")
+  expect line.starts_with("50% pt, against ")
+}
+
+test "two poor campaigns in a pooled segment don't excuse each other" {
+  pt = staged([(2, 20, 0.5), (1, 400, 0.1), (2, 20, 0.5), (1, 400, 0.1), (4, 20, 0.5)])
+  segments = after_eight(large_country, [("nz", small_country), ("pt", pt)])
+  expect added_for(segments).count("(other): Weak cohort") == 2 and explained(segments).is_empty()
+}
+
 // A cohort's users, in fours so that every share is exact.
 type Fours = Int where 0 <= it <= 5
 

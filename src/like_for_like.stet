@@ -1,6 +1,6 @@
 // Asks the headline's question with the mix of segments held still. The newer half's activity is
 // set against what it would be if each user were as active as their segment's older half.
-import ./evidence { Direction }
+import ./evidence { Direction, median }
 import ./fit { Fit }
 import ./patterns { Basis }
 import ./rows
@@ -51,7 +51,7 @@ pub fn pooled(segments: [Pooled], basis: Basis, halves: Halves, min_size: Int) -
   Panel { pairs, fitted: basis.fitted, turnout_errors: turnout_errors(basis) }
 }
 
-// A half's cells at one age, as they would have been at an ordinary turnout.
+// One or more cells at one age, as they would have been at an ordinary turnout.
 data Tally { users: F64 = 0.0, active: F64 = 0.0, weeks: F64 = 0.0 }
 
 fn Tally.share(self) -> F64 { @active / @users }
@@ -65,13 +65,19 @@ fn turnout(cohort: Cohort, age: Int, fitted: Fit) -> F64? {
   if fitted.is_fitted(week) { fitted.turnout(week) } else { none }
 }
 
+fn evened_out(cohort: Cohort, age: Int, fitted: Fit) -> Tally? {
+  factor = try turnout(cohort, age, fitted)
+  users = F64(cohort.size)
+  Tally { users, active: F64(cohort.finished[age - 1]) / factor, weeks: users * F64(cohort.week) }
+}
+
 fn tally(half: [Cohort], age: Int, fitted: Fit) -> Tally? {
   var total = Tally {}
   for cohort in half {
-    factor = turnout(cohort, age, fitted) else continue
-    total.users += F64(cohort.size)
-    total.active += F64(cohort.finished[age - 1]) / factor
-    total.weeks += F64(cohort.size) * F64(cohort.week)
+    cell = evened_out(cohort, age, fitted) else continue
+    total.users += cell.users
+    total.active += cell.active
+    total.weeks += cell.weeks
   }
 
   if total.users > 0.0 { total } else { none }
@@ -175,15 +181,43 @@ pub fn compare(headline: Trend, panels: [Panel]) -> Trend? {
   }
 }
 
-// Whether a cohort, whose activity is `ratio` times that of the cohorts around it, is under a third
-// as far off them like for like. Segments that those lack aren't compared.
-pub fn is_ordinary(cohort: Week, ratio: F64, around: [Week], segments: [Basis]) -> Bool {
-  parts = segments.filter_map(basis => {
-    by_signup = basis.cells.group_by(cell => Week(cell.week - cell.age))
-    peers = around.filter_map(week => copy try by_signup.get(week))
-    rows.compare_in_segment(try by_signup.get(cohort), peers, basis.fitted)
-  })
+// One segment's active users in a cohort, beside those expected from the cohorts around it.
+pub data Part { observed: F64, expected: F64 }
 
+// This is none if the segment lacks that cohort, or those around it.
+pub fn listed_part(basis: Basis, cohort: Week, around: [Week]) -> Part? {
+  by_signup = basis.cells.group_by(cell => Week(cell.week - cell.age))
+  peers = around.filter_map(week => copy try by_signup.get(week))
+  found = try rows.compare_in_segment(try by_signup.get(cohort), peers, basis.fitted)
+  Part { observed: found.observed, expected: found.expected }
+}
+
+// The median of some cohorts' shares at one age, or their mean if they're too thin for that.
+fn typical_share(peers: [Tally]) -> F64? {
+  shares = peers.map(peer => peer.share())
+  is_thin = peers.count(peer => peer.active < rows.least_active_for_median) * 2 > peers.size
+  if is_thin { shares.sum() / F64(shares.size) } else { median(shares) }
+}
+
+// A pooled segment has no curve of its own, and may not be on the pool's, so it goes age by age.
+pub fn pooled_part(counts: Triangle, basis: Basis, cohort: Week, around: [Week]) -> Part? {
+  own = try counts.cohorts.first_where(one => one.week == cohort)
+  peers = counts.cohorts.filter(one => around.has(one.week))
+  var ages = List<Part>()
+  for at, active in own.finished {
+    factor = turnout(own, at + 1, basis.fitted) else continue
+    share =
+      typical_share(peers.filter_map(peer => evened_out(peer, at + 1, basis.fitted))) else continue
+    ages.push(Part { observed: F64(active), expected: F64(own.size) * share * factor })
+  }
+
+  if ages.is_empty() { return none }
+  Part { observed: ages.sum(age => age.observed), expected: ages.sum(age => age.expected) }
+}
+
+// Whether a cohort, whose activity is `ratio` times that of the cohorts around it, is under a third
+// as far off them like for like.
+pub fn is_ordinary(ratio: F64, parts: [Part]) -> Bool {
   if parts.is_empty() { return false }
   (observed, expected) = (parts.sum(part => part.observed), parts.sum(part => part.expected))
   observed == expected or 3.0 * (observed - expected).abs() < (ratio - 1.0).abs() * expected

@@ -18,7 +18,7 @@ const least_score_in_run = 2.0
 const least_change_from_drift = 0.1
 
 // The median of cohorts with fewer active users than this is too coarse, and is often 0.
-const least_active_for_median = 5.0
+pub const least_active_for_median = 5.0
 
 const same_users = Noise { has_same_users: true }
 
