@@ -75,7 +75,13 @@ fn explain(whole: Report, parts: [Segment], bases: [Basis]) -> List<Explained> {
   explained
 }
 
-fn Breakdown.compare_halves(edit self, headline: Trend, bases: [Basis], min_size: Int) {
+fn Breakdown.compare_halves(
+  edit self,
+  headline: Trend,
+  bases: [Basis],
+  whole: Basis,
+  min_size: Int,
+) {
   halves = headline.halves
   shift = largest_rise(@segments, halves.older, halves.newer)
   if shift.is_large() { @shift = shift }
@@ -83,7 +89,7 @@ fn Breakdown.compare_halves(edit self, headline: Trend, bases: [Basis], min_size
   var panels = List<Panel>()
   for at, segment in @segments {
     if segment.is_pool() {
-      panel = like_for_like.pooled(segment.pooled, bases[at], halves, min_size)
+      panel = like_for_like.pooled(segment.pooled, bases[at], whole, halves, min_size)
       @pooled_not_compared += segment.pooled.size - panel.pairs.size
       panels.push(panel)
     } else {
@@ -151,7 +157,7 @@ pub fn build(activity: Activity, whole: Report, take column: Text) -> Breakdown 
   bases = parts.map(segment => segment.report.patterns.basis.within(whole.patterns.basis))
   var built = Breakdown { column, explained: explain(whole, parts, bases), segments: parts }
   if whole.patterns.trend is some(headline) {
-    built.compare_halves(headline, bases, whole.min_size)
+    built.compare_halves(headline, bases, whole.patterns.basis, whole.min_size)
   }
 
   built

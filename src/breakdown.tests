@@ -596,11 +596,12 @@ test "each segment, listed or pooled, is compared with itself or is said not to 
   expect lines[1..] == modeled_mix(all) + modeled_not_compared(all)
 }
 
-// A segment whose users are always as active, however many of them there are.
-data Steady { fours: [Fours; 8], level: Quarters }
+// A segment whose users keep to one curve, however many of them there are.
+data Steady { fours: [Fours; 8], curve: [Quarters; 8] }
 
 fn Steady.exact(self) -> Exact {
-  staged(@fours.map(fours => (1, 4 * fours, F64(@level) / 4.0)))
+  sizes = staged(@fours.map(fours => (1, 4 * fours, 0.0))).sizes
+  Exact { ..planted.on_curve(0, @curve.map(level => 25.0 * F64(level))), sizes }
 }
 
 test "no change of mix, in the list or the pool, moves the verdict off no difference" (
@@ -611,4 +612,31 @@ test "no change of mix, in the list or the pool, moves the verdict off no differ
   segments =
     after_eight(staged([(8, 12, 0.5)]), List.filled_by(4, at => (others[at], drawn[at].exact())))
   for lead in lines_for(segments, "Like") { expect lead.contains(" as active as ") }
+}
+
+// The same for every segment.
+fn with_weeks(segments: [(Str, Exact)], week_factors: Map<Int, F64>) -> List<(Str, Exact)> {
+  segments.map(((name, exact)) => (name, Exact { ..exact, week_factors }))
+}
+
+test "an outage in the pool is evened out or left out, wherever its mix changes" {
+  set_time_limit(120s)
+  change = each(3, 5, 7)
+  pooled = with_weeks(
+    [
+      ("nz", staged([(change, 40, 0.75), (10 - change, 8, 0.75)])),
+      ("pt", staged([(change, 8, 0.25), (10 - change, 40, 0.25)])),
+    ],
+    in_a_row(each(2, 6, 9), each(1, 2), each(0.0, 0.5)),
+  )
+  expect lines_for(after_eight(staged([(10, 40, 0.6)]), pooled), "Like")[0]
+    .contains(" as active as ")
+}
+
+test "a loss in the pool keeps its size through an outage" {
+  pooled = [("nz", halved((10, 0.8), (60, 0.4))), ("pt", halved((60, 0.2), (10, 0.2)))]
+  segments = after_eight(staged([(10, 40, 0.6)]), pooled)
+  expect lines_for(with_weeks(segments, in_a_row(each(3, 8, 10), 1, 0.5)), "Like") == [
+    "Like for like: Newer users leave sooner. Cohorts since 2025-02-10 are 10% less active than older ones at the same age.",
+  ]
 }

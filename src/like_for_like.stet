@@ -1,7 +1,10 @@
 // Asks the headline's question with the mix of segments held still. The newer half's activity is
 // set against what it would be if each user were as active as their segment's older half.
+part pool_weeks
+
+import ./diagonals
 import ./evidence { Direction, median }
-import ./fit { Fit }
+import ./fit { Cell, Fit }
 import ./patterns { Basis }
 import ./rows
 import ./segments { Pooled }
@@ -18,18 +21,18 @@ pub data Panel { pairs: List<Pair>, fitted: Fit, turnout_errors: Map<Week, F64> 
 // The relative standard error of each turnout that isn't taken as 1. It's a ratio to ordinary
 // weeks, which may be just as thin, and a busy week goes by the users that one of those would have
 // had. A week that's hardly moved adds hardly any doubt, though.
-fn turnout_errors(basis: Basis) -> Map<Week, F64> {
-  diagonals = basis.cells.group_by(cell => cell.week)
-  Map.of(basis.fitted.turnouts.keys(), week => {
-    active = diagonals[week].sum(cell => cell.active)
-    factor = basis.fitted.turnout(week)
+fn turnout_errors(cells: [Cell], fitted: Fit) -> Map<Week, F64> {
+  by_week = cells.group_by(cell => cell.week)
+  Map.of(fitted.turnouts.keys(), week => {
+    active = by_week[week].sum(cell => cell.active)
+    factor = fitted.turnout(week)
     (week, min((2.0 * max(factor, 1.0) / active).sqrt(), factor.ln().abs()))
   })
 }
 
 // This is none if either half has too few users. Small cohorts count, and passing ones don't.
-fn pair(counts: Triangle, basis: Basis, halves: Halves, min_size: Int) -> Pair? {
-  kept = counts.finished_part().cohorts.filter(cohort => not basis.passing.has(cohort.week))
+fn pair(counts: Triangle, passing: [Week], halves: Halves, min_size: Int) -> Pair? {
+  kept = counts.finished_part().cohorts.filter(cohort => not passing.has(cohort.week))
   older = kept.filter(cohort => halves.older.has(cohort.week))
   newer = kept.filter(cohort => halves.newer.has(cohort.week))
   if min(older.sum(cohort => cohort.size), newer.sum(cohort => cohort.size)) < min_size {
@@ -41,14 +44,26 @@ fn pair(counts: Triangle, basis: Basis, halves: Halves, min_size: Int) -> Pair? 
 
 // It has no pair if the segment isn't compared.
 pub fn listed(counts: Triangle, basis: Basis, halves: Halves, min_size: Int) -> Panel {
-  pairs: List<Pair> = if pair(counts, basis, halves, min_size) is some(one) { [one] } else { [] }
-  Panel { pairs, fitted: basis.fitted, turnout_errors: turnout_errors(basis) }
+  pairs = [pair(counts, basis.passing, halves, min_size)].filter_map(one => one)
+  Panel { pairs, fitted: basis.fitted, turnout_errors: turnout_errors(basis.cells, basis.fitted) }
 }
 
-// There may be thousands of pooled segments, each too thin to fit, so they go by the pool's basis.
-pub fn pooled(segments: [Pooled], basis: Basis, halves: Halves, min_size: Int) -> Panel {
-  pairs = segments.filter_map(one => pair(one.counts, basis, halves, min_size))
-  Panel { pairs, fitted: basis.fitted, turnout_errors: turnout_errors(basis) }
+// There may be thousands of pooled segments, each too thin to fit, so they go by the pool's passing
+// cohorts and unusual weeks.
+pub fn pooled(
+  segments: [Pooled],
+  pool: Basis,
+  whole: Basis,
+  halves: Halves,
+  min_size: Int,
+) -> Panel {
+  pairs = segments.filter_map(one => pair(one.counts, pool.passing, halves, min_size))
+  if pairs.is_empty() {
+    return Panel { pairs, fitted: no_unusual_weeks, turnout_errors: Map() }
+  }
+
+  (cells, fitted) = fit_pool(pairs, whole.fitted)
+  Panel { pairs, turnout_errors: turnout_errors(cells, fitted), fitted }
 }
 
 // One or more cells at one age, as they would have been at an ordinary turnout.

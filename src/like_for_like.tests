@@ -1,4 +1,4 @@
-// Logs with chance in them, whose mix of segments changes halfway.
+// Logs with chance in them, whose mix of segments changes.
 import random
 import ./planted { in_a_row }
 import ./sample
@@ -11,6 +11,8 @@ data Channel {
 
 data Story {
   channels: List<Channel>,
+  pool: List<Channel> = [],
+  is_gradual: Bool = false,  // Otherwise, the mix changes halfway.
   cohorts: Int = 14,
   // The chance that a user who's still around visits. At 1, cells err together.
   turnout: F64 = 0.75,
@@ -20,7 +22,15 @@ data Story {
 
 fn Story.cohort(self, channel: Channel, row: Int, edit rng: random.Rng) -> Cohort {
   is_newer = row >= @cohorts / 2
-  size = if is_newer { channel.users.1 } else { channel.users.0 }
+  (before, after) = channel.users
+  size = if @is_gradual {
+    before + (after - before) * row / (@cohorts - 1)
+  } else if is_newer {
+    after
+  } else {
+    before
+  }
+
   share = channel.share * if is_newer { @gain } else { 1.0 }
   luck = List.filled_by(size, _ => rng.float())
   finished = List.filled_by(@cohorts - row, at => {
@@ -32,15 +42,14 @@ fn Story.cohort(self, channel: Channel, row: Int, edit rng: random.Rng) -> Cohor
   Cohort { week: weeks.week_of(sample.start) + row, size, finished, so_far: 0 }
 }
 
-// The headline, and the same like for like.
-fn Story.trends(self, seed: Int) -> (Trend, Trend)? {
-  var rng = random.new(seed)
-  current = weeks.week_of(sample.start) + @cohorts + 1
-  parts = @channels.map(channel => Triangle {
-    current,
+fn Story.counted(self, channels: [Channel], edit rng: random.Rng) -> List<Triangle> {
+  channels.map(channel => Triangle {
+    current: weeks.week_of(sample.start) + @cohorts + 1,
     cohorts: List.filled_by(@cohorts, row => @cohort(channel, row, edit rng)),
   })
+}
 
+fn Story.patterns_of(self, parts: [Triangle]) -> patterns.Patterns {
   cohorts = List.filled_by(@cohorts, row => Cohort {
     ..parts[0].cohorts[row],
     size: parts.sum(part => part.cohorts[row].size),
@@ -50,11 +59,30 @@ fn Story.trends(self, seed: Int) -> (Trend, Trend)? {
     ),
   })
 
-  whole = patterns.find(Triangle { current, cohorts }, 30)
+  patterns.find(Triangle { current: parts[0].current, cohorts }, 30)
+}
+
+// A week without sign-ups has no row.
+fn as_pooled(counts: Triangle) -> Pooled {
+  cohorts = counts.cohorts.filter(cohort => cohort.size > 0)
+  Pooled { name: "", counts: Triangle { ..counts, cohorts } }
+}
+
+// The headline, and the same like for like.
+fn Story.trends(self, seed: Int) -> (Trend, Trend)? {
+  var rng = random.new(seed)
+  parts = @counted(@channels, edit rng)
+  pool = @counted(@pool, edit rng)
+  whole = @patterns_of(parts + pool)
   headline = try whole.trend
-  panels = parts.map(
+  var panels = parts.map(
     part => listed(part, patterns.find(part, 30).basis.within(whole.basis), headline.halves, 30)
   )
+  if not pool.is_empty() {
+    basis = @patterns_of(pool).basis.within(whole.basis)
+    panels.push(pooled(pool.map(as_pooled), basis, whole.basis, headline.halves, 30))
+  }
+
   (headline, try compare(headline, panels))
 }
 
@@ -118,4 +146,45 @@ test "with a steady mix, it finds a change about as often as the headline does" 
   verdicts = List.filled_by(200, seed => story.verdicts(seed))
   headlines = verdicts.count(((headline, _)) => headline is not none)
   expect (verdicts.count(((_, fair)) => fair is not none) - headlines).abs() <= 20
+}
+
+// So many segments of each of two kinds.
+fn two_kinds(count: Int, one: Channel, other: Channel) -> List<Channel> {
+  List.filled(count, one) + List.filled(count, other)
+}
+
+test "a change of mix in the pool gives a verdict in at most one log in twenty" {
+  set_time_limit(120s)
+  pool = match each(0..5) {
+    // Twelve countries, with a launch in one.
+    0 => List.filled(3, channel(10, 10, 0.6)) + [channel(0, 35, 0.2)]
+    1 => two_kinds(30, channel(12, 6, 0.7), channel(6, 12, 0.2))
+    2 => two_kinds(5, channel(5, 100, 0.1), channel(5, 100, 0.95, decay: 0.0))
+
+    // Their curves differ, so a gradual change bends the pool's.
+    3 => two_kinds(2, channel(50, 1000, 0.6, decay: 0.0), channel(1000, 50, 0.6, decay: 1.0))
+    else => two_kinds(2, channel(200, 200, 0.3, decay: 0.1), channel(0, 800, 0.9, decay: 1.2))
+  }
+
+  story = Story { channels: eight(_ => (20, 20)), pool, is_gradual: each(false, true) }
+  expect story.logs_with(verdict => verdict is not none) <= 10
+}
+
+test "nor does a slump, though many pooled segments share its error" {
+  set_time_limit(120s)
+  pool = two_kinds(30, channel(8, 5, 0.7), channel(5, 8, 0.2))
+  story = Story {
+    channels: eight(_ => (12, 12)),
+    pool,
+    week_factors: in_a_row(each(2, 11), 4, 0.7),
+  }
+
+  expect story.logs_with(verdict => verdict is not none) <= 10
+}
+
+test "a loss of 10% shows, though the pool's mix drifts toward segments that stay" {
+  set_time_limit(120s)
+  pool = two_kinds(2, channel(50, 1000, 0.6, decay: 0.0), channel(1000, 50, 0.6, decay: 1.0))
+  story = Story { channels: eight(_ => (20, 20)), pool, is_gradual: true, gain: 0.9 }
+  expect story.logs_with(verdict => verdict == :low) >= 180
 }
