@@ -6,7 +6,7 @@ import ./mix { Presence, Shift }
 import ./patterns { Basis }
 import ./report { Report }
 import ./segments { Pooled }
-import ./trend { Trend }
+import ./trend { Halves, Trend }
 import ./triangle { Triangle, cell_is_counted }
 import ./weeks { Week }
 
@@ -75,19 +75,28 @@ fn explain(whole: Report, parts: [Segment], bases: [Basis]) -> List<Explained> {
   explained
 }
 
-fn Breakdown.compare_halves(
+// The number of segments, listed or pooled.
+spec fn count_all(parts: [Segment]) -> Int { parts.sum(segment => max(segment.pooled.size, 1)) }
+
+spec fn Breakdown.count_not_compared(self) -> Int { @not_compared.size + @pooled_not_compared }
+
+// Returns the segments that can be compared, and notes the others.
+fn Breakdown.line_up(
   edit self,
-  headline: Trend,
+  halves: Halves,
   bases: [Basis],
   whole: Basis,
   min_size: Int,
-) {
-  halves = headline.halves
-  shift = largest_rise(@segments, halves.older, halves.newer)
-  if shift.is_large() { @shift = shift }
+) -> List<Panel> {
+  spec before = (old self).count_not_compared()
+  claim result.sum(panel => panel.pairs.size) + @count_not_compared()
+    == before + count_all(@segments)
 
   var panels = List<Panel>()
   for at, segment in @segments {
+    invariant panels.sum(panel => panel.pairs.size) + @count_not_compared()
+      == before + count_all(@segments[..at])
+
     if segment.is_pool() {
       panel = like_for_like.pooled(segment.pooled, bases[at], whole, halves, min_size)
       @pooled_not_compared += segment.pooled.size - panel.pairs.size
@@ -99,6 +108,26 @@ fn Breakdown.compare_halves(
     }
   }
 
+  panels
+}
+
+fn Breakdown.compare_halves(
+  edit self,
+  headline: Trend,
+  bases: [Basis],
+  whole: Basis,
+  min_size: Int,
+) {
+  // There's a verdict unless every segment is counted as not compared.
+  claim if (old self).count_not_compared() == 0 and @verdict is none {
+    @count_not_compared() == count_all(@segments)
+  }
+
+  halves = headline.halves
+  shift = largest_rise(@segments, halves.older, halves.newer)
+  if shift.is_large() { @shift = shift }
+
+  panels = @line_up(halves, bases, whole, min_size)
   if panels.any(panel => not panel.pairs.is_empty()) {
     @verdict = findings.verdict(like_for_like.compare(headline, panels))
   }

@@ -640,3 +640,24 @@ test "a loss in the pool keeps its size through an outage" {
     "Like for like: Newer users leave sooner. Cohorts since 2025-02-10 are 10% less active than older ones at the same age.",
   ]
 }
+
+test "a pooled segment isn't compared if its newer half saw only weeks that are left out" {
+  late = staged([(5, 10, 0.6), (3, 0, 0.0), (2, 20, 0.6)])
+  pooled = with_weeks([("nz", small_country), ("pt", late)], in_a_row(9, 2, 0.0))
+  expect lines_for(after_eight(steady_country, pooled), "Not")
+    == ["Not compared: 1 pooled segment."]
+}
+
+test "the unfinished week changes nothing that's said of pooled segments, even a tie" {
+  twin = staged([(3, 6, 0.5), (1, 70, 0.1), (1, 6, 0.5), (5, 24, 0.5)])
+  var log = planted.split_log_of(after_eight(staged([(10, 25, 0.6)]), [("nz", twin), ("pt", twin)]))
+  lines = lines_of(log)
+  expect lines[0] == "Mix: nz went from 3% to 10% of users."
+
+  for user in log.users.keys() {
+    log.record(Event { user, kind: :visit, day: log.cutoff })
+    log.record(Event { user: "new {user}", kind: :signup, day: log.cutoff, label: "pt" })
+  }
+
+  expect lines_of(log) == lines
+}

@@ -44,6 +44,8 @@ fn pair(counts: Triangle, passing: [Week], halves: Halves, min_size: Int) -> Pai
 
 // It has no pair if the segment isn't compared.
 pub fn listed(counts: Triangle, basis: Basis, halves: Halves, min_size: Int) -> Panel {
+  claim result.pairs.size <= 1
+
   pairs = [pair(counts, basis.passing, halves, min_size)].filter_map(one => one)
   Panel { pairs, fitted: basis.fitted, turnout_errors: turnout_errors(basis.cells, basis.fitted) }
 }
@@ -57,13 +59,18 @@ pub fn pooled(
   halves: Halves,
   min_size: Int,
 ) -> Panel {
+  claim result.pairs.size <= segments.size
+
   pairs = segments.filter_map(one => pair(one.counts, pool.passing, halves, min_size))
   if pairs.is_empty() {
     return Panel { pairs, fitted: no_unusual_weeks, turnout_errors: Map() }
   }
 
   (cells, fitted) = fit_pool(pairs, whole.fitted)
-  Panel { pairs, turnout_errors: turnout_errors(cells, fitted), fitted }
+
+  // The weeks that are left out may be all that a segment's newer half has seen.
+  matched = pairs.filter(one => not one.matches(fitted).is_empty())
+  Panel { pairs: matched, turnout_errors: turnout_errors(cells, fitted), fitted }
 }
 
 // One or more cells at one age, as they would have been at an ordinary turnout.

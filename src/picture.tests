@@ -382,6 +382,18 @@ test "the picture has every line about the segments, and the first is under the 
   expect place_of(svg, lines[6]).1 < number_in(svg, "height")
 }
 
+test "a pooled segment has no curve, but may be named in a line, however odd its name" {
+  odd = "<pt>{"x".repeat(500)}"
+  listed = "a b c d e f g h".split(' ').map(name => (name, staged([(10, 20, 0.6)])))
+  pooled = [("nz", staged([(10, 10, 0.6)])), (odd[..], staged([(5, 0, 0.0), (5, 35, 0.2)]))]
+  (svg, lines) = split_picture(listed + pooled)
+  words = words_in(svg)
+  expect words[3] == lines[0] and lines[0].starts_with("Like for like: No clear difference")
+  expect words.any(line => line.starts_with("Mix: ") and line.contains("x…x"))
+  expect words.has("Not compared: 1 pooled segment.") and not svg.contains("<pt>")
+  expect svg.contains("curve segment9") and not svg.contains("curve segment10")
+}
+
 test "each segment has a labelled curve of its averages" {
   (svg, _) = split_picture(three_segments("ads", "tv"))
 
