@@ -34,3 +34,17 @@ grep -q '^(other): Bad week of 2025-05-12' split.txt
 # Everyone is a segment, so nearly all are pooled.
 "$PROGRAM" svg long.csv --by user -o long.svg
 grep -q '>(other): Weak cohort of 2025-08-11' long.svg
+
+# A year of 600,000 users takes under ten seconds, with 200 segments, some thousands that are just
+# large enough to compare, or one for each user.
+"$PROGRAM" sample --weeks 52 --users 11500 | awk '
+  NR == 1 { print $0 ",country,town"; next }
+  /,signup,/ { users++; print $0 ",c" users % 200 ",t" users % 7000; next }
+  { print $0 ",," }' > year.csv
+for column in country town user; do
+  timeout 10 "$PROGRAM" table year.csv --by $column > $column.txt
+done
+grep -q '^Like for like: Newer users stay longer' country.txt
+grep -q '^Like for like: Newer users stay longer' town.txt
+grep -q '^Not compared: .*, 600,172 pooled segments\.$' user.txt
+test "$(cat country.txt user.txt | grep -c '^Like for like\|^Not compared')" = 2
