@@ -1,8 +1,11 @@
 # Notes
 
 ## Open questions
-- Is the pool one segment in the like-for-like verdict? It's taken to be, so a change of mix among
-  the pooled segments isn't seen, and can give a verdict.
+- Should "Not compared" name a listed segment that has enough users, but whose own outage leaves it
+  no age to compare? It counts as in the verdict, with no weight, since answers for eight segments or
+  fewer have to stay. A pooled one in that state is counted as not compared.
+- Should "ordinary for its mix" need some share of the cohort to be compared? It doesn't, so with
+  thousands of tiny segments it may rest on a few users, and name a segment that's 0% of the cohort.
 
 ## Rules that must always hold
 1. A user counts at most once in a cell, however often they visited, and nobody who visited is missed.
@@ -19,13 +22,15 @@
 8. Within README.md's limits, misdated events never put an unfinished week into an average.
 9. Coming down from a bump of one or two ages is never called a drop, within README.md's limits.
 10. One week of one clearly odd cohort never decides the headline.
-11. A change in the mix of segments alone never gives a like-for-like verdict, beyond chance's one
-    log in twenty.
+11. A change in the mix of segments alone, listed or pooled, never gives a like-for-like verdict,
+    beyond chance's one log in twenty.
 12. Each user is in exactly one segment, whatever the order of the lines, so the segments' counts add
     up to the whole table's in every cell.
 13. In every segment, an unfinished week enters no average or finding, and a small cohort is never
     singled out.
 14. No name of a segment or a column, however long or odd, breaks the text or the picture.
+15. Whenever there are halves, every segment, listed or pooled, is either in the like-for-like verdict
+    or covered by "Not compared".
 
 ## Other rules
 - The minimum size is 30 users, unless `--min-size` gives another.
@@ -85,19 +90,26 @@
 - Segments go largest first, by sign-ups in the finished weeks shown, with ties in byte order. Any
   after the eighth are pooled as `(other)`, last. One with no sign-ups in the weeks shown isn't listed.
 - A cell that really says `(blank)` is in that segment, and one that says `(other)` is in the pool if
-  there is one. So no two segments have the same name.
+  there is one. So no two rows have the same name. It's then a pooled segment like any other, and
+  "Mix" or "ordinary for its mix" means just that one by `(other)`.
 - `--only` takes any segment, a pooled one or the pool. The as-of date, refusals and what's left out
   are the whole log's, and a last line counts the other segments' users in the weeks shown.
-- The like-for-like verdict is on the headline's halves, and takes as much evidence. A segment's own
-  unusual weeks are evened out, its passing or too-early cohorts left out, and its small ones count.
+- The like-for-like verdict is on the headline's halves, and takes as much evidence. A listed segment's
+  own unusual weeks are evened out, its passing or too-early cohorts left out, and its small ones count.
 - A segment isn't compared if either half has fewer of its users than the minimum size, not counting
-  those in its passing or too-early cohorts.
+  those in its passing or too-early cohorts. That includes one whose only sign-ups are in the
+  unfinished week.
+- For the verdict, the pool's unusual weeks are found from the pooled segments that are compared, with
+  their mix allowed for. One that those weeks leave with no age in both halves isn't compared.
 - A week that's unusual in the whole log is evened out in each segment too, by that segment's own
   turnout. A segment's silent week counts as ordinary, unless it's clearly off or is such a week.
 - The "Mix" line is for the segment whose share of the halves' users rose most, if by 5 points or more
-  before rounding. Here and in "ordinary for its mix", a tie goes to the earlier segment.
+  before rounding. Here and in "ordinary for its mix", a tie goes to the segment with more sign-ups in
+  the finished weeks shown, and then by byte order.
 - A weak or strong cohort is ordinary for its mix if, like for like, it's under a third as far off the
   cohorts around it. Segments that those lack aren't compared. A segment's level there is its median
-  cohort's, or their mean if most never have five active users.
+  cohort's, or their mean if most never have five active users. For a pooled segment, that's decided
+  age by age.
+- A year's log of 600,000 users takes under ten seconds, with 200 segments or one for each user.
 - A name's control characters and direction marks are shown as �. The text never shortens a name. The
   picture cuts a long one in the middle, has it whole in a tooltip, and widens to fit its lines.
