@@ -31,13 +31,18 @@ pub fn check(activity: Activity) {
   var later_events = activity.timely_events, in_seven_days = 0
   proof none_are_earlier(activity, first, first - 1, first - 1)
   proof none_are_earlier(activity, first, first - 8, first - 1)
+
+  // The log can't have trailed off before it began.
   prove every day: Day { day >= first or not activity.trails_off_after(day) } by {
+    // The seven days ending with such a day are empty.
     if day < first { none_are_earlier(activity, first, day - 7, day) }
   }
 
   for day in first..weeks.start_of(week_of(latest)) - 1 {
     invariant later_events == activity.events_between(day - 1, activity.cutoff)
     invariant in_seven_days == activity.events_between(day - 8, day - 1)
+
+    // So the day that's found is the first.
     invariant every earlier: Day { earlier >= day or not activity.trails_off_after(earlier) }
 
     proof spans_add_up(activity, day - 1, day, activity.cutoff)
