@@ -1,11 +1,9 @@
 # Notes
 
 ## Open questions
-- Should "Not compared" name a listed segment that has enough users, but whose own outage leaves it
-  no age to compare? It counts as in the verdict, with no weight, since answers for eight segments or
-  fewer have to stay. A pooled one in that state is counted as not compared.
-- Should "ordinary for its mix" need some share of the cohort to be compared? It doesn't, so with
-  thousands of tiny segments it may rest on a few users, and name a segment that's 0% of the cohort.
+- Should `--rank` name a cohort that a calendar week made the worst or the best? The ticket ranks by
+  the cell alone, but rules 4 and 6 forbid that, so such a cohort is passed over (see below). No line
+  says so, since `--rank` may add only its own. Rules 2 and 3 keep hatched cells and small cohorts out.
 
 ## Rules that must always hold
 1. A user counts at most once in a cell, however often they visited, and nobody who visited is missed.
@@ -31,6 +29,8 @@
 14. No name of a segment or a column, however long or odd, breaks the text or the picture.
 15. Whenever there are halves, every segment, listed or pooled, is either in the like-for-like verdict
     or covered by "Not compared".
+16. A percentage in `--rank`'s lines is the one in that cohort's cell of the table.
+17. `--rank` only adds its lines: every other number, finding and outline is as without it.
 
 ## Other rules
 - The minimum size is 30 users, unless `--min-size` gives another.
@@ -51,7 +51,14 @@
   cell are ignored, and user names are otherwise compared exactly.
 - Averages weigh each user equally. The Average row includes small cohorts and unusual weeks.
 - No cohort or age is judged until four finished weeks have had a returning user. A cohort needs two
-  finished weeks that aren't bad or busy to be flagged, and a week needs two cohorts.
+  finished weeks that aren't bad or busy to be flagged, and a week needs two cohorts. `--rank` doesn't
+  wait for either, and also ranks a cohort that's weak, strong or too early to judge.
+- `--rank` compares exact shares, and a tie for best or worst goes to the newer cohort. It ranks the
+  cohorts of the minimum size whose week at that age is over.
+- Unless those are level, the worst is passed over if its cell is in a named bad week, and the best if
+  it's in a busy one. In an unusual week that isn't named, that takes the other cohorts' turnout to
+  explain at least half of its gap from the next one, as a ratio. The rest are then ranked afresh, and
+  may be level or too few. With `--only`, the unusual weeks are the segment's own.
 - The headline's halves are of the cohorts that are neither small nor part of a passing change. It
   takes four of them, and a gap of 3% and two standard errors. A gap that rounds to 0% is put as "as
   active as". If nobody in the older half came back at the ages compared, there's no percentage.
@@ -98,9 +105,9 @@
   own unusual weeks are evened out, its passing or too-early cohorts left out, and its small ones count.
 - A segment isn't compared if either half has fewer of its users than the minimum size, not counting
   those in its passing or too-early cohorts. That includes one whose only sign-ups are in the
-  unfinished week.
+  unfinished week. Nor is one, listed or pooled, whose left-out weeks leave it no age in both halves.
 - For the verdict, the pool's unusual weeks are found from the pooled segments that are compared, with
-  their mix allowed for. One that those weeks leave with no age in both halves isn't compared.
+  their mix allowed for.
 - A week that's unusual in the whole log is evened out in each segment too, by that segment's own
   turnout. A segment's silent week counts as ordinary, unless it's clearly off or is such a week.
 - The "Mix" line is for the segment whose share of the halves' users rose most, if by 5 points or more
@@ -109,7 +116,8 @@
 - A weak or strong cohort is ordinary for its mix if, like for like, it's under a third as far off the
   cohorts around it. Segments that those lack aren't compared. A segment's level there is its median
   cohort's, or their mean if most never have five active users. For a pooled segment, that's decided
-  age by age.
+  age by age. It's only said if the compared segments have at least the minimum size of that cohort's
+  users between them.
 - A year's log of 600,000 users takes under ten seconds, with 200 segments or one for each user.
 - A name's control characters and direction marks are shown as �. The text never shortens a name. The
   picture cuts a long one in the middle, has it whole in a tooltip, and widens to fit its lines.
