@@ -282,6 +282,24 @@ test "weeks in which a segment's tracking was off are left out" {
   expect lines_for([("ios", ios), ("android", android)], "Like") == [no_difference]
 }
 
+test "a segment isn't compared if its newer half saw only weeks that are left out" {
+  late = staged([(5, 50, 0.6), (3, 0, 0.0), (2, 50, 0.6)])
+  ios = ("ios", staged([(10, 1000, 0.6)]))
+  android = ("android", Exact { ..late, week_factors: in_a_row(9, 2, 0.0) })
+  expect lines_for([ios, android], "Not") == ["Not compared: android."]
+  expect lines_for([ios, android], "Like") == [no_difference]
+
+  // One week is enough.
+  android_back = ("android", Exact { ..late, week_factors: in_a_row(9, 1, 0.0) })
+  expect lines_for([ios, android_back], "Not").is_empty()
+
+  // It was the only one with users in both halves.
+  old = ("old", staged([(5, 1000, 0.6), (5, 0, 0.0)]))
+  new = ("new", staged([(5, 0, 0.0), (5, 1000, 0.6)]))
+  expect compared([old, new, android])
+    == ["Mix: new went from 0% to 98% of users.", "Not compared: new, old, android."]
+}
+
 test "a campaign's cohort is ordinary for its mix, and one that's weak in each segment isn't" {
   organic = staged([(6, 120, 0.6), (1, 120, 0.3), (3, 120, 0.6)])
   ads = staged([(2, 30, 0.2), (1, 480, 0.2), (3, 30, 0.2), (1, 30, 0.1), (3, 30, 0.2)])

@@ -42,12 +42,21 @@ fn pair(counts: Triangle, passing: [Week], halves: Halves, min_size: Int) -> Pai
   Pair { older, newer }
 }
 
+// The weeks that are left out may be all that a segment's newer half has seen.
+fn with_ages_to_compare(pairs: [Pair], fitted: Fit) -> List<Pair> {
+  pairs.filter(one => not one.matches(fitted).is_empty())
+}
+
 // It has no pair if the segment isn't compared.
 pub fn listed(counts: Triangle, basis: Basis, halves: Halves, min_size: Int) -> Panel {
   claim result.pairs.size <= 1
 
   pairs = [pair(counts, basis.passing, halves, min_size)].filter_map(one => one)
-  Panel { pairs, fitted: basis.fitted, turnout_errors: turnout_errors(basis.cells, basis.fitted) }
+  Panel {
+    pairs: with_ages_to_compare(pairs, basis.fitted),
+    fitted: basis.fitted,
+    turnout_errors: turnout_errors(basis.cells, basis.fitted),
+  }
 }
 
 // There may be thousands of pooled segments, each too thin to fit, so they go by the pool's passing
@@ -67,9 +76,7 @@ pub fn pooled(
   }
 
   (cells, fitted) = fit_pool(pairs, whole.fitted)
-
-  // The weeks that are left out may be all that a segment's newer half has seen.
-  matched = pairs.filter(one => not one.matches(fitted).is_empty())
+  matched = with_ages_to_compare(pairs, fitted)
   Panel { pairs: matched, turnout_errors: turnout_errors(cells, fitted), fitted }
 }
 
