@@ -52,7 +52,8 @@ fn Segment.parts_in(self, basis: Basis, cohort: Week, around: [Week]) -> List<Pa
     return @pooled.filter_map(one => like_for_like.pooled_part(one.counts, basis, cohort, around))
   }
 
-  if like_for_like.listed_part(basis, cohort, around) is some(found) { [found] } else { [] }
+  found = like_for_like.listed_part(@report.triangle, basis, cohort, around) else return []
+  [found]
 }
 
 // Each segment has a basis.
@@ -66,7 +67,7 @@ fn explain(whole: Report, parts: [Segment], bases: [Basis]) -> List<Explained> {
     around = effect.neighbors.map(row => cohorts[row])
     var found = List<Part>()
     for at, segment in parts { found.append(segment.parts_in(bases[at], week, around)) }
-    if like_for_like.is_ordinary(ratio, found) {
+    if like_for_like.is_ordinary(ratio, found, whole.min_size) {
       others = cohorts.filter(other => other != week)
       explained.push(Explained { week, shift: largest_rise(parts, others, [week]) })
     }

@@ -525,6 +525,32 @@ test "a pooled segment is measured against its own users in the cohorts around" 
   expect explained(after_eight(large_country, swapped)).is_empty()
 }
 
+test "it's only ordinary for its mix if the minimum size of its users were compared" {
+  // Nobody else came from tv, so of this cohort just the other segments' users are compared.
+  users = each(29, 30)
+  tv = ("tv", third_apart((0, 0.0), (600, 0.1)))
+  all_of_them = ("nz", third_apart((40, 0.5), (users, 0.5)))
+  some_of_them = ("nz", third_apart((40, 0.5), (users - 10, 0.5)))
+  the_rest = ("pt", third_apart((40, 0.5), (10, 0.5)))
+  absent = third_apart((100, 0.5), (0, 0.0))
+  segments: List<(Str, Exact)> = match each(0..4) {
+    0 => [all_of_them, tv]
+    1 => [some_of_them, the_rest, tv]
+    2 => after_eight(absent, [all_of_them, tv])
+    else => after_eight(absent, [some_of_them, the_rest, tv])
+  }
+
+  expect explained(segments).size == if users == 30 { 1 } else { 0 }
+}
+
+test "that goes by --min-size" {
+  tv = ("tv", third_apart((0, 0.0), (600, 0.1)))
+  log = planted.split_log_of([("organic", third_apart((100, 0.5), (20, 0.5))), tv])
+  min_size = each(20, 21)
+  whole = report.build(log, Settings { as_of: log.cutoff, min_size })
+  expect build(log, whole, "channel").explained.size == if min_size == 20 { 1 } else { 0 }
+}
+
 test "a pooled segment is compared fairly if it's thin, has its own curve or had an outage" {
   shares = [0.0, 1.0, 0.25, 0.0, 0.0, 1.0, 0.0, 0.0, 0.0, 0.0]
   thin = Exact { users: 1, shares, sizes: Map.of_pairs([(2, 800)]) }

@@ -210,15 +210,16 @@ pub fn compare(headline: Trend, panels: [Panel]) -> Trend? {
   }
 }
 
-// One segment's active users in a cohort, beside those expected from the cohorts around it.
-pub data Part { observed: F64, expected: F64 }
+// One segment's users in a cohort, and their activity beside what's expected from the cohorts
+// around it.
+pub data Part { users: Int, observed: F64, expected: F64 }
 
 // This is none if the segment lacks that cohort, or those around it.
-pub fn listed_part(basis: Basis, cohort: Week, around: [Week]) -> Part? {
+pub fn listed_part(counts: Triangle, basis: Basis, cohort: Week, around: [Week]) -> Part? {
   by_signup = basis.cells.group_by(cell => Week(cell.week - cell.age))
   peers = around.filter_map(week => copy try by_signup.get(week))
   found = try rows.compare_in_segment(try by_signup.get(cohort), peers, basis.fitted)
-  Part { observed: found.observed, expected: found.expected }
+  Part { users: counts.users_in([cohort]), observed: found.observed, expected: found.expected }
 }
 
 // The median of some cohorts' shares at one age, or their mean if they're too thin for that.
@@ -237,17 +238,25 @@ pub fn pooled_part(counts: Triangle, basis: Basis, cohort: Week, around: [Week])
     factor = turnout(own, at + 1, basis.fitted) else continue
     share =
       typical_share(peers.filter_map(peer => evened_out(peer, at + 1, basis.fitted))) else continue
-    ages.push(Part { observed: F64(active), expected: F64(own.size) * share * factor })
+    ages.push(Part {
+      users: own.size,
+      observed: F64(active),
+      expected: F64(own.size) * share * factor,
+    })
   }
 
   if ages.is_empty() { return none }
-  Part { observed: ages.sum(age => age.observed), expected: ages.sum(age => age.expected) }
+  Part {
+    users: own.size,
+    observed: ages.sum(age => age.observed),
+    expected: ages.sum(age => age.expected),
+  }
 }
 
 // Whether a cohort, whose activity is `ratio` times that of the cohorts around it, is under a third
-// as far off them like for like.
-pub fn is_ordinary(ratio: F64, parts: [Part]) -> Bool {
-  if parts.is_empty() { return false }
+// as far off them like for like. It takes the minimum size of its users to tell.
+pub fn is_ordinary(ratio: F64, parts: [Part], min_size: Int) -> Bool {
+  if parts.sum(part => part.users) < min_size { return false }
   (observed, expected) = (parts.sum(part => part.observed), parts.sum(part => part.expected))
   observed == expected or 3.0 * (observed - expected).abs() < (ratio - 1.0).abs() * expected
 }
