@@ -2,6 +2,7 @@
 import ./columns { AgeEffect }
 import ./diagonals { WeekEffect }
 import ./evidence { Direction }
+import ./ranking { Age }
 import ./report { Report }
 import ./rows { CohortEffect }
 import ./trend { Trend }
@@ -118,7 +119,10 @@ pub fn too_early_notes(report: Report) -> List<Text> {
 }
 
 // What's said after the findings.
-pub fn notes(report: Report) -> List<Text> { too_early_notes(report) + report.caveats }
+pub fn notes(report: Report, rank: Age?) -> List<Text> {
+  ranked = rank.map(age => ranking.lines(report, age)) else []
+  too_early_notes(report) + ranked + report.caveats
+}
 
 pub const nothing_found = "No cohort, week or age stands out."
 

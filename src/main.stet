@@ -8,6 +8,7 @@ import ./breakdown { Breakdown }
 import ./log_end { Misdated }
 import ./log_reader { BadLine, LogReader }
 import ./picture
+import ./ranking { Age }
 import ./report { NoSignups, Report, Scope }
 import ./sample
 import ./text_table
@@ -27,6 +28,7 @@ data Options {
   min_size: MinSize = report.default_min_size,  // never single out a cohort with fewer users
   by: Text?,  // split users into segments by this column of their sign-up
   only: Text?,  // show just this segment
+  rank: Age?,  // name the best and the worst cohort at this age, in weeks
 } where only is none or by is not none, "--only needs --by"
 
 data SampleOptions {
@@ -48,7 +50,8 @@ Options is cli.Cli {
   as_of as "--as-of DATE",
   since as "--since DATE",
   by as "--by COLUMN",
-  only as "--only NAME"
+  only as "--only NAME",
+  rank as "--rank N"
 }
 
 table Trouble | exit_code: u8 {
@@ -155,9 +158,9 @@ fn write(out: Path?, text: Str) {
   }
 }
 
-fn publish(options: Options, render: fn(Report, Breakdown?) -> Text) {
+fn publish(options: Options, render: fn(Report, Breakdown?, Age?) -> Text) {
   analysis = analyze(options)
-  write(options.out?.path(), render(analysis.report, analysis.breakdown))
+  write(options.out?.path(), render(analysis.report, analysis.breakdown, options.rank))
 }
 
 fn print_sample(options: SampleOptions) {

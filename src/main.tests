@@ -411,3 +411,60 @@ test "a missing column or segment, --only without --by and a misdated log are re
       == run_command("table", input: misdated)
   })
 }
+
+// Three cohorts, each with 60 users from the web and 40 from ads. They're level at W1.
+fn two_channels() -> Text {
+  var text = "user,event,time,channel\n"
+  for (channel, users, first, later) in [
+    ("web", 60, 36, [33, 27, 30]),
+    ("ads", 40, 16, [12, 14, 10]),
+  ] {
+    for cohort in 0..3 {
+      for member in 0..users {
+        user = "{channel}{cohort}-{member}"
+        text.add("{user},signup,{weeks.date_of(sample.start + 7 * cohort)},{channel}\n")
+        for week in cohort + 1..7 {
+          if member < if week == cohort + 1 { first } else { later[cohort] } {
+            text.add("{user},visit,{weeks.date_of(sample.start + 7 * week)},\n")
+          }
+        }
+      }
+    }
+  }
+
+  text
+}
+
+test "--rank adds its lines once, for the cohorts that are shown, and changes nothing else"
+    with scenarios {
+  whole = "Best at W2: cohort of 2025-01-06, 45%.\nWorst at W2: cohort of 2025-01-20, 40%.\n"
+  (options, added) = [
+    ("", whole),
+    ("--by channel", whole),
+    (
+      "--by channel --only ads",
+      "Best at W2: cohort of 2025-01-13, 35%.\nWorst at W2: cohort of 2025-01-20, 25%.\n",
+    ),
+    (
+      "--since 2025-01-13",
+      "Best at W2: cohort of 2025-01-13, 41%.\nWorst at W2: cohort of 2025-01-20, 40%.\n",
+    ),
+    ("--min-size 101", "Too few cohorts to rank at W2.\n"),
+  ][each(0..5)]
+  with_tool(() => {
+    plain = run_command("table --as-of 2025-02-24 {options}", input: two_channels()).stdout
+    expect run_command("table --rank 2 --as-of 2025-02-24 {options}", input: two_channels())
+      == CommandResult { stdout: plain.replace("stands out.\n", "stands out.\n{added}") }
+
+    svg = run_command("svg --rank 2 --as-of 2025-02-24 {options}", input: two_channels()).stdout
+    for line in added.lines() { expect svg.count(">{line}</text>") == 1 }
+  })
+}
+
+test "--rank is in the help, and takes a whole number from 1 up" with scenarios {
+  with_tool(() => {
+    expect run_command("table --help").stdout.contains("--rank N")
+    ran = run_command("table log --rank {each("0", "-1", "1.5", "W4", "")}")
+    expect (ran.exit_code, ran.stdout) == (2, "") and ran.stderr.contains("--rank")
+  })
+}

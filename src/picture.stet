@@ -9,6 +9,7 @@ import ./layout { Layout, padding }
 import ./margins
 import ./names
 import ./outlines
+import ./ranking { Age }
 import ./report { Report }
 import ./shades { Scale }
 
@@ -19,7 +20,7 @@ const lead_size = 14
 // A longer name is shortened, and a tooltip has it whole.
 fn in_line(name: Str) -> Text { names.shortened(name, ems: 30) }
 
-pub fn render(report: Report, breakdown: Breakdown? = none) -> Text {
+pub fn render(report: Report, breakdown: Breakdown? = none, rank: Age? = none) -> Text {
   places = Layout(report.triangle)
   scale = Scale(report)
   verdict = findings.verdict(report.patterns.trend)
@@ -54,7 +55,7 @@ pub fn render(report: Report, breakdown: Breakdown? = none) -> Text {
     bottom += 16 + key.height(found)
   }
 
-  for sentence in findings.notes(report) {
+  for sentence in findings.notes(report, rank) {
     bottom += 18
     parts.push(draw.text(padding, bottom, "quiet", sentence))
   }

@@ -3,6 +3,7 @@ import unicode
 import ./breakdown { Breakdown }
 import ./findings
 import ./names
+import ./ranking { Age }
 import ./report { Report }
 import ./triangle { Cohort, Triangle }
 import ./weeks
@@ -41,7 +42,7 @@ fn segment_table(breakdown: Breakdown, whole: Triangle) -> Text {
   aligned(rows)
 }
 
-pub fn render(report: Report, breakdown: Breakdown? = none) -> Text {
+pub fn render(report: Report, breakdown: Breakdown? = none, rank: Age? = none) -> Text {
   counts = report.triangle
   var header: List<Text> = ["Cohort", "Users"], averages: List<Text> = ["Average", ""]
   for age in 1..=counts.oldest_age() {
@@ -66,7 +67,7 @@ pub fn render(report: Report, breakdown: Breakdown? = none) -> Text {
   found = findings.list(report)
   for finding in found { text.add("{finding.sentence()}\n") }
   if found.is_empty() { text.add("{findings.nothing_found}\n") }
-  for sentence in findings.notes(report) { text.add("{sentence}\n") }
+  for sentence in findings.notes(report, rank) { text.add("{sentence}\n") }
   if breakdown is some(split) {
     text.add("\n{segment_table(split, counts)}\n")
     if split.lead() is some(lead) { text.add("{lead}\n") }

@@ -163,6 +163,11 @@ pub fn Share.fraction(self) -> F64? {
   if @users == 0 { none } else { F64(@active) / F64(@users) }
 }
 
+// This is exact, so both have to have users.
+pub fn Share.is_at_most(self, other: Share) -> Bool {
+  @active * other.users <= other.active * @users
+}
+
 fn nearest_percent(part: Int, whole: Int) -> Int {
   // It's within half a point, and a half rounds up.
   claim if part >= 0 and whole > 0 { -whole < 2 * (result * whole - 100 * part) <= whole }
