@@ -1,5 +1,6 @@
 // Names the cohorts that did best and worst at one age.
 import ./evidence { Direction }
+import ./patterns { Patterns }
 import ./report { Report }
 import ./triangle { Share }
 import ./weeks { Week }
@@ -7,7 +8,7 @@ import ./weeks { Week }
 pub type Age = Int where it >= 1
 
 // A cohort's cell at that age.
-data Entry { signup: Week, share: Share }
+data Entry { signup: Week, visit: Week, share: Share }
 
 type Ranking = too_few | level(Share) | apart(best: Entry, worst: Entry)
 
@@ -15,7 +16,11 @@ type Ranking = too_few | level(Share) | apart(best: Entry, worst: Entry)
 fn entries(report: Report, age: Age) -> List<Entry> {
   report.triangle.cohorts
     .filter(cohort => cohort.size >= report.min_size and age <= cohort.finished.size)
-    .map(cohort => Entry { signup: cohort.week, share: cohort.share(cohort.finished[age - 1]) })
+    .map(cohort => Entry {
+      signup: cohort.week,
+      visit: cohort.week + age,
+      share: cohort.share(cohort.finished[age - 1]),
+    })
 }
 
 // The entry with the lowest or the highest share. A tie goes to the later one.
@@ -31,11 +36,43 @@ fn extreme(all: [Entry], side: Direction) -> Entry {
   found
 }
 
+// How the other cohorts did in an entry's week, over an ordinary one, if the fit found it unusual.
+// The entry's own cell stays out, since one odd cell can pass for an odd week.
+fn Entry.others_turnout(self, found: Patterns) -> F64? {
+  fitted = found.basis.fitted
+  if not fitted.set_aside.has(@visit) and not fitted.turnouts.has(@visit) { return none }
+  others = found.basis.cells.filter(cell => cell.week == @visit and cell.age != @visit - @signup)
+  evidence.ratio(others.sum(cell => cell.active), others.sum(cell => fitted.expected(cell)))
+}
+
+fn Entry.fraction(self) -> F64 { @share.fraction() else panic("a cohort has users") }
+
+// Whether it may be its calendar week, and not its cohort, that puts an entry beyond the rest.
+fn Entry.is_owed_to_week(self, side: Direction, rest: [Entry], found: Patterns) -> Bool {
+  if found.weeks.any(effect => effect.week == @visit and effect.flag == side) { return true }
+
+  // A week that isn't named has to explain half of the gap, as a ratio.
+  turnout = @others_turnout(found) else return false
+  side.sign() * (@fraction() - extreme(rest, side).fraction() * turnout * turnout) <= 0.0
+}
+
 fn rank(report: Report, age: Age) -> Ranking {
-  ranked = entries(report, age)
-  if ranked.size < 2 { return :too_few }
-  (best, worst) = (extreme(ranked, :high), extreme(ranked, :low))
-  if best.share.is_at_most(worst.share) { :level(best.share) } else { :apart(best, worst) }
+  var ranked = entries(report, age)
+  while ranked.size >= 2 {
+    (best, worst) = (extreme(ranked, :high), extreme(ranked, :low))
+    if best.share.is_at_most(worst.share) { return :level(best.share) }
+
+    (below, above) = (ranked.filter(one => one != best), ranked.filter(one => one != worst))
+    if worst.is_owed_to_week(:low, above, report.patterns) {
+      ranked = above
+    } else if best.is_owed_to_week(:high, below, report.patterns) {
+      ranked = below
+    } else {
+      return :apart(best, worst)
+    }
+  }
+
+  :too_few
 }
 
 fn Entry.line(self, title: Str, age: Age) -> Text {

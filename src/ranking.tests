@@ -1,4 +1,4 @@
-import ./planted { staged }
+import ./planted { Exact, in_a_row, staged }
 import ./report { Settings }
 import ./sample
 import ./triangle { Cohort, Triangle }
@@ -69,4 +69,53 @@ test "a cohort below the minimum size is neither the best nor the worst" {
   expect lines(report_of(counts, Settings { min_size: 29 }), 1)
     == ["Best at W1: cohort of 2025-01-13, 100%.", "Worst at W1: cohort of 2025-01-20, 0%."]
   expect lines(report_of(counts), 2) == ["Too few cohorts to rank at W2."]
+}
+
+fn ranked(exact: Exact, age: Age) -> List<Text> { lines(report_of(exact.counted()), age) }
+
+test "a dip or rise that every cohort shares is no difference between them, named or not" {
+  set_time_limit(120s)
+  week_factors = in_a_row(each(3, 6, 9), each(1, 4), each(0.0, 0.4, 0.88, 0.96, 1.1, 1.5))
+  built = report_of(Exact { ..staged([(12, 100, 0.5)]), week_factors }.counted())
+  for age in 1..=6 {
+    expect lines(built, age) == ["The cohorts are level at W{age}: 50%."]
+  }
+}
+
+// The second cohort is the best, and the sixth the worst.
+const uneven = staged([(1, 500, 0.5), (1, 500, 0.54), (3, 500, 0.5), (1, 500, 0.46), (4, 500, 0.5)])
+
+test "the cohort that an unusual week hit at that age is passed over" {
+  week_factors = in_a_row(6, 1, each(0.0, 0.4, 0.88, 1.12, 1.5))
+  expect ranked(Exact { ..uneven, week_factors }, 2)
+    == ["Best at W2: cohort of 2025-01-13, 54%.", "Worst at W2: cohort of 2025-02-10, 46%."]
+}
+
+test "that may leave too few" {
+  expect ranked(Exact { ..uneven, week_factors: in_a_row(10, 1, 0.4) }, 9)
+    == ["Too few cohorts to rank at W9."]
+}
+
+test "a cohort that's the best despite a bad week, or the worst despite a busy one, is named" {
+  strong = staged([(4, 500, 0.3), (1, 500, 0.9), (5, 500, 0.3)])
+  expect ranked(Exact { ..strong, week_factors: in_a_row(6, 1, 0.5) }, 2)[0]
+    == "Best at W2: cohort of 2025-02-03, 45%."
+
+  weak = staged([(4, 500, 0.6), (1, 500, 0.2), (5, 500, 0.6)])
+  expect ranked(Exact { ..weak, week_factors: in_a_row(6, 1, 1.5) }, 2)[1]
+    == "Worst at W2: cohort of 2025-02-03, 30%."
+}
+
+test "a faint dip doesn't excuse a poor cohort" {
+  weak = staged([(4, 500, 0.5), (1, 500, 0.4), (5, 500, 0.5)])
+  expect ranked(Exact { ..weak, week_factors: in_a_row(6, 1, 0.95) }, 2)[1]
+    == "Worst at W2: cohort of 2025-02-03, 38%."
+}
+
+test "one odd cell is its cohort's, even in a week that no other cohort saw" {
+  (row, age, active) = (each(0..5), each(1, 3), each(20, 45, 55, 80))
+  var counts = staged([(8, 100, 0.5)]).counted()
+  counts.cohorts[row].finished[age - 1] = active
+  mention = "cohort of {weeks.monday(counts.cohorts[row].week)}, {active}%."
+  expect lines(report_of(counts), age)[if active > 50 { 0 } else { 1 }].ends_with(mention)
 }
