@@ -164,6 +164,26 @@ pub fn Run.caveats(self) -> List<Text> {
   all.filter(((applies, _)) => applies).map(((_, sentence)) => sentence)
 }
 
+// What --rank adds, if no calendar week is unusual.
+pub fn ranking(rows: [Row], age: Int) -> List<Text> {
+  cells = rows
+    .filter(row => not row.is_small and row.cells.get(age - 1)?.is_over == true)
+    .map(row => (copy row.date, row.cells[age - 1]))
+  if cells.size < 2 { return ["Too few cohorts to rank at W{age}."] }
+
+  shares = cells.map(((_, cell)) => F64(cell.active) / F64(cell.users))
+  best = shares.find_last_where(share => share == shares.max()) else panic("one is highest")
+  worst = shares.find_last_where(share => share == shares.min()) else panic("one is lowest")
+  if best == worst {
+    return ["The cohorts are level at W{age}: {cells[0].1.percent()}."]
+  }
+
+  [
+    "Best at W{age}: cohort of {cells[best].0}, {cells[best].1.percent()}.",
+    "Worst at W{age}: cohort of {cells[worst].0}, {cells[worst].1.percent()}.",
+  ]
+}
+
 // The first column is flush left, and the others flush right.
 fn aligned(lines: [List<Text>]) -> Text {
   var text = ""

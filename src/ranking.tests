@@ -1,6 +1,10 @@
+import ./activity { Event }
+import ./model { Cell, Row }
+import ./picture
 import ./planted { Exact, in_a_row, staged }
 import ./report { Settings }
 import ./sample
+import ./text_table
 import ./triangle { Cohort, Triangle }
 
 fn report_of(counts: Triangle, settings: Settings = Settings {}) -> Report {
@@ -118,4 +122,102 @@ test "one odd cell is its cohort's, even in a week that no other cohort saw" {
   counts.cohorts[row].finished[age - 1] = active
   mention = "cohort of {weeks.monday(counts.cohorts[row].week)}, {active}%."
   expect lines(report_of(counts), age)[if active > 50 { 0 } else { 1 }].ends_with(mention)
+}
+
+table Headcount | users: Int {
+  one           | 1
+  small         | 29
+  enough        | 30
+  odd           | 41
+  double        | 60
+}
+
+type Sixths = Int where 0 <= it <= 6
+type Column = Int where 1 <= it <= 8
+
+// Each cohort has its own size and cells, and one week may be silent.
+data Drawn { rows: [(Headcount, [Sixths; 6]); 6], outage: Column? }
+
+fn Drawn.counted(self) -> Triangle {
+  table_of(List.filled_by(6, row => {
+    (size, levels) = @rows[row]
+    active = List.filled_by(6 - row, at => {
+      if @outage == row + at + 1 { 0 } else { size.users * levels[at] / 6 }
+    })
+
+    (size.users, active)
+  }))
+}
+
+fn modeled_rows(counts: Triangle) -> List<Row> {
+  counts.cohorts.map(cohort => Row {
+    date: "{weeks.monday(cohort.week)}",
+    users: cohort.size,
+    is_growing: false,
+    is_small: cohort.size < 30,
+    cells: cohort.finished.map(active => Cell { active, users: cohort.size, is_over: true }),
+  })
+}
+
+test "the lines match a plain model, at each age that no unusual week touches" (drawn: Drawn) {
+  set_time_limit(120s)
+  counts = drawn.counted()
+  built = report_of(counts)
+  fitted = built.patterns.basis.fitted
+  unusual = fitted.set_aside.keys()
+    + fitted.turnouts.keys()
+    + built.patterns.weeks.filter(effect => effect.flag is not none).map(effect => effect.week)
+  for age in 1..=8 {
+    if counts.cohorts.any(cohort => unusual.any(week => week == cohort.week + age)) { continue }
+    expect lines(built, age) == model.ranking(modeled_rows(counts), age)
+  }
+}
+
+// The picture's elements. The first few hold its height, so they're dropped.
+fn elements(svg: Str) -> List<Text> {
+  (svg.cut_text("<text ").1 else panic("it has words")).split('<').map(element => "{element}")
+}
+
+test "in any log, just these lines are added, and they quote the table" (
+  drawn: Drawn,
+  age: Column,
+) {
+  set_time_limit(120s)
+  built = report_of(drawn.counted())
+  added = lines(built, age)
+  (plain, svg) = (text_table.render(built), picture.render(built))
+  expect text_table.render(built, rank: age).count("\n") == plain.count("\n") + added.size
+  expect text_table.render(built, rank: age).replace("{added.join("\n")}\n", "") == plain
+
+  // A line after them would move down.
+  if built.caveats.is_empty() {
+    expect picture.render(built, rank: age).count("<") == svg.count("<") + 2 * added.size
+    expect elements(picture.render(built, rank: age)).first_items(elements(svg).size - 1)
+      == elements(svg)[..elements(svg).size - 1]
+  }
+
+  for line in added {
+    (date, some(percent)) = (line.cut_text("cohort of ").1 else continue).cut_text(", ")
+      else panic("a percentage follows")
+    row = plain.lines().first_where(one => one.starts_with("{date} ")) else panic("it isn't small")
+    expect "{row.words().list()[age + 1]}." == percent
+  }
+}
+
+test "the lines follow a cohort that's too early to judge, and what was left out follows them" {
+  var log = planted.log_of(staged([(7, 200, 0.5), (1, 200, 0.2)]).counted())
+  log.record(Event { user: "stranger", kind: :visit, day: sample.start })
+  built = report.build(log, Settings { as_of: log.cutoff })
+  last = text_table.render(built, rank: 1).lines().last_items(4).map(line => "{line}")
+  expect last[0].starts_with("Too early to judge the cohort of 2025-02-24")
+  expect last[1..] == [
+    "Best at W1: cohort of 2025-02-17, 50%.",
+    "Worst at W1: cohort of 2025-02-24, 20%.",
+    "Left out: 1 visitor with no sign-up.",
+  ]
+
+  words = elements(picture.render(built, rank: 1))
+    .filter(element => element.starts_with("text "))
+    .map(element => (element.cut('>').1 else "").replace("&#39;", "'"))
+  expect words.last_items(4) == last
 }

@@ -10,6 +10,11 @@ grep -q '>Weak cohort of 2025-08-11<' long.svg
 grep -q '>Bad week of 2026-05-25<' long.svg
 test "$(tail -n 1 long.svg)" = '</svg>'
 
+# Ranking adds two lines, and the stray is too small a cohort to be in them.
+"$PROGRAM" svg long.csv --rank 4 -o ranked.svg
+test "$(grep -o '>[BW][a-z]*st at W4: cohort of 202' ranked.svg | wc -l)" = 2
+grep -q '>Worst at W4: cohort of 2025-08-11, ' ranked.svg
+
 # About half a million users, through a pipe. At this size, the sample's tiny strong cohort has some
 # 400 users, so it is judged.
 "$PROGRAM" sample --weeks 26 --users 20000 | "$PROGRAM" table > table.txt
