@@ -56,9 +56,10 @@
 - `--rank` compares exact shares, and a tie for best or worst goes to the newer cohort. It ranks the
   cohorts of the minimum size whose week at that age is over.
 - Unless those are level, the worst is passed over if its cell is in a named bad week, and the best if
-  it's in a busy one. In an unusual week that isn't named, that takes the other cohorts' turnout to
-  explain at least half of its gap from the next one, as a ratio. The rest are then ranked afresh, and
-  may be level or too few. With `--only`, the unusual weeks are the segment's own.
+  it's in a busy one. In an unusual week that isn't named, the other cohorts must all have moved that
+  way, or be three standard errors off together, and by enough to explain half of its gap from the
+  next one, as a ratio. The rest are then ranked afresh, and may be level or too few. With `--only`,
+  the unusual weeks are the segment's own.
 - The headline's halves are of the cohorts that are neither small nor part of a passing change. It
   takes four of them, and a gap of 3% and two standard errors. A gap that rounds to 0% is put as "as
   active as". If nobody in the older half came back at the ages compared, there's no percentage.

@@ -48,6 +48,17 @@ fn departure(diagonal: [Cell], fitted: Fit) -> Direction? {
   evidence.departure(compare(diagonal, fitted), Noise {})
 }
 
+// The turnout of some of a week's cells, if they all moved one way or are clearly off together. A
+// fit's own turnouts take less evidence, and are often chance.
+pub fn evident_turnout(diagonal: [Cell], fitted: Fit) -> F64? {
+  cells = compare(diagonal, fitted)
+  total = evidence.total(cells, Noise {})
+  is_evident = cells.all(cell => cell.observed < cell.expected)
+    or cells.all(cell => cell.observed > cell.expected)
+    or total.direction(0.0, evidence.least_score) is not none
+  if is_evident { total.ratio() } else { none }
+}
+
 pub fn has_enough_weeks(cells: [Cell]) -> Bool {
   Set.of(cells.filter(cell => cell.active > 0.0).map(cell => cell.week)).size >= least_weeks
 }

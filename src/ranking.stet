@@ -1,4 +1,5 @@
 // Names the cohorts that did best and worst at one age.
+import ./diagonals
 import ./evidence { Direction }
 import ./patterns { Patterns }
 import ./report { Report }
@@ -96,7 +97,7 @@ fn Entry.others_turnout(self, found: Patterns) -> F64? {
   fitted = found.basis.fitted
   if not fitted.set_aside.has(@visit) and not fitted.turnouts.has(@visit) { return none }
   others = found.basis.cells.filter(cell => cell.week == @visit and cell.age != @visit - @signup)
-  evidence.ratio(others.sum(cell => cell.active), others.sum(cell => fitted.expected(cell)))
+  diagonals.evident_turnout(others, fitted)
 }
 
 fn Entry.fraction(self) -> F64 { @share.fraction() else panic("a cohort has users") }

@@ -3,7 +3,7 @@ import ./model { Cell, Row }
 import ./picture
 import ./planted { Exact, in_a_row, staged }
 import ./report { Settings }
-import ./sample
+import ./sample { Plan }
 import ./text_table
 import ./triangle { Cohort, Triangle }
 
@@ -157,6 +157,39 @@ fn modeled_rows(counts: Triangle) -> List<Row> {
     is_small: cohort.size < 30,
     cells: cohort.finished.map(active => Cell { active, users: cohort.size, is_over: true }),
   })
+}
+
+fn simulated_report(plan: Plan, seed: Int) -> Report {
+  report.build(planted.simulated(plan, seed), Settings {})
+}
+
+test "a faint spell that the fit makes of chance costs no cohort its place" {
+  // It takes the five weeks after the sample's outage to be 1% to 5% busier.
+  built = simulated_report(sample.story(22, 900), 1)
+  expect built.patterns.basis.fitted.turnouts.size == 6
+  expect lines(built, 4) == model.ranking(modeled_rows(built.triangle), 4)
+}
+
+test "with chance in the log, ordinary weeks change at most one ranking in twenty" {
+  set_time_limit(120s)
+  plan = Plan { weeks: 16, users: each(60, 500), gain: 0.3 }
+  changed = List.filled_by(40, seed => simulated_report(plan, seed)).sum(built => {
+    [1, 2, 4, 6, 8].count(
+      age => lines(built, age) != model.ranking(modeled_rows(built.triangle), age)
+    )
+  })
+
+  expect changed <= 10
+}
+
+test "and a day's outage makes its cohort the worst in at most one log in ten" {
+  set_time_limit(120s)
+  plan = Plan { weeks: 16, users: 1500, week_factors: in_a_row(10, 1, 0.88) }
+  blamed = List.filled_by(20, seed => seed).count(seed => {
+    lines(simulated_report(plan, seed), 4)[1].contains("2025-02-17")
+  })
+
+  expect blamed <= 2
 }
 
 test "the lines match a plain model, at each age that no unusual week touches" (drawn: Drawn) {
