@@ -1,10 +1,11 @@
 import ./activity { Event }
 import ./patterns
 import ./picture
-import ./planted { Exact, bent, in_a_row, on_curve, stretches }
+import ./planted { Exact, bent, in_a_row, on_curve, staged, stretches }
 import ./report { Settings }
 import ./sample
 import ./text_table
+import ./triangle { Triangle }
 
 fn reason_at(ratio: F64) -> Text {
   split = weeks.week_of(sample.start)
@@ -26,8 +27,8 @@ test "a gap that rounds to 0% is put as no gap" {
 }
 
 // The lines under the table, each of whose parts has to be in the picture too.
-fn said_of(exact: Exact) -> List<Text> {
-  log = planted.log_of(exact.counted())
+fn said_of_table(counts: Triangle) -> List<Text> {
+  log = planted.log_of(counts)
   built = report.build(log, Settings { as_of: log.cutoff })
   svg = picture.render(built).replace("&#39;", "'")
   printed = text_table.render(built)
@@ -41,6 +42,8 @@ fn said_of(exact: Exact) -> List<Text> {
 
   lines.map(line => "{line}")
 }
+
+fn said_of(exact: Exact) -> List<Text> { said_of_table(exact.counted()) }
 
 fn no_difference(since: Str) -> Text {
   "No clear difference between newer and older users. Cohorts since {since} are as active as older ones at the same age."
@@ -184,4 +187,20 @@ test "such a cohort isn't outlined, and its line comes before what was left out"
     )
     expect places.is_sorted() and not output.contains("Weak cohort of 2025-02-24")
   }
+}
+
+test "cohorts that are identical but for one straggler each are no different" {
+  // Half of a cohort's 64 users leave each week, and the last one stays until this age.
+  last_ages = [
+    7, 6, 12, 6, 6, 8, 8, 6, 9, 7, 6, 9, 10, 6, 8, 6, 6, 7, 6, 6, 6, 8, 6, 7, 6, 10, 6, 6, 6, 10, 6,
+    9, 8, 6, 6, 6, 6, 6, 6, 6,
+  ]
+  var counts = staged([(40, 64, 0.0)]).counted()
+  for row, edit cohort in counts.cohorts {
+    for at in 0..min(last_ages[row], cohort.finished.size) {
+      cohort.finished[at] = max(32 >> at, 1)
+    }
+  }
+
+  expect said_of_table(counts) == [no_difference("2025-05-26"), nothing_found]
 }
