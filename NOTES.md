@@ -31,10 +31,14 @@
     or covered by "Not compared".
 16. A percentage in `--rank`'s lines is the one in that cohort's cell of the table.
 17. `--rank` only adds its lines: every other number, finding and outline is as without it.
+18. Chance alone gives a verdict in at most one log in twenty, also when users all leave.
 
 ## Other rules
 - The minimum size is 30 users, unless `--min-size` gives another.
 - A steady drift is credited to the cohorts, and never to the calendar weeks.
+- Where the weeks' effects wander by chance, a slump or rise is only evened out if it begins or ends
+  with a clear step from one week to the next, or stands out from the wander. A verdict then takes
+  more evidence.
 - One odd first cohort is a poor or strong cohort, so it's named and stays out of the headline. Two
   or more are the level that the log began with, and count.
 - A passing run outside rule 7's limits may count in the headline, and may not be named.

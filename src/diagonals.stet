@@ -1,5 +1,5 @@
 // Finds the calendar weeks in which everyone was unusually absent or active.
-import ./drift { Drift, Line, Point, least_weeks }
+import ./drift { Drift, Line, Point, Wander, least_weeks }
 import ./evidence { Comparison, Direction, Noise }
 import ./fit { Cell, Effect, Fit, FreeFit }
 import ./weeks { Week }
@@ -15,6 +15,11 @@ const least_weight = 2.0
 
 // A log with no chance in it still has the fit's own rounding.
 const least_noise = 1e-4
+
+// The search for a drift assumes that each week errs by itself. That's near enough if their misfit
+// is at most this many times what the cells bear out. In simulated logs, more invents slumps, and
+// less misses faint ones.
+const most_overstatement = 1.15
 
 // A week below both this turnout and this many active users a cohort is mostly chance.
 const faint_turnout = 0.25
@@ -65,7 +70,7 @@ pub fn has_enough_weeks(cells: [Cell]) -> Bool {
 
 // A week is weighed by its active users, less those that its cells' rows and columns would absorb.
 // The noise is how far cells stray from the fit, where 1 is the variance of a Poisson count.
-fn find_drift(cells: [Cell], free: FreeFit) -> Drift? {
+fn weigh_weeks(cells: [Cell], free: FreeFit) -> (List<Point>, F64) {
   var weights = List.filled(free.diagonals.size, 0.0), misfit = 0.0, fitted_cells = 0
   for cell in cells {
     (row, column) = (free.rows[cell.row], free.columns[cell.column()])
@@ -86,7 +91,40 @@ fn find_drift(cells: [Cell], free: FreeFit) -> Drift? {
 
   // Two scales and a drift can be moved between the effects, so three of them aren't free.
   effects = (free.rows + free.columns).count(effect => effect.support > 0.0) + points.size - 3
-  drift.find(points, noise: max(misfit / F64(max(fitted_cells - effects, 1)), least_noise))
+  freedom = fitted_cells - effects
+  noise = if freedom > 0 { misfit / F64(freedom) } else { drift.unseen_noise(points) }
+  (points, max(noise, least_noise))
+}
+
+// Fits rows and columns with only the spells allowed for, and measures each week against those.
+// That blurs a faint slump, so this is none if there's no sign of any wander.
+fn without_wander(cells: [Cell], free: FreeFit, wander: Wander) -> FreeFit? {
+  var turnouts = Map<Week, F64>()
+  for at, effect in free.diagonals {
+    turnouts[Week(cells[0].week + at)] = effect.factor / wander.at(at).exp()
+  }
+
+  steady = fit.fit(cells, Set(), turnouts)
+  borne_out = cells.sum(cell => {
+    gap = steady.expected(cell) * steady.turnout(cell.week) - free.expected(cell)
+    evidence.ratio(gap * gap, free.expected(cell)) else 0.0
+  })
+
+  if not wander.is_evident and wander.misfit <= most_overstatement * borne_out { return none }
+  steady.with_diagonals(cells)
+}
+
+// Each week's effect, and the drift in them. This is none if too few weeks say anything about that.
+fn find_drift(cells: [Cell]) -> (FreeFit, Drift)? {
+  free = fit.free(cells)
+  (points, noise) = weigh_weeks(cells, free)
+  if drift.wander(points, noise) is some(wander)
+      and without_wander(cells, free, wander) is some(steady) {
+    found = try drift.find(weigh_weeks(cells, steady).0, wander.noise)
+    return (steady, Drift { ..found, doubt: found.doubt + wander.doubt })
+  }
+
+  (free, try drift.find(points, noise))
 }
 
 // The weeks with any activity that lie furthest off the drift. Most of those have to stay ordinary,
@@ -116,8 +154,7 @@ fn suspects(first: Week, free: [Effect], line: Line) -> Set<Week> {
 pub fn fit_ordinary_weeks(cells: [Cell]) -> Fit {
   diagonals = cells.group_by(cell => cell.week)
   silent = Set.of(diagonals.keys().filter(week => diagonals[week].all(cell => cell.active == 0.0)))
-  free = fit.free(cells)
-  found = find_drift(cells, free) else return fit.fit(cells, silent)
+  (free, found) = find_drift(cells) else return fit.fit(cells, silent)
   first = cells[0].week
   var unusual = suspects(first, free.diagonals, found.line)
   loop {

@@ -3,6 +3,8 @@
 // A late slump looks much like a drift downward, and any drift is credited to the cohorts. So this
 // tries many readings of which weeks are ordinary, and keeps the one that explains the most with
 // the fewest jumps.
+part wander
+
 import ./evidence { median }
 
 // Any two weeks lie on a line, so it takes three that agree to say that another is off.

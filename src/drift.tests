@@ -22,3 +22,21 @@ test "a slump that's too faint to find leaves the slope in doubt" {
 }
 
 expect find([Point { diagonal: 0, effect: 0.0, weight: 1.0 }], 1.0) is none
+
+// Thirty weeks whose effects climb and then fall back, by a standard error of a step each week.
+fn wandering(depth: F64) -> List<Point> {
+  List.filled_by(30, diagonal => {
+    offset = if 8 <= diagonal < 11 { depth } else { 0.0 }
+    Point { diagonal, effect: offset - 0.04 * F64((diagonal - 15).abs()), weight: 1250.0 }
+  })
+}
+
+test "steps that are no more than chance make no spell, however far they lead" {
+  found = wander(wandering(0.0), 1.0) else panic("there are enough weeks")
+  expect found.path == wandering(0.0) and found.is_evident and found.doubt > 0.0
+}
+
+test "a spell in the wander is told by its steps" {
+  found = wander(wandering(each(-0.5, 0.5)), 1.0) else panic("there are enough weeks")
+  expect wandering(0.0).all(point => (found.at(point.diagonal) - point.effect).abs() < 1e-9)
+}

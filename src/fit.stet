@@ -154,6 +154,19 @@ pub fn free(cells: [Cell]) -> FreeFit {
   FreeFit { rows, columns, diagonals }
 }
 
+// These rows and columns, and each week's effect as they measure it.
+pub fn Fit.with_diagonals(self, cells: [Cell]) -> FreeFit {
+  var diagonals = unfitted(cells, Set(), cell => cell.diagonal)
+  _ = rescale(
+    edit diagonals,
+    cells,
+    cell => cell.diagonal,
+    cell => @rows[cell.row].factor * @columns[cell.column()].factor,
+  )
+
+  FreeFit { rows: @rows, columns: @columns, diagonals }
+}
+
 pub fn FreeFit.expected(self, cell: Cell) -> F64 {
   (row, column) = (@rows[cell.row], @columns[cell.column()])
   cell.users * row.factor * column.factor * @diagonals[cell.diagonal].factor

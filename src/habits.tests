@@ -85,10 +85,12 @@ fn Habit.expect_few_false_alarms(self) {
   expect logs.count(((whole, _)) => @has_false_finding(whole)) <= 3
 }
 
+// If users leave very fast, the rate is near enough to the limit that it takes more logs to tell.
 fn Habit.expect_fall_is_called(self) {
-  logs = List.filled_by(20, seed => Habit { ..self, newer_half: 0.6 }.judged(seed))
-  expect logs.count(((whole, _)) => whole.trend?.direction == :low) >= 18
-  expect logs.count(((_, fair)) => fair?.direction == :low) >= 18
+  tens = if @leaving > 0.5 { 20 } else { 2 }
+  logs = List.filled_by(10 * tens, seed => Habit { ..self, newer_half: 0.6 }.judged(seed))
+  expect logs.count(((whole, _)) => whole.trend?.direction == :low) >= 9 * tens
+  expect logs.count(((_, fair)) => fair?.direction == :low) >= 9 * tens
 }
 
 const users_who_leave = [
