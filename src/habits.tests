@@ -99,6 +99,7 @@ const users_who_leave = [
   Habit { weeks: 26, leaving: 0.7 },
   Habit { weeks: 26, leaving: 0.3, visiting: 0.6 },
   Habit { weeks: 26, leaving: 0.4, loyal: 0.01 },
+  Habit { weeks: 52, leaving: 0.5, loyal: 0.02 },
   Habit { weeks: 26, visiting: 0.5, trial: 2 },
   Habit { weeks: 6, visiting: 0.5, trial: 2 },
 ]
