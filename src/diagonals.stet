@@ -38,7 +38,7 @@ fn compare(diagonal: [Cell], fitted: Fit) -> List<Comparison> {
     expected = fitted.expected(cell)
     if expected <= 0.0 { continue }
     fit_error = 1.0 / fitted.rows[cell.row].support + 1.0 / fitted.columns[cell.column()].support
-    variance = expected + expected * expected * fit_error
+    variance = expected * max(1.0 + expected * fit_error, expected * fitted.row_doubts[cell.row])
     comparisons.push(Comparison { observed: cell.active, expected, variance })
   }
 

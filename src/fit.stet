@@ -22,6 +22,8 @@ pub data Fit {
   rows: List<Effect>,        // One for each cohort.
   columns: List<Effect>,     // Each curve's ages 1, 2, …, with an empty column between curves.
   drift_doubt: F64 = 0.0,    // The variance that the turnouts add to the rows' drift per week.
+  // Each row effect's relative variance, if users who leave never come back.
+  row_doubts: List<F64> = [],
 }
 
 // All three kinds of effect, which include an arbitrary drift.
@@ -106,6 +108,16 @@ fn rescale(
   largest
 }
 
+// The relative variance of a row's total, if each of its cells has all the users of a smaller one.
+// A few who stay for a year then count fifty times each.
+fn row_doubt(own: [Cell], row: Effect, columns: [Effect]) -> F64 {
+  if row.support == 0.0 { return 0.0 }
+  var shared = 0.0
+  counts = own.map(cell => cell.users * row.factor * columns[cell.column()].factor)
+  for larger, count in counts.sorted_by(one => -one) { shared += F64(2 * larger + 1) * count }
+  shared / row.support.powi(2) - F64(own.size) / own.sum(cell => cell.users)
+}
+
 // Fits rows and columns to the weeks that aren't set aside, and to those whose turnout is given.
 pub fn fit(cells: [Cell], set_aside: Set<Week>, turnouts: Map<Week, F64> = Map()) -> Fit {
   left_out = Set.of(set_aside.keys().filter(week => not turnouts.has(week)))
@@ -120,7 +132,12 @@ pub fn fit(cells: [Cell], set_aside: Set<Week>, turnouts: Map<Week, F64> = Map()
     if change < tolerance { break }
   }
 
-  Fit { set_aside, turnouts, rows, columns }
+  var row_doubts = List.filled(rows.size, 0.0)
+  for own in known.chunks_by(cell => cell.row) {
+    row_doubts[own[0].row] = row_doubt(own, rows[own[0].row], columns)
+  }
+
+  Fit { set_aside, turnouts, rows, columns, row_doubts }
 }
 
 // It starts from every week being ordinary, and so keeps to that where the cells can't tell, as in
