@@ -204,3 +204,26 @@ test "cohorts that are identical but for one straggler each are no different" {
 
   expect said_of_table(counts) == [no_difference("2025-05-26"), nothing_found]
 }
+
+fn silent_week(monday: Str) -> Text {
+  "Bad week of {monday}: 100% below an ordinary week, across cohorts."
+}
+
+// Two pilots, seven weeks without sign-ups, and a launch whose second and third weeks are silent.
+fn said_after_pause(parts: [(Int, Int, F64)]) -> List<Text> {
+  log = Exact { ..staged(parts), week_factors: in_a_row(10, 2, 0.0) }
+  said_of_table(planted.paused(log.counted(), pilots: 2, launch: 9))
+}
+
+test "after a pause in sign-ups, silent weeks make no difference between cohorts" {
+  expect said_after_pause([(15, 200, 0.4)])
+    == [no_difference("2025-03-24"), silent_week("2025-03-17"), silent_week("2025-03-24")]
+}
+
+test "nor do they add to a real fall" {
+  expect said_after_pause([(13, 200, 0.4), (6, 200, 0.24)]) == [
+    "Newer users leave sooner. Cohorts since 2025-04-07 are 40% less active than older ones at the same age.",
+    silent_week("2025-03-17"),
+    silent_week("2025-03-24"),
+  ]
+}

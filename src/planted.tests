@@ -124,3 +124,8 @@ pub fn stretches(parts: [(Int, F64)]) -> List<F64> {
 pub fn in_a_row(first: Int, count: Int, factor: F64) -> Map<Int, F64> {
   Map.of_pairs(List.filled_by(count, at => (first + at, factor)))
 }
+
+// The same table with no sign-ups between the first few cohorts and the week of the launch.
+pub fn paused(counts: Triangle, pilots: Int, launch: Int) -> Triangle {
+  Triangle { ..counts, cohorts: counts.cohorts[..pilots] + counts.cohorts[launch..] }
+}
