@@ -3,19 +3,24 @@
 import random
 import ./like_for_like
 import ./patterns { Patterns }
+import ./planted
 import ./sample
 import ./trend { Trend }
 import ./triangle { Cohort, Triangle }
 import ./weeks
 
 data Habit {
-  weeks: Int,             // Those that are finished.
-  leaving: F64 = 0.0,     // The chance each week of leaving for good.
-  loyal: F64 = 0.0,       // The share of users who never do.
-  visiting: F64 = 1.0,    // The chance that a user who's still around visits.
-  trial: Int? = none,     // Nobody visits after this age.
-  newer_half: F64 = 1.0,  // The share of its users who aren't lost at once.
+  weeks: Int,                    // Those that are finished.
+  leaving: F64 = 0.0,            // The chance each week of leaving for good.
+  loyal: F64 = 0.0,              // The share of users who never do.
+  visiting: F64 = 1.0,           // The chance that a user who's still around visits.
+  trial: Int? = none,            // Nobody visits after this age.
+  newer_half: F64 = 1.0,         // The share of its users who aren't lost at once.
+  pause: (Int, Int) = (0, 0),    // Nobody signs up from one week until just before another.
+  silence: (Int, Int) = (0, 0),  // Likewise, nobody visits.
 }
+
+fn is_during(week: Int, span: (Int, Int)) -> Bool { span.0 <= week < span.1 }
 
 // The log's 500 users a week are split evenly between two segments.
 const segment_users = 250
@@ -27,7 +32,7 @@ fn Habit.cohort(self, start: Int, kept: F64, edit rng: random.Rng) -> Cohort {
     leaving = if rng.chance(@loyal) { 0.0 } else { @leaving }
     for at in 0..min(@trial else @weeks, finished.size) {
       if rng.chance(leaving) { break }
-      if rng.chance(@visiting) { finished[at] += 1 }
+      if not is_during(start + at + 1, @silence) and rng.chance(@visiting) { finished[at] += 1 }
     }
   }
 
@@ -35,7 +40,7 @@ fn Habit.cohort(self, start: Int, kept: F64, edit rng: random.Rng) -> Cohort {
 }
 
 fn Habit.segment(self, edit rng: random.Rng) -> Triangle {
-  starts = List.filled_by(@weeks - 1, start => start)
+  starts = List.filled_by(@weeks - 1, start => start).filter(start => not is_during(start, @pause))
   cohorts = List.filled_by(starts.size, row => {
     @cohort(starts[row], if row >= starts.size / 2 { @newer_half } else { 1.0 }, edit rng)
   })
@@ -71,10 +76,12 @@ fn Habit.judged(self, seed: Int) -> (Patterns, Trend?) {
   (whole, fair)
 }
 
-// The end of a trial is a real drop.
+// The end of a trial is a real drop, and a silent week a real bad one.
 fn Habit.has_false_finding(self, found: Patterns) -> Bool {
   found.cohorts.any(effect => effect.flag is not none or effect.too_early?.is_told == true)
-    or found.weeks.any(effect => effect.flag is not none)
+    or found.weeks.any(effect => {
+      effect.flag is not none and not is_during(planted.number(effect.week), @silence)
+    })
     or found.ages.any(effect => effect.age - 1 != @trial)
 }
 
@@ -112,4 +119,21 @@ test "if nearly all users leave, chance gives each verdict, or a finding, in one
 test "if nearly all users leave, a lasting fall of 40% is called in nine logs of ten" {
   set_time_limit(120s)
   users_who_leave[each(0..users_who_leave.size)].expect_fall_is_called()
+}
+
+const pauses = [
+  Habit { weeks: 16, visiting: 0.4, pause: (2, 9) },
+  Habit { weeks: 26, visiting: 0.4, pause: (3, 16) },
+  Habit { weeks: 16, leaving: 0.2, pause: (2, 9) },
+  Habit { weeks: 16, visiting: 0.4, pause: (2, 9), silence: (10, 12) },
+]
+
+test "if sign-ups pause, chance gives each verdict, or a finding, in one log in twenty at most" {
+  set_time_limit(120s)
+  pauses[each(0..pauses.size)].expect_few_false_alarms()
+}
+
+test "if sign-ups pause, a lasting fall of 40% is called in nine logs of ten" {
+  set_time_limit(120s)
+  pauses[each(0..pauses.size)].expect_fall_is_called()
 }

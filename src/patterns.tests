@@ -148,6 +148,17 @@ test "nor do any five of fifteen weeks, each by its own amount" (
   expect_only_weeks_differ(drifting(15, gain: if is_gaining { 0.02 } else { 0.0 }), week_factors)
 }
 
+test "whatever the pause in sign-ups, silent weeks make no difference between cohorts" {
+  set_time_limit(120s)
+  (weeks, pilots, pause) = (each(15, 20), each(1..=3), each(0, 3, 7))
+  length = each(1, 2)
+  silence = in_a_row(each(1..=weeks - length + 1), length, 0.0)
+  log = Exact { ..drifting(weeks, gain: 0.0), week_factors: silence }
+  found = find(planted.paused(log.counted(), pilots, launch: pilots + pause), 30)
+  expect (headline(found).figure() - 1.0).abs() < 0.002
+  expect flags(found).all(((shape, week, _)) => shape == "week" and silence.has(week))
+}
+
 test "with chance in the log, a late slump gives a verdict in at most one log in ten" {
   set_time_limit(120s)
   slump = in_a_row(10, 5, each(0.7, 0.9, 0.95, 1.1))
