@@ -31,7 +31,8 @@
     or covered by "Not compared".
 16. A percentage in `--rank`'s lines is the one in that cohort's cell of the table.
 17. `--rank` only adds its lines: every other number, finding and outline is as without it.
-18. Chance alone gives a verdict in at most one log in twenty, also when users all leave.
+18. Chance alone gives a verdict in at most one log in twenty, also when users all leave or sign-ups
+    pause.
 
 ## Other rules
 - The minimum size is 30 users, unless `--min-size` gives another.

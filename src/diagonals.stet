@@ -153,7 +153,7 @@ fn suspects(first: Week, free: [Effect], line: Line) -> Set<Week> {
 // aside, since a log's tracking may have been off for most of its weeks.
 pub fn fit_ordinary_weeks(cells: [Cell]) -> Fit {
   diagonals = cells.group_by(cell => cell.week)
-  silent = Set.of(diagonals.keys().filter(week => diagonals[week].all(cell => cell.active == 0.0)))
+  silent = fit.silent_weeks(cells)
   (free, found) = find_drift(cells) else return fit.fit(cells, silent)
   first = cells[0].week
   var unusual = suspects(first, free.diagonals, found.line)

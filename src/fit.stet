@@ -140,12 +140,22 @@ pub fn fit(cells: [Cell], set_aside: Set<Week>, turnouts: Map<Week, F64> = Map()
   Fit { set_aside, turnouts, rows, columns, row_doubts }
 }
 
-// It starts from every week being ordinary, and so keeps to that where the cells can't tell, as in
-// the weeks when a first cohort was alone.
+// The weeks in which nobody at all was active.
+pub fn silent_weeks(cells: [Cell]) -> Set<Week> {
+  heard = Set.of(cells.filter(cell => cell.active > 0.0).map(cell => cell.week))
+  Set.of(cells.map(cell => cell.week).filter(week => not heard.has(week)))
+}
+
+// It starts from every week being ordinary unless it's silent, and so keeps to that where the cells
+// can't tell, as in the weeks when a first cohort was alone.
 pub fn free(cells: [Cell]) -> FreeFit {
-  start = fit(cells, Set())
+  start = fit(cells, silent_weeks(cells))
   var rows = start.rows, columns = start.columns
   var diagonals = unfitted(cells, Set(), cell => cell.diagonal)
+  for edit effect in diagonals {
+    if effect.support == 0.0 { effect.factor = 0.0 }
+  }
+
   for _ in 0..max_rounds {
     _ = rescale(
       edit columns,
