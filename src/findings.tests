@@ -1,3 +1,4 @@
+import random
 import ./activity { Event }
 import ./patterns
 import ./picture
@@ -226,4 +227,24 @@ test "nor do they add to a real fall" {
     silent_week("2025-03-17"),
     silent_week("2025-03-24"),
   ]
+}
+
+test "with only the last four weeks' visits, chance is no verdict" {
+  var counts = staged([(25, 500, 0.0)]).counted()
+  var rng = random.new(2)
+  for row, edit cohort in counts.cohorts {
+    for at in max(21 - row, 0)..cohort.finished.size {
+      cohort.finished[at] = List.filled_by(500, _ => rng.chance(0.4)).count(visits => visits)
+    }
+  }
+
+  expect said_of_table(counts)[0].starts_with("No clear difference")
+}
+
+test "but a lasting fall is" {
+  log = Exact { ..staged([(8, 200, 0.4), (8, 200, 0.24)]), week_factors: in_a_row(1, 12, 0.0) }
+  expect said_of(log)
+    == [
+      "Newer users leave sooner. Cohorts since 2025-03-03 are 40% less active than older ones at the same age.",
+    ] + List.filled_by(11, at => silent_week("{weeks.date_of(sample.start + 7 * (at + 2))}"))
 }
