@@ -137,3 +137,21 @@ test "if sign-ups pause, a lasting fall of 40% is called in nine logs of ten" {
   set_time_limit(120s)
   pauses[each(0..pauses.size)].expect_fall_is_called()
 }
+
+const recent_visits = [
+  Habit { weeks: 26, visiting: 0.4, silence: (0, 22) },
+  Habit { weeks: 26, visiting: 0.15, silence: (0, 20) },
+  Habit { weeks: 26, leaving: 0.05, visiting: 0.7, silence: (0, 22) },
+  Habit { weeks: 52, visiting: 0.4, silence: (0, 48) },
+  Habit { weeks: 52, visiting: 0.4, silence: (0, 44) },
+]
+
+test "with only recent visits, chance gives each verdict, or a finding, in one log in twenty at most" {
+  set_time_limit(120s)
+  recent_visits[each(0..recent_visits.size)].expect_few_false_alarms()
+}
+
+test "with only recent visits, a lasting fall of 40% is called in nine logs of ten" {
+  set_time_limit(120s)
+  recent_visits[each(0..recent_visits.size)].expect_fall_is_called()
+}

@@ -317,6 +317,16 @@ test "no slump, early or late, moves the figure of a lasting change, even in a r
   }
 }
 
+test "with only recent visits, a lasting change counts in full, wherever it begins" {
+  set_time_limit(120s)
+  (total, recent) = (each(16, 26, 52), each(4, 8))
+  log = with_factors(drifting(total, gain: 0.0), in_a_row(total * each(1..=3) / 4, total, 0.6))
+  found =
+    headline(find(Exact { ..log, week_factors: in_a_row(1, total - recent, 0.0) }.counted(), 30))
+  expect (found.figure() - model_ratio(log, List.filled_by(total, row => row))).abs() < 0.01
+  expect found.direction == :low
+}
+
 test "a change counts in full even if it has lasted for most of a long log" {
   log = with_factors(drifting(40, gain: 0.0), in_a_row(each(2..=6), 40, each(0.5, 1.8)))
   found = headline(find(log.counted(), 30))
