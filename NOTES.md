@@ -31,8 +31,8 @@
     or covered by "Not compared".
 16. A percentage in `--rank`'s lines is the one in that cohort's cell of the table.
 17. `--rank` only adds its lines: every other number, finding and outline is as without it.
-18. Chance alone gives a verdict in at most one log in twenty, also when users all leave or sign-ups
-    pause.
+18. Chance alone gives a verdict in at most one log in twenty, also when users all leave, sign-ups pause
+    or only recent visits were kept. A lasting fall of 40% in the newer half is still called in nine of ten.
 
 ## Other rules
 - The minimum size is 30 users, unless `--min-size` gives another.
@@ -68,6 +68,8 @@
 - The headline's halves are of the cohorts that are neither small nor part of a passing change. It
   takes four of them, and a gap of 3% and two standard errors. A gap that rounds to 0% is put as "as
   active as". If nobody in the older half came back at the ages compared, there's no percentage.
+- If the halves can only be compared through a chain of cohorts, as with only recent visits, a verdict
+  also has to be clear with each link's error counted, or else at the ages that both halves have seen.
 - A later cohort shares a change if it's nearer to the changed cohort than to the ordinary level, or
   is clearly off the same way. The same goes for an earlier one, and the level that the log began
   with. If a lasting change has only passing cohorts before it, all count.

@@ -126,7 +126,9 @@ pub fn fit(cells: [Cell], set_aside: Set<Week>, turnouts: Map<Week, F64> = Map()
   known = cells
     .filter(cell => not left_out.has(cell.week))
     .map(cell => Cell { ..cell, users: cell.users * (turnouts.get(cell.week) else 1.0) })
-  for _ in 0..max_rounds {
+
+  // With most weeks left out, it takes more rounds to settle, and each is that much quicker.
+  for _ in 0..max_rounds * max(cells.size / (known.size + columns.size + 1), 1) {
     _ = rescale(edit columns, known, cell => cell.column(), cell => rows[cell.row].factor)
     change = rescale(edit rows, known, cell => cell.row, cell => columns[cell.column()].factor)
     if change < tolerance { break }

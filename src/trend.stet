@@ -92,17 +92,68 @@ fn compare(half: [List<Cell>], fitted: Fit, level: F64, noise: Noise) -> Compari
   evidence.total(cohorts, noise)
 }
 
-// The newer half of these rows, beside what it would have had at the older half's level.
-fn compare_halves(counts: Triangle, cells: [Cell], fitted: Fit, counted: [Int]) -> Comparison? {
+// How firmly each row and those before it are tied to the later ones, by cells of the same age.
+// It's in active users, at this row effect, and a tie counts once for each row that it spans.
+fn ties(cells: [Cell], fitted: Fit, level: F64) -> List<F64> {
+  var firmness = List.filled(fitted.rows.size, 0.0)
+  for _, alike in cells.filter(cell => fitted.is_fitted(cell.week)).group_by(cell => cell.age) {
+    weights = alike.map(cell => (cell.row, fitted.weight([cell]) * fitted.turnout(cell.week)))
+    middle = evidence.ratio(
+      weights.sum(((row, weight)) => weight * F64(row)),
+      weights.sum(((_, weight)) => weight),
+    ) else continue
+    for (row, weight) in weights { firmness[row] += level * weight * (middle - F64(row)) }
+  }
+
+  for row in 1..firmness.size { firmness[row] += firmness[row - 1] }
+  firmness
+}
+
+// With only recent visits, a cohort shares ages with just the few next to it. The halves are then
+// compared along a chain of cohorts, and the error of each link adds to their ratio's relative
+// variance. That's infinite if the chain is broken.
+fn chain_error(older: [List<Cell>], newer: [List<Cell>], firmness: [F64], fitted: Fit) -> F64 {
+  var parts = List.filled(firmness.size, 0.0)
+  for (half, sign) in [(older, 1.0), (newer, -1.0)] {
+    total = half.sum(row => fitted.weight(row))
+    for row in half { parts[row[0].row] = sign * fitted.weight(row) / total }
+  }
+
+  var load = 0.0, error = 0.0
+  for row in older[0][0].row..newer[newer.size - 1][0].row {
+    load += parts[row]
+    error += evidence.ratio(load * load, firmness[row]) else F64.infinity()
+  }
+
+  error
+}
+
+// The newer half's activity, beside what it would have had at the older half's level.
+data Gap {
+  plain: Comparison,    // As if the age curve were known.
+  chained: Comparison,  // With the error of comparing cohorts through one another.
+}
+
+fn compare_halves(counts: Triangle, cells: [Cell], fitted: Fit, counted: [Int]) -> Gap? {
   by_row = cells.group_by(cell => cell.row)
   older = counted[..counted.size / 2].map(row => by_row[row])
   newer = counted[counted.size / 2..].map(row => by_row[row])
   level = mean(older, fitted, row => fitted.rows[row].factor)
   weeks_apart = mean(newer, fitted, row => F64(counts.cohorts[row].week))
     - mean(older, fitted, row => F64(counts.cohorts[row].week))
-  baseline = try compare(older, fitted, level, Noise {}).relative_variance()
-    + fitted.drift_doubt * weeks_apart.powi(2)
-  compare(newer, fitted, level, Noise { baseline })
+  slump_error = fitted.drift_doubt * weeks_apart.powi(2)
+  baseline = try compare(older, fitted, level, Noise {}).relative_variance() + slump_error
+  plain = compare(newer, fitted, level, Noise { baseline })
+  error = chain_error(older, newer, ties(cells, fitted, level), fitted) + slump_error
+  Gap { plain, chained: Comparison { ..plain, variance: error * plain.expected.powi(2) } }
+}
+
+// A gap has to be clear along the chain too, or else at the ages that both halves were seen at.
+fn Gap.direction(self, at_shared_ages: Comparison) -> Direction? {
+  side = try @plain.direction(least_change, least_score)
+  is_borne_out =
+    [@chained, at_shared_ages].any(other => other.direction(least_change, least_score) == side)
+  if is_borne_out { side } else { none }
 }
 
 // One curve's active users, beside what it would have had at the other's shares.
@@ -168,11 +219,11 @@ pub fn find(counts: Triangle, cells: [Cell], fitted: Fit, cohorts: [CohortEffect
     }
   }
 
-  comparison = try compare_halves(counts, cells, fitted, counted)
+  gap = try compare_halves(counts, cells, fitted, counted)
   Trend {
     split,
-    ratio: try comparison.ratio(),
-    direction: comparison.direction(least_change, least_score),
+    ratio: try gap.plain.ratio(),
+    direction: gap.direction(at_shared_ages: compare_curves(newer, older)),
     older,
     newer,
     halves,
