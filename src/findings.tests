@@ -248,3 +248,12 @@ test "but a lasting fall is" {
       "Newer users leave sooner. Cohorts since 2025-03-03 are 40% less active than older ones at the same age.",
     ] + List.filled_by(11, at => silent_week("{weeks.date_of(sample.start + 7 * (at + 2))}"))
 }
+
+test "an uneven outage in the last week doesn't hide a lasting fall" {
+  var counts = staged([(5, 400, 0.54), (5, 200, 0.325)]).counted()
+  for edit cohort in counts.cohorts {
+    cohort.finished[cohort.finished.size - 1] = if cohort.size == 400 { 108 } else { 49 }
+  }
+
+  expect said_of_table(counts)[0].starts_with("Newer users leave sooner")
+}
