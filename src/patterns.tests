@@ -1,5 +1,5 @@
 import ./evidence { Direction }
-import ./planted { Bend, Exact, bent, in_a_row }
+import ./planted { Bend, Exact, bent, in_a_row, staged }
 import ./sample { Plan }
 import ./triangle { Cohort, Share }
 
@@ -192,6 +192,33 @@ test "an outage that hit newer users hardest isn't blamed on them" {
   found = find(counts, 30)
   expect flags(found) == [("week", 10, :low)]
   expect (headline(found).figure() - 1.0).abs() < 0.002
+}
+
+test "however a bad or busy last week hit the cohorts, a change that had lasted still has" {
+  set_time_limit(120s)
+  (before, changed) = (each(4, 5, 8), each(3..=7))
+  later = (changed, each(200, 400), each(0.24, 0.56))
+  (older, newer) =
+    [(0.5, 0.75), (0.5, 0.6), (0.5, 0.35), (0.3, 0.8), (1.3, 1.6), (1.6, 1.3)][each(0..6)]
+  var counts = staged([(before, 400, 0.4), later]).counted()
+  for row, edit cohort in counts.cohorts {
+    edit active = cohort.finished.last() else panic("every cohort has a finished week")
+    active = (F64(active) * if row < before { older } else { newer }).round()
+      .to_int_clamped(0, cohort.size)
+  }
+
+  // Only the newest cohort, which has seen no other week, may be left out.
+  found = find(counts, 30)
+  expect flagged(found, "week").has(before + changed)
+  expect found.basis.passing.all(week => planted.number(week) == before + changed - 1)
+
+  // The week may move the figure a little, so a verdict that was only just clear can go.
+  earlier =
+    headline(find(staged([(before, 400, 0.4), (changed - 1, later.1, later.2)]).counted(), 30))
+  expect (headline(found).figure() < 1.0) == (later.2 < 0.4)
+  if (earlier.figure() - 1.0).abs() >= 0.15 {
+    expect headline(found).direction == earlier.direction
+  }
 }
 
 // The named cohorts, with each one's activity as a percentage of those around it.
