@@ -16,7 +16,8 @@
    as at most a third of the finished weeks did.
 7. A lasting change in the newest cohorts reaches the headline, and a passing one doesn't, so long as
    that's at most six cohorts, at least 15% off, outnumbered by the ordinary ones around it, and
-   clear against each side alone.
+   clear against each side alone. A cohort that has seen only bad or busy weeks never ends a change in
+   the cohorts before it, so until another does, the change is a lasting one.
 8. Within README.md's limits, misdated events never put an unfinished week into an average.
 9. Coming down from a bump of one or two ages is never called a drop, within README.md's limits.
 10. One week of one clearly odd cohort never decides the headline.
@@ -82,7 +83,7 @@
   that has more finished weeks, if all but one of them are left out of the headline.
 - A named week that hit cohorts unevenly, or left under a quarter of the usual activity and under 30
   active users a cohort, can't be evened out. It's left out of the headline, and so are cohorts that
-  have seen nothing else.
+  have seen nothing else. Nor does it make the headline take more evidence.
 - A log has at most four age curves. One odd cell or one uneven outage doesn't earn a cohort its own,
   and a cohort whose curve shares no age with the others' isn't judged.
 - Each age of a two-age rise is judged by itself, so one may be named without the other. If one is no

@@ -195,6 +195,20 @@ pub fn fit_all_weeks(cells: [Cell], fitted: Fit) -> Fit {
   Fit { ..fit.fit(cells, fitted.set_aside, turnouts), drift_doubt: fitted.drift_doubt }
 }
 
+// A week that can't be evened out makes the whole log look noisy, and so puts the drift in doubt.
+// But it's left out of the headline, so the doubt is no more than it would be if that week were
+// silent.
+pub fn without_doubt_from_left_out(take fitted: Fit, cells: [Cell]) -> Fit {
+  if cells.all(cell => cell.active == 0.0 or fitted.is_fitted(cell.week)) { return fitted }
+  rest =
+    cells.map(cell => if fitted.is_fitted(cell.week) { cell } else { Cell { ..cell, active: 0.0 } })
+  if find_drift(rest) is some((_, found)) {
+    fitted.drift_doubt = min(fitted.drift_doubt, found.doubt)
+  }
+
+  fitted
+}
+
 // Fits one segment of a log again. It may be too small to show that a week moved everyone, so those
 // that were unusual in the whole log are measured too, at the segment's own turnout. And it may
 // have a silent week by chance, so that's only left out if it's clearly off.

@@ -71,7 +71,8 @@ fn find_in_all(counts: Triangle, min_size: Int) -> Patterns {
     return Patterns { cohorts: [], weeks: calendar, ages: [], trend: none, basis }
   }
 
-  corrected = curves.on_one_scale(diagonals.fit_all_weeks(cells, fitted), cells)
+  evened = diagonals.without_doubt_from_left_out(diagonals.fit_all_weeks(cells, fitted), cells)
+  corrected = curves.on_one_scale(evened, cells)
   cohorts = rows.effects(counts, cells, corrected, min_size)
   counted = trend.counted_rows(cohorts)
   passing = cohorts

@@ -116,6 +116,9 @@ fn is_off_drift(row: Int, direction: Direction, peers: [Int], slope: F64, fitted
   direction.is_off(fitted.rows[row].factor, drifted, least_change_from_drift)
 }
 
+// An unusual week may hit cohorts unevenly, so one that has seen no other can't end a change.
+fn may_end_change(row: [Cell], fitted: Fit) -> Bool { row.any(cell => fitted.is_ordinary(cell)) }
+
 // A change has lasted if two or more cohorts share it, and so do all that came after.
 fn has_lasted(rows: [Int], at: Int, shares_change: fn(Int) -> Bool) -> Bool {
   if at + 1 < rows.size { return rows[at + 1..].all(row => shares_change(row)) }
@@ -196,12 +199,18 @@ fn judge(
   var standing = Standing.usual
   if is_unusual {
     // The newest cohorts have too few weeks to be named, so being nearer to this one is enough.
-    standing = standing_of_unusual(rows, at, other => {
+    sharing = rows.filter(other => {
       comparison = evidence.total(compare(by_row[other], fitted, level), noise)
       is_nearer(fitted.rows[other].factor, own, level)
         or (comparison.clear_direction() == direction
           and is_off_drift(other, direction, peers, slope, fitted))
     })
+
+    telling = rows.filter(other => {
+      other <= row or sharing.has(other) or may_end_change(by_row[other], fitted)
+    })
+
+    standing = standing_of_unusual(telling, at, other => sharing.has(other))
   }
 
   var too_early: TooEarly? = none

@@ -51,7 +51,7 @@ fn run_at(rows: [Int], start: Int, end: Int, by_row: Map<Int, List<Cell>>, fitte
   // against the higher, since an excess over a side of one small cohort could never be clear.
   for side in sides {
     adjoining = side[..side.find_where(row => not ordinary.has(row)) else side.size]
-    if adjoining.is_empty() { return none }
+    if not adjoining.any(row => may_end_change(by_row[row], fitted)) { return none }
     (lower, higher) = if direction is :low { (members, adjoining) } else { (adjoining, members) }
     (gaps, doubt) = compare_groups(lower, higher, by_row, fitted)
     if evidence.total(gaps, doubt).clear_direction() != :low { return none }
