@@ -254,3 +254,8 @@ test "the lines follow a cohort that's too early to judge, and what was left out
     .map(element => (element.cut('>').1 else "").replace("&#39;", "'"))
   expect words.last_items(4) == last
 }
+
+test "with three finished weeks, an outage makes no cohort the worst" {
+  expect ranked(Exact { ..staged([(3, 200, 0.4)]), week_factors: in_a_row(3, 1, 0.25) }, 1)
+    == ["Too early to rank at W1. That takes four finished weeks with returning users."]
+}
