@@ -166,6 +166,18 @@ pub fn Run.caveats(self) -> List<Text> {
 
 // What --rank adds, if no calendar week is unusual.
 pub fn ranking(rows: [Row], age: Int) -> List<Text> {
+  // Every row's finished cells end in the same week, so weeks are counted back from that.
+  var heard = Set<Int>()
+  for row in rows {
+    for back, cell in row.cells.filter(cell => cell.is_over).reversed() {
+      if cell.active > 0 { heard.add(back) }
+    }
+  }
+
+  if heard.size < 4 {
+    return ["Too early to rank at W{age}. That takes four finished weeks with returning users."]
+  }
+
   cells = rows
     .filter(row => not row.is_small and row.cells.get(age - 1)?.is_over == true)
     .map(row => (copy row.date, row.cells[age - 1]))

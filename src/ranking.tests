@@ -259,3 +259,18 @@ test "with three finished weeks, an outage makes no cohort the worst" {
   expect ranked(Exact { ..staged([(3, 200, 0.4)]), week_factors: in_a_row(3, 1, 0.25) }, 1)
     == ["Too early to rank at W1. That takes four finished weeks with returning users."]
 }
+
+test "it's too early to rank just if under four of the weeks shown had a returning user" {
+  (total, hidden) = (each(2..=7), each(0, 1))
+  log = Exact {
+    ..staged([(total, 40, 0.5)]),
+    week_factors: in_a_row(each(1..=total), each(0..=3), 0.0),
+  }
+
+  built = report_of(log.counted(), Settings { since: sample.start + 7 * hidden })
+  age = each(1, 9)
+  modeled = model.ranking(modeled_rows(built.triangle), age)
+  if [modeled, lines(built, age)].any(said => said[0].starts_with("Too early")) {
+    expect lines(built, age) == modeled
+  }
+}
