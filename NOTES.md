@@ -57,8 +57,9 @@
   cell are ignored, and user names are otherwise compared exactly.
 - Averages weigh each user equally. The Average row includes small cohorts and unusual weeks.
 - No cohort or age is judged until four finished weeks have had a returning user. A cohort needs two
-  finished weeks that aren't bad or busy to be flagged, and a week needs two cohorts. `--rank` doesn't
-  wait for either, and also ranks a cohort that's weak, strong or too early to judge.
+  finished weeks that aren't bad or busy to be flagged, and a week needs two cohorts. `--rank` waits for
+  the four weeks, in the table shown and at any age, but also ranks a cohort that's weak, strong or too
+  early to judge.
 - `--rank` compares exact shares, and a tie for best or worst goes to the newer cohort. It ranks the
   cohorts of the minimum size whose week at that age is over.
 - Unless those are level, the worst is passed over if its cell is in a named bad week, and the best if

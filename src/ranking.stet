@@ -1,6 +1,7 @@
 // Names the cohorts that did best and worst at one age.
 import ./diagonals
 import ./evidence { Direction }
+import ./fit
 import ./patterns { Patterns }
 import ./report { Report }
 import ./triangle { Cohort, Share }
@@ -174,6 +175,11 @@ fn Entry.line(self, title: Str, age: Age) -> Text {
 pub fn lines(report: Report, age: Age) -> List<Text> {
   // A cohort that's named is given the percentage of its own cell.
   claim before Entry.line(entry, _, shown) { shown == age and entry.is_in_table(report, age) }
+
+  // Until a bad week could be recognized, it would be blamed on a cohort.
+  if not diagonals.has_enough_weeks(fit.finished_cells(report.triangle)) {
+    return ["Too early to rank at W{age}. That takes four finished weeks with returning users."]
+  }
 
   match rank(report, age) {
     :too_few => ["Too few cohorts to rank at W{age}."]
