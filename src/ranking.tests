@@ -274,3 +274,16 @@ test "it's too early to rank just if under four of the weeks shown had a returni
     expect lines(built, age) == modeled
   }
 }
+
+test "a cohort that's passed over gets a line, even a weak one that isn't the worst" {
+  two_weak = staged([(2, 200, 0.5), (1, 200, 0.2), (3, 200, 0.5), (1, 200, 0.3), (5, 200, 0.5)])
+  expect ranked(Exact { ..two_weak, week_factors: in_a_row(10, 1, 0.5) }, 4) == [
+    "Best at W4: cohort of 2025-03-03, 50%.",
+    "Worst at W4: cohort of 2025-01-20, 20%.",
+    "Passed over at W4: cohort of 2025-02-17, 15%, as other cohorts were down that week too.",
+  ]
+  expect ranked(Exact { ..staged([(10, 200, 0.3)]), week_factors: in_a_row(7, 1, 1.5) }, 4) == [
+    "The cohorts are level at W4: 30%.",
+    "Passed over at W4: cohort of 2025-01-27, 45%, as other cohorts were up that week too.",
+  ]
+}
