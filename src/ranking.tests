@@ -287,3 +287,48 @@ test "a cohort that's passed over gets a line, even a weak one that isn't the wo
     "Passed over at W4: cohort of 2025-01-27, 45%, as other cohorts were up that week too.",
   ]
 }
+
+fn passed_over(age: Int, row: Int, percent: Str, way: Str) -> Text {
+  date = weeks.date_of(sample.start + 7 * row)
+  "Passed over at W{age}: cohort of {date}, {percent}, as other cohorts were {way} that week too."
+}
+
+type WeekNumber = Int where 2 <= it <= 12
+type Tenths = Int where 0 <= it <= 15
+type Strength = Int where 2 <= it <= 6
+
+test "in any log, each cell beyond the ranking has a line that says so, oldest first" (
+  strengths: [Strength; 3],
+  odd_weeks: [(WeekNumber, Tenths); 3],
+  age: Column,
+) {
+  set_time_limit(120s)
+  parts = strengths.flat_map(tenths => [(3, 100, 0.4), (1, 100, F64(tenths) / 10.0)])
+  week_factors = Map.of(odd_weeks, ((week, tenths)) => (Int(week), F64(tenths) / 10.0))
+  built = report_of(Exact { ..staged(parts), week_factors }.counted())
+  said = lines(built, age)
+  (ranking, rest) = (
+    said.filter(line => not line.starts_with("Passed")),
+    said.filter(line => line.starts_with("Passed")),
+  )
+  expect said == ranking + rest
+
+  // A cohort has 100 users, so its count is its percentage.
+  shown = ranking.filter_map(line => line.cut_last(' ').1?.strip_suffix("%.")?.to_int())
+  var possible = List<Text>(), unnamed = 0
+  for row, cohort in built.triangle.cohorts {
+    active = cohort.finished.get(age - 1) else continue
+    (down, up) =
+      (passed_over(age, row, "{active}%", "down"), passed_over(age, row, "{active}%", "up"))
+    possible.append([down, up])
+    if not rest.has(down) and not rest.has(up) { unnamed += 1 }
+    if shown.min() is some(lowest) and active < lowest { expect rest.has(down) }
+    if shown.max() is some(highest) and active > highest { expect rest.has(up) }
+  }
+
+  expect rest == possible.filter(line => rest.has(line))
+  expect shown.is_empty() == (unnamed < 2)
+
+  svg = picture.render(built, rank: age)
+  expect said.all(line => svg.contains(">{line}</text>"))
+}
