@@ -1,9 +1,7 @@
 # Notes
 
 ## Open questions
-- Should `--rank` name a cohort that a calendar week made the worst or the best? The ticket ranks by
-  the cell alone, but rules 4 and 6 forbid that, so such a cohort is passed over (see below). No line
-  says so, since `--rank` may add only its own. Rules 2 and 3 keep hatched cells and small cohorts out.
+None.
 
 ## Rules that must always hold
 1. A user counts at most once in a cell, however often they visited, and nobody who visited is missed.
@@ -34,6 +32,7 @@
 17. `--rank` only adds its lines: every other number, finding and outline is as without it.
 18. Chance alone gives a verdict in at most one log in twenty, also when users all leave, sign-ups pause
     or only recent visits were kept. A lasting fall of 40% in the newer half is still called in nine of ten.
+19. No cohort is passed over in the ranking without a line that says so.
 
 ## Other rules
 - The minimum size is 30 users, unless `--min-size` gives another.

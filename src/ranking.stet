@@ -12,7 +12,16 @@ pub type Age = Int where it >= 1
 // A cohort's cell at that age.
 data Entry { signup: Week, visit: Week, share: Share }
 
-type Ranking = too_few | level(Share) | apart(best: Entry, worst: Entry)
+type Places = too_few | level(Share) | apart(best: Entry, worst: Entry)
+
+// An entry that its week may have put beyond the rest, on this side.
+data Passed { entry: Entry, side: Direction }
+
+data Ranking { places: Places, passed_over: List<Passed> }
+
+spec fn is_among(entry: Entry, passed_over: [Passed]) -> Bool {
+  any passed in passed_over { passed.entry == entry }
+}
 
 // The cohort has the minimum size, and the Sunday of its week at that age is over.
 spec fn may_rank(report: Report, cohort: Cohort, age: Age) -> Bool {
@@ -117,20 +126,25 @@ fn Entry.is_owed_to_week(self, side: Direction, rest: [Entry], found: Patterns) 
 
 fn rank(report: Report, age: Age) -> Ranking {
   // Those that are named may be ranked, and have their own cells' shares.
-  claim if result is :apart(best, worst) {
+  claim if result.places is :apart(best, worst) {
     best.is_in_table(report, age) and worst.is_in_table(report, age) and not best.is_at_most(worst)
   }
 
   // A bad week isn't blamed on a cohort, and nor is one praised for a busy week.
-  claim if result is :apart(best, worst) {
+  claim if result.places is :apart(best, worst) {
     not is_named(report.patterns, worst.visit, :low)
       and not is_named(report.patterns, best.visit, :high)
   }
 
-  // No cell in an ordinary week beats the best or the worst, or differs from a level.
+  // Only a cell in an unusual week is passed over.
+  claim every passed in result.passed_over {
+    passed.entry.is_in_table(report, age) and not passed.entry.is_ordinary(report.patterns)
+  }
+
+  // No other cell beats the best or the worst, or differs from a level.
   claim every entry in entries(report, age) {
-    if report.min_size >= 1 and entry.is_ordinary(report.patterns) {
-      match result {
+    if report.min_size >= 1 and not is_among(entry, result.passed_over) {
+      match result.places {
         :apart(best, worst) => worst.is_at_most(entry) and entry.is_at_most(best)
         :level(share) => share.active * entry.share.users == entry.share.active * share.users
         :too_few => true
@@ -139,51 +153,78 @@ fn rank(report: Report, age: Age) -> Ranking {
   }
 
   // Two such cells are never too few.
-  claim if result is :too_few {
+  claim if result.places is :too_few {
     every one in entries(report, age), other in entries(report, age) {
-      if one.is_ordinary(report.patterns) and other.is_ordinary(report.patterns) { one == other }
+      if not is_among(one, result.passed_over) and not is_among(other, result.passed_over) {
+        one == other
+      }
     }
   }
 
-  var ranked = entries(report, age)
+  var ranked = entries(report, age), passed_over = List<Passed>()
   while ranked.size >= 2 {
     invariant every entry in ranked { entry.is_in_table(report, age) }
     invariant every entry in entries(report, age) {
-      if entry.is_ordinary(report.patterns) { ranked.has(entry) }
+      ranked.has(entry) or is_among(entry, passed_over)
+    }
+
+    invariant every passed in passed_over {
+      passed.entry.is_in_table(report, age) and not passed.entry.is_ordinary(report.patterns)
     }
 
     (best, worst) = (extreme(ranked, :high), extreme(ranked, :low))
-    if best.share.is_at_most(worst.share) { return :level(best.share) }
+    if best.share.is_at_most(worst.share) {
+      return Ranking { places: :level(best.share), passed_over }
+    }
 
     (below, above) = (ranked.filter(one => one != best), ranked.filter(one => one != worst))
     if worst.is_owed_to_week(:low, above, report.patterns) {
+      passed_over.push(Passed { entry: worst, side: :low })
       ranked = above
     } else if best.is_owed_to_week(:high, below, report.patterns) {
+      passed_over.push(Passed { entry: best, side: :high })
       ranked = below
     } else {
-      return :apart(best, worst)
+      return Ranking { places: :apart(best, worst), passed_over }
     }
   }
 
-  :too_few
+  Ranking { places: :too_few, passed_over }
 }
 
-fn Entry.line(self, title: Str, age: Age) -> Text {
-  "{title} at W{age}: cohort of {weeks.monday(@signup)}, {@share.percent()}."
+fn Entry.line(self, title: Str, age: Age, reason: Str = "") -> Text {
+  "{title} at W{age}: cohort of {weeks.monday(@signup)}, {@share.percent()}{reason}."
+}
+
+fn Passed.line(self, age: Age) -> Text {
+  way = if @side is :low { "down" } else { "up" }
+  @entry.line("Passed over", age, ", as other cohorts were {way} that week too")
+}
+
+// Until a bad week could be recognized, it would be blamed on a cohort.
+fn is_too_early(report: Report) -> Bool {
+  not diagonals.has_enough_weeks(fit.finished_cells(report.triangle))
 }
 
 pub fn lines(report: Report, age: Age) -> List<Text> {
   // A cohort that's named is given the percentage of its own cell.
-  claim before Entry.line(entry, _, shown) { shown == age and entry.is_in_table(report, age) }
+  claim before Entry.line(entry, _, shown, _) { shown == age and entry.is_in_table(report, age) }
 
-  // Until a bad week could be recognized, it would be blamed on a cohort.
-  if not diagonals.has_enough_weeks(fit.finished_cells(report.triangle)) {
+  // No cohort is passed over without a line that says so.
+  claim if not is_too_early(report) {
+    every passed in rank(report, age).passed_over { result.has(passed.line(age)) }
+  }
+
+  if is_too_early(report) {
     return ["Too early to rank at W{age}. That takes four finished weeks with returning users."]
   }
 
-  match rank(report, age) {
+  Ranking { places, passed_over } = rank(report, age)
+  leading: List<Text> = match places {
     :too_few => ["Too few cohorts to rank at W{age}."]
     :level(share) => ["The cohorts are level at W{age}: {share.percent()}."]
     :apart(best, worst) => [best.line("Best", age), worst.line("Worst", age)]
   }
+
+  leading + passed_over.sorted_by(passed => passed.entry.signup).map(passed => passed.line(age))
 }

@@ -77,12 +77,28 @@ test "a cohort below the minimum size is neither the best nor the worst" {
 
 fn ranked(exact: Exact, age: Age) -> List<Text> { lines(report_of(exact.counted()), age) }
 
+fn passed_over(age: Int, row: Int, percent: Str, way: Str) -> Text {
+  date = weeks.date_of(sample.start + 7 * row)
+  "Passed over at W{age}: cohort of {date}, {percent}, as other cohorts were {way} that week too."
+}
+
 test "a dip or rise that every cohort shares is no difference between them, named or not" {
   set_time_limit(120s)
-  week_factors = in_a_row(each(3, 6, 9), each(1, 4), each(0.0, 0.4, 0.88, 0.96, 1.1, 1.5))
+  (first, length, factor) = (each(3, 6, 9), each(1, 4), each(0.0, 0.4, 0.88, 0.96, 1.1, 1.5))
+  week_factors = in_a_row(first, length, factor)
   built = report_of(Exact { ..staged([(12, 100, 0.5)]), week_factors }.counted())
   for age in 1..=6 {
-    expect lines(built, age) == ["The cohorts are level at W{age}: 50%."]
+    hit = week_factors.keys().filter(week => week >= age).map(week => {
+      passed_over(
+        age,
+        week - age,
+        "{(50.0 * factor).to_fixed(0)}%",
+        if factor < 1.0 { "down" } else { "up" },
+      )
+    })
+
+    expect lines(built, age)[0] == "The cohorts are level at W{age}: 50%."
+    expect lines(built, age)[1..] == hit
   }
 }
 
@@ -90,14 +106,17 @@ test "a dip or rise that every cohort shares is no difference between them, name
 const uneven = staged([(1, 500, 0.5), (1, 500, 0.54), (3, 500, 0.5), (1, 500, 0.46), (4, 500, 0.5)])
 
 test "the cohort that an unusual week hit at that age is passed over" {
-  week_factors = in_a_row(6, 1, each(0.0, 0.4, 0.88, 1.12, 1.5))
-  expect ranked(Exact { ..uneven, week_factors }, 2)
-    == ["Best at W2: cohort of 2025-01-13, 54%.", "Worst at W2: cohort of 2025-02-10, 46%."]
+  factor = each(0.0, 0.4, 0.88, 1.12, 1.5)
+  expect ranked(Exact { ..uneven, week_factors: in_a_row(6, 1, factor) }, 2) == [
+    "Best at W2: cohort of 2025-01-13, 54%.",
+    "Worst at W2: cohort of 2025-02-10, 46%.",
+    passed_over(2, 4, "{(50.0 * factor).to_fixed(0)}%", if factor < 1.0 { "down" } else { "up" }),
+  ]
 }
 
 test "that may leave too few" {
   expect ranked(Exact { ..uneven, week_factors: in_a_row(10, 1, 0.4) }, 9)
-    == ["Too few cohorts to rank at W9."]
+    == ["Too few cohorts to rank at W9.", passed_over(9, 1, "22%", "down")]
 }
 
 test "a cohort that's the best despite a bad week, or the worst despite a busy one, is named" {
@@ -233,7 +252,7 @@ test "in any log, just these lines are added, and they quote the table" (
     (date, some(percent)) = (line.cut_text("cohort of ").1 else continue).cut_text(", ")
       else panic("a percentage follows")
     row = plain.lines().first_where(one => one.starts_with("{date} ")) else panic("it isn't small")
-    expect "{row.words().list()[age + 1]}." == percent
+    expect row.words().list()[age + 1] == percent.cut(',').0.trim_suffix(".")
   }
 }
 
@@ -286,11 +305,6 @@ test "a cohort that's passed over gets a line, even a weak one that isn't the wo
     "The cohorts are level at W4: 30%.",
     "Passed over at W4: cohort of 2025-01-27, 45%, as other cohorts were up that week too.",
   ]
-}
-
-fn passed_over(age: Int, row: Int, percent: Str, way: Str) -> Text {
-  date = weeks.date_of(sample.start + 7 * row)
-  "Passed over at W{age}: cohort of {date}, {percent}, as other cohorts were {way} that week too."
 }
 
 type WeekNumber = Int where 2 <= it <= 12
