@@ -346,3 +346,14 @@ test "in any log, each cell beyond the ranking has a line that says so, oldest f
   svg = picture.render(built, rank: age)
   expect said.all(line => svg.contains(">{line}</text>"))
 }
+
+test "a weak cohort is the worst, though its cell is in a bad week" {
+  one_weak = staged([(5, 200, 0.4), (1, 200, 0.2), (6, 200, 0.4)])
+  expect ranked(Exact { ..one_weak, week_factors: in_a_row(9, 1, 0.5) }, 4)
+    == ["Best at W4: cohort of 2025-03-03, 40%.", "Worst at W4: cohort of 2025-02-10, 10%."]
+}
+
+test "so is the sample's, at the age at which the outage hit it" {
+  said = lines(simulated_report(sample.story(22, 900), 1), 9)
+  expect said.size == 2 and said[1].starts_with("Worst at W9: cohort of 2025-02-17, ")
+}
