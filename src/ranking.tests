@@ -357,3 +357,20 @@ test "so is the sample's, at the age at which the outage hit it" {
   said = lines(simulated_report(sample.story(22, 900), 1), 9)
   expect said.size == 2 and said[1].starts_with("Worst at W9: cohort of 2025-02-17, ")
 }
+
+test "unusual weeks never excuse the weakest cohort, or deny the strongest, unless one is silent" {
+  set_time_limit(120s)
+  (odd, nearly, factors) =
+    [(0.2, 0.3, [0.0, 0.1, 0.5, 0.7, 0.9]), (0.6, 0.5, [1.1, 1.2, 1.3, 1.4, 1.6])][each(0..2)]
+  (row, rival, age) = (each(2, 6), each(3, 8), each(1, 3))
+  shares =
+    List.filled_by(14, at => if at == row { odd } else if at == rival { nearly } else { 0.4 })
+
+  // Its own cell is hit, and so is that of the next such cohort, or of an ordinary one.
+  factor = factors[each(0..5)]
+  week_factors = Map.of_pairs([(row + age, factor), (each(rival, 9) + age, factors[each(1, 3)])])
+  said = ranked(Exact { users: 1000, shares, week_factors }, age)
+  cell = "cohort of {weeks.date_of(sample.start + 7 * row)}, {(100.0 * odd * factor).round()}%"
+  title = if factor == 0.0 { "Passed over" } else if odd < 0.4 { "Worst" } else { "Best" }
+  expect said.any(line => line.starts_with("{title} at W{age}: {cell}"))
+}
