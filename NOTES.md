@@ -33,6 +33,8 @@ None.
 18. Chance alone gives a verdict in at most one log in twenty, also when users all leave, sign-ups pause
     or only recent visits were kept. A lasting fall of 40% in the newer half is still called in nine of ten.
 19. No cohort is passed over in the ranking without a line that says so.
+20. A bad week never excuses a weak cohort that's the worst without it. A silent week can't be evened
+    out, so there it's passed over.
 
 ## Other rules
 - The minimum size is 30 users, unless `--min-size` gives another.
@@ -66,6 +68,9 @@ None.
   way, or be three standard errors off together, and by enough to explain half of its gap from the
   next one, as a ratio. The rest are then ranked afresh, and may be level or too few. With `--only`,
   the unusual weeks are the segment's own.
+- A weak or strong cohort's cell is evened out by how the other cohorts did that week, however faint or
+  uneven that was, and rounded to whole users. It's then set against the rest, less those that would be
+  passed over, and with any other such cohort evened out too. A tie goes to the newer cohort.
 - The headline's halves are of the cohorts that are neither small nor part of a passing change. It
   takes four of them, and a gap of 3% and two standard errors. A gap that rounds to 0% is put as "as
   active as". If nobody in the older half came back at the ages compared, there's no percentage.

@@ -45,7 +45,7 @@ fn compare(diagonal: [Cell], fitted: Fit) -> List<Comparison> {
   comparisons
 }
 
-fn overall(diagonal: [Cell], fitted: Fit) -> Comparison {
+pub fn overall(diagonal: [Cell], fitted: Fit) -> Comparison {
   evidence.total(compare(diagonal, fitted), Noise {})
 }
 

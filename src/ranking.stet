@@ -4,6 +4,7 @@ import ./evidence { Direction }
 import ./fit
 import ./patterns { Patterns }
 import ./report { Report }
+import ./trend
 import ./triangle { Cohort, Share }
 import ./weeks { Week }
 
@@ -101,13 +102,17 @@ fn extreme(all: [Entry], side: Direction) -> Entry {
   found
 }
 
-// How the other cohorts did in an entry's week, over an ordinary one, if the fit found it unusual.
-// The entry's own cell stays out, since one odd cell can pass for an odd week.
+// The other cohorts' cells in an entry's week. Its own stays out, since one odd cell can pass for
+// an odd week.
+fn Entry.others(self, found: Patterns) -> List<fit.Cell> {
+  found.basis.cells.filter(cell => cell.week == @visit and cell.age != @visit - @signup)
+}
+
+// How they did, over an ordinary week, if the fit found that one unusual.
 fn Entry.others_turnout(self, found: Patterns) -> F64? {
   fitted = found.basis.fitted
   if not fitted.set_aside.has(@visit) and not fitted.turnouts.has(@visit) { return none }
-  others = found.basis.cells.filter(cell => cell.week == @visit and cell.age != @visit - @signup)
-  diagonals.evident_turnout(others, fitted)
+  diagonals.evident_turnout(@others(found), fitted)
 }
 
 fn Entry.fraction(self) -> F64 { @share.fraction() else panic("a cohort has users") }
@@ -124,16 +129,53 @@ fn Entry.is_owed_to_week(self, side: Direction, rest: [Entry], found: Patterns) 
   side.sign() * (@fraction() - extreme(rest, side).fraction() * turnout * turnout) <= 0.0
 }
 
+// Whether its cohort is named as weak, or as strong.
+fn Entry.is_singled_out(self, side: Direction, report: Report) -> Bool {
+  report.patterns.cohorts.any(effect => {
+    effect.flag == side and report.triangle.cohorts[effect.row].week == @signup
+  })
+}
+
+// Such a cohort's entry as it would have been in an ordinary week. This is none for any other, or
+// if the week was silent.
+fn Entry.evened_out(self, side: Direction, report: Report) -> Entry? {
+  if not @is_singled_out(side, report) { return none }
+  turnout = try diagonals.overall(@others(report.patterns), report.patterns.basis.fitted).ratio()
+  if turnout == 0.0 { return none }
+  active = trend.evened_out(@share.active, turnout, @share.users)
+  Entry { ..self, share: Share { ..@share, active } }
+}
+
+// Whether the lowest or highest of these entries is passed over. A weak or strong cohort isn't if
+// it's still beyond the rest with its week evened out, once their own weeks are allowed for.
+fn Entry.is_passed_over(self, side: Direction, ranked: [Entry], report: Report) -> Bool {
+  claim if is_named(report.patterns, @visit, side) and not @is_singled_out(side, report) { result }
+  claim if @is_ordinary(report.patterns) { not result }
+
+  if not @is_owed_to_week(side, ranked.filter(one => one != self), report.patterns) { return false }
+  own = @evened_out(side, report) else return true
+  rivals = ranked.filter_map(one => if one == self {
+    own
+  } else if one.is_owed_to_week(side, [own], report.patterns) {
+    one.evened_out(side, report)
+  } else {
+    one
+  })
+
+  extreme(rivals, side) != own
+}
+
 fn rank(report: Report, age: Age) -> Ranking {
   // Those that are named may be ranked, and have their own cells' shares.
   claim if result.places is :apart(best, worst) {
     best.is_in_table(report, age) and worst.is_in_table(report, age) and not best.is_at_most(worst)
   }
 
-  // A bad week isn't blamed on a cohort, and nor is one praised for a busy week.
+  // A bad week isn't blamed on a cohort that isn't weak, nor a busy one credited to one that isn't
+  // strong.
   claim if result.places is :apart(best, worst) {
-    not is_named(report.patterns, worst.visit, :low)
-      and not is_named(report.patterns, best.visit, :high)
+    (not is_named(report.patterns, worst.visit, :low) or worst.is_singled_out(:low, report))
+      and (not is_named(report.patterns, best.visit, :high) or best.is_singled_out(:high, report))
   }
 
   // Only a cell in an unusual week is passed over.
@@ -177,13 +219,12 @@ fn rank(report: Report, age: Age) -> Ranking {
       return Ranking { places: :level(best.share), passed_over }
     }
 
-    (below, above) = (ranked.filter(one => one != best), ranked.filter(one => one != worst))
-    if worst.is_owed_to_week(:low, above, report.patterns) {
+    if worst.is_passed_over(:low, ranked, report) {
       passed_over.push(Passed { entry: worst, side: :low })
-      ranked = above
-    } else if best.is_owed_to_week(:high, below, report.patterns) {
+      ranked = ranked.filter(one => one != worst)
+    } else if best.is_passed_over(:high, ranked, report) {
       passed_over.push(Passed { entry: best, side: :high })
-      ranked = below
+      ranked = ranked.filter(one => one != best)
     } else {
       return Ranking { places: :apart(best, worst), passed_over }
     }

@@ -28,7 +28,7 @@ pub data Halves { older: List<Week> = [], newer: List<Week> = [] }
 
 // The active users that a cell would have had at an ordinary turnout. Chance can scale it past
 // everyone in its cohort, which no share can be.
-fn evened_out(active: Int, turnout: F64, size: Int) -> Int {
+pub fn evened_out(active: Int, turnout: F64, size: Int) -> Int {
   (F64(active) / turnout).round().to_int_clamped(0, size)
 }
 
