@@ -1,7 +1,11 @@
 # Notes
 
 ## Open questions
-None.
+- Should a weak run count as lasting while the cohorts that seem to have ended it have seen only bad or
+  busy weeks, even if those weeks hit everyone evenly? It does now, as the ticket says "never" (rule 7).
+  So for the length of a slump, a run that's really over can give "Newer users leave sooner".
+- Where users soon leave, a long slump can't always be told from chance, so rules 6 and 18 pull against
+  each other. Rule 18 comes first, and README.md's known limits say how often rule 6 then gives way.
 
 ## Rules that must always hold
 1. A user counts at most once in a cell, however often they visited, and nobody who visited is missed.
@@ -31,17 +35,15 @@ None.
 16. A percentage in `--rank`'s lines is the one in that cohort's cell of the table.
 17. `--rank` only adds its lines: every other number, finding and outline is as without it.
 18. Chance alone gives a verdict in at most one log in twenty, also when users all leave, sign-ups pause
-    or only recent visits were kept. A lasting fall of 40% in the newer half is still called in nine of ten.
+    or only recent visits were kept. A lasting fall of 40% in the newer half is still called in nine of
+    ten.
 19. No cohort is passed over in the ranking without a line that says so.
 20. A bad week never excuses a weak cohort that's the worst without it. A silent week can't be evened
-    out, so there it's passed over.
+    out, so there it's passed over. Likewise a busy week and a strong cohort that's the best.
 
 ## Other rules
 - The minimum size is 30 users, unless `--min-size` gives another.
 - A steady drift is credited to the cohorts, and never to the calendar weeks.
-- Where the weeks' effects wander by chance, a slump or rise is only evened out if it begins or ends
-  with a clear step from one week to the next, or stands out from the wander. A verdict then takes
-  more evidence.
 - One odd first cohort is a poor or strong cohort, so it's named and stays out of the headline. Two
   or more are the level that the log began with, and count.
 - A passing run outside rule 7's limits may count in the headline, and may not be named.
@@ -63,19 +65,17 @@ None.
   early to judge.
 - `--rank` compares exact shares, and a tie for best or worst goes to the newer cohort. It ranks the
   cohorts of the minimum size whose week at that age is over.
-- Unless those are level, the worst is passed over if its cell is in a named bad week, and the best if
-  it's in a busy one. In an unusual week that isn't named, the other cohorts must all have moved that
-  way, or be three standard errors off together, and by enough to explain half of its gap from the
-  next one, as a ratio. The rest are then ranked afresh, and may be level or too few. With `--only`,
-  the unusual weeks are the segment's own.
+- Unless those are level or rule 20 applies, the worst is passed over if its cell is in a named bad
+  week, and the best if it's in a busy one. In an unusual week that isn't named, the other cohorts must
+  all have moved that way, or be three standard errors off together, and by enough to explain half of
+  its gap from the next one, as a ratio. The rest are then ranked afresh, and may be level or too few.
+  With `--only`, the unusual weeks are the segment's own.
 - A weak or strong cohort's cell is evened out by how the other cohorts did that week, however faint or
   uneven that was, and rounded to whole users. It's then set against the rest, less those that would be
   passed over, and with any other such cohort evened out too. A tie goes to the newer cohort.
 - The headline's halves are of the cohorts that are neither small nor part of a passing change. It
   takes four of them, and a gap of 3% and two standard errors. A gap that rounds to 0% is put as "as
   active as". If nobody in the older half came back at the ages compared, there's no percentage.
-- If the halves can only be compared through a chain of cohorts, as with only recent visits, a verdict
-  also has to be clear with each link's error counted, or else at the ages that both halves have seen.
 - A later cohort shares a change if it's nearer to the changed cohort than to the ordinary level, or
   is clearly off the same way. The same goes for an earlier one, and the level that the log began
   with. If a lasting change has only passing cohorts before it, all count.

@@ -1,5 +1,7 @@
 # Reviews
 
+Each is about the program as it was then. README.md's known limits say what's still so.
+
 ## 2027-01-07, second review, at 3ac022e
 
 Three more bugs, in logs with weeks that have no sign-ups or no visits. Again they're in what's
