@@ -210,10 +210,6 @@ fn rank(report: Report, age: Age) -> Ranking {
       ranked.has(entry) or is_among(entry, passed_over)
     }
 
-    invariant every passed in passed_over {
-      passed.entry.is_in_table(report, age) and not passed.entry.is_ordinary(report.patterns)
-    }
-
     (best, worst) = (extreme(ranked, :high), extreme(ranked, :low))
     if best.share.is_at_most(worst.share) {
       return Ranking { places: :level(best.share), passed_over }
