@@ -3,6 +3,7 @@ import server/scenarios {
   CommandResult, check_all_or_nothing, read_file, run_command, start_command,
 }
 import ./model { Entry, Run }
+import ./planted { Exact, in_a_row, on_curve, staged }
 
 // 2020-03-02 is a Monday.
 const log = """
@@ -168,6 +169,190 @@ test "a sample depends only on its seed, and is a log with nothing to leave out"
     expect run_command("sample --weeks 4 --users 20 --seed 2").stdout != made_up
     printed = run_command("table", input: made_up).stdout
     expect printed.contains("as of 2025-01-29") and not printed.contains("Left out")
+  })
+}
+
+fn csv_of(exact: Exact) -> Text {
+  var text = "user,event,time\n"
+  for name, user in planted.log_of(exact.counted()).users {
+    text.add("{name},signup,{weeks.monday(user.signup else panic("everyone signed up"))}\n")
+    for week in user.visits { text.add("{name},visit,{weeks.monday(week)}\n") }
+  }
+
+  text
+}
+
+test "a lasting drop at one age is named there, and is no difference between cohorts"
+    with scenarios {
+  csv = csv_of(on_curve(200, [50.0, 50.0, 50.0, 30.0, 30.0, 30.0, 30.0, 30.0]))
+  with_tool(() => {
+    expect run_command("table --as-of 2025-03-10", input: csv) == CommandResult {
+      stdout: """
+        Share of each cohort active in each later week, as of 2025-03-10
+
+        Cohort      Users   W1    W2    W3    W4    W5    W6    W7    W8    W9
+        2025-01-06    200  50%   50%   50%   30%   30%   30%   30%   30%  /0%/
+        2025-01-13    200  50%   50%   50%   30%   30%   30%   30%  /0%/
+        2025-01-20    200  50%   50%   50%   30%   30%   30%  /0%/
+        2025-01-27    200  50%   50%   50%   30%   30%  /0%/
+        2025-02-03    200  50%   50%   50%   30%  /0%/
+        2025-02-10    200  50%   50%   50%  /0%/
+        2025-02-17    200  50%   50%  /0%/
+        2025-02-24    200  50%  /0%/
+        Average            50%   50%   50%   30%   30%   30%   30%   30%
+
+        /…/ unfinished week, left out of averages
+
+        No clear difference between newer and older users. Cohorts since 2025-02-03 are as active as older ones at the same age.
+        Drop at W4: 40% below the curve around it, across cohorts.
+
+        """,
+    }
+  })
+}
+
+const one_small_cohort = staged([(3, 100, 0.4), (1, 29, 1.0), (5, 100, 0.4)])
+
+test "a cohort one short of the minimum size is marked, and counts only in the averages"
+    with scenarios {
+  csv = csv_of(one_small_cohort)
+  with_tool(() => {
+    expect run_command("table --as-of 2025-03-17", input: csv) == CommandResult {
+      stdout: """
+        Share of each cohort active in each later week, as of 2025-03-17
+
+        Cohort       Users    W1    W2    W3    W4    W5    W6    W7    W8    W9   W10
+        2025-01-06     100   40%   40%   40%   40%   40%   40%   40%   40%   40%  /0%/
+        2025-01-13     100   40%   40%   40%   40%   40%   40%   40%   40%  /0%/
+        2025-01-20     100   40%   40%   40%   40%   40%   40%   40%  /0%/
+        2025-01-27*     29  100%  100%  100%  100%  100%  100%  /0%/
+        2025-02-03     100   40%   40%   40%   40%   40%  /0%/
+        2025-02-10     100   40%   40%   40%   40%  /0%/
+        2025-02-17     100   40%   40%   40%  /0%/
+        2025-02-24     100   40%   40%  /0%/
+        2025-03-03     100   40%  /0%/
+        Average              42%   42%   43%   43%   44%   45%   40%   40%   40%
+
+        /…/ unfinished week, left out of averages
+        *   fewer than 30 users, so not judged
+
+        No clear difference between newer and older users. Cohorts since 2025-02-10 are as active as older ones at the same age.
+        No cohort, week or age stands out.
+
+        """,
+    }
+  })
+}
+
+test "a cohort of just the minimum size is judged" with scenarios {
+  csv = csv_of(one_small_cohort)
+  with_tool(() => {
+    expect run_command("table --as-of 2025-03-17 --min-size 29", input: csv) == CommandResult {
+      stdout: """
+        Share of each cohort active in each later week, as of 2025-03-17
+
+        Cohort      Users    W1    W2    W3    W4    W5    W6    W7    W8    W9   W10
+        2025-01-06    100   40%   40%   40%   40%   40%   40%   40%   40%   40%  /0%/
+        2025-01-13    100   40%   40%   40%   40%   40%   40%   40%   40%  /0%/
+        2025-01-20    100   40%   40%   40%   40%   40%   40%   40%  /0%/
+        2025-01-27     29  100%  100%  100%  100%  100%  100%  /0%/
+        2025-02-03    100   40%   40%   40%   40%   40%  /0%/
+        2025-02-10    100   40%   40%   40%   40%  /0%/
+        2025-02-17    100   40%   40%   40%  /0%/
+        2025-02-24    100   40%   40%  /0%/
+        2025-03-03    100   40%  /0%/
+        Average             42%   42%   43%   43%   44%   45%   40%   40%   40%
+
+        /…/ unfinished week, left out of averages
+
+        No clear difference between newer and older users. Cohorts since 2025-02-10 are as active as older ones at the same age.
+        Strong cohort of 2025-01-27: 150% above the cohorts around it, at the same ages.
+
+        """,
+    }
+  })
+}
+
+test "a run counts as lasting while the cohorts after it have seen only bad weeks" with scenarios {
+  csv = csv_of(Exact {
+    ..staged([(5, 200, 0.5), (3, 200, 0.25), (2, 200, 0.5)]),
+    week_factors: in_a_row(9, 2, 0.6),
+  })
+
+  with_tool(() => {
+    expect run_command("table --as-of 2025-03-24", input: csv) == CommandResult {
+      stdout: """
+        Share of each cohort active in each later week, as of 2025-03-24
+
+        Cohort      Users   W1    W2    W3    W4    W5    W6    W7    W8    W9   W10   W11
+        2025-01-06    200  50%   50%   50%   50%   50%   50%   50%   50%   30%   30%  /0%/
+        2025-01-13    200  50%   50%   50%   50%   50%   50%   50%   30%   30%  /0%/
+        2025-01-20    200  50%   50%   50%   50%   50%   50%   30%   30%  /0%/
+        2025-01-27    200  50%   50%   50%   50%   50%   30%   30%  /0%/
+        2025-02-03    200  50%   50%   50%   50%   30%   30%  /0%/
+        2025-02-10    200  25%   25%   25%   15%   15%  /0%/
+        2025-02-17    200  25%   25%   15%   15%  /0%/
+        2025-02-24    200  25%   15%   15%  /0%/
+        2025-03-03    200  30%   30%  /0%/
+        2025-03-10    200  30%  /0%/
+        Average            39%   38%   38%   40%   41%   42%   40%   37%   30%   30%
+
+        /…/ unfinished week, left out of averages
+
+        Newer users leave sooner. Cohorts since 2025-02-10 are 40% less active than older ones at the same age.
+        Weak cohort of 2025-02-10: 50% below the cohorts around it, at the same ages.
+        Weak cohort of 2025-02-17: 50% below the cohorts around it, at the same ages.
+        Bad week of 2025-03-10: 40% below an ordinary week, across cohorts.
+        Bad week of 2025-03-17: 40% below an ordinary week, across cohorts.
+
+        """,
+    }
+  })
+}
+
+test "offsets, quoted names, other columns and CR LF are read, in any order" with scenarios {
+  csv = """
+    time,note,event,user
+    2025-01-12T23:30:00-05:00,,visit,ann
+    2025-01-06,,signup,ann
+    2025-01-15,,visit,ann
+    2025-01-13T00:30:00+01:00,,signup,"Lee, Bo"
+    2025-01-20T09:00:00Z,,visit,"Lee, Bo"
+    2025-01-08,,visit,cy
+    2025-01-14,,signup,cy
+    2025-01-21,,signup,cy
+    2025-01-19T23:59:59Z,,signup,dee
+    2025-01-22,,visit,dee
+
+    """.replace("\n", "\r\n")
+  scenarios.run(main, autostart: false, files: [("log.csv", csv)], () => {
+    expect run_command("table log.csv --as-of 2025-02-05") == CommandResult {
+      stdout: """
+        Share of each cohort active in each later week, as of 2025-02-05
+
+        Cohort       Users   W1   W2    W3    W4
+        2025-01-06*      2  50%  50%    0%  /0%/
+        2025-01-13*      2  50%   0%  /0%/
+        Average             50%  25%    0%
+
+        /…/ unfinished week, left out of averages
+        *   fewer than 30 users, so not judged
+
+        Too little to tell whether newer users stay longer. That takes four finished weeks with returning users, and four cohorts of the minimum size.
+        No cohort, week or age stands out.
+        Left out: visits by 1 user from before their sign-up week.
+        The log has nothing after 2025-01-22, so later weeks count as empty.
+
+        """,
+    }
+  })
+}
+
+test "a time with no offset is refused" with scenarios {
+  csv = "user,event,time\nann,signup,2025-01-06\nann,visit,2025-01-14T09:30:00\n"
+  with_tool(() => {
+    expect run_command("table", input: csv)
+      == refusal(1, "line 3: the time must be like 2026-03-02 or 2026-03-02T09:30:00Z")
   })
 }
 
