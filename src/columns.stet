@@ -140,7 +140,8 @@ fn beyond(
 
 // The unusual ages, in order.
 pub fn effects(cells: [Cell], fitted: Fit) -> List<AgeEffect> {
-  by_age = cells.filter(cell => fitted.is_ordinary(cell)).group_by(cell => cell.age)
+  by_age =
+    cells.filter(cell => not fitted.calendar.is_set_aside(cell.week)).group_by(cell => cell.age)
   var found = List<AgeEffect>()
   for age in by_age.keys().sorted() {
     column = by_age[age]

@@ -1,4 +1,5 @@
 // Finds the calendar weeks in which everyone was unusually absent or active.
+import ./calendar { Calendar, Status }
 import ./drift { Drift, Line, Point, Wander, least_weeks }
 import ./evidence { Comparison, Direction, Noise }
 import ./fit { Cell, Effect, Fit, FreeFit }
@@ -99,14 +100,14 @@ fn weigh_weeks(cells: [Cell], free: FreeFit) -> (List<Point>, F64) {
 // Fits rows and columns with only the spells allowed for, and measures each week against those.
 // That blurs a faint slump, so this is none if there's no sign of any wander.
 fn without_wander(cells: [Cell], free: FreeFit, wander: Wander) -> FreeFit? {
-  var turnouts = Map<Week, F64>()
+  var spells = Calendar {}
   for at, effect in free.diagonals {
-    turnouts[Week(cells[0].week + at)] = effect.factor / wander.at(at).exp()
+    spells.unusual[Week(cells[0].week + at)] = :mildly_off(effect.factor / wander.at(at).exp())
   }
 
-  steady = fit.fit(cells, Set(), turnouts)
+  steady = fit.fit(cells, spells)
   borne_out = cells.sum(cell => {
-    gap = steady.expected(cell) * steady.turnout(cell.week) - free.expected(cell)
+    gap = steady.expected(cell) * steady.calendar.turnout(cell.week) - free.expected(cell)
     evidence.ratio(gap * gap, free.expected(cell)) else 0.0
   })
 
@@ -154,17 +155,21 @@ fn suspects(first: Week, free: [Effect], line: Line) -> Set<Week> {
 pub fn fit_ordinary_weeks(cells: [Cell]) -> Fit {
   diagonals = cells.group_by(cell => cell.week)
   silent = fit.silent_weeks(cells)
-  (free, found) = find_drift(cells) else return fit.fit(cells, silent)
+  (free, found) = find_drift(cells) else return fit.fit(cells, calendar.leaving_out(silent))
   first = cells[0].week
-  var unusual = suspects(first, free.diagonals, found.line)
+  var suspected = suspects(first, free.diagonals, found.line)
   loop {
-    mild = found.departures.filter(point => not unusual.has(first + point.diagonal))
-    turnouts =
-      Map.of(mild, point => (Week(first + point.diagonal), point.offset_from(found.line).exp()))
-    fitted = fit.fit(cells, (copy silent).union(unusual), turnouts)
-    before = unusual.size
-    unusual.retain(week => overall(diagonals[week], fitted).clear_direction() is not none)
-    if unusual.size == before { return Fit { ..fitted, drift_doubt: found.doubt } }
+    var tried = Calendar { drift_doubt: found.doubt }
+    for point in found.departures {
+      tried.unusual[Week(first + point.diagonal)] = :mildly_off(point.offset_from(found.line).exp())
+    }
+
+    for week in silent { tried.unusual[week] = :left_out }
+    for week in suspected { tried.unusual[week] = :left_out }
+    fitted = fit.fit(cells, tried)
+    before = suspected.size
+    suspected.retain(week => overall(diagonals[week], fitted).clear_direction() is not none)
+    if suspected.size == before { return fitted }
   }
 }
 
@@ -187,23 +192,29 @@ fn shared_turnout(diagonal: [Cell], fitted: Fit) -> F64? {
 // would hide the newest cohorts, which have seen nothing else.
 pub fn fit_all_weeks(cells: [Cell], fitted: Fit) -> Fit {
   diagonals = cells.group_by(cell => cell.week)
-  var turnouts = copy fitted.turnouts
-  for week in fitted.set_aside {
-    if shared_turnout(diagonals[week], fitted) is some(turnout) { turnouts[week] = turnout }
+  var evened = copy fitted.calendar
+  for week, status in fitted.calendar.unusual {
+    if status is :left_out and shared_turnout(diagonals[week], fitted) is some(turnout) {
+      evened.unusual[week] = :evened_out(turnout)
+    }
   }
 
-  Fit { ..fit.fit(cells, fitted.set_aside, turnouts), drift_doubt: fitted.drift_doubt }
+  fit.fit(cells, evened)
 }
 
 // A week that can't be evened out makes the whole log look noisy, and so puts the drift in doubt.
 // But it's left out of the headline, so the doubt is no more than it would be if that week were
 // silent.
 pub fn without_doubt_from_left_out(take fitted: Fit, cells: [Cell]) -> Fit {
-  if cells.all(cell => cell.active == 0.0 or fitted.is_fitted(cell.week)) { return fitted }
-  rest =
-    cells.map(cell => if fitted.is_fitted(cell.week) { cell } else { Cell { ..cell, active: 0.0 } })
+  if cells.all(cell => cell.active == 0.0 or fitted.calendar.is_fitted(cell.week)) { return fitted }
+  rest = cells.map(cell => if fitted.calendar.is_fitted(cell.week) {
+    cell
+  } else {
+    Cell { ..cell, active: 0.0 }
+  })
+
   if find_drift(rest) is some((_, found)) {
-    fitted.drift_doubt = min(fitted.drift_doubt, found.doubt)
+    fitted.calendar.drift_doubt = min(fitted.calendar.drift_doubt, found.doubt)
   }
 
   fitted
@@ -212,19 +223,19 @@ pub fn without_doubt_from_left_out(take fitted: Fit, cells: [Cell]) -> Fit {
 // Fits one segment of a log again. It may be too small to show that a week moved everyone, so those
 // that were unusual in the whole log are measured too, at the segment's own turnout. And it may
 // have a silent week by chance, so that's only left out if it's clearly off.
-pub fn fit_as_segment(cells: [Cell], own: Fit, whole: Fit) -> Fit {
-  var set_aside = Set<Week>(), mild = Map<Week, F64>()
+pub fn fit_as_segment(cells: [Cell], own: Fit, whole: Calendar) -> Fit {
+  var merged = Calendar { drift_doubt: own.calendar.drift_doubt }
   for week, diagonal in cells.group_by(cell => cell.week) {
-    if own.turnouts.get(week) is some(turnout) {
-      if own.set_aside.has(week) { set_aside.add(week) } else { mild[week] = turnout }
-    } else if whole.set_aside.has(week)
-        or whole.turnouts.has(week)
-        or (own.set_aside.has(week) and not is_silent_by_chance(diagonal, own)) {
-      set_aside.add(week)
+    is_ordinary_overall = whole.status(week) is :ordinary
+    merged.unusual[week] = match own.calendar.status(week) {
+      :mildly_off(turnout) => :mildly_off(turnout)
+      :ordinary if is_ordinary_overall => continue
+      :left_out if is_ordinary_overall and is_silent_by_chance(diagonal, own) => continue
+      :ordinary | :evened_out(_) | :left_out => :left_out
     }
   }
 
-  fit_all_weeks(cells, Fit { ..fit.fit(cells, set_aside, mild), drift_doubt: own.drift_doubt })
+  fit_all_weeks(cells, fit.fit(cells, merged))
 }
 
 fn is_silent_by_chance(diagonal: [Cell], fitted: Fit) -> Bool {
@@ -237,6 +248,10 @@ pub fn effects(cells: [Cell], fitted: Fit) -> List<WeekEffect> {
   diagonals.keys().sorted().map(week => WeekEffect {
     week,
     ratio: overall(diagonals[week], fitted).ratio(),
-    flag: if fitted.set_aside.has(week) { departure(diagonals[week], fitted) } else { none },
+    flag: if fitted.calendar.is_set_aside(week) {
+      departure(diagonals[week], fitted)
+    } else {
+      none
+    },
   })
 }

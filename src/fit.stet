@@ -3,6 +3,7 @@
 // That has no single answer, since a steady drift can be moved between rows, columns and diagonals
 // without changing any cell. Taking most calendar weeks as ordinary settles it, so there are two
 // fits: `free` shows which weeks may be unusual, and `fit` goes by the others.
+import ./calendar { Calendar }
 import ./triangle { Triangle }
 import ./weeks { Week }
 
@@ -17,13 +18,11 @@ pub data Effect {
 }
 
 pub data Fit {
-  set_aside: Set<Week>,      // Nothing is flagged on these weeks' evidence.
-  turnouts: Map<Week, F64>,  // The diagonal effects that aren't taken as 1.
-  rows: List<Effect>,        // One for each cohort.
-  columns: List<Effect>,     // Each curve's ages 1, 2, …, with an empty column between curves.
-  drift_doubt: F64 = 0.0,    // The variance that the turnouts add to the rows' drift per week.
+  calendar: Calendar,
+  rows: List<Effect>,     // One for each cohort.
+  columns: List<Effect>,  // Each curve's ages 1, 2, …, with an empty column between curves.
   // Each row effect's relative variance, if users who leave never come back.
-  row_doubts: List<F64> = [],
+  row_doubts: List<F64>,
 }
 
 // All three kinds of effect, which include an arbitrary drift.
@@ -76,11 +75,11 @@ pub fn without_unmatched_visits(cells: [Cell]) -> List<Cell> {
 }
 
 // One effect for each line of cells, supported by those that aren't left out.
-fn unfitted(cells: [Cell], left_out: Set<Week>, line: fn(Cell) -> Int) -> List<Effect> {
+fn unfitted(cells: [Cell], calendar: Calendar, line: fn(Cell) -> Int) -> List<Effect> {
   var effects = List<Effect>()
   for cell in cells {
     effects.grow_to(line(cell) + 1, Effect {})
-    if not left_out.has(cell.week) { effects[line(cell)].support += cell.active }
+    if calendar.is_fitted(cell.week) { effects[line(cell)].support += cell.active }
   }
 
   effects
@@ -118,14 +117,13 @@ fn row_doubt(own: [Cell], row: Effect, columns: [Effect]) -> F64 {
   shared / row.support.powi(2) - F64(own.size) / own.sum(cell => cell.users)
 }
 
-// Fits rows and columns to the weeks that aren't set aside, and to those whose turnout is given.
-pub fn fit(cells: [Cell], set_aside: Set<Week>, turnouts: Map<Week, F64> = Map()) -> Fit {
-  left_out = Set.of(set_aside.keys().filter(week => not turnouts.has(week)))
-  var rows = unfitted(cells, left_out, cell => cell.row)
-  var columns = unfitted(cells, left_out, cell => cell.column())
+// Fits rows and columns to the weeks that aren't left out, each at its turnout.
+pub fn fit(cells: [Cell], take calendar: Calendar = Calendar {}) -> Fit {
+  var rows = unfitted(cells, calendar, cell => cell.row)
+  var columns = unfitted(cells, calendar, cell => cell.column())
   known = cells
-    .filter(cell => not left_out.has(cell.week))
-    .map(cell => Cell { ..cell, users: cell.users * (turnouts.get(cell.week) else 1.0) })
+    .filter(cell => calendar.is_fitted(cell.week))
+    .map(cell => Cell { ..cell, users: cell.users * calendar.turnout(cell.week) })
 
   // With most weeks left out, it takes more rounds to settle, and each is that much quicker.
   for _ in 0..max_rounds * max(cells.size / (known.size + columns.size + 1), 1) {
@@ -139,21 +137,21 @@ pub fn fit(cells: [Cell], set_aside: Set<Week>, turnouts: Map<Week, F64> = Map()
     row_doubts[own[0].row] = row_doubt(own, rows[own[0].row], columns)
   }
 
-  Fit { set_aside, turnouts, rows, columns, row_doubts }
+  Fit { calendar, rows, columns, row_doubts }
 }
 
 // The weeks in which nobody at all was active.
-pub fn silent_weeks(cells: [Cell]) -> Set<Week> {
+pub fn silent_weeks(cells: [Cell]) -> List<Week> {
   heard = Set.of(cells.filter(cell => cell.active > 0.0).map(cell => cell.week))
-  Set.of(cells.map(cell => cell.week).filter(week => not heard.has(week)))
+  Set.of(cells.map(cell => cell.week).filter(week => not heard.has(week))).keys()
 }
 
 // It starts from every week being ordinary unless it's silent, and so keeps to that where the cells
 // can't tell, as in the weeks when a first cohort was alone.
 pub fn free(cells: [Cell]) -> FreeFit {
-  start = fit(cells, silent_weeks(cells))
+  start = fit(cells, calendar.leaving_out(silent_weeks(cells)))
   var rows = start.rows, columns = start.columns
-  var diagonals = unfitted(cells, Set(), cell => cell.diagonal)
+  var diagonals = unfitted(cells, Calendar {}, cell => cell.diagonal)
   for edit effect in diagonals {
     if effect.support == 0.0 { effect.factor = 0.0 }
   }
@@ -185,7 +183,7 @@ pub fn free(cells: [Cell]) -> FreeFit {
 
 // These rows and columns, and each week's effect as they measure it.
 pub fn Fit.with_diagonals(self, cells: [Cell]) -> FreeFit {
-  var diagonals = unfitted(cells, Set(), cell => cell.diagonal)
+  var diagonals = unfitted(cells, Calendar {}, cell => cell.diagonal)
   _ = rescale(
     edit diagonals,
     cells,
@@ -201,18 +199,12 @@ pub fn FreeFit.expected(self, cell: Cell) -> F64 {
   cell.users * row.factor * column.factor * @diagonals[cell.diagonal].factor
 }
 
-pub fn Fit.is_ordinary(self, cell: Cell) -> Bool { not @set_aside.has(cell.week) }
-
-pub fn Fit.is_fitted(self, week: Week) -> Bool { not @set_aside.has(week) or @turnouts.has(week) }
-
-pub fn Fit.turnout(self, week: Week) -> F64 { @turnouts.get(week) else 1.0 }
-
 // The active users that a cell would have at this share, which can't be more than everyone.
 fn Cell.expected_at(self, share: F64) -> F64 { @users * min(share, 1.0) }
 
 // The active users that a cell would have in its own week, given its share in an ordinary one.
 pub fn Fit.expected_at(self, cell: Cell, share: F64) -> F64 {
-  cell.expected_at(share * @turnout(cell.week))
+  cell.expected_at(share * @calendar.turnout(cell.week))
 }
 
 // The active users that a cell would have in an ordinary week.

@@ -18,27 +18,27 @@ fn is_close(a: F64, b: F64) -> Bool { (a - b).abs() < 0.001 }
 
 test "row and column effects are recovered" {
   cells = finished_cells(exact())
-  fitted = fit(cells, Set())
+  fitted = fit(cells)
   expect cells.size == 10
   expect cells.all(cell => is_close(fitted.expected(cell), cell.active))
   expect is_close(fitted.rows[1].factor / fitted.rows[0].factor, 0.5)
   expect is_close(fitted.columns[2].factor / fitted.columns[0].factor, 0.25)
 }
 
-test "a week that's set aside doesn't move the fit" {
+test "a week that's left out doesn't move the fit" {
   var cells = finished_cells(exact())
   for edit cell in cells {
     if cell.week == 2 { cell.active = 0.0 }
   }
 
-  fitted = fit(cells, Set.of([2]))
+  fitted = fit(cells, calendar.leaving_out([2]))
   expect finished_cells(exact()).all(cell => is_close(fitted.expected(cell), cell.active))
 }
 
 test "where nobody came back, nobody is expected" {
   var cells = finished_cells(exact())
   for edit cell in cells { cell.active = 0.0 }
-  fitted = fit(cells, Set())
+  fitted = fit(cells)
   expect cells.all(cell => fitted.expected(cell) == 0.0)
 }
 

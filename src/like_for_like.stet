@@ -2,9 +2,10 @@
 // set against what it would be if each user were as active as their segment's older half.
 part pool_weeks
 
+import ./calendar { Calendar }
 import ./diagonals
 import ./evidence { Direction, median }
-import ./fit { Cell, Fit }
+import ./fit { Cell }
 import ./patterns { Basis }
 import ./rows
 import ./segments { Pooled }
@@ -16,16 +17,16 @@ import ./weeks { Week }
 pub data Pair { older: List<Cohort>, newer: List<Cohort> }
 
 // Segments whose weeks are evened out by one fit: a listed one, or those in the pool.
-pub data Panel { pairs: List<Pair>, fitted: Fit, turnout_errors: Map<Week, F64> }
+pub data Panel { pairs: List<Pair>, calendar: Calendar, turnout_errors: Map<Week, F64> }
 
 // The relative standard error of each turnout that isn't taken as 1. It's a ratio to ordinary
 // weeks, which may be just as thin, and a busy week goes by the users that one of those would have
 // had. A week that's hardly moved adds hardly any doubt, though.
-fn turnout_errors(cells: [Cell], fitted: Fit) -> Map<Week, F64> {
+fn turnout_errors(cells: [Cell], calendar: Calendar) -> Map<Week, F64> {
   by_week = cells.group_by(cell => cell.week)
-  Map.of(fitted.turnouts.keys(), week => {
+  Map.of(calendar.unusual.keys().filter(week => calendar.is_fitted(week)), week => {
     active = by_week[week].sum(cell => cell.active)
-    factor = fitted.turnout(week)
+    factor = calendar.turnout(week)
     (week, min((2.0 * max(factor, 1.0) / active).sqrt(), factor.ln().abs()))
   })
 }
@@ -43,8 +44,8 @@ fn pair(counts: Triangle, passing: [Week], halves: Halves, min_size: Int) -> Pai
 }
 
 // The weeks that are left out may be all that a segment's newer half has seen.
-fn with_ages_to_compare(pairs: [Pair], fitted: Fit) -> List<Pair> {
-  pairs.filter(one => not one.matches(fitted).is_empty())
+fn with_ages_to_compare(pairs: [Pair], calendar: Calendar) -> List<Pair> {
+  pairs.filter(one => not one.matches(calendar).is_empty())
 }
 
 // It has no pair if the segment isn't compared.
@@ -53,9 +54,9 @@ pub fn listed(counts: Triangle, basis: Basis, halves: Halves, min_size: Int) -> 
 
   pairs = [pair(counts, basis.passing, halves, min_size)].filter_map(one => one)
   Panel {
-    pairs: with_ages_to_compare(pairs, basis.fitted),
-    fitted: basis.fitted,
-    turnout_errors: turnout_errors(basis.cells, basis.fitted),
+    pairs: with_ages_to_compare(pairs, basis.fitted.calendar),
+    calendar: basis.fitted.calendar,
+    turnout_errors: turnout_errors(basis.cells, basis.fitted.calendar),
   }
 }
 
@@ -72,12 +73,12 @@ pub fn pooled(
 
   pairs = segments.filter_map(one => pair(one.counts, pool.passing, halves, min_size))
   if pairs.is_empty() {
-    return Panel { pairs, fitted: no_unusual_weeks, turnout_errors: Map() }
+    return Panel { pairs, calendar: Calendar {}, turnout_errors: Map() }
   }
 
-  (cells, fitted) = fit_pool(pairs, whole.fitted)
-  matched = with_ages_to_compare(pairs, fitted)
-  Panel { pairs: matched, turnout_errors: turnout_errors(cells, fitted), fitted }
+  (cells, calendar) = fit_pool(pairs, whole.fitted.calendar)
+  matched = with_ages_to_compare(pairs, calendar)
+  Panel { pairs: matched, turnout_errors: turnout_errors(cells, calendar), calendar }
 }
 
 // One or more cells at one age, as they would have been at an ordinary turnout.
@@ -88,22 +89,22 @@ fn Tally.share(self) -> F64 { @active / @users }
 fn Tally.mean_week(self) -> F64 { @weeks / @users }
 
 // The turnout in a cohort's week at some age, if that's over and is ordinary or can be evened out.
-fn turnout(cohort: Cohort, age: Int, fitted: Fit) -> F64? {
+fn turnout(cohort: Cohort, age: Int, calendar: Calendar) -> F64? {
   if age > cohort.finished.size { return none }
   week = Week(cohort.week + age)
-  if fitted.is_fitted(week) { fitted.turnout(week) } else { none }
+  if calendar.is_fitted(week) { calendar.turnout(week) } else { none }
 }
 
-fn evened_out(cohort: Cohort, age: Int, fitted: Fit) -> Tally? {
-  factor = try turnout(cohort, age, fitted)
+fn evened_out(cohort: Cohort, age: Int, calendar: Calendar) -> Tally? {
+  factor = try turnout(cohort, age, calendar)
   users = F64(cohort.size)
   Tally { users, active: F64(cohort.finished[age - 1]) / factor, weeks: users * F64(cohort.week) }
 }
 
-fn tally(half: [Cohort], age: Int, fitted: Fit) -> Tally? {
+fn tally(half: [Cohort], age: Int, calendar: Calendar) -> Tally? {
   var total = Tally {}
   for cohort in half {
-    cell = evened_out(cohort, age, fitted) else continue
+    cell = evened_out(cohort, age, calendar) else continue
     total.users += cell.users
     total.active += cell.active
     total.weeks += cell.weeks
@@ -125,11 +126,11 @@ fn Match.variance(self, turnout: F64) -> F64 {
 }
 
 // A cohort's cells have the same users, so they may all err together, as in the headline.
-fn variance(half: [Cohort], matches: [Match], fitted: Fit, weight: fn(Match) -> F64) -> F64 {
+fn variance(half: [Cohort], matches: [Match], calendar: Calendar, weight: fn(Match) -> F64) -> F64 {
   half.sum(cohort => {
     errors = matches.filter_map(both => {
       weight(both)
-        * (F64(cohort.size) * both.variance(try turnout(cohort, both.age, fitted))).sqrt()
+        * (F64(cohort.size) * both.variance(try turnout(cohort, both.age, calendar))).sqrt()
     })
 
     errors.sum().powi(2)
@@ -154,11 +155,11 @@ data Gap {
   slump_error: F64,  // The standard error that's owed to a slump that may have been misread.
 }
 
-fn Pair.matches(self, fitted: Fit) -> List<Match> {
+fn Pair.matches(self, calendar: Calendar) -> List<Match> {
   var matches = List<Match>()
   for age in 1..=@newer[0].finished.size {
-    older = tally(@older, age, fitted) else continue
-    newer = tally(@newer, age, fitted) else continue
+    older = tally(@older, age, calendar) else continue
+    newer = tally(@newer, age, calendar) else continue
     matches.push(Match { age, older, newer })
   }
 
@@ -166,9 +167,9 @@ fn Pair.matches(self, fitted: Fit) -> List<Match> {
 }
 
 fn Panel.gap(self, one: Pair) -> Gap {
-  matches = one.matches(@fitted)
-  sampling = variance(one.newer, matches, @fitted, _ => 1.0)
-    + variance(one.older, matches, @fitted, both => both.newer.users / both.older.users)
+  matches = one.matches(@calendar)
+  sampling = variance(one.newer, matches, @calendar, _ => 1.0)
+    + variance(one.older, matches, @calendar, both => both.newer.users / both.older.users)
 
   // The turnouts may rest on far fewer users than the counts that they move.
   evening = matches.sum(both => {
@@ -183,7 +184,7 @@ fn Panel.gap(self, one: Pair) -> Gap {
     expected: matches.sum(both => both.expected()),
     variance: sampling,
     evening,
-    slump_error: max(@fitted.drift_doubt, 0.0).sqrt()
+    slump_error: max(@calendar.drift_doubt, 0.0).sqrt()
       * matches.sum(both => both.expected() * (both.newer.mean_week() - both.older.mean_week())),
   }
 }
@@ -235,9 +236,9 @@ pub fn pooled_part(counts: Triangle, basis: Basis, cohort: Week, around: [Week])
   peers = counts.cohorts.filter(one => around.has(one.week))
   var ages = List<Part>()
   for at, active in own.finished {
-    factor = turnout(own, at + 1, basis.fitted) else continue
-    share =
-      typical_share(peers.filter_map(peer => evened_out(peer, at + 1, basis.fitted))) else continue
+    factor = turnout(own, at + 1, basis.fitted.calendar) else continue
+    share = typical_share(peers.filter_map(peer => evened_out(peer, at + 1, basis.fitted.calendar)))
+      else continue
     ages.push(Part {
       users: own.size,
       observed: F64(active),

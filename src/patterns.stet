@@ -63,12 +63,12 @@ fn find_in_all(counts: Triangle, min_size: Int) -> Patterns {
 
   cells = curves.separate(fit.without_unmatched_visits(fit.finished_cells(counts)))
   fitted = diagonals.fit_ordinary_weeks(cells)
-  calendar = diagonals.effects(cells, fitted)
+  by_week = diagonals.effects(cells, fitted)
 
   // Until a bad week could be recognized, it would be blamed on a cohort or an age.
   if not diagonals.has_enough_weeks(cells) {
     basis = Basis { cells, fitted, passing: [] }
-    return Patterns { cohorts: [], weeks: calendar, ages: [], trend: none, basis }
+    return Patterns { cohorts: [], weeks: by_week, ages: [], trend: none, basis }
   }
 
   evened = diagonals.without_doubt_from_left_out(diagonals.fit_all_weeks(cells, fitted), cells)
@@ -79,7 +79,7 @@ fn find_in_all(counts: Triangle, min_size: Int) -> Patterns {
     .filter(effect => not counted.has(effect.row))
     .map(effect => counts.cohorts[effect.row].week)
   Patterns {
-    weeks: calendar,
+    weeks: by_week,
     ages: columns.effects(cells, fitted),
     trend: trend.find(counts, cells, corrected, cohorts),
     cohorts,
@@ -89,7 +89,7 @@ fn find_in_all(counts: Triangle, min_size: Int) -> Patterns {
 
 // A segment's basis for comparing like with like, given the whole log's.
 pub fn Basis.within(self, whole: Basis) -> Basis {
-  fitted = diagonals.fit_as_segment(@cells, @fitted, whole.fitted)
+  fitted = diagonals.fit_as_segment(@cells, @fitted, whole.fitted.calendar)
   Basis { ..self, fitted: curves.on_one_scale(fitted, @cells) }
 }
 

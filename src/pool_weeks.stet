@@ -7,19 +7,17 @@ part of like_for_like
 // The segments' shares and the turnouts are each measured by the other, in turn.
 const pool_rounds = 3
 
-const no_unusual_weeks = Fit { set_aside: Set(), turnouts: Map(), rows: [], columns: [] }
-
 // A cell of the pool. It would have the expected number if each user were as active as their
 // segment's half at that age.
 data Total { signup: Week, age: Int, users: F64 = 0.0, active: F64 = 0.0, expected: F64 = 0.0 }
 
 // Adds up one half of each segment, row by row.
-fn totals(halves: [List<Cohort>], fitted: Fit) -> List<Total> {
+fn totals(halves: [List<Cohort>], calendar: Calendar) -> List<Total> {
   var cells = Map<(Week, Int), Total>()
   for half in halves {
     // If every week at an age is left out, its cells still have to show that they're unusual.
     shares = List.filled_by(half[0].finished.size, at => {
-      seen = tally(half, at + 1, fitted) else tally(half, at + 1, no_unusual_weeks)
+      seen = tally(half, at + 1, calendar) else tally(half, at + 1, Calendar {})
       seen?.share() else panic("its first cohort has this age")
     })
 
@@ -62,17 +60,17 @@ fn pool_cells(older: [Total], newer: [Total]) -> List<Cell> {
   weighted(older, first, curve: 0) + weighted(newer, first, curve: last_age + 1)
 }
 
-// The cells of these segments together, and a fit that has their turnouts.
-fn fit_pool(pairs: [Pair], whole: Fit) -> (List<Cell>, Fit) {
+// The cells of these segments together, and their unusual weeks.
+fn fit_pool(pairs: [Pair], whole: Calendar) -> (List<Cell>, Calendar) {
   require pairs.size > 0
 
   (older, newer) = (pairs.map(one => one.older), pairs.map(one => one.newer))
-  var cells = List<Cell>(), fitted = no_unusual_weeks
+  var cells = List<Cell>(), calendar = Calendar {}
   for _ in 0..pool_rounds {
-    cells = pool_cells(totals(older, fitted), totals(newer, fitted))
+    cells = pool_cells(totals(older, calendar), totals(newer, calendar))
     own = diagonals.fit_all_weeks(cells, diagonals.fit_ordinary_weeks(cells))
-    fitted = diagonals.fit_as_segment(cells, own, whole)
+    calendar = diagonals.fit_as_segment(cells, own, whole).calendar
   }
 
-  (cells, fitted)
+  (cells, calendar)
 }

@@ -46,12 +46,11 @@ spec fn is_named(found: Patterns, week: Int, side: Direction) -> Bool {
   any effect in found.weeks { effect.week == week and effect.flag == side }
 }
 
-// Its week isn't named, set aside or evened out.
-spec fn Entry.is_ordinary(self, found: Patterns) -> Bool {
+// Its week isn't named, and the fit took it as ordinary.
+spec fn Entry.is_in_ordinary_week(self, found: Patterns) -> Bool {
   not is_named(found, @visit, :low)
     and not is_named(found, @visit, :high)
-    and not found.basis.fitted.set_aside.has(@visit)
-    and not found.basis.fitted.turnouts.has(@visit)
+    and found.basis.fitted.calendar.unusual.get(@visit) is none | some(:ordinary)
 }
 
 spec fn Entry.is_at_most(self, other: Entry) -> Bool {
@@ -111,7 +110,7 @@ fn Entry.others(self, found: Patterns) -> List<fit.Cell> {
 // How they did, over an ordinary week, if the fit found that one unusual.
 fn Entry.others_turnout(self, found: Patterns) -> F64? {
   fitted = found.basis.fitted
-  if not fitted.set_aside.has(@visit) and not fitted.turnouts.has(@visit) { return none }
+  if fitted.calendar.status(@visit) is :ordinary { return none }
   diagonals.evident_turnout(@others(found), fitted)
 }
 
@@ -120,7 +119,7 @@ fn Entry.fraction(self) -> F64 { @share.fraction() else panic("a cohort has user
 // Whether it may be its calendar week, and not its cohort, that puts an entry beyond the rest.
 fn Entry.is_owed_to_week(self, side: Direction, rest: [Entry], found: Patterns) -> Bool {
   claim if is_named(found, @visit, side) { result }
-  claim if @is_ordinary(found) { not result }
+  claim if @is_in_ordinary_week(found) { not result }
 
   if found.weeks.any(effect => effect.week == @visit and effect.flag == side) { return true }
 
@@ -150,7 +149,7 @@ fn Entry.evened_out(self, side: Direction, report: Report) -> Entry? {
 // it's still beyond the rest with its week evened out, once their own weeks are allowed for.
 fn Entry.is_passed_over(self, side: Direction, ranked: [Entry], report: Report) -> Bool {
   claim if is_named(report.patterns, @visit, side) and not @is_singled_out(side, report) { result }
-  claim if @is_ordinary(report.patterns) { not result }
+  claim if @is_in_ordinary_week(report.patterns) { not result }
 
   if not @is_owed_to_week(side, ranked.filter(one => one != self), report.patterns) { return false }
   own = @evened_out(side, report) else return true
@@ -180,7 +179,7 @@ fn rank(report: Report, age: Age) -> Ranking {
 
   // Only a cell in an unusual week is passed over.
   claim every passed in result.passed_over {
-    passed.entry.is_in_table(report, age) and not passed.entry.is_ordinary(report.patterns)
+    passed.entry.is_in_table(report, age) and not passed.entry.is_in_ordinary_week(report.patterns)
   }
 
   // No other cell beats the best or the worst, or differs from a level.

@@ -185,7 +185,8 @@ fn simulated_report(plan: Plan, seed: Int) -> Report {
 test "a faint spell that the fit makes of chance costs no cohort its place" {
   // It takes the five weeks after the sample's outage to be 1% to 5% busier.
   built = simulated_report(sample.story(22, 900), 1)
-  expect built.patterns.basis.fitted.turnouts.size == 6
+  statuses = built.patterns.basis.fitted.calendar.unusual.values()
+  expect statuses.count(status => status is :mildly_off(_) | :evened_out(_)) == 6
   expect lines(built, 4) == model.ranking(modeled_rows(built.triangle), 4)
 }
 
@@ -215,9 +216,7 @@ test "the lines match a plain model, at each age that no unusual week touches" (
   set_time_limit(120s)
   counts = drawn.counted()
   built = report_of(counts)
-  fitted = built.patterns.basis.fitted
-  unusual = fitted.set_aside.keys()
-    + fitted.turnouts.keys()
+  unusual = built.patterns.basis.fitted.calendar.unusual.keys()
     + built.patterns.weeks.filter(effect => effect.flag is not none).map(effect => effect.week)
   for age in 1..=8 {
     if counts.cohorts.any(cohort => unusual.any(week => week == cohort.week + age)) { continue }

@@ -1,4 +1,5 @@
-// Finds the cohorts that did unusually well or badly. Only ordinary weeks can get one flagged.
+// Finds the cohorts that did unusually well or badly. A week that's set aside can't get one
+// flagged.
 part runs
 
 import math { pi }
@@ -59,7 +60,7 @@ fn comparable(counts: Triangle, fitted: Fit, min_size: Int) -> List<Int> {
 
 // Compares a cohort's cells with what they'd be if its row effect were `level`.
 fn compare(row: [Cell], fitted: Fit, level: F64) -> List<Comparison> {
-  row.filter(cell => fitted.is_fitted(cell.week)).map(cell => {
+  row.filter(cell => fitted.calendar.is_fitted(cell.week)).map(cell => {
     expected = fitted.expected_at(cell, level * fitted.columns[cell.column()].factor)
     Comparison {
       observed: cell.active,
@@ -117,7 +118,9 @@ fn is_off_drift(row: Int, direction: Direction, peers: [Int], slope: F64, fitted
 }
 
 // An unusual week may hit cohorts unevenly, so one that has seen no other can't end a change.
-fn may_end_change(row: [Cell], fitted: Fit) -> Bool { row.any(cell => fitted.is_ordinary(cell)) }
+fn may_end_change(row: [Cell], fitted: Fit) -> Bool {
+  row.any(cell => not fitted.calendar.is_set_aside(cell.week))
+}
 
 // A change has lasted if two or more cohorts share it, and so do all that came after.
 fn has_lasted(rows: [Int], at: Int, shares_change: fn(Int) -> Bool) -> Bool {
@@ -138,7 +141,7 @@ fn others_turnout(own: Cell, by_row: Map<Int, List<Cell>>, fitted: Fit) -> F64 {
   var gap = 0.0, weight = 0.0
   for row, cells in by_row {
     cell = cells.last_where(cell => cell.week == own.week) else continue
-    expected = fitted.expected(cell) * fitted.turnout(cell.week)
+    expected = fitted.expected(cell) * fitted.calendar.turnout(cell.week)
     if row == own.row or expected <= 0.0 { continue }
     gap += cell.active - expected
     weight += expected * (1.0 - expected / fitted.rows[row].support)
@@ -151,7 +154,7 @@ fn others_turnout(own: Cell, by_row: Map<Int, List<Cell>>, fitted: Fit) -> F64 {
 // An outage may hit new users hardest, so a bad week is always a possible cause. So is one that
 // isn't clearly off in the other cohorts, since a large cohort can show what small ones can't.
 fn may_blame_week(cell: Cell, own: Comparison, by_row: Map<Int, List<Cell>>, fitted: Fit) -> Bool {
-  if not fitted.is_ordinary(cell) and fitted.turnout(cell.week) < 1.0 { return true }
+  if fitted.calendar.status(cell.week) is :evened_out(turnout) and turnout < 1.0 { return true }
   moved = own.scaled(others_turnout(cell, by_row, fitted))
   Comparison { ..moved, observed: own.observed }.clear_direction() != own.clear_direction()
 }
@@ -175,7 +178,7 @@ fn judge(
   direction: Direction = if own < level { :low } else { :high }
 
   // In a short log, a cohort's one odd week could pass for the drift that it's measured against.
-  has_one_week = by_row[row].count(cell => fitted.is_fitted(cell.week)) == 1
+  has_one_week = by_row[row].count(cell => fitted.calendar.is_fitted(cell.week)) == 1
   slope = drift_per_row(steady.filter(other => other != row or not has_one_week), fitted)
   may_depart =
     peers.size >= least_neighborhood and is_off_drift(row, direction, peers, slope, fitted)
@@ -187,7 +190,7 @@ fn judge(
   typical = peers.min_by(peer => (fitted.rows[peer].factor - level).abs())
     else panic("a cohort is among its own peers")
   moved = fitted.moved_to(by_row[typical][0].curve, by_row[row])
-  cells = compare(moved.filter(cell => fitted.is_ordinary(cell)), fitted, level)
+  cells = compare(moved.filter(cell => not fitted.calendar.is_set_aside(cell.week)), fitted, level)
   is_named = may_depart and evidence.departure(cells, noise, score) == direction
   whole = evidence.total(compare(moved, fitted, level), noise)
   is_off_once = has_one_week and may_depart and whole.clear_direction() == direction
@@ -235,7 +238,7 @@ fn judge(
 // Compares one segment's cells in a cohort with its cells in the cohorts around it, however small
 // they are. This is none if either has no week to go by.
 pub fn compare_in_segment(own: [Cell], around: [List<Cell>], fitted: Fit) -> Comparison? {
-  peers = around.filter(row => row.any(cell => fitted.is_fitted(cell.week)))
+  peers = around.filter(row => row.any(cell => fitted.calendar.is_fitted(cell.week)))
   factors = peers.map(row => fitted.rows[row[0].row].factor)
   is_thin =
     peers.count(row => row.all(cell => cell.active < least_active_for_median)) * 2 > peers.size

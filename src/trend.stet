@@ -1,6 +1,7 @@
 // Answers whether newer users stay longer, by comparing the newer half of the cohorts with the
 // older half at the same ages. Small cohorts and passing changes are left out. An unusual week
 // counts as it would have at an ordinary turnout.
+import ./calendar { Calendar }
 import ./evidence { Comparison, Direction, Noise }
 import ./fit { Cell, Fit }
 import ./rows { CohortEffect }
@@ -32,48 +33,52 @@ pub fn evened_out(active: Int, turnout: F64, size: Int) -> Int {
   (F64(active) / turnout).round().to_int_clamped(0, size)
 }
 
-// A cell enters a curve exactly if its week is over, and is ordinary or can be evened out.
-spec fn enters(cohort: Cohort, at: Int, fitted: Fit) -> Bool {
+// A cell enters a curve exactly if its week is over, and isn't left out.
+spec fn enters(cohort: Cohort, at: Int, calendar: Calendar) -> Bool {
   0 <= at < cohort.finished.size
     and Week.of(cohort.week + at + 1) is some(week)
-    and (not fitted.set_aside.has(week) or fitted.turnouts.has(week))
+    and calendar.unusual.get(week) is not some(:left_out)
 }
 
-spec fn entered_share(cohort: Cohort, at: Int, fitted: Fit) -> Share {
-  if not enters(cohort, at, fitted) { return Share {} }
-  turnout = fitted.turnouts.get(Week(cohort.week + at + 1)) else 1.0
+spec fn entered_share(cohort: Cohort, at: Int, calendar: Calendar) -> Share {
+  if not enters(cohort, at, calendar) { return Share {} }
+  turnout = match calendar.unusual.get(Week(cohort.week + at + 1)) {
+    some(:mildly_off(own)) | some(:evened_out(own)) => own
+    else => 1.0
+  }
+
   Share { active: evened_out(cohort.finished[at], turnout, cohort.size), users: cohort.size }
 }
 
-spec fn is_average_of(curve: [Share], half: [Cohort], fitted: Fit) -> Bool {
+spec fn is_average_of(curve: [Share], half: [Cohort], calendar: Calendar) -> Bool {
   every at: Size {
-    (curve.get(at)?.users else 0) == half.sum(cohort => entered_share(cohort, at, fitted).users)
+    (curve.get(at)?.users else 0) == half.sum(cohort => entered_share(cohort, at, calendar).users)
       and (curve.get(at)?.active else 0)
-        == half.sum(cohort => entered_share(cohort, at, fitted).active)
+        == half.sum(cohort => entered_share(cohort, at, calendar).active)
   }
 }
 
-fn add_cohort(edit curve: List<Share>, cohort: Cohort, fitted: Fit) {
+fn add_cohort(edit curve: List<Share>, cohort: Cohort, calendar: Calendar) {
   claim every at: Size {
-    spec (before, added) = ((old curve).get(at) else Share {}, entered_share(cohort, at, fitted))
+    spec (before, added) = ((old curve).get(at) else Share {}, entered_share(cohort, at, calendar))
     (curve.get(at)?.users else 0) == before.users + added.users
       and (curve.get(at)?.active else 0) == before.active + added.active
   }
 
   for at, active in cohort.finished {
     week = Week(cohort.week + at + 1)
-    if not fitted.is_fitted(week) { continue }
+    if not calendar.is_fitted(week) { continue }
     curve.grow_to(at + 1, Share {})
-    curve[at].active += evened_out(active, fitted.turnout(week), cohort.size)
+    curve[at].active += evened_out(active, calendar.turnout(week), cohort.size)
     curve[at].users += cohort.size
   }
 }
 
-fn average_curve(half: [Cohort], fitted: Fit) -> List<Share> {
-  claim is_average_of(result, half, fitted)
+fn average_curve(half: [Cohort], calendar: Calendar) -> List<Share> {
+  claim is_average_of(result, half, calendar)
 
   var curve = List<Share>()
-  for cohort in half { add_cohort(edit curve, cohort, fitted) }
+  for cohort in half { add_cohort(edit curve, cohort, calendar) }
   curve
 }
 
@@ -96,8 +101,11 @@ fn compare(half: [List<Cell>], fitted: Fit, level: F64, noise: Noise) -> Compari
 // It's in active users, at this row effect, and a tie counts once for each row that it spans.
 fn ties(cells: [Cell], fitted: Fit, level: F64) -> List<F64> {
   var firmness = List.filled(fitted.rows.size, 0.0)
-  for _, alike in cells.filter(cell => fitted.is_fitted(cell.week)).group_by(cell => cell.age) {
-    weights = alike.map(cell => (cell.row, fitted.weight([cell]) * fitted.turnout(cell.week)))
+  for _, alike in cells
+      .filter(cell => fitted.calendar.is_fitted(cell.week))
+      .group_by(cell => cell.age) {
+    weights =
+      alike.map(cell => (cell.row, fitted.weight([cell]) * fitted.calendar.turnout(cell.week)))
     middle = evidence.ratio(
       weights.sum(((row, weight)) => weight * F64(row)),
       weights.sum(((_, weight)) => weight),
@@ -141,7 +149,7 @@ fn compare_halves(counts: Triangle, cells: [Cell], fitted: Fit, counted: [Int]) 
   level = mean(older, fitted, row => fitted.rows[row].factor)
   weeks_apart = mean(newer, fitted, row => F64(counts.cohorts[row].week))
     - mean(older, fitted, row => F64(counts.cohorts[row].week))
-  slump_error = fitted.drift_doubt * weeks_apart.powi(2)
+  slump_error = fitted.calendar.drift_doubt * weeks_apart.powi(2)
   baseline = try compare(older, fitted, level, Noise {}).relative_variance() + slump_error
   plain = compare(newer, fitted, level, Noise { baseline })
   error = chain_error(older, newer, ties(cells, fitted, level), fitted) + slump_error
@@ -188,8 +196,8 @@ pub fn find(counts: Triangle, cells: [Cell], fitted: Fit, cohorts: [CohortEffect
     trend.split == chosen[chosen.size / 2].week
       and trend.halves.older == chosen[..chosen.size / 2].map(cohort => cohort.week)
       and trend.halves.newer == chosen[chosen.size / 2..].map(cohort => cohort.week)
-      and is_average_of(trend.older, chosen[..chosen.size / 2], fitted)
-      and is_average_of(trend.newer, chosen[chosen.size / 2..], fitted)
+      and is_average_of(trend.older, chosen[..chosen.size / 2], fitted.calendar)
+      and is_average_of(trend.newer, chosen[chosen.size / 2..], fitted.calendar)
   }
 
   counted = counted_rows(cohorts)
@@ -198,8 +206,8 @@ pub fn find(counts: Triangle, cells: [Cell], fitted: Fit, cohorts: [CohortEffect
   middle = counted.size / 2
   members = counted.map(row => counts.cohorts[row])
   split = members[middle].week
-  older = average_curve(members[..middle], fitted)
-  newer = average_curve(members[middle..], fitted)
+  older = average_curve(members[..middle], fitted.calendar)
+  newer = average_curve(members[middle..], fitted.calendar)
   halves = Halves {
     older: members[..middle].map(cohort => cohort.week),
     newer: members[middle..].map(cohort => cohort.week),

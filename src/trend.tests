@@ -40,7 +40,7 @@ test "in ordinary weeks, each half's curve is the Average row of its own cohorts
   shares = List.filled_by(each(4, 7, 12), row => 0.5 + 0.01 * F64(row))
   counts = planted.Exact { users: 1000, shares, decay: 0.3 }.counted()
   cells = fit.finished_cells(counts)
-  fitted = fit.fit(cells, Set())
+  fitted = fit.fit(cells)
   found = find(counts, cells, fitted, rows.effects(counts, cells, fitted, 30))
     else panic("there's a trend")
   for (curve, is_older) in [(found.older, true), (found.newer, false)] {
@@ -55,7 +55,7 @@ test "doubt about a slump can make a gap too close to call" {
     planted.Exact { users: 10_000, shares: planted.stretches([(6, 0.5), (6, 0.55)]) }.counted()
   cells = fit.finished_cells(counts)
   drift_doubt = each(0.0, 1e-4)
-  fitted = Fit { ..fit.fit(cells, Set()), drift_doubt }
+  fitted = fit.fit(cells, Calendar { drift_doubt })
   found = find(counts, cells, fitted, rows.effects(counts, cells, fitted, 30))
     else panic("there's a trend")
   expect (found.direction is none) == (drift_doubt > 0.0)
