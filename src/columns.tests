@@ -6,7 +6,7 @@ const plain = Plan { weeks: 14, users: 1000 }
 
 fn flagged(plan: Plan, seed: Int = 1) -> List<(Int, Direction)> {
   cells = fit.finished_cells(planted.counted(plan, seed))
-  effects(cells, diagonals.fit_ordinary_weeks(cells)).map(effect => (effect.age, effect.flag))
+  effects(cells, diagonals.fit_log(cells).strict).map(effect => (effect.age, effect.flag))
 }
 
 test "a lasting drop is found just where it begins" {
@@ -30,7 +30,7 @@ test "a drop is found across cohorts that are on different curves" {
   cliff = Map.of_pairs(List.filled_by(14, at => (at + 4, 0.6)))
   cells = fit.finished_cells(planted.counted(Plan { ..plain, age_factors: cliff }))
     .map(cell => Cell { ..cell, curve: if cell.row < 6 { 0 } else { 13 } })
-  found = effects(cells, diagonals.fit_ordinary_weeks(cells))
+  found = effects(cells, diagonals.fit_log(cells).strict)
   expect found.map(effect => (effect.age, effect.flag)) == [(4, :low)]
   expect 0.55 < found[0].ratio < 0.7
 }
@@ -56,7 +56,7 @@ fn Decline.percents(self, factors: Map<Int, F64>) -> List<F64> {
 // What's found with no chance in the log. Each age comes with its percentage of the curve.
 fn found_on(percents: [F64]) -> List<(Int, Direction, Text)> {
   cells = fit.finished_cells(planted.on_curve(1_000_000, percents).counted())
-  effects(cells, diagonals.fit_ordinary_weeks(cells))
+  effects(cells, diagonals.fit_log(cells).strict)
     .map(effect => (effect.age, effect.flag, (100.0 * effect.ratio).to_fixed(0)))
 }
 

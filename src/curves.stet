@@ -126,9 +126,9 @@ fn is_robust(before: Trial, after: Trial) -> Bool {
   }
 
   furthest = gains.keys().max_by(week => gains[week])
-  fitted = diagonals.fit_all_weeks(after.cells, diagonals.fit_ordinary_weeks(after.cells))
+  kept = diagonals.fitted_weeks(after.cells)
   rest = [before.cells, after.cells].map(cells => {
-    Trial(cells.filter(cell => cell.week != furthest and fitted.calendar.is_fitted(cell.week)))
+    Trial(cells.filter(cell => cell.week != furthest and kept.has(cell.week)))
   })
 
   gain(rest[0], rest[1]) is some(left) and left > lasting_cost

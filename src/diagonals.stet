@@ -1,5 +1,9 @@
 // Finds the calendar weeks in which everyone was unusually absent or active.
-import ./calendar { Calendar, Status }
+//
+// That takes two passes. `fit_strictly` leaves out the weeks that are well off the others, and
+// `evened_calendar` takes back those that moved every cohort alike. Other modules ask for the
+// outcome: `fit_log`, `fit_segment`, `pool_calendar` or `fitted_weeks`.
+import ./calendar { Calendar }
 import ./drift { Drift, Line, Point, Wander, least_weeks }
 import ./evidence { Comparison, Direction, Noise }
 import ./fit { Cell, Effect, Fit, FreeFit }
@@ -25,6 +29,14 @@ const most_overstatement = 1.15
 // A week below both this turnout and this many active users a cohort is mostly chance.
 const faint_turnout = 0.25
 const faint_active = 30.0
+
+pub data Fits {
+  // Every week that's set aside is left out. Weeks and ages are measured against this one.
+  strict: Fit,
+  // They're evened out where they can be, or a late slump would hide the newest cohorts, which have
+  // seen nothing else. Cohorts and the headline go by this one.
+  evened: Fit,
+}
 
 pub data WeekEffect {
   week: Week,
@@ -146,13 +158,13 @@ fn suspects(first: Week, free: [Effect], line: Line) -> Set<Week> {
   Set.of(scored.first_items((heard - 1) / 2).map(((week, _)) => week))
 }
 
-// Fits the cells, setting aside the weeks that are off what the ordinary ones predict. That
+// Fits the cells, leaving out the weeks that are off what the ordinary ones predict. That
 // includes some that won't be flagged, such as the first, which only one cohort saw. A week
 // that's off by less stays in, at its own turnout.
 //
-// A week in which nobody at all was active can't tell one cohort from another. It's always set
-// aside, since a log's tracking may have been off for most of its weeks.
-pub fn fit_ordinary_weeks(cells: [Cell]) -> Fit {
+// A week in which nobody at all was active can't tell one cohort from another. It's always left
+// out, since a log's tracking may have been off for most of its weeks.
+fn fit_strictly(cells: [Cell]) -> Fit {
   diagonals = cells.group_by(cell => cell.week)
   silent = fit.silent_weeks(cells)
   (free, found) = find_drift(cells) else return fit.fit(cells, calendar.leaving_out(silent))
@@ -188,42 +200,59 @@ fn shared_turnout(diagonal: [Cell], fitted: Fit) -> F64? {
   if misfit <= freedom + 3.0 * (2.0 * freedom).sqrt() { turnout } else { none }
 }
 
-// Fits again, with the weeks that were set aside at their own turnouts. Without them, a late slump
-// would hide the newest cohorts, which have seen nothing else.
-pub fn fit_all_weeks(cells: [Cell], fitted: Fit) -> Fit {
+// A strict fit's calendar, with each week that it left out at its own turnout, if it has one.
+fn evened_calendar(cells: [Cell], strict: Fit) -> Calendar {
   diagonals = cells.group_by(cell => cell.week)
-  var evened = copy fitted.calendar
-  for week, status in fitted.calendar.unusual {
-    if status is :left_out and shared_turnout(diagonals[week], fitted) is some(turnout) {
+  var evened = copy strict.calendar
+  for week, status in strict.calendar.unusual {
+    if status is :left_out and shared_turnout(diagonals[week], strict) is some(turnout) {
       evened.unusual[week] = :evened_out(turnout)
     }
   }
 
-  fit.fit(cells, evened)
+  evened
+}
+
+// Fitting is slow, and often no week was evened out.
+fn refit(cells: [Cell], strict: Fit, take evened: Calendar) -> Fit {
+  if evened == strict.calendar { strict } else { fit.fit(cells, evened) }
 }
 
 // A week that can't be evened out makes the whole log look noisy, and so puts the drift in doubt.
 // But it's left out of the headline, so the doubt is no more than it would be if that week were
 // silent.
-pub fn without_doubt_from_left_out(take fitted: Fit, cells: [Cell]) -> Fit {
-  if cells.all(cell => cell.active == 0.0 or fitted.calendar.is_fitted(cell.week)) { return fitted }
-  rest = cells.map(cell => if fitted.calendar.is_fitted(cell.week) {
-    cell
-  } else {
-    Cell { ..cell, active: 0.0 }
-  })
-
+fn with_least_doubt(cells: [Cell], take evened: Calendar) -> Calendar {
+  if cells.all(cell => cell.active == 0.0 or evened.is_fitted(cell.week)) { return evened }
+  rest =
+    cells.map(cell => if evened.is_fitted(cell.week) { cell } else { Cell { ..cell, active: 0.0 } })
   if find_drift(rest) is some((_, found)) {
-    fitted.calendar.drift_doubt = min(fitted.calendar.drift_doubt, found.doubt)
+    evened.drift_doubt = min(evened.drift_doubt, found.doubt)
   }
 
-  fitted
+  evened
 }
 
-// Fits one segment of a log again. It may be too small to show that a week moved everyone, so those
-// that were unusual in the whole log are measured too, at the segment's own turnout. And it may
-// have a silent week by chance, so that's only left out if it's clearly off.
-pub fn fit_as_segment(cells: [Cell], own: Fit, whole: Calendar) -> Fit {
+// Fits a whole log, or a segment as if it were one.
+pub fn fit_log(cells: [Cell]) -> Fits {
+  strict = fit_strictly(cells)
+  evened = refit(cells, strict, with_least_doubt(cells, evened_calendar(cells, strict)))
+  Fits { strict, evened }
+}
+
+// The weeks that `fit_log` wouldn't leave out. That takes neither its second fit nor its doubt.
+pub fn fitted_weeks(cells: [Cell]) -> Set<Week> {
+  evened = evened_calendar(cells, fit_strictly(cells))
+  Set.of(cells.map(cell => cell.week).filter(week => evened.is_fitted(week)))
+}
+
+fn is_silent_by_chance(diagonal: [Cell], fitted: Fit) -> Bool {
+  diagonal.all(cell => cell.active == 0.0) and overall(diagonal, fitted).clear_direction() is none
+}
+
+// A segment may be too small to show that a week moved everyone, so those that were unusual in the
+// whole log are left out too, to be measured at the segment's own turnout. And it may have a silent
+// week by chance, so that's only left out if it's clearly off.
+fn fit_segment_strictly(cells: [Cell], own: Fit, whole: Calendar) -> Fit {
   var merged = Calendar { drift_doubt: own.calendar.drift_doubt }
   for week, diagonal in cells.group_by(cell => cell.week) {
     is_ordinary_overall = whole.status(week) is :ordinary
@@ -235,21 +264,34 @@ pub fn fit_as_segment(cells: [Cell], own: Fit, whole: Calendar) -> Fit {
     }
   }
 
-  fit_all_weeks(cells, fit.fit(cells, merged))
+  fit.fit(cells, merged)
 }
 
-fn is_silent_by_chance(diagonal: [Cell], fitted: Fit) -> Bool {
-  diagonal.all(cell => cell.active == 0.0) and overall(diagonal, fitted).clear_direction() is none
+// Fits one segment again, given its own evened fit and the whole log's calendar.
+pub fn fit_segment(cells: [Cell], own: Fit, whole: Calendar) -> Fit {
+  strict = fit_segment_strictly(cells, own, whole)
+  refit(cells, strict, evened_calendar(cells, strict))
+}
+
+// The same calendar for the pool's cells, which have no fit of their own yet.
+//
+// It skips `with_least_doubt`, which is a rule about the headline, and would add a search for the
+// drift to each of the pool's rounds. So an uneven week there can make a like-for-like verdict take
+// more evidence, but never less.
+pub fn pool_calendar(cells: [Cell], whole: Calendar) -> Calendar {
+  strict = fit_strictly(cells)
+  own = refit(cells, strict, evened_calendar(cells, strict))
+  evened_calendar(cells, fit_segment_strictly(cells, own, whole))
 }
 
 // One effect for each finished week that has a cell, in order.
-pub fn effects(cells: [Cell], fitted: Fit) -> List<WeekEffect> {
+pub fn effects(cells: [Cell], strict: Fit) -> List<WeekEffect> {
   diagonals = cells.group_by(cell => cell.week)
   diagonals.keys().sorted().map(week => WeekEffect {
     week,
-    ratio: overall(diagonals[week], fitted).ratio(),
-    flag: if fitted.calendar.is_set_aside(week) {
-      departure(diagonals[week], fitted)
+    ratio: overall(diagonals[week], strict).ratio(),
+    flag: if strict.calendar.is_set_aside(week) {
+      departure(diagonals[week], strict)
     } else {
       none
     },

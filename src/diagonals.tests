@@ -3,7 +3,7 @@ import ./sample { Plan }
 
 fn effects_of(plan: Plan) -> List<WeekEffect> {
   cells = fit.finished_cells(planted.counted(plan))
-  effects(cells, fit_ordinary_weeks(cells))
+  effects(cells, fit_log(cells).strict)
 }
 
 fn flagged(plan: Plan) -> List<(Int, Direction)> {

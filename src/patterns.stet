@@ -1,7 +1,7 @@
 // Everything that the fit finds in a triangle.
 import ./columns { AgeEffect }
 import ./curves
-import ./diagonals { WeekEffect }
+import ./diagonals { Fits, WeekEffect }
 import ./fit { Cell, Fit }
 import ./rows { CohortEffect }
 import ./trend { Trend }
@@ -62,34 +62,33 @@ fn find_in_all(counts: Triangle, min_size: Int) -> Patterns {
   claim result.spares_small_cohorts(counts, min_size)
 
   cells = curves.separate(fit.without_unmatched_visits(fit.finished_cells(counts)))
-  fitted = diagonals.fit_ordinary_weeks(cells)
-  by_week = diagonals.effects(cells, fitted)
+  Fits { strict, evened } = diagonals.fit_log(cells)
+  by_week = diagonals.effects(cells, strict)
 
   // Until a bad week could be recognized, it would be blamed on a cohort or an age.
   if not diagonals.has_enough_weeks(cells) {
-    basis = Basis { cells, fitted, passing: [] }
+    basis = Basis { cells, fitted: evened, passing: [] }
     return Patterns { cohorts: [], weeks: by_week, ages: [], trend: none, basis }
   }
 
-  evened = diagonals.without_doubt_from_left_out(diagonals.fit_all_weeks(cells, fitted), cells)
-  corrected = curves.on_one_scale(evened, cells)
-  cohorts = rows.effects(counts, cells, corrected, min_size)
+  scaled = curves.on_one_scale(evened, cells)
+  cohorts = rows.effects(counts, cells, scaled, min_size)
   counted = trend.counted_rows(cohorts)
   passing = cohorts
     .filter(effect => not counted.has(effect.row))
     .map(effect => counts.cohorts[effect.row].week)
   Patterns {
     weeks: by_week,
-    ages: columns.effects(cells, fitted),
-    trend: trend.find(counts, cells, corrected, cohorts),
+    ages: columns.effects(cells, strict),
+    trend: trend.find(counts, cells, scaled, cohorts),
     cohorts,
-    basis: Basis { cells, fitted: corrected, passing },
+    basis: Basis { cells, fitted: scaled, passing },
   }
 }
 
 // A segment's basis for comparing like with like, given the whole log's.
 pub fn Basis.within(self, whole: Basis) -> Basis {
-  fitted = diagonals.fit_as_segment(@cells, @fitted, whole.fitted.calendar)
+  fitted = diagonals.fit_segment(@cells, @fitted, whole.fitted.calendar)
   Basis { ..self, fitted: curves.on_one_scale(fitted, @cells) }
 }
 

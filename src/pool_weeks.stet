@@ -68,8 +68,7 @@ fn fit_pool(pairs: [Pair], whole: Calendar) -> (List<Cell>, Calendar) {
   var cells = List<Cell>(), calendar = Calendar {}
   for _ in 0..pool_rounds {
     cells = pool_cells(totals(older, calendar), totals(newer, calendar))
-    own = diagonals.fit_all_weeks(cells, diagonals.fit_ordinary_weeks(cells))
-    calendar = diagonals.fit_as_segment(cells, own, whole).calendar
+    calendar = diagonals.pool_calendar(cells, whole)
   }
 
   (cells, calendar)

@@ -6,7 +6,7 @@ const plain = Plan { weeks: 12, users: 600 }
 
 fn effects_of(counts: Triangle, min_size: Int) -> List<CohortEffect> {
   cells = fit.finished_cells(counts)
-  fitted = diagonals.fit_all_weeks(cells, diagonals.fit_ordinary_weeks(cells))
+  fitted = diagonals.fit_log(cells).evened
   effects(counts, cells, fitted, min_size)
 }
 

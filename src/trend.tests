@@ -7,7 +7,7 @@ const plain = Plan { weeks: 14, users: 800 }
 fn trend_of(plan: Plan) -> Trend? {
   counts = planted.counted(plan)
   cells = fit.finished_cells(counts)
-  fitted = diagonals.fit_all_weeks(cells, diagonals.fit_ordinary_weeks(cells))
+  fitted = diagonals.fit_log(cells).evened
   find(counts, cells, fitted, rows.effects(counts, cells, fitted, 30))
 }
 
