@@ -74,8 +74,13 @@ pub fn compare_whole(row: [Cell], fitted: Fit, level: F64) -> Comparison {
   evidence.total(compare(row, fitted, level), same_users)
 }
 
-fn typical_level(rows: [Int], fitted: Fit) -> F64 {
-  median(rows.map(row => fitted.rows[row].factor)) else panic("there's a row to compare")
+// Each cohort's cells by its row, and the fit that they're judged by.
+data FittedRows { cells: Map<Int, List<Cell>>, fitted: read Fit }
+
+fn FittedRows.level(self, row: Int) -> F64 { @fitted.rows[row].factor }
+
+fn FittedRows.typical_level(self, rows: [Int]) -> F64 {
+  median(rows.map(row => @level(row))) else panic("there's a row to compare")
 }
 
 fn neighbors(rows: [Int], at: Int) -> [Int] {
@@ -90,36 +95,36 @@ fn is_nearer(value: F64, this: F64, other: F64) -> Bool {
 // The median row effect of some cohorts, and the relative variance of that estimate.
 data Yardstick { level: F64, error: F64 }
 
-fn yardstick(peers: [Int], by_row: Map<Int, List<Cell>>, fitted: Fit) -> Yardstick {
-  level = typical_level(peers, fitted)
+fn FittedRows.yardstick(self, peers: [Int]) -> Yardstick {
+  level = @typical_level(peers)
 
   // The variance of a median is about π/2 times that of a mean.
-  errors = peers.filter_map(peer => compare_whole(by_row[peer], fitted, level).relative_variance())
+  errors = peers.filter_map(peer => compare_whole(@cells[peer], @fitted, level).relative_variance())
   Yardstick { level, error: pi / 2.0 * (median(errors) else 0.0) / F64(peers.size) }
 }
 
 // The steady change in row effect from one row to the next. It's taken over spans long enough to
 // even out chance, and short enough that few of them cross a lasting step.
-fn drift_per_row(rows: [Int], fitted: Fit) -> F64 {
+fn FittedRows.drift_per_row(self, rows: [Int]) -> F64 {
   span = max(rows.size / 6, 1)
   slopes = List.filled_by(max(rows.size - span, 0), at => {
     (early, late) = (rows[at], rows[at + span])
-    (fitted.rows[late].factor - fitted.rows[early].factor) / F64(late - early)
+    (@level(late) - @level(early)) / F64(late - early)
   })
 
   median(slopes) else 0.0
 }
 
 // At either end of the log, and across a run, the peers' median lags behind a steady drift.
-fn is_off_drift(row: Int, direction: Direction, peers: [Int], slope: F64, fitted: Fit) -> Bool {
-  drifted = median(peers.map(peer => fitted.rows[peer].factor + slope * F64(row - peer)))
+fn FittedRows.is_off_drift(self, row: Int, direction: Direction, peers: [Int], slope: F64) -> Bool {
+  drifted = median(peers.map(peer => @level(peer) + slope * F64(row - peer)))
     else panic("a cohort is among its own peers")
-  direction.is_off(fitted.rows[row].factor, drifted, least_change_from_drift)
+  direction.is_off(@level(row), drifted, least_change_from_drift)
 }
 
 // An unusual week may hit cohorts unevenly, so one that has seen no other can't end a change.
-fn may_end_change(row: [Cell], fitted: Fit) -> Bool {
-  row.any(cell => not fitted.calendar.is_set_aside(cell.week))
+fn FittedRows.may_end_change(self, row: Int) -> Bool {
+  @cells[row].any(cell => not @fitted.calendar.is_set_aside(cell.week))
 }
 
 // A change has lasted if two or more cohorts share it, and so do all that came after.
@@ -137,15 +142,15 @@ fn standing_of_unusual(rows: [Int], at: Int, shares_change: fn(Int) -> Bool) -> 
 
 // How the other cohorts did in a cell's week, over what the fit expects. Their own effects take up
 // part of any gap, so it's measured against the part that they leave.
-fn others_turnout(own: Cell, by_row: Map<Int, List<Cell>>, fitted: Fit) -> F64 {
+fn FittedRows.others_turnout(self, own: Cell) -> F64 {
   var gap = 0.0, weight = 0.0
-  for row, cells in by_row {
+  for row, cells in @cells {
     cell = cells.last_where(cell => cell.week == own.week) else continue
-    expected = fitted.expected(cell) * fitted.calendar.turnout(cell.week)
+    expected = @fitted.expected(cell) * @fitted.calendar.turnout(cell.week)
     if row == own.row or expected <= 0.0 { continue }
     gap += cell.active - expected
-    weight += expected * (1.0 - expected / fitted.rows[row].support)
-      * (1.0 - expected / fitted.columns[cell.column()].support)
+    weight += expected * (1.0 - expected / @fitted.rows[row].support)
+      * (1.0 - expected / @fitted.columns[cell.column()].support)
   }
 
   1.0 + (evidence.ratio(gap, weight) else 0.0)
@@ -153,65 +158,57 @@ fn others_turnout(own: Cell, by_row: Map<Int, List<Cell>>, fitted: Fit) -> F64 {
 
 // An outage may hit new users hardest, so a bad week is always a possible cause. So is one that
 // isn't clearly off in the other cohorts, since a large cohort can show what small ones can't.
-fn may_blame_week(cell: Cell, own: Comparison, by_row: Map<Int, List<Cell>>, fitted: Fit) -> Bool {
-  if fitted.calendar.status(cell.week) is :evened_out(turnout) and turnout < 1.0 { return true }
-  moved = own.scaled(others_turnout(cell, by_row, fitted))
+fn FittedRows.may_blame_week(self, cell: Cell, own: Comparison) -> Bool {
+  if @fitted.calendar.status(cell.week) is :evened_out(turnout) and turnout < 1.0 { return true }
+  moved = own.scaled(@others_turnout(cell))
   Comparison { ..moved, observed: own.observed }.clear_direction() != own.clear_direction()
 }
 
-fn judge(
-  rows: [Int],
-  at: Int,
-  steady: [Int],
-  by_row: Map<Int, List<Cell>>,
-  fitted: Fit,
-) -> CohortEffect {
+fn FittedRows.judge(self, rows: [Int], at: Int, steady: [Int]) -> CohortEffect {
   claim result.row == rows[at]
 
   row = rows[at]
-  own = fitted.rows[row].factor
+  own = @level(row)
   is_in_run = not steady.has(row)
   place = steady.partition_point(other => other < row)
   pool = if is_in_run { steady[..place] + [row] + steady[place..] } else { steady.list() }
   peers = neighbors(pool, place)
-  Yardstick { level, error } = yardstick(peers, by_row, fitted)
+  Yardstick { level, error } = @yardstick(peers)
   direction: Direction = if own < level { :low } else { :high }
 
   // In a short log, a cohort's one odd week could pass for the drift that it's measured against.
-  has_one_week = by_row[row].count(cell => fitted.calendar.is_fitted(cell.week)) == 1
-  slope = drift_per_row(steady.filter(other => other != row or not has_one_week), fitted)
-  may_depart =
-    peers.size >= least_neighborhood and is_off_drift(row, direction, peers, slope, fitted)
+  has_one_week = @cells[row].count(cell => @fitted.calendar.is_fitted(cell.week)) == 1
+  slope = @drift_per_row(steady.filter(other => other != row or not has_one_week))
+  may_depart = peers.size >= least_neighborhood and @is_off_drift(row, direction, peers, slope)
 
   noise = Noise { ..same_users, baseline: error }
   score = if is_in_run { least_score_in_run } else { least_score }
 
   // It's named by its own ages, against the curve that its peers are on.
-  typical = peers.min_by(peer => (fitted.rows[peer].factor - level).abs())
-    else panic("a cohort is among its own peers")
-  moved = fitted.moved_to(by_row[typical][0].curve, by_row[row])
-  cells = compare(moved.filter(cell => not fitted.calendar.is_set_aside(cell.week)), fitted, level)
+  typical =
+    peers.min_by(peer => (@level(peer) - level).abs()) else panic("a cohort is among its own peers")
+  moved = @fitted.moved_to(@cells[typical][0].curve, @cells[row])
+  cells =
+    compare(moved.filter(cell => not @fitted.calendar.is_set_aside(cell.week)), @fitted, level)
   is_named = may_depart and evidence.departure(cells, noise, score) == direction
-  whole = evidence.total(compare(moved, fitted, level), noise)
+  whole = evidence.total(compare(moved, @fitted, level), noise)
   is_off_once = has_one_week and may_depart and whole.clear_direction() == direction
   is_unusual = is_named
     or is_off_once
     or is_in_run
-    or (may_depart and evidence.departure(compare(by_row[row], fitted, level), noise) == direction)
+    or (may_depart and evidence.departure(compare(@cells[row], @fitted, level), noise) == direction)
 
   var standing = Standing.usual
   if is_unusual {
     // The newest cohorts have too few weeks to be named, so being nearer to this one is enough.
     sharing = rows.filter(other => {
-      comparison = evidence.total(compare(by_row[other], fitted, level), noise)
-      is_nearer(fitted.rows[other].factor, own, level)
+      comparison = evidence.total(compare(@cells[other], @fitted, level), noise)
+      is_nearer(@level(other), own, level)
         or (comparison.clear_direction() == direction
-          and is_off_drift(other, direction, peers, slope, fitted))
+          and @is_off_drift(other, direction, peers, slope))
     })
 
-    telling = rows.filter(other => {
-      other <= row or sharing.has(other) or may_end_change(by_row[other], fitted)
-    })
+    telling = rows.filter(other => { other <= row or sharing.has(other) or @may_end_change(other) })
 
     standing = standing_of_unusual(telling, at, other => sharing.has(other))
   }
@@ -220,13 +217,13 @@ fn judge(
   if is_off_once and standing is :passing {
     too_early = TooEarly {
       to_neighbors: whole.ratio() else panic("what's off was compared with something"),
-      is_told: by_row[row] is [only] and not may_blame_week(only, whole, by_row, fitted),
+      is_told: @cells[row] is [only] and not @may_blame_week(only, whole),
     }
   }
 
   CohortEffect {
     row,
-    to_typical: evidence.ratio(own, typical_level(rows, fitted)),
+    to_typical: evidence.ratio(own, @typical_level(rows)),
     to_neighbors: evidence.total(cells, noise).ratio(),
     neighbors: peers.filter(peer => peer != row),
     flag: if is_named { direction } else { none },
@@ -255,7 +252,7 @@ pub fn effects(counts: Triangle, cells: [Cell], fitted: Fit, min_size: Int) -> L
   }
 
   rows = comparable(counts, fitted, min_size)
-  by_row = cells.group_by(cell => cell.row)
-  steady = outside_runs(rows, by_row, fitted)
-  List.filled_by(rows.size, at => judge(rows, at, steady, by_row, fitted))
+  all = FittedRows { cells: cells.group_by(cell => cell.row), fitted }
+  steady = all.outside_runs(rows)
+  List.filled_by(rows.size, at => all.judge(rows, at, steady))
 }
