@@ -38,8 +38,8 @@ fn presence(segment: Str, counts: Triangle, before: [Week], after: [Week]) -> Pr
 }
 
 // The segment, listed or pooled, whose share rose most from some cohorts to others.
-fn largest_rise(parts: [Segment], before: [Week], after: [Week]) -> Shift {
-  mix.largest_rise(parts.flat_map(segment => if segment.is_pool() {
+fn largest_rise(all: [Segment], before: [Week], after: [Week]) -> Shift {
+  mix.largest_rise(all.flat_map(segment => if segment.is_pool() {
     segment.pooled.map(one => presence(one.name, one.counts, before, after))
   } else {
     [presence(segment.name, segment.report.triangle, before, after)]
@@ -57,7 +57,7 @@ fn Segment.parts_in(self, basis: Basis, cohort: Week, around: [Week]) -> List<Pa
 }
 
 // Each segment has a basis.
-fn explain(whole: Report, parts: [Segment], bases: [Basis]) -> List<Explained> {
+fn explain(whole: Report, all: [Segment], bases: [Basis]) -> List<Explained> {
   cohorts = whole.triangle.finished_part().cohorts.map(cohort => cohort.week)
   var explained = List<Explained>()
   for effect in whole.patterns.cohorts {
@@ -66,10 +66,10 @@ fn explain(whole: Report, parts: [Segment], bases: [Basis]) -> List<Explained> {
     ratio = effect.to_neighbors else panic("whatever is flagged was compared with something")
     around = effect.neighbors.map(row => cohorts[row])
     var found = List<Part>()
-    for at, segment in parts { found.append(segment.parts_in(bases[at], week, around)) }
+    for at, segment in all { found.append(segment.parts_in(bases[at], week, around)) }
     if like_for_like.is_ordinary(ratio, found, whole.min_size) {
       others = cohorts.filter(other => other != week)
-      explained.push(Explained { week, shift: largest_rise(parts, others, [week]) })
+      explained.push(Explained { week, shift: largest_rise(all, others, [week]) })
     }
   }
 
@@ -77,7 +77,7 @@ fn explain(whole: Report, parts: [Segment], bases: [Basis]) -> List<Explained> {
 }
 
 // The number of segments, listed or pooled.
-spec fn count_all(parts: [Segment]) -> Int { parts.sum(segment => max(segment.pooled.size, 1)) }
+spec fn count_all(all: [Segment]) -> Int { all.sum(segment => max(segment.pooled.size, 1)) }
 
 spec fn Breakdown.count_not_compared(self) -> Int { @not_compared.size + @pooled_not_compared }
 
@@ -136,10 +136,10 @@ fn Breakdown.compare_halves(
 
 // In every cell of the table, and in each cohort's size, the segments' counts add up to the
 // whole's.
-spec fn add_up(parts: [Segment], whole: Report) -> Bool {
+spec fn add_up(all: [Segment], whole: Report) -> Bool {
   every signup: Week, visit: Week {
     if whole.since <= signup <= visit <= whole.triangle.current {
-      parts.sum(segment => segment.report.triangle.count_at(signup, visit))
+      all.sum(segment => segment.report.triangle.count_at(signup, visit))
         == whole.triangle.count_at(signup, visit)
     }
   }
@@ -153,7 +153,7 @@ fn report_on_each(activity: Activity, whole: Report) -> List<Segment> {
   }
 
   groups = segments.split(activity, whole.since, whole.triangle.current)
-  parts = groups.map(group => Segment {
+  all = groups.map(group => Segment {
     name: group.name,
     report: whole.narrowed_to(group.users),
     pooled: group.pooled(whole.triangle.current),
@@ -161,19 +161,19 @@ fn report_on_each(activity: Activity, whole: Report) -> List<Segment> {
 
   prove every signup: Week, visit: Week {
     if whole.since <= signup <= visit <= whole.triangle.current {
-      parts.sum(segment => segment.report.triangle.count_at(signup, visit))
+      all.sum(segment => segment.report.triangle.count_at(signup, visit))
         == whole.triangle.count_at(signup, visit)
     }
   } by {
     if whole.since <= signup <= visit <= whole.triangle.current {
       cell_is_counted(whole.triangle, activity.users.values(), whole.since, signup, visit)
-      prove every at in 0..parts.size {
-        parts[at].report.triangle.count_at(signup, visit) == groups[at].in_cell(signup, visit)
+      prove every at in 0..all.size {
+        all[at].report.triangle.count_at(signup, visit) == groups[at].in_cell(signup, visit)
       }
     }
   }
 
-  parts
+  all
 }
 
 pub fn build(activity: Activity, whole: Report, take column: Text) -> Breakdown {
@@ -183,9 +183,9 @@ pub fn build(activity: Activity, whole: Report, take column: Text) -> Breakdown 
     segment.report.as_of == whole.as_of and segment.report.min_size == whole.min_size
   }
 
-  parts = report_on_each(activity, whole)
-  bases = parts.map(segment => segment.report.patterns.basis.within(whole.patterns.basis))
-  var built = Breakdown { column, explained: explain(whole, parts, bases), segments: parts }
+  all = report_on_each(activity, whole)
+  bases = all.map(segment => segment.report.patterns.basis.within(whole.patterns.basis))
+  var built = Breakdown { column, explained: explain(whole, all, bases), segments: all }
   if whole.patterns.trend is some(headline) {
     built.compare_halves(headline, bases, whole.patterns.basis, whole.min_size)
   }

@@ -1,6 +1,6 @@
 // Finds the ages at which every cohort falls away or comes back, as when a trial ends or a monthly
 // bill arrives. Retention always declines, so a column is compared with the curve around it.
-import ./evidence { Comparison, Direction, Noise, least_change }
+import ./evidence { Comparison, Direction, Noise, least_flag_change }
 import ./fit { Cell, Effect, Fit }
 
 // A reminder on a fixed day after sign-up falls in one of two ages.
@@ -74,13 +74,15 @@ fn Curve.lowest_forecast(self) -> Forecast? {
   for length in 1..=longest_rise {
     rise = max(rise, @rise(-length))
     running = @carried_on(from: -1 - length) else {
-      if rise >= min(least_early_rise_of_fall * fall, least_change) { return none }
+      if rise >= min(least_early_rise_of_fall * fall, least_flag_change) { return none }
       continue
     }
 
     shortfall = 1.0 - @level(0) / running.factor
     least_rise = max(least_rise_of_fall * fall, least_rise_of_shortfall * shortfall)
-    if rise >= min(least_rise, least_change) and running.factor < lowest.factor { lowest = running }
+    if rise >= min(least_rise, least_flag_change) and running.factor < lowest.factor {
+      lowest = running
+    }
   }
 
   lowest

@@ -76,7 +76,7 @@ fn Trial.new(take cells: List<Cell>) -> Trial {
 // How far a chi-squared is above three standard errors.
 fn excess(chi_squared: F64, freedom: Int) -> F64? {
   if freedom < 1 { return none }
-  chi_squared - F64(freedom) - evidence.least_score * (2.0 * F64(freedom)).sqrt()
+  chi_squared - F64(freedom) - evidence.least_flag_score * (2.0 * F64(freedom)).sqrt()
 }
 
 fn gain(before: Trial, after: Trial) -> F64? {

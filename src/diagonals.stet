@@ -73,7 +73,7 @@ pub fn evident_turnout(diagonal: [Cell], fitted: Fit) -> F64? {
   total = evidence.total(cells, Noise {})
   is_evident = cells.all(cell => cell.observed < cell.expected)
     or cells.all(cell => cell.observed > cell.expected)
-    or total.direction(0.0, evidence.least_score) is not none
+    or total.direction(0.0, evidence.least_flag_score) is not none
   if is_evident { total.ratio() } else { none }
 }
 

@@ -1,9 +1,9 @@
 // Decides whether a row, a column or a diagonal really departs from what was expected of it.
 import sorted
 
-// A pattern has to be both large enough to matter and too large to be chance.
-pub const least_change = 0.15
-pub const least_score = 3.0
+// To be flagged, a pattern has to be both large enough to matter and too large to be chance.
+pub const least_flag_change = 0.15
+pub const least_flag_score = 3.0
 
 // What's left of it without its most extreme cell is held to a lower score.
 const least_score_of_rest = 2.0
@@ -71,15 +71,17 @@ pub fn Comparison.direction(self, change: F64, score: F64) -> Direction? {
   if times < 1.0 { :low } else { :high }
 }
 
-pub fn Comparison.clear_direction(self) -> Direction? { @direction(least_change, least_score) }
+pub fn Comparison.clear_direction(self) -> Direction? {
+  @direction(least_flag_change, least_flag_score)
+}
 
 // One odd cell is in a row, a column and a diagonal alike, so it says nothing about any of them.
 // The cells only depart if they still do without the one that's furthest out.
-pub fn departure(cells: [Comparison], noise: Noise, score: F64 = least_score) -> Direction? {
-  direction = try total(cells, noise).direction(least_change, score)
+pub fn departure(cells: [Comparison], noise: Noise, score: F64 = least_flag_score) -> Direction? {
+  direction = try total(cells, noise).direction(least_flag_change, score)
   furthest = try cells.find_max_by(cell => direction.sign() * (cell.observed - cell.expected))
   rest = total(cells[..furthest] + cells[furthest + 1..], noise)
-  if rest.direction(least_change, least_score_of_rest) == direction { direction } else { none }
+  if rest.direction(least_flag_change, least_score_of_rest) == direction { direction } else { none }
 }
 
 pub fn median(values: [F64]) -> F64? { (try sorted.quantiles(values, [0.5]))[0] }

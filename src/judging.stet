@@ -110,7 +110,10 @@ type Oddity =
 
 fn Subject.oddity(self) -> Oddity? {
   if @peers.rows.size >= least_neighborhood and @is_off_drift(@row) {
-    if @departs_in(@naming_cells(), if @is_in_run { least_score_in_run } else { least_score }) {
+    if @departs_in(
+      @naming_cells(),
+      if @is_in_run { least_score_in_run } else { least_flag_score },
+    ) {
       return :named
     }
 
@@ -119,7 +122,7 @@ fn Subject.oddity(self) -> Oddity? {
       if week.clear_direction() == @direction { return :in_one_week(week) }
     }
 
-    if @departs_in(@all.cells[@row], least_score) { return :unnamed }
+    if @departs_in(@all.cells[@row], least_flag_score) { return :unnamed }
   }
 
   if @is_in_run { :unnamed } else { none }

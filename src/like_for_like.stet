@@ -9,7 +9,7 @@ import ./fit { Cell }
 import ./patterns { Basis }
 import ./rows
 import ./segments { Pooled }
-import ./trend { Halves, Trend, least_change, least_score }
+import ./trend { Halves, Trend, least_verdict_change, least_verdict_score }
 import ./triangle { Cohort, Triangle }
 import ./weeks { Week }
 
@@ -31,9 +31,10 @@ fn turnout_errors(cells: [Cell], calendar: Calendar) -> Map<Week, F64> {
   })
 }
 
-// This is none if either half has too few users. Small cohorts count, and passing ones don't.
-fn pair(counts: Triangle, passing: [Week], halves: Halves, min_size: Int) -> Pair? {
-  kept = counts.finished_part().cohorts.filter(cohort => not passing.has(cohort.week))
+// This is none if either half has too few users. Small cohorts count, but passing or too-early ones
+// don't.
+fn pair(counts: Triangle, uncounted: [Week], halves: Halves, min_size: Int) -> Pair? {
+  kept = counts.finished_part().cohorts.filter(cohort => not uncounted.has(cohort.week))
   older = kept.filter(cohort => halves.older.has(cohort.week))
   newer = kept.filter(cohort => halves.newer.has(cohort.week))
   if min(older.sum(cohort => cohort.size), newer.sum(cohort => cohort.size)) < min_size {
@@ -52,7 +53,7 @@ fn with_ages_to_compare(pairs: [Pair], calendar: Calendar) -> List<Pair> {
 pub fn listed(counts: Triangle, basis: Basis, halves: Halves, min_size: Int) -> Panel {
   claim result.pairs.size <= 1
 
-  pairs = [pair(counts, basis.passing, halves, min_size)].filter_map(one => one)
+  pairs = [pair(counts, basis.uncounted, halves, min_size)].filter_map(one => one)
   Panel {
     pairs: with_ages_to_compare(pairs, basis.fitted.calendar),
     calendar: basis.fitted.calendar,
@@ -71,7 +72,7 @@ pub fn pooled(
 ) -> Panel {
   claim result.pairs.size <= segments.size
 
-  pairs = segments.filter_map(one => pair(one.counts, pool.passing, halves, min_size))
+  pairs = segments.filter_map(one => pair(one.counts, pool.uncounted, halves, min_size))
   if pairs.is_empty() {
     return Panel { pairs, calendar: Calendar {}, turnout_errors: Map() }
   }
@@ -95,7 +96,7 @@ fn turnout(cohort: Cohort, age: Int, calendar: Calendar) -> F64? {
   if calendar.is_fitted(week) { calendar.turnout(week) } else { none }
 }
 
-fn evened_out(cohort: Cohort, age: Int, calendar: Calendar) -> Tally? {
+fn tally_cell(cohort: Cohort, age: Int, calendar: Calendar) -> Tally? {
   factor = try turnout(cohort, age, calendar)
   users = F64(cohort.size)
   Tally { users, active: F64(cohort.finished[age - 1]) / factor, weeks: users * F64(cohort.week) }
@@ -104,7 +105,7 @@ fn evened_out(cohort: Cohort, age: Int, calendar: Calendar) -> Tally? {
 fn tally(half: [Cohort], age: Int, calendar: Calendar) -> Tally? {
   var total = Tally {}
   for cohort in half {
-    cell = evened_out(cohort, age, calendar) else continue
+    cell = tally_cell(cohort, age, calendar) else continue
     total.users += cell.users
     total.active += cell.active
     total.weeks += cell.weeks
@@ -147,7 +148,7 @@ fn Panel.turnout_error(self, half: [Cohort], age: Int, total: Tally) -> F64 {
 }
 
 // One segment's active users in the newer half, beside those expected.
-data Gap {
+data SegmentGap {
   observed: F64,
   expected: F64,
   variance: F64,
@@ -166,7 +167,7 @@ fn Pair.matches(self, calendar: Calendar) -> List<Match> {
   matches
 }
 
-fn Panel.gap(self, one: Pair) -> Gap {
+fn Panel.gap(self, one: Pair) -> SegmentGap {
   matches = one.matches(@calendar)
   sampling = variance(one.newer, matches, @calendar, _ => 1.0)
     + variance(one.older, matches, @calendar, both => both.newer.users / both.older.users)
@@ -179,7 +180,7 @@ fn Panel.gap(self, one: Pair) -> Gap {
     )
   })
 
-  Gap {
+  SegmentGap {
     observed: matches.sum(both => both.newer.active),
     expected: matches.sum(both => both.expected()),
     variance: sampling,
@@ -202,8 +203,8 @@ pub fn compare(headline: Trend, panels: [Panel]) -> Trend? {
   apart = by_panel.sum(own => own.sum(gap => gap.variance) + own.sum(gap => gap.evening).powi(2))
   error = (apart + gaps.sum(gap => gap.slump_error).powi(2)).sqrt()
   side: Direction = if observed < expected { :low } else { :high }
-  is_clear = side.is_off(observed, expected, least_change)
-    and (observed - expected).abs() >= least_score * error
+  is_clear = side.is_off(observed, expected, least_verdict_change)
+    and (observed - expected).abs() >= least_verdict_score * error
   Trend {
     ..headline,
     ratio: evidence.ratio(observed, expected),
@@ -237,7 +238,7 @@ pub fn pooled_part(counts: Triangle, basis: Basis, cohort: Week, around: [Week])
   var ages = List<Part>()
   for at, active in own.finished {
     factor = turnout(own, at + 1, basis.fitted.calendar) else continue
-    share = typical_share(peers.filter_map(peer => evened_out(peer, at + 1, basis.fitted.calendar)))
+    share = typical_share(peers.filter_map(peer => tally_cell(peer, at + 1, basis.fitted.calendar)))
       else continue
     ages.push(Part {
       users: own.size,

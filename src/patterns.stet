@@ -20,7 +20,7 @@ pub data Patterns {
 pub data Basis {
   cells: List<Cell>,
   fitted: Fit,
-  passing: List<Week>,  // The cohorts that it left out as passing or too early to judge.
+  uncounted: List<Week>,  // The cohorts that are passing, or too early to judge.
 }
 
 // A cohort below the minimum size has no effect, and isn't the one that the headline dates from.
@@ -46,19 +46,20 @@ pub fn find(counts: Triangle, min_size: Int) -> Patterns {
 fn find_in_finished(counts: Triangle, min_size: Int) -> Patterns {
   claim result.spares_small_cohorts(counts, min_size)
 
-  found = find_in_all(counts, min_size)
+  found = fit_and_judge(counts, min_size)
   early = found.cohorts
     .filter(effect => effect.too_early is not none)
     .map(effect => counts.cohorts[effect.row].week)
   if early.is_empty() { return found }
 
   rest = Triangle { ..counts, cohorts: counts.cohorts.filter(cohort => not early.has(cohort.week)) }
-  again = find_in_all(rest, min_size)
-  basis = Basis { ..again.basis, passing: again.basis.passing + early }
+  again = fit_and_judge(rest, min_size)
+  basis = Basis { ..again.basis, uncounted: again.basis.uncounted + early }
   Patterns { ..found, trend: again.trend, basis }
 }
 
-fn find_in_all(counts: Triangle, min_size: Int) -> Patterns {
+// One pass over these cohorts, in which any that's too early to judge is still among them.
+fn fit_and_judge(counts: Triangle, min_size: Int) -> Patterns {
   claim result.spares_small_cohorts(counts, min_size)
 
   cells = curves.separate(fit.without_unmatched_visits(fit.finished_cells(counts)))
@@ -67,14 +68,14 @@ fn find_in_all(counts: Triangle, min_size: Int) -> Patterns {
 
   // Until a bad week could be recognized, it would be blamed on a cohort or an age.
   if not diagonals.has_enough_weeks(cells) {
-    basis = Basis { cells, fitted: evened, passing: [] }
+    basis = Basis { cells, fitted: evened, uncounted: [] }
     return Patterns { cohorts: [], weeks: by_week, ages: [], trend: none, basis }
   }
 
   scaled = curves.on_one_scale(evened, cells)
   cohorts = rows.effects(counts, cells, scaled, min_size)
   counted = trend.counted_rows(cohorts)
-  passing = cohorts
+  uncounted = cohorts
     .filter(effect => not counted.has(effect.row))
     .map(effect => counts.cohorts[effect.row].week)
   Patterns {
@@ -82,7 +83,7 @@ fn find_in_all(counts: Triangle, min_size: Int) -> Patterns {
     ages: columns.effects(cells, strict),
     trend: trend.find(counts, cells, scaled, cohorts),
     cohorts,
-    basis: Basis { cells, fitted: scaled, passing },
+    basis: Basis { cells, fitted: scaled, uncounted },
   }
 }
 
@@ -90,8 +91,4 @@ fn find_in_all(counts: Triangle, min_size: Int) -> Patterns {
 pub fn Basis.within(self, whole: Basis) -> Basis {
   fitted = diagonals.fit_segment(@cells, @fitted, whole.fitted.calendar)
   Basis { ..self, fitted: curves.on_one_scale(fitted, @cells) }
-}
-
-pub fn Patterns.cohort_effect(self, row: Int) -> CohortEffect? {
-  @cohorts.first_where(effect => effect.row == row)
 }

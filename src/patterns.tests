@@ -24,7 +24,7 @@ test "the sample's poor cohort, outage and trial are told apart" {
   found = find(planted.counted(sample.story(22, 900), seed: each(1..=5)), 30)
   expect flags(found) == [("cohort", 6, :low), ("week", 15, :low), ("age", 6, :low)]
   expect found.trend?.direction == :high
-  expect found.cohort_effect(11) is none
+  expect found.cohorts.all(effect => effect.row != 11)
 }
 
 test "silent weeks aren't blamed on cohorts, even if they're most of the weeks" {
@@ -210,7 +210,7 @@ test "however a bad or busy last week hit the cohorts, a change that had lasted 
   // Only the newest cohort, which has seen no other week, may be left out.
   found = find(counts, 30)
   expect flagged(found, "week").has(before + changed)
-  expect found.basis.passing.all(week => planted.number(week) == before + changed - 1)
+  expect found.basis.uncounted.all(week => planted.number(week) == before + changed - 1)
 
   // The week may move the figure a little, so a verdict that was only just clear can go.
   earlier =

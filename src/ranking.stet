@@ -108,7 +108,7 @@ fn Entry.others(self, found: Patterns) -> List<fit.Cell> {
 }
 
 // How they did, over an ordinary week, if the fit found that one unusual.
-fn Entry.others_turnout(self, found: Patterns) -> F64? {
+fn Entry.unusual_turnout(self, found: Patterns) -> F64? {
   fitted = found.basis.fitted
   if fitted.calendar.status(@visit) is :ordinary { return none }
   diagonals.evident_turnout(@others(found), fitted)
@@ -124,7 +124,7 @@ fn Entry.is_owed_to_week(self, side: Direction, rest: [Entry], found: Patterns) 
   if found.weeks.any(effect => effect.week == @visit and effect.flag == side) { return true }
 
   // A week that isn't named has to explain half of the gap, as a ratio.
-  turnout = @others_turnout(found) else return false
+  turnout = @unusual_turnout(found) else return false
   side.sign() * (@fraction() - extreme(rest, side).fraction() * turnout * turnout) <= 0.0
 }
 
@@ -137,11 +137,11 @@ fn Entry.is_singled_out(self, side: Direction, report: Report) -> Bool {
 
 // Such a cohort's entry as it would have been in an ordinary week. This is none for any other, or
 // if the week was silent.
-fn Entry.evened_out(self, side: Direction, report: Report) -> Entry? {
+fn Entry.as_if_week_were_ordinary(self, side: Direction, report: Report) -> Entry? {
   if not @is_singled_out(side, report) { return none }
   turnout = try diagonals.overall(@others(report.patterns), report.patterns.basis.fitted).ratio()
   if turnout == 0.0 { return none }
-  active = trend.evened_out(@share.active, turnout, @share.users)
+  active = trend.evened_count(@share.active, turnout, @share.users)
   Entry { ..self, share: Share { ..@share, active } }
 }
 
@@ -152,11 +152,11 @@ fn Entry.is_passed_over(self, side: Direction, ranked: [Entry], report: Report) 
   claim if @is_in_ordinary_week(report.patterns) { not result }
 
   if not @is_owed_to_week(side, ranked.filter(one => one != self), report.patterns) { return false }
-  own = @evened_out(side, report) else return true
+  own = @as_if_week_were_ordinary(side, report) else return true
   rivals = ranked.filter_map(one => if one == self {
     own
   } else if one.is_owed_to_week(side, [own], report.patterns) {
-    one.evened_out(side, report)
+    one.as_if_week_were_ordinary(side, report)
   } else {
     one
   })

@@ -3,7 +3,7 @@
 part judging, runs
 
 import math { pi }
-import ./evidence { Comparison, Direction, Noise, least_change, least_score, median }
+import ./evidence { Comparison, Direction, Noise, least_flag_change, least_flag_score, median }
 import ./fit { Cell, Fit }
 import ./triangle { Triangle }
 

@@ -34,7 +34,7 @@ fn FittedRows.run_at(self, rows: [Int], start: Int, end: Int) -> Run? {
 
   ordinary = around.filter(row => {
     factor = @level(row)
-    is_nearer(factor, level, own) or direction.is_off(own, factor, least_change)
+    is_nearer(factor, level, own) or direction.is_off(own, factor, least_flag_change)
   })
 
   if ordinary.size <= members.size { return none }

@@ -9,8 +9,8 @@ import ./triangle { Cohort, Share, Triangle }
 import ./weeks { Week }
 
 // This is one question and not a search, so it takes less evidence than a flag does.
-pub const least_change = 0.03
-pub const least_score = 2.0
+pub const least_verdict_change = 0.03
+pub const least_verdict_score = 2.0
 
 // With one cohort in a half, this would be a verdict on that cohort.
 const least_cohorts = 4
@@ -29,7 +29,7 @@ pub data Halves { older: List<Week> = [], newer: List<Week> = [] }
 
 // The active users that a cell would have had at an ordinary turnout. Chance can scale it past
 // everyone in its cohort, which no share can be.
-pub fn evened_out(active: Int, turnout: F64, size: Int) -> Int {
+pub fn evened_count(active: Int, turnout: F64, size: Int) -> Int {
   (F64(active) / turnout).round().to_int_clamped(0, size)
 }
 
@@ -47,7 +47,7 @@ spec fn entered_share(cohort: Cohort, at: Int, calendar: Calendar) -> Share {
     else => 1.0
   }
 
-  Share { active: evened_out(cohort.finished[at], turnout, cohort.size), users: cohort.size }
+  Share { active: evened_count(cohort.finished[at], turnout, cohort.size), users: cohort.size }
 }
 
 spec fn is_average_of(curve: [Share], half: [Cohort], calendar: Calendar) -> Bool {
@@ -69,7 +69,7 @@ fn add_cohort(edit curve: List<Share>, cohort: Cohort, calendar: Calendar) {
     week = Week(cohort.week + at + 1)
     if not calendar.is_fitted(week) { continue }
     curve.grow_to(at + 1, Share {})
-    curve[at].active += evened_out(active, calendar.turnout(week), cohort.size)
+    curve[at].active += evened_count(active, calendar.turnout(week), cohort.size)
     curve[at].users += cohort.size
   }
 }
@@ -137,12 +137,12 @@ fn chain_error(older: [List<Cell>], newer: [List<Cell>], firmness: [F64], fitted
 }
 
 // The newer half's activity, beside what it would have had at the older half's level.
-data Gap {
+data HalvesGap {
   plain: Comparison,    // As if the age curve were known.
   chained: Comparison,  // With the error of comparing cohorts through one another.
 }
 
-fn compare_halves(counts: Triangle, cells: [Cell], fitted: Fit, counted: [Int]) -> Gap? {
+fn compare_halves(counts: Triangle, cells: [Cell], fitted: Fit, counted: [Int]) -> HalvesGap? {
   by_row = cells.group_by(cell => cell.row)
   older = counted[..counted.size / 2].map(row => by_row[row])
   newer = counted[counted.size / 2..].map(row => by_row[row])
@@ -153,14 +153,15 @@ fn compare_halves(counts: Triangle, cells: [Cell], fitted: Fit, counted: [Int]) 
   baseline = try compare(older, fitted, level, Noise {}).relative_variance() + slump_error
   plain = compare(newer, fitted, level, Noise { baseline })
   error = chain_error(older, newer, ties(cells, fitted, level), fitted) + slump_error
-  Gap { plain, chained: Comparison { ..plain, variance: error * plain.expected.powi(2) } }
+  HalvesGap { plain, chained: Comparison { ..plain, variance: error * plain.expected.powi(2) } }
 }
 
 // A gap has to be clear along the chain too, or else at the ages that both halves were seen at.
-fn Gap.direction(self, at_shared_ages: Comparison) -> Direction? {
-  side = try @plain.direction(least_change, least_score)
-  is_borne_out =
-    [@chained, at_shared_ages].any(other => other.direction(least_change, least_score) == side)
+fn HalvesGap.direction(self, at_shared_ages: Comparison) -> Direction? {
+  side = try @plain.direction(least_verdict_change, least_verdict_score)
+  is_borne_out = [@chained, at_shared_ages].any(
+    other => other.direction(least_verdict_change, least_verdict_score) == side
+  )
   if is_borne_out { side } else { none }
 }
 
@@ -216,7 +217,7 @@ pub fn find(counts: Triangle, cells: [Cell], fitted: Fit, cohorts: [CohortEffect
   // There's no level to measure the newer half against, so the older is measured against it.
   shortfall = compare_curves(older, newer)
   if shortfall.ratio() == 0.0 {
-    is_clear = shortfall.direction(least_change, least_score) is not none
+    is_clear = shortfall.direction(least_verdict_change, least_verdict_score) is not none
     return Trend {
       split,
       ratio: none,
