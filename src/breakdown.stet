@@ -5,13 +5,13 @@ import ./like_for_like { Panel, Part }
 import ./mix { Presence, Shift }
 import ./patterns { Basis }
 import ./report { Report }
-import ./segments { Pooled }
+import ./segments { Kind }
 import ./trend { Halves, Trend }
 import ./triangle { Triangle, cell_is_counted }
 import ./weeks { Week }
 
-// A listed segment, or else the pool and the segments in it.
-pub data Segment { name: Text, report: Report, pooled: List<Pooled> }
+// A listed segment, or the pool.
+pub data Segment { name: Text, report: Report, kind: Kind }
 
 pub data Breakdown {
   column: Text,
@@ -26,8 +26,6 @@ pub data Breakdown {
 // A weak or strong cohort that's ordinary for its mix, and the shift to it from the other cohorts.
 pub data Explained { week: Week, shift: Shift }
 
-fn Segment.is_pool(self) -> Bool { not @pooled.is_empty() }
-
 fn presence(segment: Str, counts: Triangle, before: [Week], after: [Week]) -> Presence {
   Presence {
     segment,
@@ -39,8 +37,8 @@ fn presence(segment: Str, counts: Triangle, before: [Week], after: [Week]) -> Pr
 
 // The segment, listed or pooled, whose share rose most from some cohorts to others.
 fn largest_rise(all: [Segment], before: [Week], after: [Week]) -> Shift {
-  mix.largest_rise(all.flat_map(segment => if segment.is_pool() {
-    segment.pooled.map(one => presence(one.name, one.counts, before, after))
+  mix.largest_rise(all.flat_map(segment => if segment.kind is :pool(pooled) {
+    pooled.map(one => presence(one.name, one.counts, before, after))
   } else {
     [presence(segment.name, segment.report.triangle, before, after)]
   }))
@@ -48,8 +46,8 @@ fn largest_rise(all: [Segment], before: [Week], after: [Week]) -> Shift {
 
 // Each segment's part in a cohort, unless the cohorts around it lack that segment.
 fn Segment.parts_in(self, basis: Basis, cohort: Week, around: [Week]) -> List<Part> {
-  if @is_pool() {
-    return @pooled.filter_map(one => like_for_like.pooled_part(one.counts, basis, cohort, around))
+  if @kind is :pool(pooled) {
+    return pooled.filter_map(one => like_for_like.pooled_part(one.counts, basis, cohort, around))
   }
 
   found = like_for_like.listed_part(@report.triangle, basis, cohort, around) else return []
@@ -77,7 +75,9 @@ fn explain(whole: Report, all: [Segment], bases: [Basis]) -> List<Explained> {
 }
 
 // The number of segments, listed or pooled.
-spec fn count_all(all: [Segment]) -> Int { all.sum(segment => max(segment.pooled.size, 1)) }
+spec fn count_all(all: [Segment]) -> Int {
+  all.sum(segment => if segment.kind is :pool(pooled) { pooled.size } else { 1 })
+}
 
 spec fn Breakdown.count_not_compared(self) -> Int { @not_compared.size + @pooled_not_compared }
 
@@ -98,9 +98,9 @@ fn Breakdown.line_up(
     invariant panels.sum(panel => panel.pairs.size) + @count_not_compared()
       == before + count_all(@segments[..at])
 
-    if segment.is_pool() {
-      panel = like_for_like.pooled(segment.pooled, bases[at], whole, halves, min_size)
-      @pooled_not_compared += segment.pooled.size - panel.pairs.size
+    if segment.kind is :pool(pooled) {
+      panel = like_for_like.pooled(pooled, bases[at], whole, halves, min_size)
+      @pooled_not_compared += pooled.size - panel.pairs.size
       panels.push(panel)
     } else {
       panel = like_for_like.listed(segment.report.triangle, bases[at], halves, min_size)
@@ -155,8 +155,8 @@ fn report_on_each(activity: Activity, whole: Report) -> List<Segment> {
   groups = segments.split(activity, whole.since, whole.triangle.current)
   all = groups.map(group => Segment {
     name: group.name,
-    report: whole.narrowed_to(group.users),
-    pooled: group.pooled(whole.triangle.current),
+    report: whole.narrowed_to(group.users()),
+    kind: group.kind(whole.triangle.current),
   })
 
   prove every signup: Week, visit: Week {

@@ -7,23 +7,24 @@ const most_named = 8
 const blank = "(blank)"
 const pool = "(other)"
 
-pub data Group {
-  name: Text,
-  users: List<User>,
-  labels: List<Text> = [],  // In the pool, each user's own segment.
-}
+// A user who's shown, and the segment that they're in.
+pub data Member { segment: Str, user: read User }
+
+// The users of a listed segment, or of the pool.
+pub data Group { name: Text, members: List<Member>, is_pool: Bool }
 
 // A segment that's in the pool.
 pub data Pooled { name: Text, counts: Triangle }
 
-data Member { segment: Str, user: read User }
+// What a row in the list of segments stands for.
+pub type Kind = listed | pool(List<Pooled>)
 
 spec fn in_cell(all: [Member], signup: Week, visit: Week) -> Int {
   all.count(member => is_in_cell(member.user, signup, visit))
 }
 
 pub spec fn Group.in_cell(self, signup: Week, visit: Week) -> Int {
-  @users.count(user => is_in_cell(user, signup, visit))
+  @members.count(member => is_in_cell(member.user, signup, visit))
 }
 
 fn members(activity: Activity, since: Week) -> List<Member> {
@@ -66,10 +67,6 @@ fn named(all: [Member], current: Week) -> List<Str> {
   ranked[..most_named].filter(name => name != pool)
 }
 
-fn users_where(all: [Member], is_wanted: fn(Str) -> Bool) -> List<User> {
-  all.filter(member => is_wanted(member.segment)).map(member => copy member.user)
-}
-
 // The named segments in order, and then the pool if anyone is left for it.
 pub fn split(activity: Activity, since: Week, current: Week) -> List<Group> {
   // Nobody is lost or counted twice, in any cell.
@@ -89,35 +86,39 @@ pub fn split(activity: Activity, since: Week, current: Week) -> List<Group> {
       }
     }
 
-    groups.push(Group { name, users: users_where(rest, segment => segment == name) })
+    own = rest.filter(member => member.segment == name)
+    groups.push(Group { name, members: own, is_pool: false })
     rest = rest.filter(member => member.segment != name)
   }
 
   if not rest.is_empty() {
-    labels: List<Text> = rest.map(member => "{member.segment}")
-    groups.push(Group { name: pool, users: users_where(rest, _ => true), labels })
+    groups.push(Group { name: pool, members: rest, is_pool: true })
   }
 
   groups
 }
 
-// The segments in this group, if it's the pool.
-pub fn Group.pooled(self, current: Week) -> List<Pooled> {
-  places = List.filled_by(@labels.size, at => at).group_by(at => @labels[at][..])
-  places.map((name, own) => {
-    users = own.map(at => copy @users[at])
+fn users_among(all: [Member]) -> List<User> { all.map(member => copy member.user) }
+
+pub fn Group.users(self) -> List<User> { users_among(@members) }
+
+// Each segment in the pool is counted apart.
+pub fn Group.kind(self, current: Week) -> Kind {
+  if not @is_pool { return :listed }
+  :pool(@members.group_by(member => member.segment).map((name, own) => {
+    users = users_among(own)
 
     // There may be a segment for each user, so the weeks before its first aren't searched.
     first = users.filter_map(user => user.signup).min() else panic("a member has signed up")
     Pooled { name, counts: triangle.count(users, first, current) }
-  })
+  }))
 }
 
 // The users of one segment, which may be a pooled one or the pool.
 pub fn users_of(activity: Activity, since: Week, current: Week, name: Str) -> List<User> {
   if name != pool {
-    return users_where(members(activity, since), segment => segment == name)
+    return users_among(members(activity, since).filter(member => member.segment == name))
   }
 
-  split(activity, since, current).first_where(group => group.name == pool)?.users else []
+  split(activity, since, current).first_where(group => group.name == pool)?.users() else []
 }
