@@ -1,13 +1,13 @@
 // A report on each segment of a log, and what's said about them all.
 import ./activity { Activity }
 import ./findings { Verdict }
-import ./like_for_like { Panel, Part }
-import ./mix { Presence, Shift }
-import ./patterns { Basis }
+import ./like_for_like { NotCompared, Part }
+import ./mix { Shift }
 import ./report { Report }
 import ./segments { Kind }
-import ./trend { Halves, Trend }
-import ./triangle { Triangle, cell_is_counted }
+import ./strata { Stratum }
+import ./trend { Trend }
+import ./triangle { cell_is_counted }
 import ./weeks { Week }
 
 // A listed segment, or the pool.
@@ -16,46 +16,33 @@ pub data Segment { name: Text, report: Report, kind: Kind }
 pub data Breakdown {
   column: Text,
   segments: List<Segment>,
-  shift: Shift? = none,      // From the headline's older half to its newer, if it's large.
-  verdict: Verdict? = none,  // Like for like.
-  not_compared: List<Text> = [],
-  pooled_not_compared: Int = 0,
+  halves: HalvesCompared?,  // None if there's no headline.
   explained: List<Explained>,
+}
+
+// What's said of the segments in the headline's halves.
+pub data HalvesCompared {
+  shift: Shift?,      // From the older half to the newer, if it's large.
+  verdict: Verdict?,  // Like for like.
+  not_compared: NotCompared,
 }
 
 // A weak or strong cohort that's ordinary for its mix, and the shift to it from the other cohorts.
 pub data Explained { week: Week, shift: Shift }
 
-fn presence(segment: Str, counts: Triangle, before: [Week], after: [Week]) -> Presence {
-  Presence {
-    segment,
-    size: counts.users() - counts.users_in([counts.current]),
-    before: counts.users_in(before),
-    after: counts.users_in(after),
-  }
-}
-
-// The segment, listed or pooled, whose share rose most from some cohorts to others.
-fn largest_rise(all: [Segment], before: [Week], after: [Week]) -> Shift {
-  mix.largest_rise(all.flat_map(segment => if segment.kind is :pool(pooled) {
-    pooled.map(one => presence(one.name, one.counts, before, after))
-  } else {
-    [presence(segment.name, segment.report.triangle, before, after)]
-  }))
-}
-
 // Each segment's part in a cohort, unless the cohorts around it lack that segment.
-fn Segment.parts_in(self, basis: Basis, cohort: Week, around: [Week]) -> List<Part> {
-  if @kind is :pool(pooled) {
-    return pooled.filter_map(one => like_for_like.pooled_part(one.counts, basis, cohort, around))
+fn parts_in(stratum: Stratum, cohort: Week, around: [Week]) -> List<Part> {
+  if stratum.kind is :pool(pooled) {
+    return pooled.filter_map(
+      one => like_for_like.pooled_part(one.counts, stratum.basis, cohort, around)
+    )
   }
 
-  found = like_for_like.listed_part(@report.triangle, basis, cohort, around) else return []
+  found = like_for_like.listed_part(stratum.counts, stratum.basis, cohort, around) else return []
   [found]
 }
 
-// Each segment has a basis.
-fn explain(whole: Report, all: [Segment], bases: [Basis]) -> List<Explained> {
+fn explain(whole: Report, all: [Stratum]) -> List<Explained> {
   cohorts = whole.triangle.finished_part().cohorts.map(cohort => cohort.week)
   var explained = List<Explained>()
   for effect in whole.patterns.cohorts {
@@ -63,74 +50,26 @@ fn explain(whole: Report, all: [Segment], bases: [Basis]) -> List<Explained> {
     week = cohorts[effect.row]
     ratio = effect.to_neighbors else panic("whatever is flagged was compared with something")
     around = effect.neighbors.map(row => cohorts[row])
-    var found = List<Part>()
-    for at, segment in all { found.append(segment.parts_in(bases[at], week, around)) }
+    found = all.flat_map(stratum => parts_in(stratum, week, around))
     if like_for_like.is_ordinary(ratio, found, whole.min_size) {
       others = cohorts.filter(other => other != week)
-      explained.push(Explained { week, shift: largest_rise(all, others, [week]) })
+      explained.push(Explained { week, shift: strata.largest_rise(all, others, [week]) })
     }
   }
 
   explained
 }
 
-// The number of segments, listed or pooled.
-spec fn count_all(all: [Segment]) -> Int {
-  all.sum(segment => if segment.kind is :pool(pooled) { pooled.size } else { 1 })
-}
-
-spec fn Breakdown.count_not_compared(self) -> Int { @not_compared.size + @pooled_not_compared }
-
-// Returns the segments that can be compared, and notes the others.
-fn Breakdown.line_up(
-  edit self,
-  halves: Halves,
-  bases: [Basis],
-  whole: Basis,
-  min_size: Int,
-) -> List<Panel> {
-  spec before = (old self).count_not_compared()
-  claim result.sum(panel => panel.pairs.size) + @count_not_compared()
-    == before + count_all(@segments)
-
-  var panels = List<Panel>()
-  for at, segment in @segments {
-    invariant panels.sum(panel => panel.pairs.size) + @count_not_compared()
-      == before + count_all(@segments[..at])
-
-    if segment.kind is :pool(pooled) {
-      panel = like_for_like.pooled(pooled, bases[at], whole, halves, min_size)
-      @pooled_not_compared += pooled.size - panel.pairs.size
-      panels.push(panel)
-    } else {
-      panel = like_for_like.listed(segment.report.triangle, bases[at], halves, min_size)
-      if panel.pairs.is_empty() { @not_compared.push(segment.name) }
-      panels.push(panel)
-    }
-  }
-
-  panels
-}
-
-fn Breakdown.compare_halves(
-  edit self,
-  headline: Trend,
-  bases: [Basis],
-  whole: Basis,
-  min_size: Int,
-) {
+fn compare_halves(whole: Report, headline: Trend, all: [Stratum]) -> HalvesCompared {
   // There's a verdict unless every segment is counted as not compared.
-  claim if (old self).count_not_compared() == 0 and @verdict is none {
-    @count_not_compared() == count_all(@segments)
-  }
+  claim if result.verdict is none { result.not_compared.count() == strata.count_segments(all) }
 
-  halves = headline.halves
-  shift = largest_rise(@segments, halves.older, halves.newer)
-  if shift.is_large() { @shift = shift }
-
-  panels = @line_up(halves, bases, whole, min_size)
-  if panels.any(panel => not panel.pairs.is_empty()) {
-    @verdict = findings.verdict(like_for_like.compare(headline, panels))
+  shift = strata.largest_rise(all, headline.halves.older, headline.halves.newer)
+  lineup = like_for_like.line_up(all, whole.patterns.basis, headline.halves, whole.min_size)
+  HalvesCompared {
+    shift: if shift.is_large() { shift } else { none },
+    verdict: if lineup.is_empty() { none } else { findings.verdict(lineup.compare(headline)) },
+    not_compared: lineup.not_compared,
   }
 }
 
@@ -183,17 +122,18 @@ pub fn build(activity: Activity, whole: Report, take column: Text) -> Breakdown 
     segment.report.as_of == whole.as_of and segment.report.min_size == whole.min_size
   }
 
-  all = report_on_each(activity, whole)
-  bases = all.map(segment => segment.report.patterns.basis.within(whole.patterns.basis))
-  var built = Breakdown { column, explained: explain(whole, all, bases), segments: all }
-  if whole.patterns.trend is some(headline) {
-    built.compare_halves(headline, bases, whole.patterns.basis, whole.min_size)
-  }
+  listed = report_on_each(activity, whole)
+  all = listed.map(segment => {
+    own = segment.report
+    Stratum(segment.name, segment.kind, own.triangle, own.patterns.basis, whole.patterns.basis)
+  })
 
-  built
+  halves = whole.patterns.trend.map(headline => compare_halves(whole, headline, all))
+  explained = explain(whole, all)
+  Breakdown { column, segments: listed, halves, explained }
 }
 
-pub fn Breakdown.lead(self) -> Text? { "Like for like: {(try @verdict).sentences()}" }
+pub fn Breakdown.lead(self) -> Text? { "Like for like: {(try @halves?.verdict).sentences()}" }
 
 fn own_lines(report: Report) -> List<Text> {
   [findings.verdict(report.patterns.trend).sentences()]
@@ -201,8 +141,7 @@ fn own_lines(report: Report) -> List<Text> {
     + findings.too_early_notes(report)
 }
 
-// What's said after the lead. Each name is as `show` puts it.
-pub fn Breakdown.lines(self, show: fn(Str) -> Text) -> List<Text> {
+fn HalvesCompared.lines(self, show: fn(Str) -> Text) -> List<Text> {
   var lines = List<Text>()
   if @shift is some(shift) {
     name = show(shift.segment)
@@ -211,13 +150,18 @@ pub fn Breakdown.lines(self, show: fn(Str) -> Text) -> List<Text> {
     )
   }
 
-  var missing = @not_compared.map(name => show(name))
-  if @pooled_not_compared > 0 {
-    missing.push(@pooled_not_compared.with_noun("pooled segment", "pooled segments"))
+  var missing = @not_compared.listed.map(name => show(name))
+  if @not_compared.pooled > 0 {
+    missing.push(@not_compared.pooled.with_noun("pooled segment", "pooled segments"))
   }
 
   if not missing.is_empty() { lines.push("Not compared: {missing.join(", ")}.") }
+  lines
+}
 
+// What's said after the lead. Each name is as `show` puts it.
+pub fn Breakdown.lines(self, show: fn(Str) -> Text) -> List<Text> {
+  var lines = @halves?.lines(show) else []
   for cohort in @explained {
     Shift { segment, before, after } = cohort.shift
     lines.push(

@@ -1,10 +1,10 @@
 // Logs with chance in them, whose users or weeks are unlike the sample's. Unless a fall is planted,
 // every cohort is alike, so whatever is said of them is a false alarm.
 import random
-import ./like_for_like
 import ./patterns { Patterns }
 import ./planted
 import ./sample
+import ./side_by_side
 import ./trend { Trend }
 import ./triangle { Cohort, Triangle }
 import ./weeks
@@ -48,32 +48,10 @@ fn Habit.segment(self, edit rng: random.Rng) -> Triangle {
   Triangle { current: weeks.week_of(sample.start) + @weeks, cohorts }
 }
 
-fn together(take one: Triangle, other: Triangle) -> Triangle {
-  for row, edit cohort in one.cohorts {
-    cohort.size += other.cohorts[row].size
-    for at, active in other.cohorts[row].finished { cohort.finished[at] += active }
-  }
-
-  one
-}
-
 // What's found in the whole log, and its verdict like for like.
 fn Habit.judged(self, seed: Int) -> (Patterns, Trend?) {
   var rng = random.new(seed)
-  parts = [@segment(edit rng), @segment(edit rng)]
-  whole = patterns.find(together(parts[0], parts[1]), 30)
-  headline = whole.trend else panic("there's a headline")
-  panels = parts.map(part => {
-    like_for_like.listed(
-      part,
-      patterns.find(part, 30).basis.within(whole.basis),
-      headline.halves,
-      30,
-    )
-  })
-
-  fair = like_for_like.compare(headline, panels)
-  (whole, fair)
+  side_by_side.judged([@segment(edit rng), @segment(edit rng)])
 }
 
 // The end of a trial is a real drop, and a silent week a real bad one.

@@ -9,15 +9,16 @@ import ./fit { Cell }
 import ./patterns { Basis }
 import ./rows
 import ./segments { Pooled }
+import ./strata { Stratum }
 import ./trend { Halves, Trend, least_verdict_change, least_verdict_score }
 import ./triangle { Cohort, Triangle }
 import ./weeks { Week }
 
 // A segment's cohorts in each of the headline's halves.
-pub data Pair { older: List<Cohort>, newer: List<Cohort> }
+data Pair { older: List<Cohort>, newer: List<Cohort> }
 
 // Segments whose weeks are evened out by one fit: a listed one, or those in the pool.
-pub data Panel { pairs: List<Pair>, calendar: Calendar, turnout_errors: Map<Week, F64> }
+data Panel { pairs: List<Pair>, calendar: Calendar, turnout_errors: Map<Week, F64> }
 
 // The relative standard error of each turnout that isn't taken as 1. It's a ratio to ordinary
 // weeks, which may be just as thin, and a busy week goes by the users that one of those would have
@@ -50,7 +51,7 @@ fn with_ages_to_compare(pairs: [Pair], calendar: Calendar) -> List<Pair> {
 }
 
 // It has no pair if the segment isn't compared.
-pub fn listed(counts: Triangle, basis: Basis, halves: Halves, min_size: Int) -> Panel {
+fn listed_panel(counts: Triangle, basis: Basis, halves: Halves, min_size: Int) -> Panel {
   claim result.pairs.size <= 1
 
   pairs = [pair(counts, basis.uncounted, halves, min_size)].filter_map(one => one)
@@ -63,7 +64,7 @@ pub fn listed(counts: Triangle, basis: Basis, halves: Halves, min_size: Int) -> 
 
 // There may be thousands of pooled segments, each too thin to fit, so they go by the pool's passing
 // cohorts and unusual weeks.
-pub fn pooled(
+fn pool_panel(
   segments: [Pooled],
   pool: Basis,
   whole: Basis,
@@ -81,6 +82,44 @@ pub fn pooled(
   matched = with_ages_to_compare(pairs, calendar)
   Panel { pairs: matched, turnout_errors: turnout_errors(cells, calendar), calendar }
 }
+
+// The listed segments that aren't compared, and the number of pooled ones.
+pub data NotCompared { listed: List<Text> = [], pooled: Int = 0 }
+
+pub spec fn NotCompared.count(self) -> Int { @listed.size + @pooled }
+
+// The segments that can be compared between two halves, and those that can't.
+pub type Lineup { panels: List<Panel>, pub readonly not_compared: NotCompared }
+
+spec fn count_pairs(panels: [Panel]) -> Int { panels.sum(panel => panel.pairs.size) }
+
+pub fn line_up(all: [Stratum], whole: Basis, halves: Halves, min_size: Int) -> Lineup {
+  // Every segment, listed or pooled, is either compared or counted as not compared.
+  claim count_pairs(result.panels) + result.not_compared.count() == strata.count_segments(all)
+
+  var panels = List<Panel>(), not_compared = NotCompared {}
+  for at, stratum in all {
+    invariant count_pairs(panels) + not_compared.count() == strata.count_segments(all[..at])
+
+    match stratum.kind {
+      :listed => {
+        panel = listed_panel(stratum.counts, stratum.basis, halves, min_size)
+        if panel.pairs.is_empty() { not_compared.listed.push(stratum.name) }
+        panels.push(panel)
+      }
+      :pool(pooled) => {
+        panel = pool_panel(pooled, stratum.basis, whole, halves, min_size)
+        not_compared.pooled += pooled.size - panel.pairs.size
+        panels.push(panel)
+      }
+    }
+  }
+
+  Lineup { panels, not_compared }
+}
+
+// Whether no segment is compared.
+pub fn Lineup.is_empty(self) -> Bool { @panels.all(panel => panel.pairs.is_empty()) }
 
 // One or more cells at one age, as they would have been at an ordinary turnout.
 data Tally { users: F64 = 0.0, active: F64 = 0.0, weeks: F64 = 0.0 }
@@ -192,8 +231,8 @@ fn Panel.gap(self, one: Pair) -> SegmentGap {
 
 // The headline with its ratio and direction worked out like for like. As there, this is none if
 // nobody came back.
-pub fn compare(headline: Trend, panels: [Panel]) -> Trend? {
-  by_panel = panels.map(panel => panel.pairs.map(one => panel.gap(one)))
+pub fn Lineup.compare(self, headline: Trend) -> Trend? {
+  by_panel = @panels.map(panel => panel.pairs.map(one => panel.gap(one)))
   gaps = by_panel.flat_map(own => own)
   (observed, expected) = (gaps.sum(gap => gap.observed), gaps.sum(gap => gap.expected))
   if observed == 0.0 and expected == 0.0 { return none }

@@ -2,6 +2,7 @@
 import random
 import ./planted { in_a_row }
 import ./sample
+import ./side_by_side
 
 data Channel {
   users: (Int, Int),  // A cohort's size, before and after the change.
@@ -49,41 +50,12 @@ fn Story.counted(self, channels: [Channel], edit rng: random.Rng) -> List<Triang
   })
 }
 
-fn Story.patterns_of(self, parts: [Triangle]) -> patterns.Patterns {
-  cohorts = List.filled_by(@cohorts, row => Cohort {
-    ..parts[0].cohorts[row],
-    size: parts.sum(part => part.cohorts[row].size),
-    finished: List.filled_by(
-      @cohorts - row,
-      at => parts.sum(part => part.cohorts[row].finished[at]),
-    ),
-  })
-
-  patterns.find(Triangle { current: parts[0].current, cohorts }, 30)
-}
-
-// A week without sign-ups has no row.
-fn as_pooled(counts: Triangle) -> Pooled {
-  cohorts = counts.cohorts.filter(cohort => cohort.size > 0)
-  Pooled { name: "", counts: Triangle { ..counts, cohorts } }
-}
-
 // The headline, and the same like for like.
 fn Story.trends(self, seed: Int) -> (Trend, Trend)? {
   var rng = random.new(seed)
-  parts = @counted(@channels, edit rng)
-  pool = @counted(@pool, edit rng)
-  whole = @patterns_of(parts + pool)
-  headline = try whole.trend
-  var panels = parts.map(
-    part => listed(part, patterns.find(part, 30).basis.within(whole.basis), headline.halves, 30)
-  )
-  if not pool.is_empty() {
-    basis = @patterns_of(pool).basis.within(whole.basis)
-    panels.push(pooled(pool.map(as_pooled), basis, whole.basis, headline.halves, 30))
-  }
-
-  (headline, try compare(headline, panels))
+  listed = @counted(@channels, edit rng)
+  (whole, fair) = side_by_side.judged(listed, pool: @counted(@pool, edit rng))
+  (try whole.trend, try fair)
 }
 
 fn Story.verdicts(self, seed: Int) -> (Direction?, Direction?) {

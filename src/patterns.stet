@@ -86,9 +86,3 @@ fn fit_and_judge(counts: Triangle, min_size: Int) -> Patterns {
     basis: Basis { cells, fitted: scaled, uncounted },
   }
 }
-
-// A segment's basis for comparing like with like, given the whole log's.
-pub fn Basis.within(self, whole: Basis) -> Basis {
-  fitted = diagonals.fit_segment(@cells, @fitted, whole.fitted.calendar)
-  Basis { ..self, fitted: curves.on_one_scale(fitted, @cells) }
-}
