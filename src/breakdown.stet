@@ -1,8 +1,9 @@
 // A report on each segment of a log, and what's said about them all.
 import ./activity { Activity }
 import ./findings { Verdict }
-import ./like_for_like { NotCompared, Part }
+import ./like_for_like { NotCompared }
 import ./mix { Shift }
+import ./own_mix { Explained }
 import ./report { Report }
 import ./segments { Kind }
 import ./strata { Stratum }
@@ -25,39 +26,6 @@ pub data HalvesCompared {
   shift: Shift?,      // From the older half to the newer, if it's large.
   verdict: Verdict?,  // Like for like.
   not_compared: NotCompared,
-}
-
-// A weak or strong cohort that's ordinary for its mix, and the shift to it from the other cohorts.
-pub data Explained { week: Week, shift: Shift }
-
-// Each segment's part in a cohort, unless the cohorts around it lack that segment.
-fn parts_in(stratum: Stratum, cohort: Week, around: [Week]) -> List<Part> {
-  if stratum.kind is :pool(pooled) {
-    return pooled.filter_map(
-      one => like_for_like.pooled_part(one.counts, stratum.basis, cohort, around)
-    )
-  }
-
-  found = like_for_like.listed_part(stratum.counts, stratum.basis, cohort, around) else return []
-  [found]
-}
-
-fn explain(whole: Report, all: [Stratum]) -> List<Explained> {
-  cohorts = whole.triangle.finished_part().cohorts.map(cohort => cohort.week)
-  var explained = List<Explained>()
-  for effect in whole.patterns.cohorts {
-    if effect.flag is none { continue }
-    week = cohorts[effect.row]
-    ratio = effect.to_neighbors else panic("whatever is flagged was compared with something")
-    around = effect.neighbors.map(row => cohorts[row])
-    found = all.flat_map(stratum => parts_in(stratum, week, around))
-    if like_for_like.is_ordinary(ratio, found, whole.min_size) {
-      others = cohorts.filter(other => other != week)
-      explained.push(Explained { week, shift: strata.largest_rise(all, others, [week]) })
-    }
-  }
-
-  explained
 }
 
 fn compare_halves(whole: Report, headline: Trend, all: [Stratum]) -> HalvesCompared {
@@ -129,7 +97,7 @@ pub fn build(activity: Activity, whole: Report, take column: Text) -> Breakdown 
   })
 
   halves = whole.patterns.trend.map(headline => compare_halves(whole, headline, all))
-  explained = explain(whole, all)
+  explained = own_mix.explain(whole, all)
   Breakdown { column, segments: listed, halves, explained }
 }
 

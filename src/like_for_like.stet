@@ -4,12 +4,12 @@ part pool_weeks
 
 import ./calendar { Calendar }
 import ./diagonals
-import ./evidence { Direction, median }
+import ./evidence { Direction }
 import ./fit { Cell }
 import ./patterns { Basis }
-import ./rows
 import ./segments { Pooled }
 import ./strata { Stratum }
+import ./tallies { Tally }
 import ./trend { Halves, Trend, least_verdict_change, least_verdict_score }
 import ./triangle { Cohort, Triangle }
 import ./weeks { Week }
@@ -121,38 +121,6 @@ pub fn line_up(all: [Stratum], whole: Basis, halves: Halves, min_size: Int) -> L
 // Whether no segment is compared.
 pub fn Lineup.is_empty(self) -> Bool { @panels.all(panel => panel.pairs.is_empty()) }
 
-// One or more cells at one age, as they would have been at an ordinary turnout.
-data Tally { users: F64 = 0.0, active: F64 = 0.0, weeks: F64 = 0.0 }
-
-fn Tally.share(self) -> F64 { @active / @users }
-
-fn Tally.mean_week(self) -> F64 { @weeks / @users }
-
-// The turnout in a cohort's week at some age, if that's over and is ordinary or can be evened out.
-fn turnout(cohort: Cohort, age: Int, calendar: Calendar) -> F64? {
-  if age > cohort.finished.size { return none }
-  week = Week(cohort.week + age)
-  if calendar.is_fitted(week) { calendar.turnout(week) } else { none }
-}
-
-fn tally_cell(cohort: Cohort, age: Int, calendar: Calendar) -> Tally? {
-  factor = try turnout(cohort, age, calendar)
-  users = F64(cohort.size)
-  Tally { users, active: F64(cohort.finished[age - 1]) / factor, weeks: users * F64(cohort.week) }
-}
-
-fn tally(half: [Cohort], age: Int, calendar: Calendar) -> Tally? {
-  var total = Tally {}
-  for cohort in half {
-    cell = tally_cell(cohort, age, calendar) else continue
-    total.users += cell.users
-    total.active += cell.active
-    total.weeks += cell.weeks
-  }
-
-  if total.users > 0.0 { total } else { none }
-}
-
 // An age that both halves have seen.
 data Match { age: Int, older: Tally, newer: Tally }
 
@@ -170,7 +138,7 @@ fn variance(half: [Cohort], matches: [Match], calendar: Calendar, weight: fn(Mat
   half.sum(cohort => {
     errors = matches.filter_map(both => {
       weight(both)
-        * (F64(cohort.size) * both.variance(try turnout(cohort, both.age, calendar))).sqrt()
+        * (F64(cohort.size) * both.variance(try tallies.turnout(cohort, both.age, calendar))).sqrt()
     })
 
     errors.sum().powi(2)
@@ -198,8 +166,8 @@ data SegmentGap {
 fn Pair.matches(self, calendar: Calendar) -> List<Match> {
   var matches = List<Match>()
   for age in 1..=@newer[0].finished.size {
-    older = tally(@older, age, calendar) else continue
-    newer = tally(@newer, age, calendar) else continue
+    older = tallies.of_cohorts(@older, age, calendar) else continue
+    newer = tallies.of_cohorts(@newer, age, calendar) else continue
     matches.push(Match { age, older, newer })
   }
 
@@ -249,55 +217,4 @@ pub fn Lineup.compare(self, headline: Trend) -> Trend? {
     ratio: evidence.ratio(observed, expected),
     direction: if is_clear { side } else { none },
   }
-}
-
-// One segment's users in a cohort, and their activity beside what's expected from the cohorts
-// around it.
-pub data Part { users: Int, observed: F64, expected: F64 }
-
-// This is none if the segment lacks that cohort, or those around it.
-pub fn listed_part(counts: Triangle, basis: Basis, cohort: Week, around: [Week]) -> Part? {
-  by_signup = basis.cells.group_by(cell => Week(cell.week - cell.age))
-  peers = around.filter_map(week => copy try by_signup.get(week))
-  found = try rows.compare_in_segment(try by_signup.get(cohort), peers, basis.fitted)
-  Part { users: counts.users_in([cohort]), observed: found.observed, expected: found.expected }
-}
-
-// The median of some cohorts' shares at one age, or their mean if they're too thin for that.
-fn typical_share(peers: [Tally]) -> F64? {
-  shares = peers.map(peer => peer.share())
-  is_thin = peers.count(peer => peer.active < rows.least_active_for_median) * 2 > peers.size
-  if is_thin { shares.sum() / F64(shares.size) } else { median(shares) }
-}
-
-// A pooled segment has no curve of its own, and may not be on the pool's, so it goes age by age.
-pub fn pooled_part(counts: Triangle, basis: Basis, cohort: Week, around: [Week]) -> Part? {
-  own = try counts.cohorts.first_where(one => one.week == cohort)
-  peers = counts.cohorts.filter(one => around.has(one.week))
-  var ages = List<Part>()
-  for at, active in own.finished {
-    factor = turnout(own, at + 1, basis.fitted.calendar) else continue
-    share = typical_share(peers.filter_map(peer => tally_cell(peer, at + 1, basis.fitted.calendar)))
-      else continue
-    ages.push(Part {
-      users: own.size,
-      observed: F64(active),
-      expected: F64(own.size) * share * factor,
-    })
-  }
-
-  if ages.is_empty() { return none }
-  Part {
-    users: own.size,
-    observed: ages.sum(age => age.observed),
-    expected: ages.sum(age => age.expected),
-  }
-}
-
-// Whether a cohort, whose activity is `ratio` times that of the cohorts around it, is under a third
-// as far off them like for like. It takes the minimum size of its users to tell.
-pub fn is_ordinary(ratio: F64, parts: [Part], min_size: Int) -> Bool {
-  if parts.sum(part => part.users) < min_size { return false }
-  (observed, expected) = (parts.sum(part => part.observed), parts.sum(part => part.expected))
-  observed == expected or 3.0 * (observed - expected).abs() < (ratio - 1.0).abs() * expected
 }

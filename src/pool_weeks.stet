@@ -17,7 +17,8 @@ fn totals(halves: [List<Cohort>], calendar: Calendar) -> List<Total> {
   for half in halves {
     // If every week at an age is left out, its cells still have to show that they're unusual.
     shares = List.filled_by(half[0].finished.size, at => {
-      seen = tally(half, at + 1, calendar) else tally(half, at + 1, Calendar {})
+      seen = tallies.of_cohorts(half, at + 1, calendar)
+        else tallies.of_cohorts(half, at + 1, Calendar {})
       seen?.share() else panic("its first cohort has this age")
     })
 

@@ -7,9 +7,6 @@ import ./evidence { Comparison, Direction, Noise, least_flag_change, least_flag_
 import ./fit { Cell, Fit }
 import ./triangle { Triangle }
 
-// The median of cohorts with fewer active users than this is too coarse, and is often 0.
-pub const least_active_for_median = 5.0
-
 const same_users = Noise { has_same_users: true }
 
 // Whether a cohort is unusual, going by all its weeks. If so, it's at the level that the log began
@@ -90,19 +87,6 @@ fn FittedRows.yardstick(self, peers: [Int]) -> Yardstick {
 // An unusual week may hit cohorts unevenly, so one that has seen no other can't end a change.
 fn FittedRows.may_end_change(self, row: Int) -> Bool {
   @cells[row].any(cell => not @fitted.calendar.is_set_aside(cell.week))
-}
-
-// Compares one segment's cells in a cohort with its cells in the cohorts around it, however small
-// they are. This is none if either has no week to go by.
-pub fn compare_in_segment(own: [Cell], around: [List<Cell>], fitted: Fit) -> Comparison? {
-  peers = around.filter(row => row.any(cell => fitted.calendar.is_fitted(cell.week)))
-  factors = peers.map(row => fitted.rows[row[0].row].factor)
-  is_thin =
-    peers.count(row => row.all(cell => cell.active < least_active_for_median)) * 2 > peers.size
-  level = if is_thin { factors.sum() / F64(factors.size) } else { try median(factors) }
-  typical = peers[try factors.find_min_by(factor => (factor - level).abs())]
-  cells = compare(fitted.moved_to(typical[0].curve, own), fitted, level)
-  if cells.is_empty() { none } else { evidence.total(cells, same_users) }
 }
 
 // A cohort below the minimum size gets no effect at all, so nothing can be said or drawn about it.
