@@ -90,15 +90,15 @@ pub fn build(activity: Activity, whole: Report, take column: Text) -> Breakdown 
     segment.report.as_of == whole.as_of and segment.report.min_size == whole.min_size
   }
 
-  listed = report_on_each(activity, whole)
-  all = listed.map(segment => {
+  reported = report_on_each(activity, whole)
+  all = reported.map(segment => {
     own = segment.report
     Stratum(segment.name, segment.kind, own.triangle, own.patterns.basis, whole.patterns.basis)
   })
 
   halves = whole.patterns.trend.map(headline => compare_halves(whole, headline, all))
   explained = own_mix.explain(whole, all)
-  Breakdown { column, segments: listed, halves, explained }
+  Breakdown { column, segments: reported, halves, explained }
 }
 
 pub fn Breakdown.lead(self) -> Text? { "Like for like: {(try @halves?.verdict).sentences()}" }

@@ -100,7 +100,13 @@ pub fn split(activity: Activity, since: Week, current: Week) -> List<Group> {
 
 fn users_among(all: [Member]) -> List<User> { all.map(member => copy member.user) }
 
-pub fn Group.users(self) -> List<User> { users_among(@members) }
+pub fn Group.users(self) -> List<User> {
+  claim every signup: Week, visit: Week {
+    result.count(user => is_in_cell(user, signup, visit)) == @in_cell(signup, visit)
+  }
+
+  users_among(@members)
+}
 
 // Each segment in the pool is counted apart.
 pub fn Group.kind(self, current: Week) -> Kind {
