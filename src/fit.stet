@@ -74,14 +74,11 @@ pub fn without_unmatched_visits(cells: [Cell]) -> List<Cell> {
   cells.map(cell => if cell.row < first_matched { Cell { ..cell, active: 0.0 } } else { cell })
 }
 
-// One effect for each line of cells, supported by those that aren't left out.
-fn unfitted(cells: [Cell], calendar: Calendar, line: fn(Cell) -> Int) -> List<Effect> {
+// One effect for each line of cells, supported by those that are known.
+fn unfitted(cells: [Cell], known: [Cell], line: fn(Cell) -> Int) -> List<Effect> {
   var effects = List<Effect>()
-  for cell in cells {
-    effects.grow_to(line(cell) + 1, Effect {})
-    if calendar.is_fitted(cell.week) { effects[line(cell)].support += cell.active }
-  }
-
+  for cell in cells { effects.grow_to(line(cell) + 1, Effect {}) }
+  for cell in known { effects[line(cell)].support += cell.active }
   effects
 }
 
@@ -119,11 +116,14 @@ fn row_doubt(own: [Cell], row: Effect, columns: [Effect]) -> F64 {
 
 // Fits rows and columns to the weeks that aren't left out, each at its turnout.
 pub fn fit(cells: [Cell], take calendar: Calendar = Calendar {}) -> Fit {
-  var rows = unfitted(cells, calendar, cell => cell.row)
-  var columns = unfitted(cells, calendar, cell => cell.column())
-  known = cells
-    .filter(cell => calendar.is_fitted(cell.week))
-    .map(cell => Cell { ..cell, users: cell.users * calendar.turnout(cell.week) })
+  known = cells.filter_map(cell => match calendar.status(cell.week) {
+    :ordinary => cell
+    :mildly_off(turnout) | :evened_out(turnout) => Cell { ..cell, users: cell.users * turnout }
+    :left_out => none
+  })
+
+  var rows = unfitted(cells, known, cell => cell.row)
+  var columns = unfitted(cells, known, cell => cell.column())
 
   // With most weeks left out, it takes more rounds to settle, and each is that much quicker.
   for _ in 0..max_rounds * max(cells.size / (known.size + columns.size + 1), 1) {
@@ -151,7 +151,7 @@ pub fn silent_weeks(cells: [Cell]) -> List<Week> {
 pub fn free(cells: [Cell]) -> FreeFit {
   start = fit(cells, calendar.leaving_out(silent_weeks(cells)))
   var rows = start.rows, columns = start.columns
-  var diagonals = unfitted(cells, Calendar {}, cell => cell.diagonal)
+  var diagonals = unfitted(cells, known: cells, cell => cell.diagonal)
   for edit effect in diagonals {
     if effect.support == 0.0 { effect.factor = 0.0 }
   }
@@ -183,7 +183,7 @@ pub fn free(cells: [Cell]) -> FreeFit {
 
 // These rows and columns, and each week's effect as they measure it.
 pub fn Fit.with_diagonals(self, cells: [Cell]) -> FreeFit {
-  var diagonals = unfitted(cells, Calendar {}, cell => cell.diagonal)
+  var diagonals = unfitted(cells, known: cells, cell => cell.diagonal)
   _ = rescale(
     edit diagonals,
     cells,
