@@ -1,23 +1,19 @@
-// Day 4 is the Monday of week 1.
-fn activity_of(events: [(Str, Kind, Day)]) -> Activity {
-  var activity = Activity(30)
-  for (user, kind, day) in events { activity.record(Event { user, kind, day }) }
-  activity
-}
+import ./planted { activity_of }
 
 test "visits in one week are one visit" {
-  activity = activity_of([("a", :visit, 4), ("a", :visit, 10), ("a", :visit, 11), ("a", :visit, 4)])
+  activity =
+    activity_of(30, [("a", :visit, 4), ("a", :visit, 10), ("a", :visit, 11), ("a", :visit, 4)])
   expect activity.users["a"] == User { visits: Set.of([1, 2]) }
   expect activity.latest == 11
 }
 
 test "the earliest sign-up counts, and a later one isn't a visit" {
-  activity = activity_of([("a", :signup, 11), ("a", :signup, 4), ("a", :signup, 18)])
+  activity = activity_of(30, [("a", :signup, 11), ("a", :signup, 4), ("a", :signup, 18)])
   expect activity.users["a"] == User { signup: 1 }
 }
 
 test "an event after the cutoff is only counted" {
-  activity = activity_of([("a", :signup, 30), ("b", :signup, 31), ("a", :visit, 9000)])
+  activity = activity_of(30, [("a", :signup, 30), ("b", :signup, 31), ("a", :visit, 9000)])
   expect activity.users.keys() == ["a"]
   expect activity.users["a"].visits.is_empty()
   expect (activity.latest, activity.late_events) == (30, 2)

@@ -1,13 +1,14 @@
 import random
 import unicode
 import ./activity { Event }
+import ./drawn { Headcount, Quarters }
 import ./names
 import ./picture
 import ./planted { Exact, in_a_row, staged }
 import ./report { Scope, Settings }
 import ./sample
 import ./text_table
-import ./triangle { Share }
+import ./triangle { Share, Triangle }
 
 // A plain model of the segments, by the words of README.md. Day 0 is a Monday, and the log is
 // exported on day 30, so week 4 is unfinished.
@@ -118,8 +119,8 @@ test "the segments match a plain model, in any order of the lines" (
   }
 }
 
-test "no name adds a line to the text, or puts its table out of line" (drawn: Text) {
-  odd = "{drawn}\n\u{1b}[2J\t日本{"x".repeat(300)}"
+test "no name adds a line to the text, or puts its table out of line" (name: Text) {
+  odd = "{name}\n\u{1b}[2J\t日本{"x".repeat(300)}"
   var log = Activity(sample.start + 14)
   for label in [odd[..], "plain"] {
     log.record(Event { user: label, kind: :signup, day: sample.start, label })
@@ -362,22 +363,14 @@ test "two poor campaigns don't excuse each other" {
   expect explained([("organic", staged([(10, 100, 0.6)])), ("ads", ads)]).is_empty()
 }
 
-table Headcount | users: Int {
-  absent        | 0
-  one           | 1
-  small         | 29
-  enough        | 30
-  more          | 60
-}
-
-type Quarters = Int where 0 <= it <= 4
-
 // Each cohort keeps to one level, and a segment may be silent in one week.
 data OddSegment { cohorts: [(Headcount, Quarters); 8], outage: u8 }
 
-fn OddSegment.exact(self) -> Exact {
-  stages = @cohorts.map(((size, level)) => (1, size.users, F64(level) / 4.0))
-  Exact { ..staged(stages), week_factors: in_a_row(@outage, 1, 0.0) }
+fn OddSegment.counted(self) -> Triangle {
+  rows = @cohorts.map(
+    ((size, level)) => drawn.counts(size.users(large: 60), List.filled(8, Int(level)), out_of: 4)
+  )
+  drawn.table(rows, finished_weeks: 8, silent: @outage)
 }
 
 fn lines_of(log: Activity) -> List<Text> {
@@ -390,16 +383,16 @@ fn lines_of(log: Activity) -> List<Text> {
 }
 
 test "in any log, no segment's small cohort is singled out, and the unfinished week changes nothing" (
-  drawn: [OddSegment; 2],
+  odd: [OddSegment; 2],
 ) {
   set_time_limit(120s)
-  steady = staged([(8, 20, 0.5)])
-  segments = [("a", drawn[0].exact()), ("b", drawn[1].exact()), ("c", steady)]
-  var log = planted.split_log_of(segments)
+  steady = staged([(8, 20, 0.5)]).counted()
+  segments = [("a", odd[0].counted()), ("b", odd[1].counted()), ("c", steady)]
+  var log = planted.split_log_of_tables(segments)
   lines = lines_of(log)
   expect not lines.any(line => line.contains("NaN") or line.contains("inf"))
-  for (name, exact) in segments {
-    for cohort in exact.counted().cohorts.filter(cohort => cohort.size < 30) {
+  for (name, counts) in segments {
+    for cohort in counts.cohorts.filter(cohort => cohort.size < 30) {
       mention = " cohort of {weeks.monday(cohort.week)}"
       expect not lines.any(line => line.starts_with("{name}: ") and line.contains(mention))
     }
@@ -621,14 +614,14 @@ fn percent_in(lead: Str) -> F64 {
 }
 
 test "each segment, listed or pooled, is compared with itself or is said not to be" (
-  drawn: [Halved; 12],
+  others: [Halved; 12],
 ) {
   set_time_limit(120s)
 
   // With these two, there are always halves and a verdict.
   steady = Halved { older: (4, 2), newer: (4, 2) }
   var all: List<(Text, Halved)> = [("y", steady), ("z", steady)]
-  for at, one in drawn {
+  for at, one in others {
     if one.size() > 0 {
       all.push((if at == 0 { "(other)" } else { "s{at}" }, one))
     }
@@ -649,12 +642,12 @@ fn Steady.exact(self) -> Exact {
 }
 
 test "no change of mix, in the list or the pool, moves the verdict off no difference" (
-  drawn: [Steady; 4],
+  steady: [Steady; 4],
 ) {
   set_time_limit(120s)
   others = ["nz", "pt", "se", "za"]
   segments =
-    after_eight(staged([(8, 12, 0.5)]), List.filled_by(4, at => (others[at], drawn[at].exact())))
+    after_eight(staged([(8, 12, 0.5)]), List.filled_by(4, at => (others[at], steady[at].exact())))
   for lead in lines_for(segments, "Like") { expect lead.contains(" as active as ") }
 }
 

@@ -1,3 +1,4 @@
+import ./drawn { Headcount, Quarters }
 import ./evidence { Direction }
 import ./planted { Bend, Exact, bent, in_a_row, staged }
 import ./sample { Plan }
@@ -654,34 +655,18 @@ test "a nearly silent week is left out of the curves, unless it still has many u
   expect headline(find(log.counted(), 30)).older.size == if users == 400 { 9 } else { 10 }
 }
 
-// Sizes lie on both sides of the minimum, and shares include none and all.
-table Headcount | users: Int {
-  absent        | 0
-  one           | 1
-  small         | 29
-  enough        | 30
-  huge          | 1_000_000
-}
-
-type Quarters = Int where 0 <= it <= 4
+// Each of a cohort's cells has its own share, even the unfinished one.
 data Row { size: Headcount, shares: [Quarters; 9] }
 
-fn triangle_of(drawn: [Row; 9]) -> Triangle {
-  var cohorts = List<Cohort>()
-  for week, row in drawn {
-    size = row.size.users
-    if size == 0 { continue }
-    active = row.shares.map(quarters => size * quarters / 4)
-    cohorts.push(Cohort { week, size, finished: copy active[..8 - week], so_far: active[8 - week] })
-  }
-
-  Triangle { current: 9, cohorts }
+fn triangle_of(rows: [Row; 9]) -> Triangle {
+  cohorts = rows.map(row => drawn.counts(row.size.users(large: 1_000_000), row.shares, out_of: 4))
+  drawn.table(cohorts, finished_weeks: 8)
 }
 
 fn is_sane(ratio: F64?) -> Bool { 0.0 <= (ratio else 0.0) < F64.infinity() }
 
-test "any counts give finite effects, and none for a small cohort" (drawn: [Row; 9]) {
-  counts = triangle_of(drawn)
+test "any counts give finite effects, and none for a small cohort" (rows: [Row; 9]) {
+  counts = triangle_of(rows)
   found = find(counts, 30)
   expect found.cohorts.all(effect => counts.cohorts[effect.row].size >= 30)
   expect found.cohorts.all(effect => is_sane(effect.to_typical) and is_sane(effect.to_neighbors))
@@ -690,10 +675,16 @@ test "any counts give finite effects, and none for a small cohort" (drawn: [Row;
   expect is_sane(found.trend?.ratio)
 }
 
-test "the unfinished week changes no finding" (drawn: [Row; 9], newcomers: u16) {
-  counts = triangle_of(drawn)
+test "the unfinished week changes no finding" (rows: [Row; 9], newcomers: u16) {
+  counts = triangle_of(rows)
   var other = copy counts
   for edit cohort in other.cohorts { cohort.so_far = cohort.size - (cohort.so_far else 0) }
-  other.cohorts.push(Cohort { week: 9, size: Int(newcomers) + 1, finished: [], so_far: none })
+  other.cohorts.push(Cohort {
+    week: counts.current,
+    size: Int(newcomers) + 1,
+    finished: [],
+    so_far: none,
+  })
+
   expect find(other, 30) == find(counts, 30)
 }

@@ -1,5 +1,6 @@
 import ./activity { Activity, Event, Kind }
 import ./draw { Area }
+import ./drawn { Counts, Headcount, Quarters }
 import ./model { Cell, Run }
 import ./planted { Exact, staged }
 import ./report { Scope, Settings }
@@ -63,37 +64,21 @@ test "a cohort below the minimum size is neither outlined nor named" {
     .contains(">Weak cohort of 2025-01-27</text>")
 }
 
-table Headcount | users: Int {
-  absent        | 0
-  one           | 1
-  small         | 29
-  enough        | 30
-  more          | 45
-}
-
-type Quarters = Int where 0 <= it <= 4
-
 // A cohort keeps to one level, except that it may be silent at one age.
 data OddRow { size: Headcount, level: Quarters, silent_age: u8? }
 
-fn odd_report(drawn: [OddRow; 9], outage: u8) -> Report {
-  first = weeks.week_of(sample.start)
-  var cohorts: List<Cohort> = [
-    Cohort { week: first - 1, size: 30, finished: List.filled(9, 15), so_far: 0 },
-  ]
-  for at, row in drawn {
-    size = row.size.users
-    finished = List.filled_by(8 - at, column => {
-      is_silent = at + column == Int(outage) or row.silent_age.map(age => Int(age)) == column
-      if is_silent { 0 } else { size * row.level / 4 }
-    })
+fn OddRow.counts(self) -> Counts {
+  levels = List.filled_by(8, at => if @silent_age.map(age => Int(age)) == at { 0 } else { @level })
+  drawn.counts(@size.users(large: 45), levels, out_of: 4)
+}
 
-    if size > 0 {
-      cohorts.push(Cohort { week: first + at, size, finished, so_far: 0 })
-    }
-  }
-
-  log = planted.log_of(Triangle { current: first + 9, cohorts })
+// A steady cohort comes before these, and the outage spares it.
+fn odd_report(rows: [OddRow; 9], outage: u8) -> Report {
+  var counts =
+    drawn.table(rows.map(row => row.counts()), finished_weeks: 8, silent: Int(outage) + 1)
+  week = weeks.week_of(sample.start) - 1
+  counts.cohorts.insert(0, Cohort { week, size: 30, finished: List.filled(9, 15), so_far: 0 })
+  log = planted.log_of(counts)
   report.build(log, Settings { as_of: log.cutoff })
 }
 
@@ -114,11 +99,11 @@ fn overlap(one: Area, other: Area) -> Bool {
 }
 
 test "in any log, just the findings are outlined, and no small cohort or hatched cell is" (
-  drawn: [OddRow; 9],
+  rows: [OddRow; 9],
   outage: u8,
 ) {
   set_time_limit(120s)
-  built = odd_report(drawn, outage)
+  built = odd_report(rows, outage)
   (svg, printed) = (render(built), text_table.render(built))
   for cohort in built.triangle.cohorts {
     name = " cohort of {weeks.monday(cohort.week)}"

@@ -1,11 +1,18 @@
 // Helpers for tests that plant a pattern in a made-up log, and look for it.
-import ./activity { Activity, Event }
+import ./activity { Activity, Event, Kind }
 import ./sample { Plan }
 import ./triangle { Cohort, Triangle }
-import ./weeks { Week, week_of }
+import ./weeks { Day, Week, week_of }
 
 // The number that a plan gives this week, or the cohort that began in it.
 pub fn number(week: Week) -> Int { week - week_of(sample.start) }
+
+// A log of just these events. Day 4 is Monday 1970-01-05, the start of week 1.
+pub fn activity_of(cutoff: Day, events: [(Str, Kind, Day)]) -> Activity {
+  var log = Activity(cutoff)
+  for (user, kind, day) in events { log.record(Event { user, kind, day }) }
+  log
+}
 
 pub fn simulated(plan: Plan, seed: Int) -> Activity {
   var log = Activity(sample.start + plan.weeks * 7)
@@ -84,10 +91,14 @@ pub fn log_of(counts: Triangle) -> Activity {
 }
 
 // The same, with a table for each segment.
-pub fn split_log_of(segments: [(Str, Exact)]) -> Activity {
-  var log = Activity(sample.start + number(segments[0].1.counted().current) * 7)
-  for (label, exact) in segments { record_users(edit log, exact.counted(), label) }
+pub fn split_log_of_tables(segments: [(Str, Triangle)]) -> Activity {
+  var log = Activity(sample.start + number(segments[0].1.current) * 7)
+  for (label, counts) in segments { record_users(edit log, counts, label) }
   log
+}
+
+pub fn split_log_of(segments: [(Str, Exact)]) -> Activity {
+  split_log_of_tables(segments.map(((label, exact)) => (label, exact.counted())))
 }
 
 fn record_users(edit log: Activity, counts: Triangle, label: Str?) {

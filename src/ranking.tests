@@ -1,4 +1,5 @@
 import ./activity { Event }
+import ./drawn { Counts, Headcount, Sixths }
 import ./model { Cell, Row }
 import ./picture
 import ./planted { Exact, in_a_row, staged }
@@ -14,12 +15,7 @@ fn report_of(counts: Triangle, settings: Settings = Settings {}) -> Report {
 
 // Cohorts from 2025-01-06 on, each given as its size and its active users at each finished age.
 fn table_of(rows: [(Int, List<Int>)]) -> Triangle {
-  first = weeks.week_of(sample.start)
-  cohorts = List.filled_by(rows.size, row => {
-    Cohort { week: first + row, size: rows[row].0, finished: rows[row].1, so_far: 0 }
-  })
-
-  Triangle { current: first + rows[0].1.size + 1, cohorts }
+  drawn.table(rows.map(((size, active)) => Counts { size, active }), finished_weeks: rows[0].1.size)
 }
 
 const four_cohorts = table_of([
@@ -143,29 +139,16 @@ test "one odd cell is its cohort's, even in a week that no other cohort saw" {
   expect lines(report_of(counts), age)[if active > 50 { 0 } else { 1 }].ends_with(mention)
 }
 
-table Headcount | users: Int {
-  one           | 1
-  small         | 29
-  enough        | 30
-  odd           | 41
-  double        | 60
-}
-
-type Sixths = Int where 0 <= it <= 6
 type Column = Int where 1 <= it <= 8
 
 // Each cohort has its own size and cells, and one week may be silent.
-data Drawn { rows: [(Headcount, [Sixths; 6]); 6], outage: Column? }
+data OddTable { rows: [(Headcount, [Sixths; 6]); 6], outage: Column? }
 
-fn Drawn.counted(self) -> Triangle {
-  table_of(List.filled_by(6, row => {
-    (size, levels) = @rows[row]
-    active = List.filled_by(6 - row, at => {
-      if @outage == row + at + 1 { 0 } else { size.users * levels[at] / 6 }
-    })
-
-    (size.users, active)
-  }))
+fn OddTable.counted(self) -> Triangle {
+  cohorts = @rows.map(
+    ((size, levels)) => drawn.counts(size.users(large: 60, absent: 41), levels, out_of: 6)
+  )
+  drawn.table(cohorts, finished_weeks: 6, silent: @outage)
 }
 
 fn modeled_rows(counts: Triangle) -> List<Row> {
@@ -212,9 +195,9 @@ test "and a day's outage makes its cohort the worst in at most one log in ten" {
   expect blamed <= 2
 }
 
-test "the lines match a plain model, at each age that no unusual week touches" (drawn: Drawn) {
+test "the lines match a plain model, at each age that no unusual week touches" (odd: OddTable) {
   set_time_limit(120s)
-  counts = drawn.counted()
+  counts = odd.counted()
   built = report_of(counts)
   unusual = built.patterns.basis.fitted.calendar.unusual.keys()
     + built.patterns.weeks.filter(effect => effect.flag is not none).map(effect => effect.week)
@@ -230,11 +213,11 @@ fn elements(svg: Str) -> List<Text> {
 }
 
 test "in any log, just these lines are added, and they quote the table" (
-  drawn: Drawn,
+  odd: OddTable,
   age: Column,
 ) {
   set_time_limit(120s)
-  built = report_of(drawn.counted())
+  built = report_of(odd.counted())
   added = lines(built, age)
   (plain, svg) = (text_table.render(built), picture.render(built))
   expect text_table.render(built, rank: age).count("\n") == plain.count("\n") + added.size

@@ -1,14 +1,7 @@
-import ./activity { Event, Kind }
-
-// Day 4 is Monday 1970-01-05, the start of week 1.
-fn activity_of(events: [(Str, Kind, Day)]) -> Activity {
-  var activity = Activity(40)
-  for (user, kind, day) in events { activity.record(Event { user, kind, day }) }
-  activity
-}
+import ./planted { activity_of }
 
 test "a week isn't finished until the log reaches the next Monday" {
-  until_sunday = activity_of([("a", :signup, 4), ("a", :visit, 17)])
+  until_sunday = activity_of(40, [("a", :signup, 4), ("a", :visit, 17)])
   expect build(until_sunday, Settings {}).triangle.cohorts[0].finished.is_empty()
   expect build(until_sunday, Settings { as_of: 17 }).triangle.cohorts[0].finished.is_empty()
   expect build(until_sunday, Settings { as_of: 18 }).triangle.cohorts[0].finished == [1]
@@ -16,7 +9,7 @@ test "a week isn't finished until the log reaches the next Monday" {
 
 test "an event in the far future doesn't finish a week" {
   report = build(
-    activity_of([("a", :signup, 4), ("a", :visit, 11), ("a", :visit, 2_000_000)]),
+    activity_of(40, [("a", :signup, 4), ("a", :visit, 11), ("a", :visit, 2_000_000)]),
     Settings {},
   )
   expect report.as_of == 11
@@ -25,7 +18,7 @@ test "an event in the far future doesn't finish a week" {
 }
 
 test "whatever is left out is counted" {
-  activity = activity_of([
+  activity = activity_of(40, [
     ("old", :signup, 3),
     ("early", :visit, 4),
     ("early", :signup, 11),
@@ -40,6 +33,6 @@ test "whatever is left out is counted" {
   ]
 }
 
-expect build(activity_of([]), Settings {}) fails NoSignups {}
-expect build(activity_of([("a", :visit, 4)]), Settings {}) fails NoSignups {}
-expect build(activity_of([("a", :signup, 4)]), Settings { since: 11 }) fails NoSignups {}
+expect build(activity_of(40, []), Settings {}) fails NoSignups {}
+expect build(activity_of(40, [("a", :visit, 4)]), Settings {}) fails NoSignups {}
+expect build(activity_of(40, [("a", :signup, 4)]), Settings { since: 11 }) fails NoSignups {}
