@@ -66,6 +66,18 @@ pub fn on_curve(users: Int, percents: [F64]) -> Exact {
   Exact { users, shares: List.filled(percents.size, 0.01), age_factors }
 }
 
+// Large cohorts on a falling curve, each better than the one before by this much of the first.
+pub fn drifting(cohorts: Int, gain: F64) -> Exact {
+  shares = List.filled_by(cohorts, row => 0.5 * (1.0 + gain * F64(row)))
+  Exact { users: 100_000, shares, decay: 0.3 }
+}
+
+// The same log, with these cohorts' shares multiplied.
+pub fn with_factors(plain: Exact, factors: Map<Int, F64>) -> Exact {
+  shares = List.filled_by(plain.shares.size, row => plain.shares[row] * (factors.get(row) else 1.0))
+  Exact { ..plain, shares }
+}
+
 pub fn Exact.counted(self) -> Triangle {
   first = week_of(sample.start)
   var cohorts = List<Cohort>()
