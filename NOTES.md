@@ -51,11 +51,14 @@
   finished weeks that aren't bad or busy to be flagged, and a week needs two cohorts.
 - A cohort that's named, or too early to judge, is also at least 10% off where the log's steady
   drift would put it.
+- A cohort in a run is named on 15% and two standard errors, against the ordinary ones.
 - A week in which nobody at all was active is left out of the fit, even if it isn't flagged.
 - If the oldest cohorts came back only at ages that no later one has reached, the fit and the findings
   ignore those visits, unless they're most of the log's.
 - A log has at most four age curves. One odd cell or one uneven outage doesn't earn a cohort its own,
   and a cohort whose curve shares no age with the others' isn't judged.
+- A rise over one or two ages is named at each age that's clearly above the higher of the two around it.
+  Coming back to the curve afterward isn't a drop, even if the rise was too small to name.
 - Each age of a two-age rise is judged by itself, so one may be named without the other. If one is no
   higher than the ages around the two, the other is measured as a one-age bump.
 - A real drop right after a rise is measured from the curve that was running before the rise.
@@ -66,12 +69,23 @@
 - It takes four cohorts that are neither small nor part of a passing change. A gap that rounds to 0% is
   put as "as active as". If nobody in the older half came back at the ages compared, there's no
   percentage.
+- A dip or rise is evened out whether or not it's named, and the headline takes more evidence where
+  there may have been a faint one. If users soon leave or sign-ups pause, it has to begin or end with a
+  clear step from one week to the next, or stand out from the wander that chance puts in the weeks.
+- With only recent visits, a verdict has to be clear with the errors of comparing cohorts through one
+  another added up, or at the ages that both halves have seen.
+- A change in the newest two or more cohorts counts, even if they're named, until a later cohort comes
+  back. It can cover all but the oldest two. Those from before it count too, and may be named if they're
+  four or fewer. One odd first cohort is named, and stays out.
+- Cohorts with their own curve count as a run or a change, by how they compare at the same ages.
 - A later cohort shares a change if it's nearer to the changed cohort than to the ordinary level, or
   is clearly off the same way. The same goes for an earlier one, and the level that the log began
   with. If a lasting change has only passing cohorts before it, all count.
 - A passing cohort can stay out of the headline without being named: in a clear run, or if it has
   seen only bad or busy weeks.
-- The headline is worked out as if a cohort that's too early to judge weren't in the log. So it
+- A cohort with one finished week is too early to judge if it's off the cohorts around it by 15% and
+  three standard errors, unless the one before it shares the change. It isn't outlined, and has a line
+  after the findings. The headline and its curves are worked out as if it weren't in the log. So it
   neither ends a change in the cohorts before it, nor counts among the four that a headline takes.
 - Such a cohort stays out without its line if its week was a bad one, however much worse it did than
   the others, or if it isn't clearly off once their turnout that week is allowed for. So does one
@@ -81,11 +95,15 @@
   have seen nothing else. Nor does it make the headline take more evidence.
 
 ### The ranking
-- A cohort that's weak, strong or too early to judge is ranked like any other.
-- Nobody is passed over if the cohorts are level. In an unusual week that isn't named, the other cohorts
-  must all have moved that way, or be three standard errors off together, and the gap that they explain
-  half of is a ratio. The rest are then ranked afresh, and may be level or too few. With `--only`, the
-  unusual weeks are the segment's own.
+- It's too early to rank, at any age, until four finished weeks in the table have had a returning user.
+- Exact shares are compared, and a tie goes to the newer cohort. A cohort that's weak, strong or too
+  early to judge is ranked too. With `--by` the ranking is of the whole log, and with `--only` of that
+  segment, by its own unusual weeks.
+- Unless the cohorts are level or rule 12 applies, the worst is passed over if its cell is in a named bad
+  week, and the best if it's in a busy one. In an unusual week that isn't named, the other cohorts must
+  all have moved that way, or be three standard errors off together, and by enough to explain half of
+  its gap from the next one, as a ratio. The rest are then ranked afresh, and may be level or too few.
+  The lines for those that are passed over follow the ranking's, oldest first.
 - A weak or strong cohort's cell is evened out by how the other cohorts did that week, however faint or
   uneven that was, and rounded to whole users. It's then set against the rest, less those that would be
   passed over, and with any other such cohort evened out too. A tie goes to the newer cohort.
@@ -101,16 +119,22 @@
   counts the other segments' users in the weeks shown.
 - In the like-for-like verdict, a listed segment's own unusual weeks are evened out, its passing or
   too-early cohorts left out, and its small ones count.
-- Toward the minimum size that a segment needs in each half, its passing or too-early cohorts don't
-  count. One whose only sign-ups are in the unfinished week is among those that aren't compared.
+- A segment isn't compared if either half has fewer of its users than the minimum size, not counting
+  those in its passing or too-early cohorts. That includes one whose only sign-ups are in the
+  unfinished week. Nor is one whose left-out weeks leave it no age in both halves. "Not compared" names
+  the listed ones, and counts the pooled.
 - For the verdict, the pool's unusual weeks are found from the pooled segments that are compared, with
   their mix allowed for.
 - A week that's unusual in the whole log is evened out in each segment too, by that segment's own
   turnout. A segment's silent week counts as ordinary, unless it's clearly off or is such a week.
-- The "Mix" line's 5 points are before rounding. There and in "ordinary for its mix", a tie goes to the
-  segment with more sign-ups in the finished weeks shown, and then by byte order.
-- For "ordinary for its mix", a segment's level in the cohorts around is its median cohort's, or their
-  mean if most never have five active users. For a pooled segment, that's decided age by age.
+- The "Mix" line is for the segment, listed or pooled, whose share of the halves' users rose most, if by
+  5 points or more before rounding. Here and in "ordinary for its mix", a tie goes to the segment with
+  more sign-ups in the finished weeks shown, and then by byte order.
+- A weak or strong cohort is ordinary for its mix if, like for like, it's under a third as far off the
+  cohorts around it. Segments that those lack aren't compared, and the others need the minimum size of
+  its users between them. A segment's level there is its median cohort's, or their mean if most never
+  have five active users. For a pooled segment, that's decided age by age.
+- The picture has the same lines as the text, and a curve for each listed segment and the pool.
 - A name's control characters and direction marks are shown as �. The text never shortens a name. The
   picture cuts a long one in the middle, has it whole in a tooltip, and widens to fit its lines.
 - A year's log of 600,000 users takes under ten seconds, with 200 segments or one for each user.

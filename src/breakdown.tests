@@ -13,8 +13,8 @@ import ./text_table
 import ./triangle { Triangle }
 import ./weeks
 
-// A plain model of the segments, by the words of README.md. Day 0 is a Monday, and the log is
-// exported on day 30, so week 4 is unfinished.
+// A plain model of the segments, by the words of README.md and NOTES.md. Day 0 is a Monday, and the
+// log is exported on day 30, so week 4 is unfinished.
 type ModelDay = Int where 0 <= it <= 33
 
 type Label = Int where 0 <= it <= 12

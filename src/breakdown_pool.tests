@@ -130,7 +130,7 @@ fn Halved.size(self) -> Int { @older.0 + @newer.0 }
 // Five cohorts of 8 reach the minimum size, and five of 4 don't.
 fn Halved.is_compared(self) -> Bool { min(@older.0, @newer.0) >= 2 }
 
-// These model the lines by the words of README.md, for segments that are in order.
+// These model the lines by the words of README.md and NOTES.md, for segments that are in order.
 fn modeled_mix(all: [(Text, Halved)]) -> List<Text> {
   (before, after) = (all.sum(((_, one)) => one.older.0), all.sum(((_, one)) => one.newer.0))
   rises = all.map(((_, one)) => one.newer.0 * before - one.older.0 * after)
