@@ -16,13 +16,10 @@ import ./weeks
 // A plain model of the segments, by the words of README.md and NOTES.md. Day 0 is a Monday, and the
 // log is exported on day 30, so week 4 is unfinished.
 type ModelDay = Int where 0 <= it <= 33
-
 type Label = Int where 0 <= it <= 12
-
 type FirstWeek = Int where 0 <= it <= 1
 
 const labels: List<Text> = ["", "a", "A", "ab", "b", "c", "d", "e", "f", "g", "é", "(blank)", "10"]
-
 const exported = 30
 
 // Someone signs up once or twice on one day, and perhaps again on another.

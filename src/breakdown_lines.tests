@@ -48,5 +48,4 @@ pub fn after_eight(listed: Exact, others: [(Str, Exact)]) -> List<(Str, Exact)> 
 }
 
 pub const steady_country = staged([(10, 20, 0.6)])
-
 pub const small_country = staged([(10, 10, 0.6)])

@@ -37,7 +37,6 @@ test "nor does a slump over 17 weeks of 52" {
 }
 
 type WeekNumber = Int where 1 <= it <= 15
-
 type Turnout = Int where 30 <= it <= 140
 
 test "nor do any five of fifteen weeks, each by its own amount" (
