@@ -30,6 +30,8 @@ pub fn check(activity: Activity) {
   (some(first), some(latest)) = (activity.daily.keys().min(), activity.latest) else return
   var later_events = activity.timely_events, in_seven_days = 0
   proof none_are_earlier(activity, first, first - 1, first - 1)
+
+  // The seven days before the first have no events, so that count starts at 0.
   proof none_are_earlier(activity, first, first - 8, first - 1)
 
   // The log can't have trailed off before it began.
